@@ -54,6 +54,9 @@ pub fn Rect.grown(self, margin: Size) -> Rect {
 }
 
 pub fn Rect.touches(self, other: Rect) -> Bool {
+  spec corner = (max(@left, other.left), max(@top, other.top))
+  claim result == (@has(corner.0, corner.1) and other.has(corner.0, corner.1))
+
   @left <= other.right and other.left <= @right and @top <= other.bottom and other.top <= @bottom
 }
 

@@ -27,6 +27,7 @@ pub data Glass is Json {
 }
 
 pub spec fn Glass.has(self, x: Int, y: Int) -> Bool {
+  opaque
   0 <= y <= @height and 2 * x.abs() * @height <= @top_width * (@height - y) + @bottom_width * y
 }
 

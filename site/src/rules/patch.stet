@@ -30,3 +30,9 @@ pub fn Patch.of(take strips: List<Rect>) -> Patch? {
 
   Patch { strips, bounds }
 }
+
+pub fn Patch.touches(self, area: Rect) -> Bool {
+  claim result == any strip in @strips { strip.touches(area) }
+
+  @bounds.touches(area) and @strips.any(strip => strip.touches(area))
+}

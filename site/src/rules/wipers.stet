@@ -61,6 +61,7 @@ spec fn turn(arm: Angle, right: Int, up: Int) -> Int {
 }
 
 pub spec fn is_swept(sweeps: [Sweep], x: Int, y: Int) -> Bool {
+  opaque
   any sweep in sweeps { sweep.has(x, y) }
 }
 

@@ -1,0 +1,117 @@
+// Judges one position of the camera. Each check is proved to match its rule in requirements.stet.
+import ./geometry { Point, Rect }
+import ./requirements
+import ./scene { Scene }
+import ./wipers { clear_together }
+
+// The edge of the glass is under trim, and the mirror needs room to be adjusted.
+pub const edge_margin = 20
+pub const mirror_margin = 10
+
+// A driver is known by their place in the van's list.
+pub type Rule = on_glass | mirror | tint | wiped | driver(Size)
+
+const van_rules = [Rule.on_glass, Rule.mirror, Rule.tint, Rule.wiped]
+
+pub fn rules(scene: Scene) -> List<Rule> {
+  List.filled_by(
+    van_rules.size + scene.eyes.size,
+    i => van_rules.get(i) else Rule.driver(i - van_rules.size),
+  )
+}
+
+pub spec fn is_met(scene: Scene, at: Point, rule: Rule) -> Bool {
+  match rule {
+    :on_glass => requirements.body_is_on_glass(scene, at)
+    :mirror => requirements.is_clear_of_mirror(scene, at)
+    :tint => requirements.view_is_untinted(scene, at)
+    :wiped => requirements.view_is_wiped(scene, at)
+    :driver(driver) => requirements.spares_driver(scene, at, driver)
+  }
+}
+
+pub fn keeps(scene: Scene, at: Point, rule: Rule) -> Bool {
+  claim result == is_met(scene, at, rule)
+
+  match rule {
+    :on_glass => scene.van.glass.holds(scene.kit.camera.body(at).grown(edge_margin))
+    :mirror => is_clear_of_mirror(scene, at)
+    :tint => view_is_untinted(scene, at)
+    :wiped => view_is_wiped(scene, at)
+    :driver(driver) => spares_driver(scene, at, driver)
+  }
+}
+
+pub fn first_broken(scene: Scene, at: Point) -> Rule? {
+  claim (result is none) == requirements.passes(scene, at)
+  claim if result is some(rule) { not is_met(scene, at, rule) }
+
+  for rule in van_rules {
+    if not keeps(scene, at, rule) { return rule }
+  }
+
+  for driver in 0..scene.eyes.size {
+    if not spares_driver(scene, at, driver) { return Rule.driver(driver) }
+  }
+
+  none
+}
+
+pub fn passes(scene: Scene, at: Point) -> Bool {
+  claim result == requirements.passes(scene, at)
+
+  first_broken(scene, at) is none
+}
+
+fn view_is_wiped(scene: Scene, at: Point) -> Bool {
+  claim result == requirements.view_is_wiped(scene, at)
+
+  lens = scene.kit.camera.lens(at)
+  is_wiped(scene, lens, scene.view.bounds)
+    or scene.view.strips.all(strip => is_wiped(scene, lens, strip))
+}
+
+fn is_wiped(scene: Scene, lens: Point, part: Rect) -> Bool {
+  claim result == every right: Int, down: Int {
+    if part.has(right, down) { requirements.is_wiped(scene, lens.x + right, lens.y + down) }
+  }
+
+  area = part.moved(lens)
+  prove every x: Int, y: Int {
+    if area.has(x, y) { part.has(x - lens.x, y - lens.y) }
+  }
+
+  scene.van.glass.holds(area) and clear_together(scene.sweeps, area)
+}
+
+fn view_is_untinted(scene: Scene, at: Point) -> Bool {
+  claim result == requirements.view_is_untinted(scene, at)
+
+  (tint, lens) = (scene.van.glass.tint, scene.kit.camera.lens(at))
+  tint == 0
+    or not scene.view.touches(Rect { ..scene.view.bounds, top: -lens.y, bottom: tint - lens.y })
+}
+
+fn is_clear_of_mirror(scene: Scene, at: Point) -> Bool {
+  claim result == requirements.is_clear_of_mirror(scene, at)
+
+  mirror = scene.van.mirror.area() else return true
+  lens = scene.kit.camera.lens(at)
+  not scene.kit.camera.body(at).grown(mirror_margin).touches(mirror)
+    and not scene.view.touches(mirror.moved(Point { x: -lens.x, y: -lens.y }))
+}
+
+// The protected view is widest straight ahead, so only the slice of the body that's nearest to that
+// line has to be checked.
+fn spares_driver(scene: Scene, at: Point, driver: Size) -> Bool {
+  claim result == requirements.spares_driver(scene, at, driver)
+
+  some(some(eye)) = scene.eyes.get(driver) else return false
+  body = scene.kit.camera.body(at)
+  nearest = eye.over.x.clamp(body.left, body.right)
+  slice = Rect { left: 0, right: scene.kit.camera.depth, top: body.top, bottom: body.bottom }
+  not scene.driver_cone.meets(nearest - eye.over.x, slice.moved(Point {
+    x: -eye.inward,
+    y: -eye.over.y,
+  }))
+}

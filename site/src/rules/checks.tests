@@ -1,0 +1,80 @@
+import ./fixtures { plain_kit, upright_van }
+import ./glass { Glass }
+import ./kit { Camera, Kit }
+import ./van { Driver, Mirror, Van }
+
+fn broken(x: Int, y: Int, van: Van = upright_van, camera: Camera = plain_kit.camera) -> List<Rule> {
+  scene = Scene(van, Kit { ..plain_kit, camera })
+  rules(scene).filter(rule => not keeps(scene, Point { x, y }, rule))
+}
+
+test "the view has to clear the tinted band, though the body needn't" {
+  expect broken(200, 158) == []
+  expect broken(200, 157) == [:tint]
+  expect broken(200, 157, van: Van { ..upright_van, glass: Glass { ..upright_van.glass, tint: 0 } })
+    == []
+}
+
+test "the view's far corner has to be wiped" {
+  // That corner is 540 mm across and 720 mm up from the pivot, which is just the blade's 900 mm.
+  expect broken(520, 287) == []
+  expect broken(521, 287) == [:wiped]
+}
+
+test "the view follows a lens that's off center" {
+  camera = Camera { ..plain_kit.camera, lens_right: 30, lens_down: 10 }
+  expect broken(490, 277, camera: camera) == []
+  expect broken(491, 277, camera: camera) == [:wiped]
+}
+
+test "the body keeps its distance from the mirror and the edge" {
+  expect broken(161, 200) == [] and broken(160, 200) == [:mirror]
+  expect broken(0, 200, van: Van {
+    ..upright_van,
+    mirror: Mirror { ..upright_van.mirror, is_fitted: false },
+  }) == []
+
+  expect broken(500, 950) == [] and broken(500, 951) == [:on_glass]
+}
+
+test "a view that's wider than the body can't look through the mirror" {
+  camera = Camera { ..plain_kit.camera, width: 20, lens_gap: 40 }
+  expect broken(141, 180, camera: camera) == [] and broken(140, 180, camera: camera) == [:mirror]
+}
+
+test "each driver is checked" {
+  // The tall driver's view runs from y = 323.7 to 767.9, and the short one's from 594.2 to 860.8.
+  expect broken(-400, 293) == []
+  expect broken(-400, 294) == [:driver(1)]
+  expect broken(-400, 700) == [:driver(0), :driver(1)]
+  expect broken(-400, 890) == [:driver(0)]
+  expect broken(-400, 891) == []
+  expect broken(650, 600) == [:driver(1)] and broken(651, 600) == []
+}
+
+test "on sloping glass, a deep body hangs into a view that a shallow one clears" {
+  // The view's top meets this glass at y = 307.1, and each millimeter of depth costs 0.7 of that.
+  van = Van {
+    ..upright_van,
+    glass: Glass { ..upright_van.glass, slope: 45 },
+    drivers: [Driver { name: "Ada", across: -400, height: 400, setback: 1000 }],
+  }
+
+  expect broken(-300, 245, van: van) == []
+  expect broken(-300, 245, van: van, camera: Camera { ..plain_kit.camera, depth: 60 })
+    == [:driver(0)]
+}
+
+test "nothing passes for a driver whose eyes were measured above the glass" {
+  van = Van {
+    ..upright_van,
+    drivers: [Driver { name: "Ada", across: -400, height: 1300, setback: 800 }],
+  }
+
+  expect broken(500, 900, van: van) == [:driver(0)]
+}
+
+test "any van and kit can be judged" (van: Van, kit: Kit, x: i16, y: i16) {
+  (scene, at) = (Scene(van, kit), Point { x, y })
+  expect first_broken(scene, at) == rules(scene).first_where(rule => not keeps(scene, at, rule))
+}

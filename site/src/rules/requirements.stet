@@ -1,0 +1,68 @@
+// What it means for a position to pass, said point by point. Nothing here ever runs. checks.stet
+// gets the same answers quickly, and is proved to.
+import ./cone { footprint_limit }
+import ./geometry { Point }
+import ./scene { Scene }
+import ./wipers { is_swept }
+
+pub spec fn passes(scene: Scene, at: Point) -> Bool {
+  body_is_on_glass(scene, at)
+    and is_clear_of_mirror(scene, at)
+    and view_is_untinted(scene, at)
+    and view_is_wiped(scene, at)
+    and every driver in 0..scene.van.drivers.size { spares_driver(scene, at, driver) }
+}
+
+// Whether the camera has to see through the glass at this offset from its lens.
+pub spec fn is_required(scene: Scene, right: Int, down: Int) -> Bool {
+  down.abs() <= footprint_limit and scene.lens_cone.sees(right, down, -scene.kit.camera.lens_gap)
+}
+
+pub spec fn view_is_wiped(scene: Scene, at: Point) -> Bool {
+  opaque
+  lens = scene.kit.camera.lens(at)
+  every right: Int, down: Int {
+    if is_required(scene, right, down) { is_wiped(scene, lens.x + right, lens.y + down) }
+  }
+}
+
+pub spec fn is_wiped(scene: Scene, x: Int, y: Int) -> Bool {
+  scene.van.glass.has(x, y) and is_swept(scene.sweeps, x, y)
+}
+
+pub spec fn view_is_untinted(scene: Scene, at: Point) -> Bool {
+  opaque
+  lens = scene.kit.camera.lens(at)
+  every right: Int, down: Int {
+    if is_required(scene, right, down) { not scene.van.glass.is_tinted(lens.y + down) }
+  }
+}
+
+// No point of the camera's body, from the glass to its back, is in the driver's protected view.
+pub spec fn spares_driver(scene: Scene, at: Point, driver: Int) -> Bool {
+  opaque
+  some(some(eye)) = scene.eyes.get(driver) else return false
+  every x: Int, y: Int, depth: Int {
+    if scene.kit.camera.body(at).has(x, y) and 0 <= depth <= scene.kit.camera.depth {
+      not scene.driver_cone.sees(x - eye.over.x, y - eye.over.y, depth - eye.inward)
+    }
+  }
+}
+
+// There's glass for 20 mm around the body.
+pub spec fn body_is_on_glass(scene: Scene, at: Point) -> Bool {
+  opaque
+  every x: Int, y: Int {
+    if scene.kit.camera.body(at).grown(20).has(x, y) { scene.van.glass.has(x, y) }
+  }
+}
+
+// The mirror is more than 10 mm from the body, and out of the required view.
+pub spec fn is_clear_of_mirror(scene: Scene, at: Point) -> Bool {
+  opaque
+  mirror = scene.van.mirror.area() else return true
+  lens = scene.kit.camera.lens(at)
+  not scene.kit.camera.body(at).grown(10).touches(mirror) and every right: Int, down: Int {
+    if is_required(scene, right, down) { not mirror.has(lens.x + right, lens.y + down) }
+  }
+}

@@ -1,0 +1,46 @@
+// A van and a kit, with all that can be worked out before the camera has a position.
+import ./cone { Cone, footprint_limit }
+import ./kit { Kit }
+import ./patch { Patch }
+import ./van { Driver, Eye, Van }
+import ./wipers { Sweep }
+
+// `view` is where the required view passes through the glass, measured from the lens. `eyes` has
+// none for a driver who doesn't look through the glass.
+pub type Scene {
+  pub readonly van: Van,
+  pub readonly kit: Kit,
+  pub readonly sweeps: List<Sweep>,
+  pub readonly eyes: List<Eye?>,
+  pub readonly driver_cone: Cone,
+  pub readonly lens_cone: Cone,
+  pub readonly view: Patch,
+}
+  claim @sweeps == @van.wipers.map(wiper => wiper.sweep(@van.glass))
+  claim @eyes == @van.drivers.map(driver => seated_eye(driver, @van))
+  claim every strip in @view.strips { @lens_cone.sees_all(strip, @kit.camera.lens_gap) }
+  claim every x: Int, y: Int {
+    if y.abs() <= footprint_limit and @lens_cone.sees(x, y, -@kit.camera.lens_gap) {
+      any strip in @view.strips { strip.has(x, y) }
+    }
+  }
+
+pub fn Scene.new(van: Van, kit: Kit) -> Scene {
+  claim result.van == van and result.kit == kit
+
+  lens_cone = Cone(kit.camera.required_view, van.glass.slope)
+  strips = lens_cone.footprint(kit.camera.lens_gap)
+  Scene {
+    van,
+    kit,
+    sweeps: van.wipers.map(wiper => wiper.sweep(van.glass)),
+    eyes: van.drivers.map(driver => seated_eye(driver, van)),
+    driver_cone: Cone(kit.driver_view, van.glass.slope),
+    lens_cone,
+    view: Patch.of(strips) else panic("even the narrowest view is a millimeter tall"),
+  }
+}
+
+fn seated_eye(driver: Driver, van: Van) -> Eye? {
+  if driver.looks_through(van.glass) { driver.eye(van.glass) } else { none }
+}
