@@ -14,10 +14,12 @@ pub type Rule = on_glass | mirror | tint | wiped | driver(Size)
 const van_rules = [Rule.on_glass, Rule.mirror, Rule.tint, Rule.wiped]
 
 pub fn rules(scene: Scene) -> List<Rule> {
-  List.filled_by(
-    van_rules.size + scene.eyes.size,
-    i => van_rules.get(i) else Rule.driver(i - van_rules.size),
-  )
+  claim every rule in van_rules { result.has(rule) }
+  claim every driver in 0..scene.van.drivers.size { result.has(:driver(driver)) }
+
+  var all: List<Rule> = van_rules
+  for driver in 0..scene.van.drivers.size { all.push(:driver(driver)) }
+  all
 }
 
 pub spec fn is_met(scene: Scene, at: Point, rule: Rule) -> Bool {
@@ -42,25 +44,18 @@ pub fn keeps(scene: Scene, at: Point, rule: Rule) -> Bool {
   }
 }
 
-pub fn first_broken(scene: Scene, at: Point) -> Rule? {
-  claim (result is none) == requirements.passes(scene, at)
-  claim if result is some(rule) { not is_met(scene, at, rule) }
-
-  for rule in van_rules {
-    if not keeps(scene, at, rule) { return rule }
-  }
-
-  for driver in 0..scene.eyes.size {
-    if not spares_driver(scene, at, driver) { return Rule.driver(driver) }
-  }
-
-  none
-}
-
 pub fn passes(scene: Scene, at: Point) -> Bool {
   claim result == requirements.passes(scene, at)
 
-  first_broken(scene, at) is none
+  for rule in van_rules {
+    if not keeps(scene, at, rule) { return false }
+  }
+
+  for driver in 0..scene.van.drivers.size {
+    if not spares_driver(scene, at, driver) { return false }
+  }
+
+  true
 }
 
 fn view_is_wiped(scene: Scene, at: Point) -> Bool {

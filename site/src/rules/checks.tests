@@ -76,5 +76,5 @@ test "nothing passes for a driver whose eyes were measured above the glass" {
 
 test "any van and kit can be judged" (van: Van, kit: Kit, x: i16, y: i16) {
   (scene, at) = (Scene(van, kit), Point { x, y })
-  expect first_broken(scene, at) == rules(scene).first_where(rule => not keeps(scene, at, rule))
+  expect passes(scene, at) == rules(scene).all(rule => keeps(scene, at, rule))
 }

@@ -43,7 +43,7 @@ pub spec fn spares_driver(scene: Scene, at: Point, driver: Int) -> Bool {
   opaque
   some(some(eye)) = scene.eyes.get(driver) else return false
   every x: Int, y: Int, depth: Int {
-    if scene.kit.camera.body(at).has(x, y) and 0 <= depth <= scene.kit.camera.depth {
+    if is_near_body(scene, at, 0, x, y) and 0 <= depth <= scene.kit.camera.depth {
       not scene.driver_cone.sees(x - eye.over.x, y - eye.over.y, depth - eye.inward)
     }
   }
@@ -53,7 +53,7 @@ pub spec fn spares_driver(scene: Scene, at: Point, driver: Int) -> Bool {
 pub spec fn body_is_on_glass(scene: Scene, at: Point) -> Bool {
   opaque
   every x: Int, y: Int {
-    if scene.kit.camera.body(at).grown(20).has(x, y) { scene.van.glass.has(x, y) }
+    if is_near_body(scene, at, 20, x, y) { scene.van.glass.has(x, y) }
   }
 }
 
@@ -65,4 +65,11 @@ pub spec fn is_clear_of_mirror(scene: Scene, at: Point) -> Bool {
   not scene.kit.camera.body(at).grown(10).touches(mirror) and every right: Int, down: Int {
     if is_required(scene, right, down) { not mirror.has(lens.x + right, lens.y + down) }
   }
+}
+
+// Whether a point of the glass is under the camera's body, or within `margin` of it.
+pub spec fn is_near_body(scene: Scene, at: Point, margin: Int, x: Int, y: Int) -> Bool {
+  camera = scene.kit.camera
+  (x - at.x).abs() <= (camera.width + 1) / 2 + margin
+    and (y - at.y).abs() <= (camera.height + 1) / 2 + margin
 }

@@ -1,0 +1,61 @@
+// Explains why a van has no position that passes.
+import ./checks { Rule, is_met }
+import ./geometry { Point }
+import ./grid { distance_from_ideal }
+import ./requirements
+import ./scene { Scene }
+
+// `positions` are those that keep every earlier rule, and break this one.
+pub data Reason { rule: Rule, positions: List<Point> }
+
+pub spec fn Reason.is_true(self, scene: Scene) -> Bool {
+  not @positions.is_empty() and every at in @positions { not is_met(scene, at, @rule) }
+}
+
+pub spec fn rule_out(reasons: [Reason], scene: Scene, at: Point) -> Bool {
+  any reason in reasons { not is_met(scene, at, reason.rule) }
+}
+
+// Applies the rules in turn, and gives a reason for each one that rules out any of what's left.
+pub fn find(scene: Scene, take candidates: List<Point>) -> List<Reason> {
+  claim every reason in result { reason.is_true(scene) }
+  claim every at in candidates {
+    requirements.passes(scene, at) or rule_out(result, scene, at)
+  }
+
+  rules = checks.rules(scene)
+  var reasons = List<Reason>(), left = copy candidates
+  for done, rule in rules {
+    invariant every reason in reasons { reason.is_true(scene) }
+    invariant every at in candidates { left.has(at) or rule_out(reasons, scene, at) }
+    invariant every at in left, earlier in rules[..done] { is_met(scene, at, earlier) }
+
+    (kept, lost) = sift(scene, left, rule)
+    if not lost.is_empty() { reasons.push(Reason { rule, positions: lost }) }
+    left = kept
+  }
+
+  reasons
+}
+
+// Splits the positions into those that keep a rule and those that break it.
+fn sift(scene: Scene, positions: [Point], rule: Rule) -> (List<Point>, List<Point>) {
+  claim every at in result.0 { positions.has(at) and is_met(scene, at, rule) }
+  claim every at in result.1 { not is_met(scene, at, rule) }
+  claim every at in positions { result.0.has(at) or result.1.has(at) }
+
+  var kept = List<Point>(), lost = List<Point>()
+  for at in positions {
+    if checks.keeps(scene, at, rule) { kept.push(at) } else { lost.push(at) }
+  }
+
+  (kept, lost)
+}
+
+// The best position that would pass if it weren't for this one reason.
+pub fn Reason.near_miss(self, scene: Scene) -> Point? {
+  others = checks.rules(scene).filter(rule => rule != @rule)
+  @positions
+    .filter(at => others.all(rule => checks.keeps(scene, at, rule)))
+    .min_by(distance_from_ideal)
+}

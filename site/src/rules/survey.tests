@@ -1,0 +1,52 @@
+import ./fixtures { plain_kit, upright_van }
+import ./glass { Glass }
+import ./kit { Kit }
+import ./cone { FieldOfView }
+import ./van { Van }
+
+const wide_view_kit = Kit { ..plain_kit, driver_view: FieldOfView { side: 75, up: 10, down: 45 } }
+
+fn with_tint(tint: Int) -> Survey {
+  Survey(Scene(Van { ..upright_van, glass: Glass { ..upright_van.glass, tint } }, wide_view_kit))
+}
+
+test "the suggestion is beside the mirror and under the band, with room for error" {
+  // The mirror calls for 161 mm to one side or 241 mm down, and the band for 158 mm down.
+  survey = Survey(Scene(upright_van, plain_kit))
+  expect survey.outcome(none) == :template(Point { x: -175, y: 170 })
+  expect leeway(survey.scene, Point { x: -175, y: 170 }) == 10
+  expect leeway(survey.scene, Point { x: 0, y: 245 }) == 4
+}
+
+test "a choice is used only if it passes and is on the grid" {
+  survey = Survey(Scene(upright_van, plain_kit))
+  expect survey.outcome(Point { x: 300, y: 250 }) == :template(Point { x: 300, y: 250 })
+  expect survey.outcome(Point { x: 300, y: 400 }) == survey.outcome(none)
+  expect survey.outcome(Point { x: 301, y: 250 }) == survey.outcome(none)
+}
+
+test "a single row of positions is still found" {
+  // The tall driver allows 293 at most, and this band calls for 290 at least.
+  survey = with_tint(282)
+  expect survey.workable.all(at => at.y == 290)
+  expect survey.outcome(none) == :template(Point { x: 0, y: 290 })
+  expect leeway(survey.scene, Point { x: 0, y: 290 }) == 0
+}
+
+test "one more millimeter of tint leaves only reasons" {
+  survey = with_tint(283)
+  :none_works(given) = survey.outcome(Point { x: 0, y: 290 }) else panic("there's a template")
+  expect given.map(reason => reason.rule) == [:mirror, :tint, :wiped, :driver(0), :driver(1)]
+
+  // The body fits in 293 columns and 181 rows.
+  expect given.sum(reason => reason.positions.size) == 293 * 181
+
+  // But for the band, the camera could go beside the mirror, as high as the blade reaches.
+  near_misses = given.map(reason => reason.near_miss(survey.scene)?.y)
+  expect near_misses == [none, some(130), none, none, some(295)]
+}
+
+test "a drag snaps to the nearest position, and stays within the glass's size" {
+  expect grid.snap(Point { x: -13, y: 12 }, upright_van.glass) == Point { x: -15, y: 10 }
+  expect grid.snap(Point { x: 5000, y: -80 }, upright_van.glass) == Point { x: 800, y: 0 }
+}
