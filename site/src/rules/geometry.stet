@@ -1,11 +1,12 @@
 // Points and rectangles on the glass, as they're seen from inside the cab. x runs right from the
 // centerline, and y runs down the glass from its top edge. Both count whole millimeters, so that
 // every verdict is exact and can be proved.
+import json { Json }
 
 // Sines, cosines and tangents are kept as whole numbers of this many parts.
 pub const ratio_scale = 10_000
 
-pub data Point { x: Int, y: Int }
+pub data Point is Json { x: Int, y: Int }
 
 // A rectangle includes its edges, so it may be a single row or a single point.
 pub data Rect { left: Int, right: Int, top: Int, bottom: Int } where left <= right and top <= bottom
