@@ -34,13 +34,13 @@ pub const panel_van = Van {
       sweep_angle: 86,
     },
     Wiper {
-      across: 20,
+      across: -100,
       drop: 60,
-      reach: 930,
+      reach: 940,
       blade: 650,
       rests_to: :right,
       rest_angle: 8,
-      sweep_angle: 98,
+      sweep_angle: 92,
     },
   ],
   mirror: Mirror { across: 0, down: 110, width: 230, height: 70 },
@@ -112,11 +112,13 @@ const step_van = Van {
   power: Power { side: :left, run: 900 },
 }
 
-pub const sample_fleet = Fleet {
-  kit: sample_kit,
-  models: [
-    Model { id: 1, name: "Panel van", van: panel_van },
-    Model { id: 2, name: "City van", van: city_van },
-    Model { id: 3, name: "Step van", van: step_van },
-  ],
+pub fn sample_fleet() -> Fleet {
+  Fleet {
+    kit: sample_kit,
+    models: [
+      Model { id: 1, name: "Panel van", van: panel_van },
+      Model { id: 2, name: "City van", van: city_van },
+      Model { id: 3, name: "Step van", van: step_van },
+    ],
+  }
 }

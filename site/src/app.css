@@ -1,0 +1,4 @@
+.bar { display: flex; flex-wrap: wrap; align-items: center; gap: 0.5rem 1.25rem; padding: 0.6rem 1.25rem; border-bottom: 1px solid var(--border) }
+h1 { display: flex; align-items: center; gap: 0.5rem; margin: 0; font-size: 1.05rem }
+select { width: 13rem }
+main { max-width: 110rem; margin: auto; padding: 1rem 1.25rem 2rem }

@@ -1,0 +1,28 @@
+// Page tests use a fleet whose answers can be worked out by hand.
+import json
+import test_tabs { BrowserTab, css, open_tab }
+import ./rules/fixtures { plain_kit, upright_van }
+import ./rules/fleet { Fleet, Model }
+import ./rules/glass { Glass }
+import ./rules/van { Van }
+
+// This band covers all of the glass.
+const dark_van = Van { ..upright_van, glass: Glass { ..upright_van.glass, height: 600, tint: 600 } }
+
+pub fn test_fleet() -> Fleet {
+  Fleet {
+    kit: plain_kit,
+    models: [
+      Model { id: 1, name: "Upright", van: upright_van },
+      Model { id: 2, name: "Dark", van: dark_van },
+    ],
+  }
+}
+
+pub fn open_fleet() -> BrowserTab {
+  tab = open_tab("/")
+  tab.store(:local, "fleet", json.encode(test_fleet()))
+  tab
+}
+
+pub fn outline(tab: BrowserTab, selector: Str) -> Text? { tab.attribute(css(selector), "points") }

@@ -1,0 +1,109 @@
+// The main drawing, which shows the windshield from inside the cab.
+import ../drawing/shapes { points }
+import ../drawing/viewpoint { Viewpoint }
+import ../rules/geometry { Rect }
+import ../state/garage
+import ../state/placement
+
+live glass = garage.van.glass
+
+// The part of the glass's plane that's drawn. It takes in the wipers' pivots.
+live frame = {
+  half =
+    max(@glass.widest() / 2, garage.van.wipers.map(wiper => wiper.across.abs()).max() else 0) + 50
+  drop = garage.van.wipers.map(wiper => max(wiper.drop, 0)).max() else 0
+  Rect { left: -half, right: half, top: -50, bottom: @glass.height + drop + 40 }
+}
+
+live workable_path = shapes.area_path(placement.survey.workable)
+
+pub view Windshield() {
+  <figure class="windshield">
+    <svg
+      id="windshield"
+      viewBox="{@frame.left} {@frame.top} {@frame.width()} {@frame.height()}"
+      role="img"
+      aria-label="Windshield"
+    >
+      <clipPath id="glass"><polygon points={points(shapes.glass_outline(@glass))}/></clipPath>
+      <polygon class="glass" points={points(shapes.glass_outline(@glass))}/>
+      <g clip-path="url(#glass)">
+        <Surface/>
+        <Sightlines/>
+      </g>
+      <Fittings/>
+      <CameraMark/>
+    </svg>
+    <Legend/>
+  </figure>
+}
+
+view Surface() {
+  for i, wiper in garage.van.wipers key i {
+    <polygon class="wiped" points={points(shapes.sweep_outline(wiper, @glass))}/>
+  }
+  <polygon class="tint" points={points(shapes.tint_outline(@glass))}/>
+  <path class="workable" d={@workable_path}/>
+  <line class="centerline" x1="0" y1="0" x2="0" y2={@glass.height}/>
+}
+
+view Sightlines() {
+  for i, driver in garage.van.drivers key i {
+    if not driver.looks_through(@glass) { continue }
+    eye = Viewpoint.of_driver(driver, @glass)
+    protected = eye.footprint(garage.kit.driver_view)
+    <g class="driver-{i % 5}">
+      <polygon class="protected" points={points(protected)}/>
+      <text x={driver.across} y={protected[0].y + 32.0}>{driver.name}</text>
+      <polygon class="shadow" points={points(eye.shadow(garage.kit.camera, placement.position))}/>
+    </g>
+  }
+}
+
+view Fittings() {
+  for i, wiper in garage.van.wipers key i {
+    (pivot, heel, tip) = shapes.resting_arm(wiper, @glass)
+    <polyline class="arm" points={points([pivot, tip])}/>
+    <polyline class="arm blade" points={points([heel, tip])}/>
+    <circle class="pivot" cx={pivot.x} cy={pivot.y} r="16"/>
+  }
+  if garage.van.mirror.area() is some(area) {
+    <rect
+      class="mirror"
+      x={area.left}
+      y={area.top}
+      width={area.width()}
+      height={area.height()}
+      rx="16"
+    />
+  }
+}
+
+view CameraMark() {
+  (camera, at) = (garage.kit.camera, placement.position)
+  (body, lens) = (camera.body(at), Viewpoint.of_lens(camera, at, @glass))
+
+  <g class="camera" class.failing={not placement.passes}>
+    <rect
+      class="body"
+      x={body.left}
+      y={body.top}
+      width={body.width()}
+      height={body.height()}
+      rx="6"
+    />
+    <polygon class="view" points={points(lens.footprint(camera.required_view))}/>
+    <circle class="lens" cx={lens.over.x} cy={lens.over.y} r="11"/>
+  </g>
+}
+
+view Legend() {
+  <figcaption>
+    <span><i class="workable"></i>"Workable area, for the camera's middle"</span>
+    <span><i class="view"></i>"Camera's view"</span>
+    <span><i class="wiped"></i>"Wiped"</span>
+    <span><i class="tint"></i>"Tinted"</span>
+    <span><i class="protected"></i>"A driver's protected view"</span>
+    <span><i class="shadow"></i>"Hidden from a driver"</span>
+  </figcaption>
+}

@@ -1,0 +1,29 @@
+import test_tabs { css }
+import ../helpers { open_fleet, outline }
+
+with test_tabs
+
+test "the drawing shows the band, each protected view and the camera's view" {
+  tab = open_fleet()
+  expect outline(tab, "#windshield .tint") == "-800,0 800,0 800,150 -800,150"
+  expect outline(tab, "#windshield .driver-0 .protected")
+    == "-1000,594.2 200,594.2 200,860.8 -1000,860.8"
+  expect outline(tab, "#windshield .driver-1 .protected")
+    == "-1400,323.7 600,323.7 600,767.9 -1400,767.9"
+  expect outline(tab, "#windshield .view") == "-195,162.7 -155,162.7 -155,181.5 -195,181.5"
+}
+
+test "a shadow falls away from the driver's eyes" {
+  // The back of the body is 960 mm from the tall driver, so it looks a 24th larger on the glass.
+  shadow = outline(open_fleet(), "#windshield .driver-1 .shadow")
+  expect shadow == "-225,140 -217.7,125 -113.5,125 -113.5,187.5 -125,200 -225,200"
+}
+
+test "the workable area is shaded, for the model that's open" {
+  // In the first row under the band, the blade allows 284 mm to each side, and the mirror bars 160.
+  tab = open_fleet()
+  shading = tab.attribute(css("path.workable"), "d") else ""
+  expect shading.starts_with("M-282.5,157.5h120v5h-120zM162.5,157.5h120v5h-120z")
+  tab.type("Van model", "Dark")
+  expect tab.attribute(css("path.workable"), "d") == ""
+}
