@@ -2,3 +2,5 @@
 h1 { display: flex; align-items: center; gap: 0.5rem; margin: 0; font-size: 1.05rem }
 select { width: 13rem }
 main { max-width: 110rem; margin: auto; padding: 1rem 1.25rem 2rem }
+.tools { display: flex; align-items: center; gap: 0.4rem; margin-inline-start: auto }
+.alert { margin-bottom: 1rem }

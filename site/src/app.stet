@@ -1,16 +1,67 @@
 // Finds where a road camera can go on each van's windshield, and prints the mounting templates.
 import icons { Icon }
+import widgets/shortcuts
+import widgets/tooltips
 import ./state/garage
-import ./views/windshield { Windshield }
+import ./views/workbench { Workbench }
+
+type Command = undo | redo
+
+live commands = [
+  shortcuts.Command { id: Command.undo, label: "Undo", keys: "mod+z" },
+  shortcuts.Command { id: Command.redo, label: "Redo", keys: "mod+shift+z" },
+]
 
 view Page() {
-  <div class="app">
-    <header class="bar">
-      <h1><Icon name={icons.webcam}/>"Windshield Camera Placement"</h1>
+  var listener = shortcuts.Listener()
+
+  fn press(key: KeyEvent) {
+    match @listener.press(key, @commands) {
+      some(:undo) => garage.step_back()
+      some(:redo) => garage.step_forward()
+      none => {}
+    }
+  }
+
+  <div on.keydown={press(event)}>
+    <TopBar/>
+    <main>
+      if garage.is_unreadable {
+        <p class="alert danger">
+          "The fleet that's saved in this browser can't be read, so these are the samples."
+        </p>
+      }
+      <Workbench/>
+    </main>
+    <tooltips.Tooltips/>
+  </div>
+}
+
+view TopBar() {
+  <header class="bar">
+    <h1><Icon name={icons.webcam}/>"Windshield Camera Placement"</h1>
+    <div class="tools">
       <select aria-label="Van model" value={garage.model.id} on.change={garage.open(value)}>
         for model in garage.fleet.models { <option value={model.id}>{model.name}</option> }
       </select>
-    </header>
-    <main><Windshield/></main>
-  </div>
+      <button
+        class="ghost icon"
+        aria-label="Undo"
+        data-tip="Undo"
+        disabled={not garage.can_undo}
+        on.click={garage.step_back()}
+      >
+        <Icon name={icons.undo_2}/>
+      </button>
+      <button
+        class="ghost icon"
+        aria-label="Redo"
+        data-tip="Redo"
+        disabled={not garage.can_redo}
+        on.click={garage.step_forward()}
+      >
+        <Icon name={icons.redo_2}/>
+      </button>
+    </div>
+  </header>
 }

@@ -26,3 +26,7 @@ pub fn open_fleet() -> BrowserTab {
 }
 
 pub fn outline(tab: BrowserTab, selector: Str) -> Text? { tab.attribute(css(selector), "points") }
+
+pub fn text(tab: BrowserTab, selector: Str) -> Text { tab.texts(css(selector)).join(" | ") }
+
+pub const drawing = "Camera position"

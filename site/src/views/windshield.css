@@ -1,5 +1,10 @@
 .windshield { margin: 0; border-radius: 14px; background: var(--cab); overflow: hidden }
-svg { display: block; width: 100% }
+svg { display: block; width: 100%; outline: none; cursor: crosshair; touch-action: none; user-select: none }
+.windshield:has(:focus-visible) { outline: 3px solid var(--ring); outline-offset: 2px }
+.camera { cursor: grab }
+.dragging, .dragging .camera { cursor: grabbing }
+p { margin: 0; padding: 0.7rem 0.75rem 0; color: #c9d4de; text-align: center }
+b { color: white }
 
 .glass { fill: var(--dirt); stroke: #0c1218; stroke-width: 26; stroke-linejoin: round; paint-order: stroke }
 .wiped { fill: var(--wiped); background: var(--wiped); stroke: #a9c6d6; stroke-width: 1.5 }
@@ -14,6 +19,7 @@ text { fill: color-mix(in srgb, var(--driver) 70%, black); font-size: 26px; font
 .pivot { fill: var(--cab); stroke: #8b99a8; stroke-width: 6 }
 .mirror { fill: #9fb0bf; stroke: #222c37; stroke-width: 6 }
 
+.template { fill: #fff5; stroke: #131a22; stroke-width: 3; stroke-dasharray: 8 6 }
 .body { fill: #131a22; fill-opacity: 0.82; stroke: white; stroke-width: 4 }
 .failing .body { stroke: #ff4d4d; stroke-width: 7 }
 .view { fill: var(--view); background: var(--view); fill-opacity: 0.8; stroke: #7a5600; stroke-width: 1.5 }

@@ -1,7 +1,8 @@
 // The main drawing, which shows the windshield from inside the cab.
 import ../drawing/shapes { points }
 import ../drawing/viewpoint { Viewpoint }
-import ../rules/geometry { Rect }
+import ../rules/geometry { Point, Rect }
+import ../state/dragging
 import ../state/garage
 import ../state/placement
 
@@ -17,13 +18,32 @@ live frame = {
 
 live workable_path = shapes.area_path(placement.survey.workable)
 
+fn under(pointer: PointerEvent) -> Point {
+  scale = F64(@frame.width()) / max(pointer.width, 1.0)
+  Point {
+    x: @frame.left + (pointer.x * scale).round().to_int_clamped(),
+    y: @frame.top + (pointer.y * scale).round().to_int_clamped(),
+  }
+}
+
 pub view Windshield() {
   <figure class="windshield">
+    <p id="drag-hint">
+      <b>"Drag the camera,"</b>" or use the arrow keys. This is the view from inside the cab."
+    </p>
     <svg
       id="windshield"
       viewBox="{@frame.left} {@frame.top} {@frame.width()} {@frame.height()}"
-      role="img"
-      aria-label="Windshield"
+      class.dragging={dragging.is_dragging}
+      role="application"
+      tabindex="0"
+      aria-label="Camera position"
+      aria-describedby="drag-hint"
+      on.pointerdown={if event.button == 0 { dragging.begin(event.id, under(event)) }}
+      on.pointermove={dragging.follow(event.id, under(event))}
+      on.pointerup={dragging.finish(event.id)}
+      on.pointercancel={dragging.cancel()}
+      on.keydown={dragging.press(event)}
     >
       <clipPath id="glass"><polygon points={points(shapes.glass_outline(@glass))}/></clipPath>
       <polygon class="glass" points={points(shapes.glass_outline(@glass))}/>
@@ -32,6 +52,7 @@ pub view Windshield() {
         <Sightlines/>
       </g>
       <Fittings/>
+      <TemplateMark/>
       <CameraMark/>
     </svg>
     <Legend/>
@@ -77,6 +98,14 @@ view Fittings() {
       rx="16"
     />
   }
+}
+
+// While the camera is being tried elsewhere, an outline stays where the template has it.
+view TemplateMark() {
+  at = placement.template_position else return
+
+  if at == placement.position { return }
+  <polygon class="template" points={points(shapes.corners(garage.kit.camera.body(at)))}/>
 }
 
 view CameraMark() {

@@ -1,0 +1,94 @@
+import test_tabs { BrowserTab, open_tab }
+import ../helpers { drawing, open_fleet, text }
+
+with test_tabs
+
+const suggested = "170 mm down, 175 mm left of center"
+
+fn carry(tab: BrowserTab, x: F64, y: F64) {
+  tab.point_at(drawing, -175.0, 170.0)
+  tab.pointer_down()
+  tab.point_at(drawing, x, y)
+}
+
+test "a drop that passes moves the template, as one step that's saved" {
+  tab = open_fleet()
+  carry(tab, 200.0, 200.0)
+  tab.point_at(drawing, 300.0, 250.0)
+  expect text(tab, "#position") == "250 mm down, 300 mm right of center"
+  expect text(tab, "#template-position") == suggested
+  tab.pointer_up()
+  tab.click("Undo")
+  expect text(tab, "#position") == suggested and tab.is_disabled("Undo")
+  tab.click("Redo")
+  tab.reload()
+  expect text(tab, "#template-position") == "250 mm down, 300 mm right of center"
+  tab.click("Use the suggested position")
+  expect text(tab, "#position") == suggested
+}
+
+test "a drop that fails says why, and leaves the template alone" {
+  tab = open_fleet()
+  carry(tab, -400.0, 400.0)
+  tab.pointer_up()
+  expect tab.is_visible("This position fails")
+  expect text(tab, "#checks .broken") == "Tall: view is blocked"
+  expect text(tab, "#template-position") == suggested and tab.is_disabled("Undo")
+  tab.click("Back to the template's position")
+  expect tab.is_visible("This position passes") and text(tab, "#checks .broken") == ""
+}
+
+test "a camera that's picked up by its corner doesn't jump" {
+  tab = open_fleet()
+  tab.point_at(drawing, -215.0, 150.0)
+  tab.pointer_down()
+  expect text(tab, "#position") == suggested
+  tab.point_at(drawing, -235.0, 200.0)
+  expect text(tab, "#position") == "220 mm down, 195 mm left of center"
+}
+
+test "Escape gives up a drag" {
+  tab = open_fleet()
+  carry(tab, 300.0, 250.0)
+  tab.press("escape")
+  tab.point_at(drawing, 250.0, 250.0)
+  tab.pointer_up()
+  expect text(tab, "#position") == suggested and tab.is_disabled("Undo")
+}
+
+test "a second finger is ignored, and a canceled touch saves nothing" {
+  tab = open_fleet()
+  tab.finger_down(drawing, 300.0, 250.0)
+  tab.finger_down(drawing, -300.0, 250.0, finger: 2)
+  tab.finger_up(finger: 2)
+  expect text(tab, "#position") == "250 mm down, 300 mm right of center"
+  tab.cancel_touch()
+  expect text(tab, "#position") == suggested and tab.is_disabled("Undo")
+}
+
+test "the arrow keys move the camera, and the template stops at the last pass" {
+  tab = open_fleet()
+  tab.press_in(drawing, "shift+left")
+  for _ in 0..3 { tab.press_in(drawing, "up") }
+  expect text(tab, "#position") == "155 mm down, 225 mm left of center"
+  expect text(tab, "#checks .broken") == "View crosses the tinted band"
+  expect text(tab, "#template-position") == "160 mm down, 225 mm left of center"
+  tab.press("ctrl+z")
+  expect text(tab, "#position") == "165 mm down, 225 mm left of center"
+}
+
+test "a trial isn't carried to another model" {
+  tab = open_fleet()
+  tab.press_in(drawing, "shift+up")
+  tried = text(tab, "#position")
+  tab.type("Van model", "Dark")
+  expect text(tab, "#position") != tried
+}
+
+test "two tabs share the fleet, and neither can undo the other's work" {
+  (first, second) = (open_fleet(), open_tab("/"))
+  first.press_in(drawing, "down")
+  second.press_in(drawing, "left")
+  expect text(first, "#position") == "175 mm down, 180 mm left of center"
+  expect first.is_disabled("Undo") and second.is_enabled("Undo")
+}

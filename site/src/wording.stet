@@ -1,0 +1,33 @@
+// The sentences for positions and rules, which several screens share.
+import ./rules/checks { Rule }
+import ./rules/geometry { Point }
+import ./rules/scene { Scene }
+
+pub fn across(x: Int) -> Text {
+  if x == 0 { return "on the centerline" }
+  "{x.abs()} mm {if x < 0 { "left" } else { "right" }} of center"
+}
+
+pub fn position(at: Point) -> Text { "{at.y} mm down, {across(at.x)}" }
+
+pub fn kept(rule: Rule, scene: Scene) -> Text {
+  match rule {
+    :on_glass => "Fits on the glass"
+    :mirror => "Clear of the mirror"
+    :tint => "View is clear of the tinted band"
+    :wiped => "View is all on wiped glass"
+    :driver(i) => "{scene.van.drivers[i].name}: view is clear"
+  }
+}
+
+pub fn broken(rule: Rule, scene: Scene) -> Text {
+  match rule {
+    :on_glass => "Within {checks.edge_margin} mm of the glass's edge"
+    :mirror => "Too close to the mirror"
+    :tint => "View crosses the tinted band"
+    :wiped => "View leaves the wiped glass"
+    :driver(i) if scene.eyes[i] is none =>
+      "{scene.van.drivers[i].name}: eyes aren't behind the glass, so check their position"
+    :driver(i) => "{scene.van.drivers[i].name}: view is blocked"
+  }
+}
