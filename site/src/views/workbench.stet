@@ -1,4 +1,5 @@
 // The screen where a camera is placed.
+import ./refusal { Refusal }
 import ./verdict { TemplateStatus, Verdict }
 import ./windshield { Windshield }
 
@@ -8,6 +9,7 @@ pub view Workbench() {
     <div class="results">
       <Verdict/>
       <TemplateStatus/>
+      <Refusal/>
     </div>
   </div>
 }
