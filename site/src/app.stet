@@ -1,6 +1,7 @@
 // Finds where a road camera can go on each van's windshield, and prints the mounting templates.
 import icons { Icon }
 import widgets/shortcuts
+import widgets/toasts
 import widgets/tooltips
 import ./state/garage
 import ./views/workbench { Workbench }
@@ -33,6 +34,7 @@ view Page() {
       }
       <Workbench/>
     </main>
+    <toasts.ToastList/>
     <tooltips.Tooltips/>
   </div>
 }

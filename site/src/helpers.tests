@@ -30,3 +30,14 @@ pub fn outline(tab: BrowserTab, selector: Str) -> Text? { tab.attribute(css(sele
 pub fn text(tab: BrowserTab, selector: Str) -> Text { tab.texts(css(selector)).join(" | ") }
 
 pub const drawing = "Camera position"
+
+pub fn enter(tab: BrowserTab, field: Str, entry: Str) {
+  tab.type(field, entry)
+  tab.press("enter")
+}
+
+pub fn open_section(tab: BrowserTab, title: Str) { tab.click(css("summary", text: title)) }
+
+pub fn saved_fleet(tab: BrowserTab) -> Fleet {
+  json.try_decode<Fleet>(tab.stored(:local, "fleet") else "") else panic("no fleet is saved")
+}

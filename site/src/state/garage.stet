@@ -26,10 +26,11 @@ live current = Step { fleet: @fleet, open_id: @model.id }
 
 pub fn open(id: Int) { @open_id = id }
 
-pub fn change(make_change: pure fn(edit Fleet)) {
+pub fn change<R: Owned>(make_change: pure fn(edit Fleet) -> R) -> R {
   before = copy @current
-  @store.change(fleet => make_change(edit fleet))
+  answer = @store.change(fleet => make_change(edit fleet))
   if @fleet != before.fleet { @history.record(before) }
+  answer
 }
 
 pub fn change_model(make_change: pure fn(edit Model)) {

@@ -1,2 +1,5 @@
-.workbench { display: grid; grid-template-columns: minmax(0, 1fr) 18rem; gap: 1rem; align-items: start }
-.results { display: grid; gap: 1rem }
+.workbench { display: grid; grid-template: "forms drawing results" / 18rem minmax(0, 1fr) 17rem; gap: 1rem; align-items: start }
+.drawing { grid-area: drawing }
+.results { grid-area: results; display: grid; gap: 1rem }
+.forms { grid-area: forms; display: grid; gap: 1rem }
+.forms section { min-width: 0; border: 1px solid var(--border); border-radius: 14px; background: var(--card) }

@@ -1,5 +1,7 @@
 // The screen where a camera is placed.
+import ../state/garage
 import ./refusal { Refusal }
+import ./van_form { VanForm }
 import ./verdict { TemplateStatus, Verdict }
 import ./windshield { Windshield }
 
@@ -10,6 +12,9 @@ pub view Workbench() {
       <Verdict/>
       <TemplateStatus/>
       <Refusal/>
+    </div>
+    <div class="forms">
+      <section aria-label="This model"><VanForm key={garage.model.id}/></section>
     </div>
   </div>
 }
