@@ -41,3 +41,9 @@ pub fn open_section(tab: BrowserTab, title: Str) { tab.click(css("summary", text
 pub fn saved_fleet(tab: BrowserTab) -> Fleet {
   json.try_decode<Fleet>(tab.stored(:local, "fleet") else "") else panic("no fleet is saved")
 }
+
+// Enters each amount, and checks that its field still shows it afterward.
+pub fn fill(tab: BrowserTab, entries: [(Str, Int)]) {
+  for (field, amount) in entries { enter(tab, field, "{amount}") }
+  for (field, amount) in entries { expect tab.value(field) == "{amount}" }
+}

@@ -1,14 +1,9 @@
-import test_tabs { BrowserTab, css }
-import ../helpers { drawing, enter, open_fleet, open_section, saved_fleet, text }
+import test_tabs { css }
+import ../helpers { drawing, enter, fill, open_fleet, open_section, saved_fleet, text }
 import ../rules/glass { Glass }
 import ../rules/van { Mirror, Power }
 
 with test_tabs
-
-fn fill(tab: BrowserTab, entries: [(Str, Int)]) {
-  for (field, amount) in entries { enter(tab, field, "{amount}") }
-  for (field, amount) in entries { expect tab.value(field) == "{amount}" }
-}
 
 test "each field of the glass, the mirror and the power sets its own measurement" {
   tab = open_fleet()

@@ -3,3 +3,4 @@
 .results { grid-area: results; display: grid; gap: 1rem }
 .forms { grid-area: forms; display: grid; gap: 1rem }
 .forms section { min-width: 0; border: 1px solid var(--border); border-radius: 14px; background: var(--card) }
+h2 { margin: 0; padding: 0.6rem 0.9rem; color: var(--muted-foreground); font-size: 0.8rem; font-weight: 500 }

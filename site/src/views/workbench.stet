@@ -1,5 +1,6 @@
 // The screen where a camera is placed.
 import ../state/garage
+import ./kit_form { KitForm }
 import ./refusal { Refusal }
 import ./van_form { VanForm }
 import ./verdict { TemplateStatus, Verdict }
@@ -15,6 +16,7 @@ pub view Workbench() {
     </div>
     <div class="forms">
       <section aria-label="This model"><VanForm key={garage.model.id}/></section>
+      <section><h2>"The same in every model"</h2><KitForm/></section>
     </div>
   </div>
 }

@@ -1,0 +1,124 @@
+// The measurements that all of the models share.
+import widgets/toasts
+import ../rules/kit { Camera, Kit }
+import ../state/garage
+import ./fields { Measure, Section }
+
+fn set(change: pure fn(edit Kit)) { garage.change(fleet => change(edit fleet.kit)) }
+
+fn set_camera(change: fn(edit Camera)) {
+  var camera = copy garage.kit.camera
+  change(edit camera)
+  if camera.holds_its_lens() {
+    set(it => it.camera = copy camera)
+  } else {
+    toasts.show("That would put the lens outside the camera's body.", kind: :warning)
+  }
+}
+
+pub view KitForm() {
+  <CameraFields/>
+  <RequiredViewFields/>
+  <ProtectedViewFields/>
+}
+
+view CameraFields() {
+  camera = garage.kit.camera
+
+  <Section
+    title="Camera"
+    hint="A box that lies flat on the glass, mount included. Measure the lens from its middle."
+  >
+    <Measure
+      label="Body width"
+      value={camera.width}
+      on.change={set_camera(it => it.width = value)}
+    />
+    <Measure
+      label="Body height"
+      value={camera.height}
+      on.change={set_camera(it => it.height = value)}
+    />
+    <Measure
+      label="Body depth"
+      value={camera.depth}
+      on.change={set_camera(it => it.depth = value)}
+    />
+    <Measure
+      label="Lens to glass"
+      value={camera.lens_gap}
+      on.change={set_camera(it => it.lens_gap = value)}
+    />
+    <Measure
+      label="Lens right"
+      value={camera.lens_right}
+      on.change={set_camera(it => it.lens_right = value)}
+    />
+    <Measure
+      label="Lens down"
+      value={camera.lens_down}
+      on.change={set_camera(it => it.lens_down = value)}
+    />
+    <Measure
+      label="Cable slack"
+      value={garage.kit.cable_slack}
+      on.change={set(it => it.cable_slack = value)}
+    />
+  </Section>
+}
+
+view RequiredViewFields() {
+  field = garage.kit.camera.required_view
+
+  <Section
+    title="Camera's required view"
+    hint="The part of its picture that has to go through wiped, untinted glass, measured from straight ahead."
+  >
+    <Measure
+      label="Sees up"
+      unit="°"
+      value={field.up}
+      on.change={set_camera(it => it.required_view.up = value)}
+    />
+    <Measure
+      label="Sees down"
+      unit="°"
+      value={field.down}
+      on.change={set_camera(it => it.required_view.down = value)}
+    />
+    <Measure
+      label="Sees each side"
+      unit="°"
+      value={field.side}
+      on.change={set_camera(it => it.required_view.side = value)}
+    />
+  </Section>
+}
+
+view ProtectedViewFields() {
+  field = garage.kit.driver_view
+
+  <Section
+    title="Drivers' protected view"
+    hint="No part of the camera may come within these angles of straight ahead. Set them from your own rules and local law."
+  >
+    <Measure
+      label="Clear up"
+      unit="°"
+      value={field.up}
+      on.change={set(it => it.driver_view.up = value)}
+    />
+    <Measure
+      label="Clear down"
+      unit="°"
+      value={field.down}
+      on.change={set(it => it.driver_view.down = value)}
+    />
+    <Measure
+      label="Clear each side"
+      unit="°"
+      value={field.side}
+      on.change={set(it => it.driver_view.side = value)}
+    />
+  </Section>
+}
