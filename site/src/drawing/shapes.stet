@@ -14,6 +14,20 @@ pub fn points(outline: [Vertex]) -> Text {
   outline.map(corner => "{short(corner.x)},{short(corner.y)}").join(" ")
 }
 
+// An SVG `viewBox` with the outline in its middle. `aspect` is its width over its height.
+pub fn view_box(outline: [Vertex], aspect: F64) -> Text {
+  var low = outline[0], high = outline[0]
+  for corner in outline {
+    low = Vertex { x: min(low.x, corner.x), y: min(low.y, corner.y) }
+    high = Vertex { x: max(high.x, corner.x), y: max(high.y, corner.y) }
+  }
+
+  width = 1.08 * max(high.x - low.x, (high.y - low.y) * aspect)
+  size = Vertex { x: width, y: width / aspect }
+  start = (low + high - size) / 2.0
+  [start.x, start.y, size.x, size.y].map(short).join(" ")
+}
+
 fn short(number: F64) -> Text {
   // Adding zero turns -0.0 into 0.0.
   text = (number.round_to(1) + 0.0).to_fixed(1)

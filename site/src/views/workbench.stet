@@ -1,6 +1,7 @@
 // The screen where a camera is placed.
 import ../state/garage
 import ./kit_form { KitForm }
+import ./outlooks { Outlooks }
 import ./refusal { Refusal }
 import ./van_form { VanForm }
 import ./verdict { TemplateStatus, Verdict }
@@ -8,7 +9,7 @@ import ./windshield { Windshield }
 
 pub view Workbench() {
   <div class="workbench">
-    <div class="drawing"><Windshield/></div>
+    <div class="drawing"><Windshield/><Outlooks/></div>
     <div class="results">
       <Verdict/>
       <TemplateStatus/>
