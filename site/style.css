@@ -18,3 +18,5 @@
 .driver-2 { --driver: #d6338f }
 .driver-3 { --driver: #2472d8 }
 .driver-4 { --driver: #8a6d3b }
+
+@page { margin: 12mm }

@@ -4,3 +4,10 @@ select { width: 13rem }
 main { max-width: 110rem; margin: auto; padding: 1rem 1.25rem 2rem }
 .tools { display: flex; align-items: center; gap: 0.4rem; margin-inline-start: auto }
 .alert { margin-bottom: 1rem }
+.bar :global([role="tablist"]) { margin: 0; border: 0; box-shadow: none }
+main :global([role="tabpanel"]) { margin: 0; padding: 0 }
+
+@media print {
+  .bar { display: none }
+  main { padding: 0 }
+}

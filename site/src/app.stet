@@ -1,9 +1,12 @@
 // Finds where a road camera can go on each van's windshield, and prints the mounting templates.
 import icons { Icon }
 import widgets/shortcuts
+import widgets/tabs
 import widgets/toasts
 import widgets/tooltips
 import ./state/garage
+import ./state/screens { Screen }
+import ./views/printout { Printout }
 import ./views/workbench { Workbench }
 
 type Command = undo | redo
@@ -32,7 +35,12 @@ view Page() {
           "The fleet that's saved in this browser can't be read, so these are the samples."
         </p>
       }
-      <Workbench/>
+      <tabs.Panel id="screens">
+        match screens.current {
+          :place => <Workbench/>
+          :template => <Printout/>
+        }
+      </tabs.Panel>
     </main>
     <toasts.ToastList/>
     <tooltips.Tooltips/>
@@ -42,6 +50,15 @@ view Page() {
 view TopBar() {
   <header class="bar">
     <h1><Icon name={icons.webcam}/>"Windshield Camera Placement"</h1>
+    <tabs.Tabs
+      id="screens"
+      aria-label="Screens"
+      items={Screen.all}
+      selected={screens.current}
+      on.select={screens.show(value)}
+    >
+      view label(screen) { {screen.label} }
+    </tabs.Tabs>
     <div class="tools">
       <select aria-label="Van model" value={garage.model.id} on.change={garage.open(value)}>
         for model in garage.fleet.models { <option value={model.id}>{model.name}</option> }

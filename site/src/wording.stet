@@ -31,3 +31,5 @@ pub fn broken(rule: Rule, scene: Scene) -> Text {
     :driver(i) => "{scene.van.drivers[i].name}: view is blocked"
   }
 }
+
+pub fn meters(millimeters: Int) -> Text { "{(F64(millimeters) / 1000.0).to_fixed(1)} m" }

@@ -3,6 +3,7 @@
 import ../rules/checks
 import ../rules/geometry { Point }
 import ../rules/grid
+import ../rules/plan { Plan }
 import ../rules/scene { Scene }
 import ../rules/survey { Survey }
 import ./garage
@@ -19,9 +20,9 @@ task end_stale_trial {
 
 pub live scene = Scene(garage.van, garage.kit)
 pub live survey = Survey(@scene)
-pub live outcome = @survey.outcome(garage.model.choice)
-pub live template_position = @outcome.position()
-pub live reasons = if @outcome is :none_works(given) { given } else { [] }
+pub live plan = Plan(garage.model, @survey)
+pub live template_position = @plan.outcome.position()
+pub live reasons = if @plan.outcome is :none_works(given) { given } else { [] }
 pub live near_misses = @reasons.map(reason => reason.near_miss(@scene))
 
 // With no template, the camera rests where it comes closest to passing.

@@ -4,6 +4,7 @@ import ../rules/checks
 import ../state/dragging
 import ../state/garage
 import ../state/placement
+import ../state/screens
 import ../wording
 
 pub view Verdict() {
@@ -28,10 +29,15 @@ pub view Verdict() {
 
 pub view TemplateStatus() {
   at = placement.template_position else return
+  cable = placement.plan.cable() else return
 
   <section class="status-panel">
     <h3>"Template"</h3>
-    <p id="template-position">{wording.position(at)}</p>
+    <div>
+      <p id="template-position">{wording.position(at)}</p>
+      <p>"Needs {wording.meters(cable.length)} of cable"</p>
+    </div>
+    <button class="primary" on.click={screens.show(:template)}>"Open the template"</button>
     if placement.is_choice_overruled {
       <p class="alert warning">
         "Your position no longer passes, so the template uses the suggested one."
