@@ -6,6 +6,7 @@ import widgets/toasts
 import widgets/tooltips
 import ./state/garage
 import ./state/screens { Screen }
+import ./views/fleet_list { FleetList }
 import ./views/printout { Printout }
 import ./views/workbench { Workbench }
 
@@ -39,6 +40,7 @@ view Page() {
         match screens.current {
           :place => <Workbench/>
           :template => <Printout/>
+          :fleet => <FleetList/>
         }
       </tabs.Panel>
     </main>

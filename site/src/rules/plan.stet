@@ -1,29 +1,41 @@
 // What's handed to the installers for one model.
 import ./cable { Cable }
-import ./fleet { Model }
+import ./fleet { Fleet, Model }
+import ./kit { Kit }
 import ./scene { Scene }
 import ./survey { Outcome, Survey, is_right }
 
 // A sheet is printed only from a Plan, and no Plan has a template that fails.
 pub type Plan {
-  pub readonly model_id: Int,
-  pub readonly name: Text,
+  pub readonly model: Model,
   pub readonly scene: Scene,
   pub readonly outcome: Outcome,
 }
-  claim is_right(@outcome, @scene)
+  claim @scene.van == @model.van and is_right(@outcome, @scene)
 
 pub fn Plan.new(model: Model, survey: Survey) -> Plan {
   require survey.scene.van == model.van
-  claim result.model_id == model.id and result.scene == survey.scene
+  claim result.model == model and result.scene == survey.scene
 
-  Plan {
-    model_id: model.id,
-    name: model.name,
-    scene: survey.scene,
-    outcome: survey.outcome(model.choice),
-  }
+  Plan { model, scene: survey.scene, outcome: survey.outcome(model.choice) }
 }
+
+// A search takes a moment, so any of the `known` plans that's still up to date is used again.
+pub fn for_fleet(fleet: Fleet, known: [Plan]) -> List<Plan> {
+  // Each model gets exactly one plan, which is for its own measurements and the fleet's camera.
+  claim result.size == fleet.models.size
+  claim every i, plan in result { plan.is_for(fleet.models[i], fleet.kit) }
+
+  fleet.models.map(model => for_model(model, fleet.kit, known))
+}
+
+fn for_model(model: Model, kit: Kit, known: [Plan]) -> Plan {
+  claim result.is_for(model, kit)
+
+  known.first_where(plan => plan.is_for(model, kit)) else Plan(model, Survey(Scene(model.van, kit)))
+}
+
+fn Plan.is_for(self, model: Model, kit: Kit) -> Bool { @model == model and @scene.kit == kit }
 
 pub fn Plan.cable(self) -> Cable? {
   Cable(@scene.van, @scene.kit.cable_slack, try @outcome.position())

@@ -11,7 +11,7 @@ import ./sheet_drawings { Cutout, Overview }
 pub view Sheet(plan: Plan) {
   <article class="sheet light">
     <header>
-      <h2>{plan.name}</h2>
+      <h2>{plan.model.name}</h2>
       <p>
         if plan.outcome is :template(_) {
           "Camera mounting template"
@@ -44,7 +44,7 @@ view Template(plan: Plan, at: Point) {
     <div><dt>"Cable"</dt><dd>{wording.meters(cable.length)}</dd></div>
   </dl>
   <div class="route">
-    <Overview model_id={plan.model_id} scene={plan.scene} at={at} route={cable.route}/>
+    <Overview model_id={plan.model.id} scene={plan.scene} at={at} route={cable.route}/>
     <Legs cable={cable} side={plan.scene.van.power.side}/>
   </div>
   <ol class="steps">

@@ -17,7 +17,7 @@ fn rename(name: van.Name) {
 
 pub view VanForm() {
   <label class="name">
-    "Model name" <input value={garage.model.name} on.change={rename(value)}/>
+    "Model name" <input id="model-name" value={garage.model.name} on.change={rename(value)}/>
   </label>
   <GlassFields/>
   <Section
