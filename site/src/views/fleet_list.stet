@@ -10,6 +10,7 @@ import ../state/garage
 import ../state/plans
 import ../state/screens
 import ../wording
+import ./fleet_file { FleetFile }
 
 data Row { id: Int, name: Text, has_template: Bool, summary: Text, cable: Int? }
 pub Row is fields.Fields
@@ -77,6 +78,7 @@ pub view FleetList() {
       view cell(row, field) { <Cell row={row} field={field}/> }
     </data_table.Table>
     if @table.page_count > 1 { <data_table.Footer table={@table}/> }
+    <FleetFile/>
   </section>
 }
 
