@@ -47,3 +47,7 @@ test "a narrow cone meets a section whose corners are all outside it" {
   expect cone.meets(10, section)
   expect not cone.meets(11, section)
 }
+
+test "the narrowest view from the nearest lens still has a footprint, at any slope" {
+  expect not Cone(FieldOfView { side: 3, up: 3, down: 3 }, each(20..=90)).footprint(10).is_empty()
+}

@@ -16,8 +16,11 @@ pub type Scene {
   pub readonly lens_cone: Cone,
   pub readonly view: Patch,
 }
-  claim @sweeps == @van.wipers.map(wiper => wiper.sweep(@van.glass))
-  claim @eyes == @van.drivers.map(driver => seated_eye(driver, @van))
+  claim @sweeps.size == @van.wipers.size and @eyes.size == @van.drivers.size
+  claim every i, sweep in @sweeps { sweep == @van.wipers[i].sweep(@van.glass) }
+  claim every i, eye in @eyes { eye == seated_eye(@van.drivers[i], @van) }
+  claim @driver_cone == Cone(@kit.driver_view, @van.glass.slope)
+  claim @lens_cone == Cone(@kit.camera.required_view, @van.glass.slope)
   claim every strip in @view.strips { @lens_cone.sees_all(strip, @kit.camera.lens_gap) }
   claim every x: Int, y: Int {
     if y.abs() <= footprint_limit and @lens_cone.sees(x, y, -@kit.camera.lens_gap) {

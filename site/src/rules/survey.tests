@@ -1,6 +1,6 @@
 import ./fixtures { plain_kit, upright_van }
 import ./glass { Glass }
-import ./kit { Kit }
+import ./kit { Camera, Kit }
 import ./cone { FieldOfView }
 import ./van { Van }
 
@@ -49,4 +49,18 @@ test "one more millimeter of tint leaves only reasons" {
 test "a drag snaps to the nearest position, and stays within the glass's size" {
   expect grid.snap(Point { x: -13, y: 12 }, upright_van.glass) == Point { x: -15, y: 10 }
   expect grid.snap(Point { x: 5000, y: -80 }, upright_van.glass) == Point { x: 800, y: 0 }
+}
+
+test "the largest camera on the smallest glass gets reasons" {
+  van = Van {
+    ..upright_van,
+    glass: Glass { top_width: 600, bottom_width: 600, height: 300, slope: 20, tint: 0 },
+  }
+
+  kit = Kit {
+    ..plain_kit,
+    camera: Camera { ..plain_kit.camera, width: 160, height: 120, depth: 150 },
+  }
+
+  expect Survey(Scene(van, kit)).outcome(none) is :none_works(_)
 }
