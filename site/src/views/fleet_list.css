@@ -1,3 +1,4 @@
 section { display: grid; grid-template-columns: minmax(0, 1fr); gap: 1rem; max-width: 62rem; margin: 1rem auto }
 header { display: flex; flex-wrap: wrap; align-items: center; gap: 0.5rem }
 h2 { margin: 0 auto 0 0; font-size: 1.4rem }
+.link { white-space: nowrap }
