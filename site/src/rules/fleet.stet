@@ -47,6 +47,7 @@ pub fn Fleet.remove(edit self, id: Int) {
 // Does nothing if the model has gone, as it may have in another tab.
 pub fn Fleet.change_model(edit self, id: Int, change: fn(edit Model)) {
   position = @models.find_where(model => model.id == id) else return
+
   // allow(slow-guard): A fleet has few models, and this runs once for each edit.
   change(edit @models[position])
 }
