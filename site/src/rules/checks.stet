@@ -90,10 +90,30 @@ fn view_is_untinted(scene: Scene, at: Point) -> Bool {
 fn is_clear_of_mirror(scene: Scene, at: Point) -> Bool {
   claim result == requirements.is_clear_of_mirror(scene, at)
 
+  body_avoids_mirror(scene, at) and view_avoids_mirror(scene, at)
+}
+
+fn body_avoids_mirror(scene: Scene, at: Point) -> Bool {
+  claim result == requirements.body_avoids_mirror(scene, at)
+
+  mirror = scene.van.mirror.area() else return true
+  room = scene.kit.camera.body(at).grown(mirror_margin)
+
+  // If they overlap at all, they do at this corner.
+  spec (x, y) = (max(room.left, mirror.left), max(room.top, mirror.top))
+  prove if room.touches(mirror) {
+    requirements.is_near_body(scene, at, 10, x, y) and requirements.is_under_mirror(scene, x, y)
+  }
+
+  not room.touches(mirror)
+}
+
+fn view_avoids_mirror(scene: Scene, at: Point) -> Bool {
+  claim result == requirements.view_avoids_mirror(scene, at)
+
   mirror = scene.van.mirror.area() else return true
   lens = scene.kit.camera.lens(at)
-  not scene.kit.camera.body(at).grown(mirror_margin).touches(mirror)
-    and not scene.view.touches(mirror.moved(Point { x: -lens.x, y: -lens.y }))
+  not scene.view.touches(mirror.moved(Point { x: -lens.x, y: -lens.y }))
 }
 
 // The protected view is widest straight ahead, so only the slice of the body that's nearest to that

@@ -37,6 +37,14 @@ test "the body keeps its distance from the mirror and the edge" {
   expect broken(500, 950) == [] and broken(500, 951) == [:on_glass]
 }
 
+test "a mirror that's off center bars its own side, and not the other" {
+  // This mirror covers 200 to 400 mm right of center, and 180 to 220 mm down.
+  van = Van { ..upright_van, mirror: Mirror { across: 300, down: 200, width: 200, height: 40 } }
+  expect broken(300, 200, van: van) == [:mirror] and broken(-300, 200, van: van) == []
+  expect broken(139, 200, van: van) == [] and broken(140, 200, van: van) == [:mirror]
+  expect broken(300, 261, van: van) == [] and broken(300, 260, van: van) == [:mirror]
+}
+
 test "a view that's wider than the body can't look through the mirror" {
   camera = Camera { ..plain_kit.camera, width: 20, lens_gap: 40 }
   expect broken(141, 180, camera: camera) == [] and broken(140, 180, camera: camera) == [:mirror]

@@ -4,6 +4,8 @@ import ./cone { Cone, footprint_limit }
 import ./geometry { Point }
 import ./plan { Plan }
 import ./requirements
+import ./scene { Scene }
+import ./van { Mirror }
 
 // No listed driver has any part of a camera in their protected view.
 pub proof fn no_driver_is_blocked(plan: Plan, at: Point, i: Size, part: Point, depth: Size) {
@@ -26,7 +28,21 @@ pub proof fn no_driver_is_blocked(plan: Plan, at: Point, i: Size, part: Point, d
   prove requirements.is_near_body(plan.scene, at, 0, part.x, part.y)
 }
 
-// No camera has to film through trim, tint or dirt.
+// No camera is stuck on the mirror, or over the edge of the glass.
+pub proof fn every_camera_fits(plan: Plan, at: Point, part: Point) {
+  spec camera = plan.scene.kit.camera
+
+  require plan.outcome == :template(at)
+  require 2 * (part.x - at.x).abs() <= camera.width and 2 * (part.y - at.y).abs() <= camera.height
+
+  claim plan.model.van.glass.has(part.x, part.y)
+  claim not covers(plan.model.van.mirror, part.x, part.y)
+
+  prove requirements.is_near_body(plan.scene, at, 10, part.x, part.y)
+  prove requirements.is_near_body(plan.scene, at, 20, part.x, part.y)
+}
+
+// No camera has to film through trim, tint, dirt or the mirror.
 pub proof fn no_camera_is_blinded(plan: Plan, at: Point, right: Int, down: Int) {
   spec van = plan.model.van
   spec camera = plan.scene.kit.camera
@@ -38,10 +54,31 @@ pub proof fn no_camera_is_blinded(plan: Plan, at: Point, right: Int, down: Int) 
   spec y = at.y + camera.lens_down + down
   claim van.glass.has(x, y) and (van.glass.tint == 0 or y > van.glass.tint)
   claim any wiper in van.wipers { wiper.sweep(van.glass).has(x, y) }
+  claim not covers(van.mirror, x, y)
 
+  prove requirements.passes(plan.scene, at)
   prove requirements.is_required(plan.scene, right, down)
-  prove requirements.is_wiped(plan.scene, x, y)
+  point_is_clear(plan.scene, at, right, down)
   if plan.scene.sweeps.find_where(sweep => sweep.has(x, y)) is some(i) {
     prove van.wipers[i].sweep(van.glass) == plan.scene.sweeps[i]
   }
+}
+
+proof fn point_is_clear(scene: Scene, at: Point, right: Int, down: Int) {
+  spec x = at.x + scene.kit.camera.lens_right + right
+  spec y = at.y + scene.kit.camera.lens_down + down
+
+  require requirements.passes(scene, at) and requirements.is_required(scene, right, down)
+
+  claim requirements.is_wiped(scene, x, y) by { unfold requirements.view_is_wiped(scene, at) }
+  claim not scene.van.glass.is_tinted(y) by { unfold requirements.view_is_untinted(scene, at) }
+  claim not requirements.is_under_mirror(scene, x, y) by {
+    unfold requirements.is_clear_of_mirror(scene, at)
+  }
+}
+
+spec fn covers(mirror: Mirror, x: Int, y: Int) -> Bool {
+  mirror.is_fitted
+    and 2 * (x - mirror.across).abs() <= mirror.width
+    and 2 * (y - mirror.down).abs() <= mirror.height
 }

@@ -1,5 +1,8 @@
 // What it means for a position to pass, said point by point. Nothing here ever runs. checks.stet
 // gets the same answers quickly, and is proved to.
+//
+// The body, the lens and the mirror are placed from their measurements, and not by the functions
+// that the checks call. Otherwise one slip would move both the check and its rule.
 import ./cone { footprint_limit }
 import ./geometry { Point }
 import ./scene { Scene }
@@ -20,9 +23,9 @@ pub spec fn is_required(scene: Scene, right: Int, down: Int) -> Bool {
 
 pub spec fn view_is_wiped(scene: Scene, at: Point) -> Bool {
   opaque
-  lens = scene.kit.camera.lens(at)
+  (x, y) = lens_of(scene, at)
   every right: Int, down: Int {
-    if is_required(scene, right, down) { is_wiped(scene, lens.x + right, lens.y + down) }
+    if is_required(scene, right, down) { is_wiped(scene, x + right, y + down) }
   }
 }
 
@@ -32,9 +35,9 @@ pub spec fn is_wiped(scene: Scene, x: Int, y: Int) -> Bool {
 
 pub spec fn view_is_untinted(scene: Scene, at: Point) -> Bool {
   opaque
-  lens = scene.kit.camera.lens(at)
+  (_, y) = lens_of(scene, at)
   every right: Int, down: Int {
-    if is_required(scene, right, down) { not scene.van.glass.is_tinted(lens.y + down) }
+    if is_required(scene, right, down) { not scene.van.glass.is_tinted(y + down) }
   }
 }
 
@@ -60,11 +63,31 @@ pub spec fn body_is_on_glass(scene: Scene, at: Point) -> Bool {
 // The mirror is more than 10 mm from the body, and out of the required view.
 pub spec fn is_clear_of_mirror(scene: Scene, at: Point) -> Bool {
   opaque
-  mirror = scene.van.mirror.area() else return true
-  lens = scene.kit.camera.lens(at)
-  not scene.kit.camera.body(at).grown(10).touches(mirror) and every right: Int, down: Int {
-    if is_required(scene, right, down) { not mirror.has(lens.x + right, lens.y + down) }
+  body_avoids_mirror(scene, at) and view_avoids_mirror(scene, at)
+}
+
+pub spec fn body_avoids_mirror(scene: Scene, at: Point) -> Bool {
+  every x: Int, y: Int {
+    if is_near_body(scene, at, 10, x, y) { not is_under_mirror(scene, x, y) }
   }
+}
+
+pub spec fn view_avoids_mirror(scene: Scene, at: Point) -> Bool {
+  (x, y) = lens_of(scene, at)
+  every right: Int, down: Int {
+    if is_required(scene, right, down) { not is_under_mirror(scene, x + right, y + down) }
+  }
+}
+
+pub spec fn is_under_mirror(scene: Scene, x: Int, y: Int) -> Bool {
+  mirror = scene.van.mirror
+  mirror.is_fitted
+    and (x - mirror.across).abs() <= (mirror.width + 1) / 2
+    and (y - mirror.down).abs() <= (mirror.height + 1) / 2
+}
+
+spec fn lens_of(scene: Scene, at: Point) -> (Int, Int) {
+  (at.x + scene.kit.camera.lens_right, at.y + scene.kit.camera.lens_down)
 }
 
 // Whether a point of the glass is under the camera's body, or within `margin` of it.
