@@ -4,7 +4,7 @@
 // are `right`, `down` along the glass, and `inward` at right angles to it, into the cab.
 import json { Json }
 import ./extremes { greatest_product }
-import ./geometry { Angle, Rect, ratio_scale, tangent }
+import ./geometry { Angle, Point, Rect, ratio_scale, tangent }
 import ./glass
 
 pub type SideAngle = Int where 3 <= it <= 75, "Enter 3 to 75 degrees."
@@ -57,6 +57,22 @@ pub spec fn Cone.sees(self, right: Int, down: Int, inward: Int) -> Bool {
   @ceiling.at(down, inward) >= 0
     and @floor.at(down, inward) >= 0
     and @walls.at(down, inward) >= right.abs() * squared_scale
+}
+
+// A cone has no gaps, so its middle passes through every row between two that it sees.
+pub proof fn sees_between(cone: Cone, upper: Point, lower: Point, row: Int, inward: Int) {
+  require cone.sees(upper.x, upper.y, inward) and cone.sees(lower.x, lower.y, inward)
+  require upper.y <= row <= lower.y
+  claim cone.sees(0, row, inward)
+
+  is_flat(cone.ceiling, upper.y, row, lower.y, inward)
+  is_flat(cone.floor, upper.y, row, lower.y, inward)
+  is_flat(cone.walls, upper.y, row, lower.y, inward)
+}
+
+proof fn is_flat(face: Face, upper: Int, row: Int, lower: Int, inward: Int) {
+  require upper <= row <= lower
+  claim face.at(row, inward) >= min(face.at(upper, inward), face.at(lower, inward))
 }
 
 // At most how far to each side the cone reaches within a section, or none if it's sure to miss it.

@@ -42,12 +42,12 @@ pub proof fn every_camera_fits(plan: Plan, at: Point, part: Point) {
   prove requirements.is_near_body(plan.scene, at, 20, part.x, part.y)
 }
 
-// No camera has to film through trim, tint, dirt or the mirror.
+// No camera has to film through trim, tint, dirt or the mirror, however far its view reaches.
 pub proof fn no_camera_is_blinded(plan: Plan, at: Point, right: Int, down: Int) {
   spec van = plan.model.van
   spec camera = plan.scene.kit.camera
 
-  require plan.outcome == :template(at) and down.abs() <= footprint_limit
+  require plan.outcome == :template(at)
   require Cone(camera.required_view, van.glass.slope).sees(right, down, -camera.lens_gap)
 
   spec x = at.x + camera.lens_right + right
@@ -57,10 +57,34 @@ pub proof fn no_camera_is_blinded(plan: Plan, at: Point, right: Int, down: Int) 
   claim not covers(van.mirror, x, y)
 
   prove requirements.passes(plan.scene, at)
+  whole_view_is_followed(plan.scene, at, Point { x: right, y: down })
   prove requirements.is_required(plan.scene, right, down)
   point_is_clear(plan.scene, at, right, down)
   if plan.scene.sweeps.find_where(sweep => sweep.has(x, y)) is some(i) {
     prove van.wipers[i].sweep(van.glass) == plan.scene.sweeps[i]
+  }
+}
+
+// The checks follow a view only as far as `footprint_limit`. One that went farther would pass
+// through the last row that's followed, which is off the glass.
+proof fn whole_view_is_followed(scene: Scene, at: Point, far: Point) {
+  spec inward = -scene.kit.camera.lens_gap
+
+  require requirements.passes(scene, at) and scene.lens_cone.sees(far.x, far.y, inward)
+
+  claim far.y.abs() <= footprint_limit
+
+  strip = scene.view.strips[0]
+  near = Point { x: strip.left, y: strip.top }
+  prove strip.has(near.x, near.y) and requirements.is_required(scene, near.x, near.y)
+  prove requirements.is_near_body(scene, at, 20, at.x, at.y)
+  prove scene.van.glass.has(at.x, at.y)
+  if far.y > footprint_limit {
+    cone.sees_between(scene.lens_cone, near, far, footprint_limit, inward)
+    point_is_clear(scene, at, 0, footprint_limit)
+  } else if far.y < -footprint_limit {
+    cone.sees_between(scene.lens_cone, far, near, -footprint_limit, inward)
+    point_is_clear(scene, at, 0, -footprint_limit)
   }
 }
 
