@@ -1,6 +1,8 @@
 // Compares the verdicts with the ray tracer's.
-import ./checks
+import random { Rng }
+import ./checks { Rule }
 import ./kit { Camera, Kit }
+import ./random_vans { random_kit, random_point, random_van }
 import ./samples { sample_fleet }
 import ./tracer { clearance }
 import ./van { Van }
@@ -24,5 +26,78 @@ test "traced rays put the edge of each rule within 3 mm of where the checks do" 
         )
       }
     }
+  }
+}
+
+// How far apart the two may be. The checks count whole millimeters, which can cut the tip off a
+// wide view's corner. They also round angles, which moves a ray most when it grazes the glass.
+fn rounding(van: Van, kit: Kit, rule: Rule) -> F64 {
+  (camera, origin) = (kit.camera, Point { x: 0, y: 0 })
+  rows = tracer.view_rows(van.glass, camera, origin)
+  length = rows[rows.size - 1].y - F64(camera.lens_down)
+  along = 1.0 + 0.00012 * length * length / F64(camera.lens_gap)
+  match rule {
+    :on_glass | :tint => 1.1
+    :mirror | :wiped => 0.6 + along * (1.0 + F64(camera.required_view.side).to_radians().tan())
+    :driver(_) => 2.0
+  }
+}
+
+// Returns whether the tracer says that the rule is kept.
+fn compare(scene: Scene, at: Point, rule: Rule, allowed: F64) -> Bool {
+  traced = clearance(scene.van, scene.kit, at, rule)
+  if traced.abs() > allowed { expect checks.keeps(scene, at, rule) == (traced > 0.0) }
+  traced > 0.0
+}
+
+// Compares the verdicts at scattered positions. Between each that keeps the rule and each that
+// breaks it, it then closes in on the edge. Returns how many edges it checked to within 5 mm.
+fn compare_edges(scene: Scene, rule: Rule, edit rng: Rng) -> Int {
+  allowed = rounding(scene.van, scene.kit, rule)
+  var kept = List<Point>(), broken = List<Point>()
+  for _ in 0..40 {
+    at = random_point(edit rng, scene.van.glass)
+    if compare(scene, at, rule, allowed) { kept.push(at) } else { broken.push(at) }
+  }
+
+  edges = min(6, min(kept.size, broken.size))
+  for i in 0..edges {
+    var inside = kept[i], outside = broken[i]
+    for _ in 0..12 {
+      middle = Point { x: (inside.x + outside.x) / 2, y: (inside.y + outside.y) / 2 }
+      if compare(scene, middle, rule, allowed) { inside = middle } else { outside = middle }
+    }
+  }
+
+  if allowed <= 5.0 { edges } else { 0 }
+}
+
+test "traced rays agree with the checks at the edge of each rule, in vans of every shape" {
+  set_time_limit(120s)
+  var rng = random.new(1), edges = Map<Rule, Int>()
+  for _ in 0..300 {
+    van = random_van(edit rng)
+    scene = Scene(van, random_kit(edit rng))
+    for rule in checks.rules(scene) {
+      edges.get_or_insert(rule, 0) += compare_edges(scene, rule, edit rng)
+    }
+  }
+
+  // With no edges to close in on, the two could agree by failing everything.
+  expect edges.size == 7 and edges.all((_, count) => count >= 200)
+}
+
+test "traced rays agree with the checks at the limits of the measurements" (
+  van: Van,
+  kit: Kit,
+  seed: u32,
+) {
+  set_time_limit(120s)
+  var rng = random.new(seed)
+  scene = Scene(van, kit)
+
+  // A generated van may have thousands of drivers, who are all checked in the same way.
+  for i, rule in checks.rules(scene) {
+    if i < 7 { _ = compare_edges(scene, rule, edit rng) }
   }
 }
