@@ -22,6 +22,7 @@ pub type Survey {
     if is_workable(@scene, at) { @workable.has(at) }
   }
   claim is_right(@suggestion, @scene)
+  claim if @suggestion is :template(at) { is_suggested(@scene, at) }
 
 pub spec fn is_workable(scene: Scene, at: Point) -> Bool { is_on_grid(at) and passes(scene, at) }
 
@@ -37,6 +38,34 @@ pub spec fn is_right(outcome: Outcome, scene: Scene) -> Bool {
         if is_candidate(scene, at) { rule_out(given, scene, at) }
       })
   }
+}
+
+// The suggestion is the position nearest the top middle that leaves 10 mm of room for error, or
+// failing that 5 mm, or none.
+pub spec fn is_suggested(scene: Scene, at: Point) -> Bool {
+  opaque
+  is_nearest(scene, at, 10)
+    or (none_leaves(scene, 10) and is_nearest(scene, at, 5))
+    or (none_leaves(scene, 10) and none_leaves(scene, 5) and is_nearest(scene, at, 0))
+}
+
+spec fn is_nearest(scene: Scene, at: Point, room: Int) -> Bool {
+  leaves(scene, at, room) and every other: Point {
+    if leaves(scene, other, room) { squared_distance(at) <= squared_distance(other) }
+  }
+}
+
+spec fn none_leaves(scene: Scene, room: Int) -> Bool {
+  every at: Point { not leaves(scene, at, room) }
+}
+
+spec fn leaves(scene: Scene, at: Point, room: Int) -> Bool {
+  is_workable(scene, at) and (room == 0 or passes_around(scene, at, room))
+}
+
+spec fn squared_distance(at: Point) -> Int {
+  opaque
+  at.x * at.x + at.y * at.y
 }
 
 pub fn Survey.new(take scene: Scene) -> Survey {
@@ -69,7 +98,12 @@ pub fn Outcome.position(self) -> Point? {
 pub fn leeway(scene: Scene, at: Point) -> Int {
   claim result == 0 or passes_around(scene, at, result)
 
+  // It isn't understated either, up to the 10 mm that's looked for.
+  claim 0 <= result <= 10 and (result == 10 or not passes_around(scene, at, result + 1))
+
   for distance in reverse 1..=ample_leeway {
+    invariant distance == 10 or not passes_around(scene, at, distance + 1)
+
     if has_leeway(scene, at, distance) { return distance }
   }
 
@@ -85,7 +119,7 @@ pub spec fn passes_around(scene: Scene, at: Point, distance: Int) -> Bool {
 }
 
 fn has_leeway(scene: Scene, at: Point, distance: Size) -> Bool {
-  claim if result { passes_around(scene, at, distance) }
+  claim result == passes_around(scene, at, distance)
 
   for y in at.y - distance..=at.y + distance {
     invariant every near: Point {
@@ -106,18 +140,39 @@ fn has_leeway(scene: Scene, at: Point, distance: Size) -> Bool {
 
 // The position nearest the top middle, among those that are well inside the workable area.
 fn best_of(scene: Scene, workable: [Point]) -> Point? {
-  claim if result is some(at) { workable.has(at) } else { workable.is_empty() }
-
-  ranked = workable.sorted_by(distance_from_ideal)
-  for distance in [ample_leeway, grid.step] {
-    if ranked.first_where(at => has_room(scene, at, distance)) is some(at) { return at }
+  proved require every at in workable { is_workable(scene, at) }
+  proved require every at: Point {
+    if is_workable(scene, at) { workable.has(at) }
   }
 
-  ranked.first()
+  claim if result is some(at) { workable.has(at) } else { workable.is_empty() }
+  claim if result is some(at) { is_suggested(scene, at) }
+
+  ranked = workable.sorted_by(distance_from_ideal)
+  first_with_room(scene, ranked, ample_leeway)
+    else first_with_room(scene, ranked, grid.step)
+    else first_with_room(scene, ranked, 0)
+}
+
+fn first_with_room(scene: Scene, ranked: [Point], room: Size) -> Point? {
+  proved require every at in ranked { is_workable(scene, at) }
+  proved require every at: Point {
+    if is_workable(scene, at) { ranked.has(at) }
+  }
+
+  proved require every j in 0..ranked.size {
+    every i in 0..j { squared_distance(ranked[i]) <= squared_distance(ranked[j]) }
+  }
+
+  claim if result is some(at) { is_nearest(scene, at, room) } else { none_leaves(scene, room) }
+
+  ranked.first_where(at => room == 0 or has_room(scene, at, room))
 }
 
 // The corners turn down most positions, at a hundredth of the cost of the whole square.
 fn has_room(scene: Scene, at: Point, distance: Size) -> Bool {
+  claim result == passes_around(scene, at, distance)
+
   ends = [-distance, distance]
   ends.all(x => ends.all(y => checks.passes(scene, Point { x: at.x + x, y: at.y + y })))
     and has_leeway(scene, at, distance)

@@ -18,6 +18,17 @@ test "the suggestion is beside the mirror and under the band, with room for erro
   expect leeway(survey.scene, Point { x: 0, y: 245 }) == 4
 }
 
+test "the suggestion settles for 5 mm of room only when no position has 10" {
+  // The tall driver allows 293 at most. These bands call for 270, 271, 280 and 281 at least.
+  suggested = [262, 263, 272, 273].map(tint => {
+    survey = with_tint(tint)
+    at = survey.outcome(none).position() else panic("there's no template")
+    (at.x, at.y, leeway(survey.scene, at))
+  })
+
+  expect suggested == [(0, 280, 10), (0, 280, 9), (0, 285, 5), (0, 285, 4)]
+}
+
 test "a choice is used only if it passes and is on the grid" {
   survey = Survey(Scene(upright_van, plain_kit))
   expect survey.outcome(Point { x: 300, y: 250 }) == :template(Point { x: 300, y: 250 })
