@@ -8,11 +8,21 @@ import ./scene { Scene }
 
 pub const step = 5
 
-pub fn is_on_grid(at: Point) -> Bool { at.x % step == 0 and at.y % step == 0 }
+pub fn is_on_grid(at: Point) -> Bool {
+  // Other claims call this, so a coarser grid would have them say less.
+  claim result == (at.x % 5 == 0 and at.y % 5 == 0)
+
+  at.x % step == 0 and at.y % step == 0
+}
 
 // The nearest position that's within the glass's overall width and height.
 pub fn snap(at: Point, glass: Glass) -> Point {
   claim is_on_grid(result)
+
+  // The page snaps a template's position before judging it, so that mustn't move it.
+  claim if is_on_grid(at) and 2 * at.x.abs() <= glass.widest() and 0 <= at.y <= glass.height {
+    result == at
+  }
 
   columns = glass.widest() / 2 / step
   Point {

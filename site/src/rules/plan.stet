@@ -3,15 +3,17 @@ import ./cable { Cable }
 import ./fleet { Fleet, Model }
 import ./kit { Kit }
 import ./scene { Scene }
-import ./survey { Outcome, Survey, is_right }
+import ./survey { Outcome, Survey, is_right, respects }
 
-// A sheet is printed only from a Plan, and no Plan has a template that fails.
+// A sheet is printed only from a Plan. No Plan has a template that fails, or one that's anywhere
+// but where the manager left it, if that passes.
 pub type Plan {
   pub readonly model: Model,
   pub readonly scene: Scene,
   pub readonly outcome: Outcome,
 }
   claim @scene.van == @model.van and is_right(@outcome, @scene)
+  claim respects(@outcome, @model.choice, @scene)
 
 pub fn Plan.new(model: Model, survey: Survey) -> Plan {
   require survey.scene.van == model.van
@@ -24,13 +26,13 @@ pub fn Plan.new(model: Model, survey: Survey) -> Plan {
 pub fn for_fleet(fleet: Fleet, known: [Plan]) -> List<Plan> {
   // Each model gets exactly one plan, which is for its own measurements and the fleet's camera.
   claim result.size == fleet.models.size
-  claim every i, plan in result { plan.is_for(fleet.models[i], fleet.kit) }
+  claim every i, plan in result { plan.model == fleet.models[i] and plan.scene.kit == fleet.kit }
 
   fleet.models.map(model => for_model(model, fleet.kit, known))
 }
 
 fn for_model(model: Model, kit: Kit, known: [Plan]) -> Plan {
-  claim result.is_for(model, kit)
+  claim result.model == model and result.scene.kit == kit
 
   known.first_where(plan => plan.is_for(model, kit)) else Plan(model, Survey(Scene(model.van, kit)))
 }

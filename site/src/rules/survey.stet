@@ -82,15 +82,21 @@ pub fn Survey.new(take scene: Scene) -> Survey {
 }
 
 // The manager's choice is used for as long as it passes, and otherwise the suggestion is.
+pub spec fn respects(outcome: Outcome, choice: Point?, scene: Scene) -> Bool {
+  if choice is some(at) and is_workable(scene, at) { return outcome == :template(at) }
+  if outcome is :template(at) { is_suggested(scene, at) } else { true }
+}
+
 pub fn Survey.outcome(self, choice: Point?) -> Outcome {
-  claim is_right(result, @scene)
-  claim if choice is some(at) and is_workable(@scene, at) { result == :template(at) }
+  claim is_right(result, @scene) and respects(result, choice, @scene)
 
   if choice is some(at) and is_on_grid(at) and checks.passes(@scene, at) { return :template(at) }
   @suggestion
 }
 
 pub fn Outcome.position(self) -> Point? {
+  claim if result is some(at) { self == :template(at) } else { self is :none_works(_) }
+
   if self is :template(at) { at } else { none }
 }
 

@@ -1,5 +1,5 @@
 import test_tabs { BrowserTab, css, role }
-import ../helpers { enter, open_fleet, open_section, text }
+import ../helpers { drawing, enter, open_fleet, open_section, text }
 
 with test_tabs
 
@@ -17,6 +17,18 @@ test "each model has one position or its reasons, and one sheet" {
   expect text(tab, ".sheet h2") == "Upright | Dark" and tab.count(css(".cutout")) == 1
   tab.click("Every model")
   expect text(tab, ".sheet h2") == "Upright"
+}
+
+test "the list and every sheet have the manager's position, as soon as she moves it" {
+  tab = open_fleet()
+  go_to(tab, "Fleet")
+  tab.click("Open Upright")
+  tab.press_in(drawing, "shift+down")
+  tab.press_in(drawing, "right")
+  go_to(tab, "Fleet")
+  expect text(tab, ".summary").starts_with("220 mm down, 170 mm left of center | ")
+  tab.click("All sheets")
+  expect text(tab, ".figures dd") == "220 mm | 170 mm left of center | ±9 mm | 2.9 m"
 }
 
 test "the list follows a change to a model, and a change to the kit" {
