@@ -21,10 +21,30 @@ pub data Leg { kind: LegKind, length: Size }
 // `route` has the bends, from the camera to the corner where the cable leaves the glass.
 pub data Cable { route: List<Point>, legs: List<Leg>, length: Int }
 
+// The route goes from the camera to the bottom corner on the power's side. Each stretch of it has a
+// leg that's long enough, and after those come the run to the power and the slack.
+pub spec fn Cable.reaches(self, van: Van, slack: Int, at: Point) -> Bool {
+  (last, half) = (@route.size - 1, van.glass.bottom_width / 2)
+  last >= 1
+    and @route[0] == at
+    and @route[last].x == (if van.power.side == :left { -half } else { half })
+    and @route[last].y == van.glass.height
+    and @legs.size == last + 2
+    and (every i in 0..last { spans(@legs[i].length, @route[i], @route[i + 1]) })
+    and @legs[last].length == van.power.run
+    and @legs[last + 1].length == slack
+}
+
+spec fn spans(length: Int, from: Point, to: Point) -> Bool {
+  opaque
+  length * length >= (to.x - from.x) * (to.x - from.x) + (to.y - from.y) * (to.y - from.y)
+}
+
 pub fn Cable.new(van: Van, slack: Slack, at: Point) -> Cable {
   // The cable is never shorter than its legs, and is rounded up no further than it has to be.
   spec needed = result.legs.sum(leg => leg.length)
-  claim needed <= result.length < needed + cut_step
+  claim needed <= result.length < needed + 100 and result.length % 100 == 0
+  claim result.reaches(van, slack, at)
 
   var route: List<Point> = [at], legs = List<Leg>(), from = at
   for (kind, to) in bends(van, at) {
@@ -59,7 +79,7 @@ fn bends(van: Van, at: Point) -> List<(LegKind, Point)> {
 
 // The distance is rounded up, so that a leg always reaches.
 fn distance(from: Point, to: Point) -> Size {
-  claim result * result >= (to.x - from.x) * (to.x - from.x) + (to.y - from.y) * (to.y - from.y)
+  claim spans(result, from, to)
 
   square = (to.x - from.x) * (to.x - from.x) + (to.y - from.y) * (to.y - from.y)
   var length: Size = F64(square).sqrt().to_int() else panic("a square isn't negative")

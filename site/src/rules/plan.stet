@@ -26,7 +26,9 @@ pub fn Plan.new(model: Model, survey: Survey) -> Plan {
 pub fn for_fleet(fleet: Fleet, known: [Plan]) -> List<Plan> {
   // Each model gets exactly one plan, which is for its own measurements and the fleet's camera.
   claim result.size == fleet.models.size
-  claim every i, plan in result { plan.model == fleet.models[i] and plan.scene.kit == fleet.kit }
+  claim every i, plan in result {
+    plan.model == fleet.models[i] and plan.scene.kit == fleet.kit
+  }
 
   fleet.models.map(model => for_model(model, fleet.kit, known))
 }
@@ -40,5 +42,12 @@ fn for_model(model: Model, kit: Kit, known: [Plan]) -> Plan {
 fn Plan.is_for(self, model: Model, kit: Kit) -> Bool { @model == model and @scene.kit == kit }
 
 pub fn Plan.cable(self) -> Cable? {
+  // Every template has a cable, which starts at its position.
+  claim if @outcome is :template(at) {
+    result is some(cable) and cable.reaches(@model.van, @scene.kit.cable_slack, at)
+  } else {
+    result is none
+  }
+
   Cable(@scene.van, @scene.kit.cable_slack, try @outcome.position())
 }

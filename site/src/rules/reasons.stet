@@ -55,9 +55,8 @@ fn sift(scene: Scene, positions: [Point], rule: Rule) -> (List<Point>, List<Poin
 // The best position that would pass if it weren't for this one reason.
 pub fn Reason.near_miss(self, scene: Scene) -> Point? {
   claim if result is some(at) {
-    @positions.has(at) and every rule in checks.rules(scene) {
-      rule == @rule or is_met(scene, at, rule)
-    }
+    @positions.has(at)
+      and every rule in checks.rules(scene) { rule == @rule or is_met(scene, at, rule) }
   }
 
   others = checks.rules(scene).filter(rule => rule != @rule)
