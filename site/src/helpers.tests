@@ -3,7 +3,9 @@ import json
 import test_tabs { BrowserTab, css, open_tab }
 import ./rules/fixtures { plain_kit, upright_van }
 import ./rules/fleet { Fleet, Model }
+import ./rules/geometry { Point }
 import ./rules/glass { Glass }
+import ./rules/kit { Kit }
 import ./rules/van { Van }
 
 // This band covers all of the glass.
@@ -19,10 +21,14 @@ pub fn test_fleet() -> Fleet {
   }
 }
 
-pub fn open_fleet() -> BrowserTab {
+pub fn open_fleet(fleet: Fleet = test_fleet()) -> BrowserTab {
   tab = open_tab("/")
-  tab.store(:local, "fleet", json.encode(test_fleet()))
+  tab.store(:local, "fleet", json.encode(fleet))
   tab
+}
+
+pub fn open_van(van: Van, choice: Point? = none, kit: Kit = plain_kit) -> BrowserTab {
+  open_fleet(fleet: Fleet { kit, models: [Model { id: 1, name: "Van", van, choice }] })
 }
 
 pub fn outline(tab: BrowserTab, selector: Str) -> Text? { tab.attribute(css(selector), "points") }

@@ -1,12 +1,16 @@
-import ./fixtures { upright_van }
+import random
+import ./fixtures { plain_kit, upright_van }
 import ./glass { Glass }
-import ./van { Power }
+import ./random_vans { random_kit, random_point, random_van }
+import ./samples { panel_van, sample_fleet }
+import ./tracer
+import ./van { Driver, Power }
 
 // Each pillar is 1,020 mm long, rounded up from 1,019.8.
 const tapered_van = Van { ..upright_van, glass: Glass { ..upright_van.glass, top_width: 1200 } }
 
 fn lengths(van: Van, x: Int, y: Int) -> (List<Int>, Int) {
-  cable = Cable(van, 300, Point { x, y })
+  cable = Cable(Scene(van, plain_kit), Point { x, y })
   (cable.legs.map(leg => Int(leg.length)), cable.length)
 }
 
@@ -22,8 +26,72 @@ test "the cable goes to the side that has the power" {
 
 test "a low camera's cable follows the dash, so it doesn't cross the driver's view" {
   expect lengths(tapered_van, 200, 920) == ([80, 1000, 700, 300], 2100)
+  expect not Cable(Scene(tapered_van, plain_kit), Point { x: 200, y: 920 }).is_in_view
 }
 
 test "a camera beyond the top edge's end is wired to the corner" {
   expect lengths(tapered_van, -630, 400) == ([402, 0, 1020, 700, 300], 2500)
+}
+
+test "a cable goes the long way round if the short way is through a driver's view" {
+  // The tall driver's view widens down the glass, and takes in x = 560 from about y = 630.
+  cable = Cable(Scene(panel_van, sample_fleet().kit), Point { x: 560, y: 520 })
+  expect cable.route[1] == Point { x: 560, y: 0 } and not cable.is_in_view
+
+  // This camera is in the top half, but under a view that runs from y = 29.5 to 207.2.
+  van = Van {
+    ..upright_van,
+    drivers: [Driver { name: "Ada", across: 0, height: 900, setback: 400 }],
+  }
+
+  expect lengths(van, 400, 300) == ([700, 1200, 700, 300], 2900)
+  expect lengths(van, 405, 300) == ([300, 1205, 1000, 700, 300], 3600)
+}
+
+test "a cable with a view above it and one below takes the short way, and says that it's in view" {
+  high = Driver { name: "Ada", across: 0, height: 900, setback: 400 }
+  van = Van { ..upright_van, drivers: [high, Driver { ..high, height: 300 }] }
+  cable = Cable(Scene(van, plain_kit), Point { x: 200, y: 300 })
+  expect cable.route[1] == Point { x: 200, y: 0 } and cable.is_in_view
+}
+
+// By how much a straight stretch of cable is outside the view of every driver who's seated.
+fn traced_gap(scene: Scene, from: Point, to: Point) -> F64 {
+  var gap = 100.0
+  for driver in scene.van.drivers {
+    if not driver.looks_through(scene.van.glass) { continue }
+    for step in 0..=700 {
+      share = F64(step) / 700.0
+      (x, y) = (F64(from.x) + F64(to.x - from.x) * share, F64(from.y) + F64(to.y - from.y) * share)
+      part = tracer.in_cab(scene.van.glass, x, y, 0.0)
+      gap = min(gap, tracer.outside_view(part, driver, scene.kit))
+    }
+  }
+
+  gap
+}
+
+test "traced rays agree on whether a cable is in view, and the rest of it is on the trim" {
+  var rng = random.new(2), in_view = 0, clear = 0
+  for _ in 0..400 {
+    van = random_van(edit rng)
+    (scene, at) = (Scene(van, random_kit(edit rng)), random_point(edit rng, van.glass))
+    cable = Cable(scene, at)
+    gap = traced_gap(scene, at, cable.route[1])
+    if not cable.is_in_view {
+      expect gap > -2.0
+      clear += 1
+    } else if cable.route[1].x == at.x {
+      expect gap < 2.0
+      in_view += 1
+    }
+
+    for i in 2..cable.route.size {
+      (from, to) = (cable.route[i - 1], cable.route[i])
+      (x, y) = (F64(from.x + to.x) / 2.0, F64(from.y + to.y) / 2.0)
+      expect tracer.glass_room(van.glass, x, y).abs() <= 0.5
+    }
+  }
+
+  expect in_view >= 20 and clear >= 20
 }

@@ -1,5 +1,6 @@
 // What must never happen to the people who rely on a template. These claims start from the
 // measurements as they were entered, so they'd fail if a driver or a wiper got lost on the way.
+import ./cable
 import ./cone { Cone, footprint_limit }
 import ./geometry { Point }
 import ./plan { Plan }
@@ -26,6 +27,24 @@ pub proof fn no_driver_is_blocked(plan: Plan, at: Point, i: Size, part: Point, d
   prove plan.scene.eyes[i] is not none
   prove plan.scene.eyes[i] == some(eye)
   prove requirements.is_near_body(plan.scene, at, 0, part.x, part.y)
+}
+
+// No cable crosses a listed driver's protected view on its way to the trim, without a warning.
+pub proof fn no_cable_hangs_unannounced(plan: Plan, at: Point, i: Size, part: Point) {
+  spec van = plan.model.van
+
+  require plan.outcome == :template(at) and i < van.drivers.size
+
+  spec eye = van.drivers[i].eye(van.glass)
+  claim if plan.cable() returns some(wire)
+      and not wire.is_in_view
+      and cable.is_between(part.x, part.y, at, wire.route[1]) {
+    not Cone(plan.scene.kit.driver_view, van.glass.slope)
+      .sees(part.x - eye.over.x, part.y - eye.over.y, -eye.inward)
+  }
+
+  prove requirements.spares_driver(plan.scene, at, i)
+  prove plan.scene.eyes[i] == some(eye)
 }
 
 // No camera is stuck on the mirror, or over the edge of the glass.

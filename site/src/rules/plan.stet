@@ -49,5 +49,5 @@ pub fn Plan.cable(self) -> Cable? {
     result is none
   }
 
-  Cable(@scene.van, @scene.kit.cable_slack, try @outcome.position())
+  Cable(@scene, try @outcome.position())
 }

@@ -47,6 +47,7 @@ view Template(plan: Plan, at: Point) {
     <Overview model_id={plan.model.id} scene={plan.scene} at={at} route={cable.route}/>
     <Legs cable={cable} side={plan.scene.van.power.side}/>
   </div>
+  <CableWarning cable={cable}/>
   <ol class="steps">
     <li>
       "From inside, measure {at.y} mm down the glass's centerline{if at.x == 0 { "" } else { ", then {wording.across(at.x)}" }}. Mark the spot."
@@ -59,6 +60,14 @@ view Template(plan: Plan, at: Point) {
     </li>
   </ol>
   <div class="cutout"><Cutout camera={plan.scene.kit.camera}/></div>
+}
+
+pub view CableWarning(cable: Cable) {
+  if cable.is_in_view {
+    <p class="alert warning">
+      "From here, the cable may cross a driver's protected view, whether it goes up or down."
+    </p>
+  }
 }
 
 view Legs(cable: Cable, side: Side) {

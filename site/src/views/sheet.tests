@@ -1,5 +1,7 @@
 import test_tabs { css, role }
-import ../helpers { drawing, enter, open_fleet, open_section, outline, text }
+import ../helpers { drawing, enter, open_fleet, open_section, open_van, outline, text }
+import ../rules/fixtures { upright_van }
+import ../rules/van { Driver, Van }
 
 with test_tabs
 
@@ -17,6 +19,22 @@ test "a template has the position, the room for error and the cable" {
   expect outline(tab, ".overview .cable") == "-175,165 -175,0 -800,0 -800,1000"
   expect outline(tab, ".overview .body") == "-225,135 -125,135 -125,195 -225,195"
   expect text(tab, ".sheet footer").ends_with("100 × 60 × 40 mm. Checked for: Short, Tall.")
+}
+
+test "a cable that can't stay out of view is pointed out, on the page and on the sheet" {
+  // The two views run from y = 29.5 to 207.2 and from 629.5 to 807.2, and 400 mm to each side.
+  high = Driver { name: "Ada", across: 0, height: 900, setback: 400 }
+  van = Van { ..upright_van, drivers: [high, Driver { ..high, height: 300 }] }
+  tab = open_van(van, choice: Point { x: 400, y: 300 })
+  expect text(tab, ".alert").contains("the cable may cross a driver's protected view")
+  tab.click("Open the template")
+  expect text(tab, ".sheet .alert").contains("the cable may cross a driver's protected view")
+
+  tab.click(role(:tab, "Placement"))
+  tab.press_in(drawing, "right")
+  expect text(tab, ".alert") == ""
+  tab.click("Open the template")
+  expect text(tab, ".alert") == ""
 }
 
 test "a position that fails is never printed" {

@@ -6,6 +6,7 @@ import ../state/garage
 import ../state/placement
 import ../state/screens
 import ../wording
+import ./sheet { CableWarning }
 
 pub view Verdict() {
   <section class="verdict" class.failing={not placement.passes}>
@@ -38,6 +39,7 @@ pub view TemplateStatus() {
       <p>"Needs {wording.meters(cable.length)} of cable"</p>
     </div>
     <button class="primary" on.click={screens.show(:template)}>"Open the template"</button>
+    <CableWarning cable={cable}/>
     if placement.is_choice_overruled {
       <p class="alert warning">
         "Your position no longer passes, so the template uses the suggested one."
