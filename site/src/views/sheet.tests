@@ -1,7 +1,8 @@
-import test_tabs { css, role }
+import test_tabs { BrowserTab, css, role }
 import ../helpers { drawing, enter, open_fleet, open_section, open_van, outline, text }
-import ../rules/fixtures { upright_van }
-import ../rules/van { Driver, Van }
+import ../rules/fixtures { plain_kit, upright_van }
+import ../rules/kit { Camera, Kit }
+import ../rules/van { Driver, Mirror, Power, Van }
 
 with test_tabs
 
@@ -19,6 +20,34 @@ test "a template has the position, the room for error and the cable" {
   expect outline(tab, ".overview .cable") == "-175,165 -175,0 -800,0 -800,1000"
   expect outline(tab, ".overview .body") == "-225,135 -125,135 -125,195 -225,195"
   expect text(tab, ".sheet footer").ends_with("100 × 60 × 40 mm. Checked for: Short, Tall.")
+}
+
+test "a low camera on the right has its own wording, and its cable follows the dash" {
+  // At 950 mm down, the body is just 20 mm from the edge, so there's no room for error.
+  van = Van {
+    ..upright_van,
+    mirror: Mirror { across: 300, down: 200, width: 200, height: 40 },
+    power: Power { side: :right, run: 700 },
+  }
+
+  tab = open_van(van, choice: Point { x: 400, y: 950 })
+  tab.click("Open the template")
+  expect text(tab, ".figures dd") == "950 mm | 400 mm right of center | none | 1.5 m"
+  expect tab.texts(css(".legs dt")) == [
+    "Down to the dash",
+    "Along the dash, to the right",
+    "On to the power",
+    "Slack",
+    "Total, rounded up",
+  ]
+  expect text(tab, ".legs dd") == "50 mm | 400 mm | 700 mm | 300 mm | 1,500 mm"
+  expect tab.has_text(css(".steps"), "950 mm down the glass's centerline, then 400 mm right of")
+  expect outline(tab, ".overview .cable") == "400,950 400,1000 800,1000"
+  expect outline(tab, ".overview .mirror") == "200,180 400,180 400,220 200,220"
+  expect text(tab, ".overview text") == "950"
+  expect text(tab, ".sheet footer").starts_with(
+    "For glass 1600 mm wide at the top, 1600 mm at the bottom and 1000 mm high, at 90°, with 150 mm"
+  )
 }
 
 test "a cable that can't stay out of view is pointed out, on the page and on the sheet" {
@@ -69,4 +98,44 @@ test "on paper, the cutout is full size and the controls are gone" {
   expect (body.width * 25.4 / 96.0).is_near(125.0, 0.1)
     and (body.height * 25.4 / 96.0).is_near(60.0, 0.1)
   expect tab.attribute(css(".cutout circle"), "cx") == "-30"
+}
+
+// A mark on the cutout, in millimeters on paper. x and y go from the outline's middle to its own.
+data Mark { x: F64, y: F64, width: F64, height: F64 }
+
+fn measure(tab: BrowserTab, target: Str) -> Mark {
+  (body, box) = (tab.bounding_box(css(".cutout rect")), tab.bounding_box(target))
+  millimeters = 25.4 / 96.0
+  Mark {
+    x: (box.x + box.width / 2.0 - body.x - body.width / 2.0) * millimeters,
+    y: (box.y + box.height / 2.0 - body.y - body.height / 2.0) * millimeters,
+    width: box.width * millimeters,
+    height: box.height * millimeters,
+  }
+}
+
+test "on paper, the bar is 100 mm long, and each mark is where it is on the camera" {
+  (width, height, right, down) = each((125, 61, -30, 18), (160, 120, 45, -50), (20, 20, 0, 0))
+  camera = Camera { ..plain_kit.camera, width, height, lens_right: right, lens_down: down }
+  tab = open_van(upright_van, kit: Kit { ..plain_kit, camera })
+  tab.click("Open the template")
+  tab.set_printing(true)
+
+  (body, bar) = (measure(tab, css(".cutout rect")), measure(tab, css(".cutout .scale")))
+  expect body.width.is_near(F64(width), 0.1) and body.height.is_near(F64(height), 0.1)
+  expect bar.width.is_near(100.0, 0.1)
+  expect tab.has_text(css(".cutout"), "This bar must measure 100 mm.")
+
+  (lens, cross) = (measure(tab, css(".cutout circle")), measure(tab, css(".cutout .cross")))
+  expect lens.x.is_near(F64(right), 0.1) and lens.y.is_near(F64(down), 0.1)
+  expect cross.x.is_near(0.0, 0.1) and cross.y.is_near(0.0, 0.1)
+  expect measure(tab, css(".cutout text", text: "TOP")).y < -body.height / 2.0
+  expect measure(tab, css(".cutout .arrow")).y.is_near(2.0 - body.height / 2.0, 0.1)
+
+  // Whatever is outside the drawing's frame is cut off.
+  frame = measure(tab, css(".cutout svg"))
+  for mark in [body, bar] {
+    expect 2.0 * (mark.x - frame.x).abs() + mark.width < frame.width
+    expect 2.0 * (mark.y - frame.y).abs() + mark.height < frame.height
+  }
 }

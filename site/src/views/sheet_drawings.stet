@@ -24,7 +24,7 @@ pub view Overview(model_id: Int, scene: Scene, at: Point, route: [Point]) {
     }
     <polygon class="faint" points={points(shapes.tint_outline(glass))}/>
     <polygon points={outline}/>
-    if scene.van.mirror.area() is some(area) { <polygon points={points(shapes.corners(area))}/> }
+    if scene.van.mirror.area() is some(area) { <polygon class="mirror" points={points(shapes.corners(area))}/> }
     <path class="guide" d="M0,-40V{glass.height + 30}M{at.x},{at.y}H{ruler}M0,0H{ruler}"/>
     <path d="M{ruler - 20},0h40m-20,0V{at.y}m-20,0h40"/>
     <text x={ruler + 25} y={at.y / 2 + 22}>"{at.y}"</text>
@@ -47,7 +47,8 @@ pub view Cutout(camera: Camera) {
     <path class="guide" d="M{-half_width},0H{half_width}M0,{-half_height}V{half_height}"/>
     <circle cx={camera.lens_right} cy={camera.lens_down} r="4"/>
     <text x={camera.lens_right + 9} y={camera.lens_down + 4}>"lens"</text>
-    <path d="M-6,0h12M0,-6v12M-2,{3.5 - half_height}l2,-3l2,3"/>
+    <path class="cross" d="M-6,0h12M0,-6v12"/>
+    <path class="arrow" d="M-2,{3.5 - half_height}l2,-3l2,3"/>
     <text y={-half_height - 2.0}>"TOP"</text>
     <path class="scale" d="M-50,{half_height + 5.0}v4m0,-2h100m0,-2v4"/>
     <text y={half_height + 13.0}>
