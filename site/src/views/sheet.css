@@ -1,7 +1,10 @@
 .sheet { display: grid; grid-template-columns: minmax(0, 1fr); gap: 4mm; background: white; color: #131a22; font-size: 10pt }
+
+/* If a long name stuck out, the browser would shrink the whole page to fit it, cutout and all. */
+.sheet { overflow-wrap: anywhere }
 h2, p, dl, dd, ol { margin: 0 }
 header { display: flex; flex-wrap: wrap; justify-content: space-between; align-items: baseline; gap: 0 4mm; padding-bottom: 2mm; border-bottom: 2px solid }
-h2 { font-size: 20pt; overflow-wrap: anywhere }
+h2 { font-size: 20pt }
 header p { font-weight: 600 }
 dt, footer { color: #4a5561 }
 footer { padding-top: 2mm; border-top: 1px solid #b8c0c8; font-size: 8pt }

@@ -24,7 +24,9 @@ pub view Overview(model_id: Int, scene: Scene, at: Point, route: [Point]) {
     }
     <polygon class="faint" points={points(shapes.tint_outline(glass))}/>
     <polygon points={outline}/>
-    if scene.van.mirror.area() is some(area) { <polygon class="mirror" points={points(shapes.corners(area))}/> }
+    if scene.van.mirror.area() is some(area) {
+      <polygon class="mirror" points={points(shapes.corners(area))}/>
+    }
     <path class="guide" d="M0,-40V{glass.height + 30}M{at.x},{at.y}H{ruler}M0,0H{ruler}"/>
     <path d="M{ruler - 20},0h40m-20,0V{at.y}m-20,0h40"/>
     <text x={ruler + 25} y={at.y / 2 + 22}>"{at.y}"</text>
