@@ -1,5 +1,7 @@
 import test_tabs { css }
-import ../helpers { open_fleet, outline }
+import ../helpers { open_fleet, open_van, outline }
+import ../rules/fixtures { upright_van }
+import ../rules/van { Mirror, Van }
 
 with test_tabs
 
@@ -26,4 +28,11 @@ test "the workable area is shaded, for the model that's open" {
   expect shading.starts_with("M-282.5,157.5h120v5h-120zM162.5,157.5h120v5h-120z")
   tab.type("Van model", "Dark")
   expect tab.attribute(css("path.workable"), "d") == ""
+}
+
+test "a mirror that's off center is drawn on its own side" {
+  mirror = Mirror { across: 300, down: 200, width: 200, height: 40 }
+  tab = open_van(Van { ..upright_van, mirror })
+  drawn = ["x", "y", "width", "height"].map(name => tab.attribute(css("rect.mirror"), name) else "")
+  expect drawn == ["200", "180", "200", "40"]
 }
