@@ -33,6 +33,11 @@ test "a camera beyond the top edge's end is wired to the corner" {
   expect lengths(tapered_van, -630, 400) == ([402, 0, 1020, 700, 300], 2500)
 }
 
+test "beside every driver's view, a cable goes to the nearer edge" {
+  expect lengths(upright_van, 700, 500) == ([500, 1500, 1000, 700, 300], 4000)
+  expect lengths(upright_van, 700, 505) == ([495, 1500, 700, 300], 3000)
+}
+
 test "a cable goes the long way round if the short way is through a driver's view" {
   // The tall driver's view widens down the glass, and takes in x = 560 from about y = 630.
   cable = Cable(Scene(panel_van, sample_fleet().kit), Point { x: 560, y: 520 })

@@ -56,6 +56,15 @@ test "Escape gives up a drag" {
   expect text(tab, "#position") == suggested and tab.is_disabled("Undo")
 }
 
+test "Escape takes the camera back to a failing position that it was picked up from" {
+  tab = open_fleet()
+  tab.press_in(drawing, "shift+up")
+  carry(tab, 300.0, 250.0)
+  tab.press("escape")
+  expect text(tab, "#position") == "120 mm down, 175 mm left of center"
+  expect text(tab, "#template-position") == suggested
+}
+
 test "a second finger is ignored, and a canceled touch saves nothing" {
   tab = open_fleet()
   tab.finger_down(drawing, 300.0, 250.0)
