@@ -72,10 +72,6 @@ fn is_wiped(scene: Scene, lens: Point, part: Rect) -> Bool {
   }
 
   area = part.moved(lens)
-  prove every x: Int, y: Int {
-    if area.has(x, y) { part.has(x - lens.x, y - lens.y) }
-  }
-
   scene.van.glass.holds(area) and clear_together(scene.sweeps, area)
 }
 

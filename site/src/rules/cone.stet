@@ -64,15 +64,6 @@ pub proof fn sees_between(cone: Cone, upper: Point, lower: Point, row: Int, inwa
   require cone.sees(upper.x, upper.y, inward) and cone.sees(lower.x, lower.y, inward)
   require upper.y <= row <= lower.y
   claim cone.sees(0, row, inward)
-
-  is_flat(cone.ceiling, upper.y, row, lower.y, inward)
-  is_flat(cone.floor, upper.y, row, lower.y, inward)
-  is_flat(cone.walls, upper.y, row, lower.y, inward)
-}
-
-proof fn is_flat(face: Face, upper: Int, row: Int, lower: Int, inward: Int) {
-  require upper <= row <= lower
-  claim face.at(row, inward) >= min(face.at(upper, inward), face.at(lower, inward))
 }
 
 // At most how far to each side the cone reaches within a section, or none if it's sure to miss it.
@@ -111,8 +102,6 @@ pub fn Cone.footprint(self, gap: Size) -> List<Rect> {
         any strip in strips { strip.has(x, row) }
       }
     }
-
-    invariant every strip in strips { @sees_all(strip, gap) }
 
     reach = @reach(Rect { left: -gap, right: -gap, top: y, bottom: y }) else continue
     strips.push(Rect { left: -reach, right: reach, top: y, bottom: y })

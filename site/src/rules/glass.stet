@@ -41,6 +41,8 @@ pub fn Glass.holds(self, area: Rect) -> Bool {
   }
 
   farthest = if area.left.abs() > area.right.abs() { area.left } else { area.right }
+
+  // The glass has no notches, so the two corners farthest from the centerline settle it.
   prove area.has(farthest, area.top) and area.has(farthest, area.bottom)
   @reaches(farthest, area.top) and @reaches(farthest, area.bottom)
 }

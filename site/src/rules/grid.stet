@@ -77,7 +77,6 @@ proof fn stays_in_bounds(scene: Scene, at: Point) {
   claim 2 * at.x.abs() <= scene.van.glass.widest() and 0 <= at.y <= scene.van.glass.height
 
   prove requirements.is_near_body(scene, at, 20, at.x, at.y)
-  prove scene.van.glass.has(at.x, at.y)
 }
 
 // A camera does best high up and near the middle, so the best position has the least of this.

@@ -24,7 +24,6 @@ pub proof fn no_driver_is_blocked(plan: Plan, at: Point, i: Size, part: Point, d
     .sees(part.x - eye.over.x, part.y - eye.over.y, depth - eye.inward)
 
   prove requirements.spares_driver(plan.scene, at, i)
-  prove plan.scene.eyes[i] is not none
   prove plan.scene.eyes[i] == some(eye)
   prove requirements.is_near_body(plan.scene, at, 0, part.x, part.y)
 }
@@ -58,7 +57,6 @@ pub proof fn every_camera_fits(plan: Plan, at: Point, part: Point) {
   claim not covers(plan.model.van.mirror, part.x, part.y)
 
   prove requirements.is_near_body(plan.scene, at, 10, part.x, part.y)
-  prove requirements.is_near_body(plan.scene, at, 20, part.x, part.y)
 }
 
 // No camera has to film through trim, tint, dirt or the mirror, however far its view reaches.
@@ -75,13 +73,8 @@ pub proof fn no_camera_is_blinded(plan: Plan, at: Point, right: Int, down: Int) 
   claim any wiper in van.wipers { wiper.sweep(van.glass).has(x, y) }
   claim not covers(van.mirror, x, y)
 
-  prove requirements.passes(plan.scene, at)
   whole_view_is_followed(plan.scene, at, Point { x: right, y: down })
-  prove requirements.is_required(plan.scene, right, down)
   point_is_clear(plan.scene, at, right, down)
-  if plan.scene.sweeps.find_where(sweep => sweep.has(x, y)) is some(i) {
-    prove van.wipers[i].sweep(van.glass) == plan.scene.sweeps[i]
-  }
 }
 
 // The checks follow a view only as far as `footprint_limit`. One that went farther would pass
@@ -113,11 +106,9 @@ proof fn point_is_clear(scene: Scene, at: Point, right: Int, down: Int) {
 
   require requirements.passes(scene, at) and requirements.is_required(scene, right, down)
 
-  claim requirements.is_wiped(scene, x, y) by { unfold requirements.view_is_wiped(scene, at) }
-  claim not scene.van.glass.is_tinted(y) by { unfold requirements.view_is_untinted(scene, at) }
-  claim not requirements.is_under_mirror(scene, x, y) by {
-    unfold requirements.is_clear_of_mirror(scene, at)
-  }
+  claim requirements.is_wiped(scene, x, y)
+  claim not scene.van.glass.is_tinted(y)
+  claim not requirements.is_under_mirror(scene, x, y)
 }
 
 spec fn covers(mirror: Mirror, x: Int, y: Int) -> Bool {

@@ -17,9 +17,7 @@ pub fn Patch.of(take strips: List<Rect>) -> Patch? {
   claim if result is some(patch) { patch.strips == strips } else { strips.is_empty() }
 
   var bounds = try strips.first()
-  for done, strip in strips {
-    invariant every earlier in strips[..done] { encloses(bounds, earlier) }
-
+  for strip in strips {
     bounds = Rect {
       left: min(bounds.left, strip.left),
       right: max(bounds.right, strip.right),

@@ -26,7 +26,6 @@ pub fn find(scene: Scene, take candidates: List<Point>) -> List<Reason> {
   rules = checks.rules(scene)
   var reasons = List<Reason>(), left = copy candidates
   for done, rule in rules {
-    invariant every reason in reasons { reason.is_true(scene) }
     invariant every at in candidates { left.has(at) or rule_out(reasons, scene, at) }
     invariant every at in left, earlier in rules[..done] { is_met(scene, at, earlier) }
 

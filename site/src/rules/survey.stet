@@ -191,6 +191,8 @@ fn explain(scene: Scene, take candidates: List<Point>) -> List<Reason> {
   claim every at in candidates { rule_out(result, scene, at) }
 
   if candidates.is_empty() { panic("the smallest glass has room for the largest camera") }
+
+  // Some position fails, so some reason rules it out.
   prove not passes(scene, candidates[0])
   reasons.find(scene, candidates)
 }

@@ -73,7 +73,12 @@ pub fn clear_together(sweeps: [Sweep], area: Rect) -> Bool {
   }
 
   if sweeps.any(sweep => sweep.clears(area)) { return true }
-  if area.is_point() { return false }
+  if area.is_point() {
+    // This is the dirty point.
+    prove area.has(area.left, area.top) and not is_swept(sweeps, area.left, area.top)
+    return false
+  }
+
   (first, second) = area.halves()
   clear_together(sweeps, first) and clear_together(sweeps, second)
 }
