@@ -74,7 +74,15 @@ pub proof fn no_camera_is_blinded(plan: Plan, at: Point, right: Int, down: Int) 
   claim not covers(van.mirror, x, y)
 
   whole_view_is_followed(plan.scene, at, Point { x: right, y: down })
+
+  // So this is one of the points that were checked.
+  prove requirements.is_required(plan.scene, right, down)
   point_is_clear(plan.scene, at, right, down)
+
+  // The sweep that clears it belongs to one of the van's wipers.
+  if plan.scene.sweeps.find_where(sweep => sweep.has(x, y)) is some(i) {
+    prove van.wipers[i].sweep(van.glass) == plan.scene.sweeps[i]
+  }
 }
 
 // The checks follow a view only as far as `footprint_limit`. One that went farther would pass

@@ -49,5 +49,8 @@ pub fn Plan.cable(self) -> Cable? {
     result is none
   }
 
+  // It's passed on unchanged, so all that `Cable.new` claims is true of it.
+  claim if @outcome is :template(at) { result == some(Cable(@scene, at)) }
+
   Cable(@scene, try @outcome.position())
 }
