@@ -1,5 +1,6 @@
 import test_tabs { BrowserTab, css, open_tab, role }
 import ../helpers { open_fleet, saved_fleet, test_fleet, text }
+import ../rules/geometry { Point }
 
 with test_tabs
 
@@ -26,4 +27,14 @@ test "a file with an impossible measurement changes nothing" {
   expect text(tab, ".toast").contains("That file isn't a fleet")
     and text(tab, ".toast").contains("slope")
   expect saved_fleet(tab) == test_fleet()
+}
+
+test "a file whose position is far off the glass opens, and gets the suggested one" {
+  var far = test_fleet()
+  far.change_model(1, model => model.choice = Point { x: 9_000_000_000_000_000, y: 200 })
+  tab = open_fleet()
+  choose_file(tab, json.encode(far))
+  tab.reload()
+  expect text(tab, "#template-position") == "170 mm down, 175 mm left of center"
+  expect text(tab, ".alert").starts_with("Your position no longer passes")
 }
