@@ -38,3 +38,35 @@ test "a file whose position is far off the glass opens, and gets the suggested o
   expect text(tab, "#template-position") == "170 mm down, 175 mm left of center"
   expect text(tab, ".alert").starts_with("Your position no longer passes")
 }
+
+// The file, with each of its numbers in turn replaced by this one.
+fn with_each_number(file: Str, number: Int) -> List<Text> {
+  digits = ascii_set("-0123456789")
+  var files = List<Text>()
+  for start in 1..file.size {
+    end = file.bytes.skip(start, digits)
+    if file[start - 1] == ':' and end > start { files.push("{file[..start]}{number}{file[end..]}") }
+  }
+
+  files
+}
+
+test "whichever number in a file is huge, the file is refused or every screen still works" {
+  set_time_limit(120s)
+  var fleet = test_fleet()
+  fleet.remove(2)
+  fleet.change_model(1, model => model.choice = Point { x: 300, y: 250 })
+  huge = each(9_000_000_000_000_000, -9_000_000_000_000_000)
+  files = with_each_number(json.encode(fleet), huge)
+  expect files.size >= 38
+  for i, file in files {
+    if json.try_decode<Fleet>(file) is none { continue }
+    tab = open_tab("/", browser: "colleague {i}")
+    choose_file(tab, file)
+    expect tab.is_visible("Templates for 1 of 1 model")
+    tab.click("Open Upright")
+    expect tab.is_visible("This position passes")
+    tab.click("Open the template")
+    expect tab.count(css(".cutout")) == 1
+  }
+}
