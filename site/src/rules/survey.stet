@@ -90,7 +90,8 @@ pub spec fn respects(outcome: Outcome, choice: Point?, scene: Scene) -> Bool {
 pub fn Survey.outcome(self, choice: Point?) -> Outcome {
   claim is_right(result, @scene) and respects(result, choice, @scene)
 
-  if choice is some(at) and is_on_grid(at) and checks.passes(@scene, at) { return :template(at) }
+  // A file's choice may be any two numbers, so it's looked up and never calculated with.
+  if choice is some(at) and @workable.has(at) { return :template(at) }
   @suggestion
 }
 
