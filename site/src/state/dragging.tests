@@ -1,4 +1,4 @@
-import test_tabs { BrowserTab, open_tab }
+import test_tabs { BrowserTab, open_tab, role }
 import ../helpers { drawing, open_fleet, text }
 
 with test_tabs
@@ -73,6 +73,18 @@ test "a second finger is ignored, and a canceled touch saves nothing" {
   expect text(tab, "#position") == "250 mm down, 300 mm right of center"
   tab.cancel_touch()
   expect text(tab, "#position") == suggested and tab.is_disabled("Undo")
+}
+
+test "a finger that's lifted on another screen doesn't keep hold of the camera" {
+  tab = open_fleet()
+  tab.finger_down(drawing, 300.0, 250.0)
+  tab.click("Open the template")
+  tab.finger_up()
+  tab.click(role(:tab, "Placement"))
+  expect text(tab, "#position") == suggested and tab.is_disabled("Undo")
+  tab.finger_down(drawing, -300.0, 250.0, finger: 2)
+  tab.finger_up(finger: 2)
+  expect text(tab, "#template-position") == "250 mm down, 300 mm left of center"
 }
 
 test "the arrow keys move the camera, and the template stops at the last pass" {
