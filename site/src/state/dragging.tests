@@ -87,6 +87,38 @@ test "a finger that's lifted on another screen doesn't keep hold of the camera" 
   expect text(tab, "#template-position") == "250 mm down, 300 mm left of center"
 }
 
+type Interruption = template | fleet | other_model | undo | escape
+
+fn interrupt(tab: BrowserTab, interruption: Interruption) {
+  match interruption {
+    :template => tab.press_in(role(:tab, "Template"), "enter")
+    :fleet => tab.press_in(role(:tab, "Fleet"), "enter")
+    :other_model => tab.type("Van model", "Dark")
+    :undo => tab.press_in(drawing, "ctrl+z")
+    :escape => tab.press_in(drawing, "escape")
+  }
+}
+
+test "whatever interrupts a drag, the camera is free once the pointer has let go" {
+  set_time_limit(120s)
+  tab = open_fleet()
+  tab.press_in(drawing, "down")
+  carry(tab, 300.0, 250.0)
+  interrupt(tab, each(Interruption.all))
+  tab.pointer_up()
+  tab.click(role(:tab, "Placement"))
+  tab.type("Van model", "Upright")
+
+  left_at = text(tab, "#position")
+  tab.point_at(drawing, -300.0, 200.0)
+  expect text(tab, "#position") == left_at
+  tab.press_in(drawing, "down")
+  expect text(tab, "#position") != left_at
+  tab.finger_down(drawing, 200.0, 400.0)
+  tab.finger_up()
+  expect text(tab, "#position") == "400 mm down, 200 mm right of center"
+}
+
 test "the arrow keys move the camera, and the template stops at the last pass" {
   tab = open_fleet()
   tab.press_in(drawing, "shift+left")
