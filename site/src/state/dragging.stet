@@ -3,6 +3,7 @@ import ../rules/geometry { Point }
 import ../rules/grid
 import ./garage
 import ./placement
+import ./screens
 
 // `grip` goes from the pointer to the camera's middle, and `start` is where the camera was.
 data Drag { pointer: Int, model_id: Int, grip: Point, start: Point }
@@ -13,6 +14,13 @@ var drag: Drag? = none
 live held = if @drag is some(drag) and drag.model_id == garage.model.id { some(drag) } else { none }
 
 pub live is_dragging = @held is not none
+
+// Once the drawing has gone, nothing would hear the pointer let go.
+task give_up_on_leaving {
+  restart on screens.current
+
+  cancel()
+}
 
 // A press on the camera picks it up where it is, and a press elsewhere brings it there.
 pub fn begin(pointer: Int, at: Point) {
