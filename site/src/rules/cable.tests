@@ -60,6 +60,14 @@ test "a cable with a view above it and one below takes the short way, and says t
   expect cable.route[1] == Point { x: 200, y: 0 } and cable.is_in_view
 }
 
+test "a cable goes round the camera's own view on its way down, on the power's side" {
+  // The view is from 35 to 73 mm below the camera's middle, and up to 59 mm to each side.
+  cable = Cable(Scene(panel_van, sample_fleet().kit), Point { x: 0, y: 850 })
+  expect cable.route.map(bend => (bend.x, bend.y))
+    == [(0, 850), (-69, 850), (-69, 1000), (-840, 1000)]
+  expect cable.legs.map(leg => Int(leg.length)) == [69, 150, 771, 600, 300]
+}
+
 // By how much a straight stretch of cable is outside the view of every driver who's seated.
 fn traced_gap(scene: Scene, from: Point, to: Point) -> F64 {
   var gap = 100.0
