@@ -2,6 +2,7 @@
 // and bottom edges, unless only the way to the other is out of the drivers' views. It keeps to the
 // trim from there.
 import ./geometry { Point, Rect }
+import ./glass { Glass }
 import ./scene { Scene }
 import ./van { Eye, Van }
 
@@ -20,7 +21,14 @@ pub type LegKind =
 pub data Leg { kind: LegKind, length: Size }
 
 // `route` has the bends, from the camera to the corner where the cable leaves the glass.
-pub data Cable { route: List<Point>, legs: List<Leg>, length: Int, is_in_view: Bool }
+// It may be in a driver's view, or in the camera's own picture.
+pub data Cable {
+  route: List<Point>,
+  legs: List<Leg>,
+  length: Int,
+  is_in_view: Bool,
+  is_in_picture: Bool,
+}
 
 type Edge = top | bottom
 
@@ -41,6 +49,20 @@ pub spec fn Cable.reaches(self, van: Van, slack: Int, at: Point) -> Bool {
 spec fn spans(length: Int, from: Point, to: Point) -> Bool {
   opaque
   length * length >= (to.x - from.x) * (to.x - from.x) + (to.y - from.y) * (to.y - from.y)
+}
+
+// Whether a stretch runs along the top edge or the bottom one, or down a pillar.
+pub spec fn is_on_trim(glass: Glass, from: Point, to: Point) -> Bool {
+  (top, bottom) = (glass.top_width / 2, glass.bottom_width / 2)
+  match (from.y == 0, to.y == 0) {
+    (true, true) => from.x.abs() <= top and to.x.abs() <= top
+    (true, false) => to.y == glass.height
+      and ((from.x == top and to.x == bottom) or (from.x == -top and to.x == -bottom))
+    else => from.y == glass.height
+      and to.y == glass.height
+      and from.x.abs() <= bottom
+      and to.x.abs() <= bottom
+  }
 }
 
 // Whether any driver's protected view takes in glass between two points. For a stretch that slants,
@@ -86,7 +108,7 @@ pub fn Cable.new(scene: Scene, at: Point) -> Cable {
   legs.push(Leg { kind: :to_power, length: van.power.run })
   legs.push(Leg { kind: :slack, length: slack })
   length = legs.sum(leg => leg.length).ceil_div(cut_step) * cut_step
-  Cable { route, legs, length, is_in_view }
+  Cable { route, legs, length, is_in_view, is_in_picture: false }
 }
 
 // Also returns whether the way to that edge is in a driver's view.

@@ -108,3 +108,46 @@ test "traced rays agree on whether a cable is in view, and the rest of it is on 
 
   expect in_view >= 20 and clear >= 20
 }
+
+// How far a cable reaches into the camera's required view, in degrees, once it's out from under the
+// body. It's negative if the cable stays outside.
+fn traced_intrusion(scene: Scene, cable: Cable) -> F64 {
+  (pane, camera, at) = (scene.van.glass, scene.kit.camera, cable.route[0])
+  (lens, field) = (tracer.lens_of(pane, camera, at), camera.required_view)
+  var deepest = -90.0
+  for i in 1..cable.route.size {
+    (from, to) = (cable.route[i - 1], cable.route[i])
+    if from.y == 0 or from.y == pane.height { break }
+    count = max(1, max((to.x - from.x).abs(), (to.y - from.y).abs()))
+    for step in 0..=count {
+      (x, y) = (from.x + (to.x - from.x) * step / count, from.y + (to.y - from.y) * step / count)
+      if 2 * (x - at.x).abs() <= camera.width + 1 and 2 * (y - at.y).abs() <= camera.height + 1 {
+        continue
+      }
+
+      deepest =
+        max(deepest, tracer.degrees_inside(tracer.in_cab(pane, F64(x), F64(y), 0.0), lens, field))
+    }
+  }
+
+  deepest
+}
+
+test "traced rays agree on whether a camera films its own cable" {
+  var rng = random.new(3), filmed = 0, clear = 0
+  for _ in 0..600 {
+    van = random_van(edit rng)
+    (scene, at) = (Scene(van, random_kit(edit rng)), random_point(edit rng, van.glass))
+    cable = Cable(scene, at)
+    intrusion = traced_intrusion(scene, cable)
+    if not cable.is_in_picture {
+      expect intrusion < 0.02
+      clear += 1
+    } else if cable.route[1].x == at.x {
+      expect intrusion > -0.02
+      filmed += 1
+    }
+  }
+
+  expect filmed >= 20 and clear >= 20
+}

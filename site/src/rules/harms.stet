@@ -1,8 +1,9 @@
 // What must never happen to the people who rely on a template. These claims start from the
 // measurements as they were entered, so they'd fail if a driver or a wiper got lost on the way.
-import ./cable
+import ./cable { Cable }
 import ./cone { Cone, footprint_limit }
 import ./geometry { Point }
+import ./glass { Glass }
 import ./plan { Plan }
 import ./requirements
 import ./scene { Scene }
@@ -29,7 +30,7 @@ pub proof fn no_driver_is_blocked(plan: Plan, at: Point, i: Size, part: Point, d
 }
 
 // No cable crosses a listed driver's protected view on its way to the trim, without a warning.
-pub proof fn no_cable_hangs_unannounced(plan: Plan, at: Point, i: Size, part: Point) {
+pub proof fn no_cable_hangs_unannounced(plan: Plan, at: Point, i: Size, stretch: Size, part: Point) {
   spec van = plan.model.van
 
   require plan.outcome == :template(at) and i < van.drivers.size
@@ -37,13 +38,36 @@ pub proof fn no_cable_hangs_unannounced(plan: Plan, at: Point, i: Size, part: Po
   spec eye = van.drivers[i].eye(van.glass)
   claim if plan.cable() returns some(wire)
       and not wire.is_in_view
-      and cable.is_between(part.x, part.y, at, wire.route[1]) {
+      and hangs_at(wire, van.glass, stretch, part) {
     not Cone(plan.scene.kit.driver_view, van.glass.slope)
       .sees(part.x - eye.over.x, part.y - eye.over.y, -eye.inward)
   }
 
   prove requirements.spares_driver(plan.scene, at, i)
   prove plan.scene.eyes[i] == some(eye)
+}
+
+// No camera films its own cable without a warning. The cable begins at the body's edge.
+pub proof fn no_cable_is_filmed_unannounced(plan: Plan, at: Point, stretch: Size, part: Point) {
+  spec (glass, camera) = (plan.model.van.glass, plan.scene.kit.camera)
+  spec (right, down) = (part.x - at.x, part.y - at.y)
+
+  require plan.outcome == :template(at)
+  require 2 * right.abs() > camera.width + 1 or 2 * down.abs() > camera.height + 1
+
+  claim if plan.cable() returns some(wire)
+      and not wire.is_in_picture
+      and hangs_at(wire, glass, stretch, part) {
+    not Cone(camera.required_view, glass.slope)
+      .sees(right - camera.lens_right, down - camera.lens_down, -camera.lens_gap)
+  }
+}
+
+// Whether a stretch of the cable is on open glass, and passes this point.
+spec fn hangs_at(wire: Cable, glass: Glass, stretch: Size, part: Point) -> Bool {
+  stretch + 1 < wire.route.size
+    and not cable.is_on_trim(glass, wire.route[stretch], wire.route[stretch + 1])
+    and cable.is_between(part.x, part.y, wire.route[stretch], wire.route[stretch + 1])
 }
 
 // No camera is stuck on the mirror, or over the edge of the glass.

@@ -1,6 +1,7 @@
 // A second opinion on the verdicts. It traces rays in the cab's own directions, with floats and
 // angles. It takes only measurements from the rules, and mustn't call their functions.
 import ./checks { Rule }
+import ./cone { FieldOfView }
 import ./geometry { Point }
 import ./glass { Glass }
 import ./kit { Camera, Kit }
@@ -154,6 +155,13 @@ pub fn outside_view(part: Place, driver: Driver, kit: Kit) -> F64 {
     beyond(aside, ahead, field.side),
     max(beyond(up, ahead, field.up), beyond(-up, ahead, field.down)),
   )
+}
+
+// By how many degrees something is inside a field of view. It's negative if it's outside.
+pub fn degrees_inside(part: Place, from: Place, field: FieldOfView) -> F64 {
+  (aside, up, ahead) = ((part.right - from.right).abs(), part.up - from.up, part.ahead - from.ahead)
+  (bearing, elevation) = (aside.atan2(ahead).to_degrees(), up.atan2(ahead).to_degrees())
+  min(F64(field.side) - bearing, min(F64(field.up) - elevation, F64(field.down) + elevation))
 }
 
 fn beyond(offset: F64, ahead: F64, degrees: Int) -> F64 {
