@@ -18,13 +18,13 @@ The three sample vans are made up, and so are the sample angles. Set the drivers
 2. It has to pass for every listed driver, so no part of the camera's body may be in anyone's protected view. A driver whose eyes don't look through the glass fails every position, since that's a slip in the measurements.
 3. The body stays 20 mm inside the glass and over 10 mm from the mirror, and the mirror stays out of the required view.
 4. Each model gets exactly one template, or a list of reasons why none works. The template is at the manager's position for as long as that passes. Otherwise it's at the page's suggestion, which is the position nearest the top middle that leaves 10 mm of room for error, or failing that 5 mm, or none.
-5. The cable goes from the camera to the nearer of the top and bottom edges, and keeps to the trim from there. If that way crosses a driver's protected view and the other doesn't, it takes the other. If both do, it takes the nearer, and the page and the sheet warn of it. The cable never fails a position.
+5. The cable goes from the camera to the nearer of the top and bottom edges, and keeps to the trim from there. If the camera would film it, it first steps aside, to 10 mm past the body and the required view. If that edge can't be reached out of sight of the drivers and the camera, it takes the other. If neither can, it goes straight to the nearer, unless only the farther is clear of the drivers, and the page and the sheet warn of it. The cable never fails a position.
 
 ## What it takes for granted
 
 - The glass is a flat trapezoid. Real glass curves, most of all near the pillars, so try the first fitting in each model.
 - The camera is a box that lies flat on the glass, with its lens aimed level and straight ahead. The mirror is a rectangle on the glass. The resting wipers hide nothing.
-- The cable is a line with no thickness, and hides nothing from the camera. One that runs down to the dash may pass in front of the lens, so the installer has to lead it aside.
+- The cable is a line with no thickness, which lies on the glass and can leave the body on any side. It can pass behind the mirror, so going round the mirror's foot comes out of the slack.
 - Only the listed eye positions are checked, and not those between them.
 - Positions are 5 mm apart, for both dragging and the search. Each is judged at every whole millimeter, so a sliver thinner than that can go unseen. The camera's view is followed for 1.6 m along the glass, and it's proved that one which reaches farther fails.
 
@@ -39,7 +39,7 @@ The three sample vans are made up, and so are the sample angles. Set the drivers
 - Each model gets one template or one list of reasons, for its own measurements and the fleet's camera. It gets reasons only if no position passes. Then there's at least one, each is true, and between them they rule out every position where the camera fits. A near miss keeps every rule but its reason's.
 - Every plan that a sheet is printed from has the manager's position if that passes. Otherwise any template that it has is at the suggestion that rule 4 describes.
 - Every template has a cable, whose route runs from the camera to the bottom corner on the power's side. It's long enough for that route, the run to the power and the slack. Its length is the sum of its legs, rounded up to a whole 100 mm.
-- A cable that has no warning is out of every listed driver's protected view on its way to the trim. It has a warning only if neither way is clear. Where that stretch slants to a corner, the whole rectangle around it has to be clear.
+- A cable that has no warning is out of every listed driver's protected view, and the camera's required view, wherever it isn't on the trim. It has a warning only if neither straight way is clear. Where a stretch slants to a corner, the whole rectangle around it has to be clear.
 
 The proofs stop in three places. They start after the trigonometry, they end before anything is drawn, and they say nothing of a call that panics or never ends.
 
@@ -47,7 +47,7 @@ The proofs stop in three places. They start after the trigonometry, they end bef
 
 - **The trigonometry that the proofs start from,** which turns measurements into view cones, wiper sweeps and eye positions, and decides whether a driver looks through the glass. It's checked against answers worked out by hand, and against [a separate ray tracer](site/src/rules/tracer.tests) for each of rules 1 to 3. That runs on the samples, on 300 random vans and kits of every shape with drivers on either side, and on generated ones at the limits of the measurements. The two may differ by rounding. That's 1 to 3 mm for most rules, but more for the mirror and the wipers when the camera's view is very wide or grazes the glass. Where it's 12 mm or more, those two aren't compared.
 - Which of two equally near positions is suggested, the counts beside the reasons, and which near miss is shown.
-- That the cable prefers the nearer edge and keeps to the trim, and that its legs are no longer than they need be.
+- That the cable prefers the nearer edge, steps aside when that helps and stays on the glass, and that its legs are no longer than they need be.
 - **The page itself:** that it hands the rules the right van and kit, and shows their answers in the right words. Also its forms, dragging, undo and saving. The drawn views, shadows and sweeps are checked against the ray tracer.
 - **The printed sheet.** The cutout, its lens mark and cross, and the 100 mm bar are measured in Chromium's print styles. [A script](site/test/print.py) prints to A4 and Letter PDFs, and checks that each model starts a new page and that the cutout is whole and full size. It hasn't been tried on a real printer or in another browser, so each template has that bar to measure.
 

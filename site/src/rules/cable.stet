@@ -1,15 +1,20 @@
 // The cable's route from the camera to the power point. It goes to the nearer of the glass's top
-// and bottom edges, unless only the way to the other is out of the drivers' views. It keeps to the
-// trim from there.
+// and bottom edges, unless only the way to the other is clear. It steps aside first if the camera
+// would film it, and keeps to the trim once it's there.
 import ./geometry { Point, Rect }
-import ./glass { Glass }
+import ./glass { Glass, Side }
+import ./requirements { is_near_body, is_required }
 import ./scene { Scene }
 import ./van { Eye, Van }
 
 // Cable is cut to a whole number of these, in millimeters.
 pub const cut_step = 100
 
+// A cable that steps aside goes this far past the camera's body and its view, in millimeters.
+const berth = 10
+
 pub type LegKind =
+  | aside(Side)
   | to_headliner
   | along_headliner
   | down_pillar
@@ -31,6 +36,9 @@ pub data Cable {
 }
 
 type Edge = top | bottom
+
+// The cable makes for the edge from `turn`, which is the camera's middle unless it steps aside.
+data Way { turn: Point, edge: Edge }
 
 // The route goes from the camera to the bottom corner on the power's side. Each stretch of it has a
 // leg that's long enough, and after those come the run to the power and the slack.
@@ -79,6 +87,22 @@ pub spec fn is_seen_from(eye: Eye, scene: Scene, from: Point, to: Point) -> Bool
   }
 }
 
+// The same for the required view of a camera that's at `at`, leaving out what's under its body.
+pub spec fn is_filmed(scene: Scene, at: Point, from: Point, to: Point) -> Bool {
+  opaque
+  camera = scene.kit.camera
+  any x: Int, y: Int {
+    is_between(x, y, from, to)
+      and not is_near_body(scene, at, 0, x, y)
+      and is_required(scene, x - at.x - camera.lens_right, y - at.y - camera.lens_down)
+  }
+}
+
+// Neither the drivers nor the camera can see this stretch.
+pub spec fn is_unseen(scene: Scene, at: Point, from: Point, to: Point) -> Bool {
+  not is_seen(scene, from, to) and not is_filmed(scene, at, from, to)
+}
+
 pub spec fn is_between(x: Int, y: Int, from: Point, to: Point) -> Bool {
   min(from.x, to.x) <= x <= max(from.x, to.x) and min(from.y, to.y) <= y <= max(from.y, to.y)
 }
@@ -89,17 +113,35 @@ pub fn Cable.new(scene: Scene, at: Point) -> Cable {
   claim needed <= result.length < needed + 100 and result.length % 100 == 0
   claim result.reaches(scene.van, scene.kit.cable_slack, at)
 
-  // The first stretch is the one on open glass. It's in view only if both ways to the trim are.
+  // A warning is about the first stretch. Each later one is on the trim, or is clear.
   claim result.is_in_view == is_seen(scene, at, result.route[1])
-  claim if result.is_in_view {
-    is_seen(scene, at, landing(scene.van, at, :top))
-      and is_seen(scene, at, landing(scene.van, at, :bottom))
+  claim result.is_in_picture == is_filmed(scene, at, at, result.route[1])
+  claim every i in 2..result.route.size {
+    (from, to) = (result.route[i - 1], result.route[i])
+    is_on_trim(scene.van.glass, from, to) or is_unseen(scene, at, from, to)
+  }
+
+  // It's in a driver's view only if both ways straight to the trim are, and it's in the picture
+  // only if neither of them is clear.
+  spec up = landing(scene.van, at, :top)
+  spec down = landing(scene.van, at, :bottom)
+  claim if result.is_in_view { is_seen(scene, at, up) and is_seen(scene, at, down) }
+  claim if result.is_in_picture {
+    not is_unseen(scene, at, at, up) and not is_unseen(scene, at, at, down)
   }
 
   (van, slack) = (scene.van, scene.kit.cable_slack)
-  (edge, is_in_view) = choose_edge(scene, at)
+  stops = bends(van, at, choose_way(scene, at))
   var route: List<Point> = [at], legs = List<Leg>(), from = at
-  for (kind, to) in bends(van, at, edge) {
+  for done, (kind, to) in stops {
+    invariant route.size == done + 1
+      and legs.size == done
+      and route[0] == at
+      and from == route[done]
+    invariant every i in 0..done {
+      route[i + 1] == stops[i].1 and spans(legs[i].length, route[i], route[i + 1])
+    }
+
     legs.push(Leg { kind, length: distance(from, to) })
     route.push(to)
     from = to
@@ -108,20 +150,103 @@ pub fn Cable.new(scene: Scene, at: Point) -> Cable {
   legs.push(Leg { kind: :to_power, length: van.power.run })
   legs.push(Leg { kind: :slack, length: slack })
   length = legs.sum(leg => leg.length).ceil_div(cut_step) * cut_step
-  Cable { route, legs, length, is_in_view, is_in_picture: false }
+  is_in_view = crosses_a_view(scene, at, route[1])
+  is_in_picture = crosses_picture(scene, at, at, route[1])
+  Cable { route, legs, length, is_in_view, is_in_picture }
 }
 
-// Also returns whether the way to that edge is in a driver's view.
-fn choose_edge(scene: Scene, at: Point) -> (Edge, Bool) {
+fn choose_way(scene: Scene, at: Point) -> Way {
+  spec up = landing(scene.van, at, :top)
+  spec down = landing(scene.van, at, :bottom)
+  spec end = landing(scene.van, result.turn, result.edge)
+  claim result.turn == at
+    or (is_unseen(scene, at, at, result.turn) and is_unseen(scene, at, result.turn, end))
+  claim if result.turn == at and is_seen(scene, at, end) {
+    is_seen(scene, at, up) and is_seen(scene, at, down)
+  }
+
+  claim if result.turn == at and is_filmed(scene, at, at, end) {
+    not is_unseen(scene, at, at, up) and not is_unseen(scene, at, at, down)
+  }
+
   (nearer, farther): (Edge, Edge) = if 2 * at.y > scene.van.glass.height {
     (:bottom, :top)
   } else {
     (:top, :bottom)
   }
 
-  if not crosses_a_view(scene, at, landing(scene.van, at, nearer)) { return (nearer, false) }
-  if not crosses_a_view(scene, at, landing(scene.van, at, farther)) { return (farther, false) }
-  (nearer, true)
+  if clear_way(scene, at, nearer) is some(way) { return way }
+  if clear_way(scene, at, farther) is some(way) { return way }
+
+  // The drivers' views matter more than the picture.
+  is_farther_better = crosses_a_view(scene, at, landing(scene.van, at, nearer))
+    and not crosses_a_view(scene, at, landing(scene.van, at, farther))
+  Way { turn: at, edge: if is_farther_better { farther } else { nearer } }
+}
+
+// A way to this edge that neither the drivers nor the camera can see.
+fn clear_way(scene: Scene, at: Point, edge: Edge) -> Way? {
+  straight = landing(scene.van, at, edge)
+  if crosses_a_view(scene, at, straight) { return none }
+  if not crosses_picture(scene, at, at, straight) { return Way { turn: at, edge } }
+
+  turn = try sidesteps(scene, at).first_where(
+    turn => scene.van.glass.holds(Rect.around(turn, 0, 0))
+      and is_clear(scene, at, at, turn)
+      and is_clear(scene, at, turn, landing(scene.van, turn, edge))
+  )
+  Way { turn, edge }
+}
+
+// The points that are beside both the body and its view. The one toward the power comes first.
+fn sidesteps(scene: Scene, at: Point) -> List<Point> {
+  (body, view) = (scene.kit.camera.body(at), scene.view.bounds.moved(scene.kit.camera.lens(at)))
+  left = Point { x: min(body.left, view.left) - berth, y: at.y }
+  right = Point { x: max(body.right, view.right) + berth, y: at.y }
+  if scene.van.power.side == :left { [left, right] } else { [right, left] }
+}
+
+fn is_clear(scene: Scene, at: Point, from: Point, to: Point) -> Bool {
+  claim result == is_unseen(scene, at, from, to)
+
+  not crosses_a_view(scene, from, to) and not crosses_picture(scene, at, from, to)
+}
+
+fn crosses_picture(scene: Scene, at: Point, from: Point, to: Point) -> Bool {
+  claim result == is_filmed(scene, at, from, to)
+
+  scene.view.strips.any(strip => crosses_strip(scene, at, strip, from, to))
+}
+
+fn crosses_strip(scene: Scene, at: Point, strip: Rect, from: Point, to: Point) -> Bool {
+  claim result == any x: Int, y: Int {
+    is_bare_in(scene, at, strip, x, y) and is_between(x, y, from, to)
+  }
+
+  stretch = Rect {
+    left: min(from.x, to.x),
+    right: max(from.x, to.x),
+    top: min(from.y, to.y),
+    bottom: max(from.y, to.y),
+  }
+
+  camera = scene.kit.camera
+  both = strip.moved(camera.lens(at)).overlap(stretch) else return false
+  if camera.body(at).encloses(both) { return false }
+
+  // One of these two corners sticks out from under the body.
+  prove is_between(both.left, both.top, from, to) and is_between(both.right, both.bottom, from, to)
+  prove is_bare_in(scene, at, strip, both.left, both.top)
+    or is_bare_in(scene, at, strip, both.right, both.bottom)
+  true
+}
+
+// Whether a point is in a strip that's measured from the lens, and isn't under the body.
+spec fn is_bare_in(scene: Scene, at: Point, strip: Rect, x: Int, y: Int) -> Bool {
+  opaque
+  camera = scene.kit.camera
+  strip.has(x - at.x - camera.lens_right, y - at.y - camera.lens_down)
+    and not is_near_body(scene, at, 0, x, y)
 }
 
 fn crosses_a_view(scene: Scene, from: Point, to: Point) -> Bool {
@@ -155,17 +280,23 @@ fn landing(van: Van, at: Point, edge: Edge) -> Point {
   Point { x: at.x.clamp(-half, half), y }
 }
 
-fn bends(van: Van, at: Point, edge: Edge) -> List<(LegKind, Point)> {
+fn bends(van: Van, at: Point, way: Way) -> List<(LegKind, Point)> {
   (glass, sign) = (van.glass, van.power.side.sign)
   exit = Point { x: sign * (glass.bottom_width / 2), y: glass.height }
-  match edge {
-    :bottom => [(:to_dash, landing(van, at, edge)), (:along_dash, exit)]
+  var all: List<(LegKind, Point)> = match way.edge {
+    :bottom => [(:to_dash, landing(van, way.turn, way.edge)), (:along_dash, exit)]
     :top => [
-      (:to_headliner, landing(van, at, edge)),
+      (:to_headliner, landing(van, way.turn, way.edge)),
       (:along_headliner, Point { x: sign * (glass.top_width / 2), y: 0 }),
       (:down_pillar, exit),
     ]
   }
+
+  if way.turn != at {
+    all.insert(0, (:aside(if way.turn.x < at.x { :left } else { :right }), way.turn))
+  }
+
+  all
 }
 
 // The distance is rounded up, so that a leg always reaches.

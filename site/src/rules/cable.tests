@@ -3,6 +3,7 @@ import ./fixtures { plain_kit, upright_van }
 import ./glass { Glass }
 import ./random_vans { random_kit, random_point, random_van }
 import ./samples { panel_van, sample_fleet }
+import ./survey { Survey }
 import ./tracer
 import ./van { Driver, Power }
 
@@ -68,6 +69,25 @@ test "a cable goes round the camera's own view on its way down, on the power's s
   expect cable.legs.map(leg => Int(leg.length)) == [69, 150, 771, 600, 300]
 }
 
+test "a cable steps away from the power if that keeps it out of a driver's view" {
+  cable = Cable(Scene(panel_van, sample_fleet().kit), Point { x: 570, y: 505 })
+  expect cable.route[1] == Point { x: 639, y: 505 } and cable.route[2] == Point { x: 639, y: 1000 }
+}
+
+test "wherever the camera passes in the samples, its cable stays on the glass and needs no warning" {
+  set_time_limit(120s)
+  fleet = sample_fleet()
+  survey = Survey(Scene(fleet.models[each(0, 1)].van, fleet.kit))
+  expect survey.workable.size > 2000
+  for at in survey.workable {
+    cable = Cable(survey.scene, at)
+    expect not cable.is_in_view and not cable.is_in_picture
+    expect cable.route.all(
+      bend => tracer.glass_room(survey.scene.van.glass, F64(bend.x), F64(bend.y)) >= 0.0
+    )
+  }
+}
+
 // By how much a straight stretch of cable is outside the view of every driver who's seated.
 fn traced_gap(scene: Scene, from: Point, to: Point) -> F64 {
   var gap = 100.0
@@ -90,7 +110,11 @@ test "traced rays agree on whether a cable is in view, and the rest of it is on 
     van = random_van(edit rng)
     (scene, at) = (Scene(van, random_kit(edit rng)), random_point(edit rng, van.glass))
     cable = Cable(scene, at)
-    gap = traced_gap(scene, at, cable.route[1])
+    landed = if cable.legs[0].kind is :aside(_) { 2 } else { 1 }
+    gap = min(
+      traced_gap(scene, at, cable.route[1]),
+      traced_gap(scene, cable.route[landed - 1], cable.route[landed]),
+    )
     if not cable.is_in_view {
       expect gap > -2.0
       clear += 1
@@ -99,7 +123,12 @@ test "traced rays agree on whether a cable is in view, and the rest of it is on 
       in_view += 1
     }
 
-    for i in 2..cable.route.size {
+    turn = cable.route[1]
+    if landed == 2 {
+      expect tracer.glass_room(van.glass, F64(turn.x), F64(turn.y)) >= 0.0
+    }
+
+    for i in landed + 1..cable.route.size {
       (from, to) = (cable.route[i - 1], cable.route[i])
       (x, y) = (F64(from.x + to.x) / 2.0, F64(from.y + to.y) / 2.0)
       expect tracer.glass_room(van.glass, x, y).abs() <= 0.5

@@ -61,6 +61,20 @@ pub fn Rect.touches(self, other: Rect) -> Bool {
   @left <= other.right and other.left <= @right and @top <= other.bottom and other.top <= @bottom
 }
 
+pub fn Rect.overlap(self, other: Rect) -> Rect? {
+  if not @touches(other) { return none }
+  Rect {
+    left: max(@left, other.left),
+    right: min(@right, other.right),
+    top: max(@top, other.top),
+    bottom: min(@bottom, other.bottom),
+  }
+}
+
+pub fn Rect.encloses(self, inner: Rect) -> Bool {
+  @left <= inner.left and inner.right <= @right and @top <= inner.top and inner.bottom <= @bottom
+}
+
 // Cuts the rectangle across its longer side.
 pub fn Rect.halves(self) -> (Rect, Rect) {
   require not @is_point()

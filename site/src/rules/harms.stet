@@ -30,7 +30,13 @@ pub proof fn no_driver_is_blocked(plan: Plan, at: Point, i: Size, part: Point, d
 }
 
 // No cable crosses a listed driver's protected view on its way to the trim, without a warning.
-pub proof fn no_cable_hangs_unannounced(plan: Plan, at: Point, i: Size, stretch: Size, part: Point) {
+pub proof fn no_cable_hangs_unannounced(
+  plan: Plan,
+  at: Point,
+  i: Size,
+  stretch: Size,
+  part: Point,
+) {
   spec van = plan.model.van
 
   require plan.outcome == :template(at) and i < van.drivers.size
@@ -48,18 +54,32 @@ pub proof fn no_cable_hangs_unannounced(plan: Plan, at: Point, i: Size, stretch:
 }
 
 // No camera films its own cable without a warning. The cable begins at the body's edge.
-pub proof fn no_cable_is_filmed_unannounced(plan: Plan, at: Point, stretch: Size, part: Point) {
-  spec (glass, camera) = (plan.model.van.glass, plan.scene.kit.camera)
-  spec (right, down) = (part.x - at.x, part.y - at.y)
+pub proof fn no_cable_is_filmed_unannounced(
+  plan: Plan,
+  at: Point,
+  stretch: Size,
+  part: Point,
+  from_lens: Point,
+) {
+  spec glass = plan.model.van.glass
+  spec camera = plan.scene.kit.camera
 
   require plan.outcome == :template(at)
-  require 2 * right.abs() > camera.width + 1 or 2 * down.abs() > camera.height + 1
+  require 2 * (part.x - at.x).abs() > camera.width + 1
+    or 2 * (part.y - at.y).abs() > camera.height + 1
+  require part.x == at.x + camera.lens_right + from_lens.x
+    and part.y == at.y + camera.lens_down + from_lens.y
+  require Cone(camera.required_view, glass.slope).sees(from_lens.x, from_lens.y, -camera.lens_gap)
 
-  claim if plan.cable() returns some(wire)
-      and not wire.is_in_picture
-      and hangs_at(wire, glass, stretch, part) {
-    not Cone(camera.required_view, glass.slope)
-      .sees(right - camera.lens_right, down - camera.lens_down, -camera.lens_gap)
+  claim if plan.cable() returns some(wire) and hangs_at(wire, glass, stretch, part) {
+    wire.is_in_picture
+  }
+
+  whole_view_is_followed(plan.scene, at, from_lens)
+  prove requirements.is_required(plan.scene, from_lens.x, from_lens.y)
+  prove not requirements.is_near_body(plan.scene, at, 0, part.x, part.y)
+  prove every from: Point, to: Point {
+    if cable.is_between(part.x, part.y, from, to) { cable.is_filmed(plan.scene, at, from, to) }
   }
 }
 

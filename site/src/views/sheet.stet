@@ -68,6 +68,11 @@ pub view CableWarning(cable: Cable) {
       "From here, the cable may cross a driver's protected view, whether it goes up or down."
     </p>
   }
+  if cable.is_in_picture {
+    <p class="alert warning">
+      "From here, the cable may pass in front of the lens. Lead it aside, and check the picture."
+    </p>
+  }
 }
 
 view Legs(cable: Cable, side: Side) {
@@ -81,6 +86,7 @@ view Legs(cable: Cable, side: Side) {
 
 fn leg_name(kind: LegKind, side: Side) -> Text {
   match kind {
+    :aside(toward) => "To the {toward.name}, past the lens's view"
     :to_headliner => "Up to the headliner"
     :along_headliner => "Along the headliner"
     :down_pillar => "Down the {side.name} pillar"

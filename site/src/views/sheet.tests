@@ -66,6 +66,25 @@ test "a cable that can't stay out of view is pointed out, on the page and on the
   expect text(tab, ".alert") == ""
 }
 
+test "a cable that would pass in front of the lens is led aside, or else pointed out" {
+  // The lens is on the body's bottom edge, and its view runs 11 mm down and 20 mm to each side.
+  van = Van { ..upright_van, power: Power { side: :right, run: 700 } }
+  low_lens = Camera { ..plain_kit.camera, lens_down: 30 }
+  tab = open_van(van, choice: Point { x: 400, y: 900 }, kit: Kit { ..plain_kit, camera: low_lens })
+  tab.click("Open the template")
+  expect text(tab, ".legs div:first-child dt") == "To the right, past the lens's view"
+  expect text(tab, ".legs dd") == "60 mm | 100 mm | 340 mm | 700 mm | 300 mm | 1,500 mm"
+  expect outline(tab, ".overview .cable") == "400,900 460,900 460,1000 800,1000"
+  expect text(tab, ".alert") == ""
+
+  // This view is all around the body.
+  tiny = Camera { ..plain_kit.camera, width: 20, height: 20, lens_gap: 40 }
+  other = open_van(van, choice: Point { x: 400, y: 900 }, kit: Kit { ..plain_kit, camera: tiny })
+  expect text(other, ".alert").contains("the cable may pass in front of the lens")
+  other.click("Open the template")
+  expect text(other, ".sheet .alert").contains("the cable may pass in front of the lens")
+}
+
 test "a position that fails is never printed" {
   tab = open_fleet()
   tab.press_in(drawing, "shift+up")
