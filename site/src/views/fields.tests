@@ -1,5 +1,7 @@
-import test_tabs
-import ../helpers { enter, open_fleet, text }
+import test_tabs { css }
+import ../helpers { enter, open_fleet, open_section, open_van, saved_fleet, text }
+import ../rules/fixtures { upright_van }
+import ../rules/van { Van }
 
 with test_tabs
 
@@ -8,4 +10,26 @@ test "a measurement that's out of range is told the range" {
   enter(tab, "Slope", "15")
   expect text(tab, ".toast").starts_with("Slope: Enter 20 to 90 degrees.")
   expect tab.value("Slope") == "90"
+}
+
+test "every measurement's field names a range that has its value in it, and saves nothing" {
+  set_time_limit(120s)
+  tab = open_van(Van { ..upright_van, drivers: [upright_van.drivers[0]] })
+  before = saved_fleet(tab)
+  var checked = 0
+  for i, title in tab.texts(css("summary")) {
+    if i > 0 { open_section(tab, title) }
+    for label in tab.texts(css("details[open] label:has(.input)")) {
+      field = label.strip_suffix(" mm") else label.strip_suffix(" °") else label
+      amount = tab.value(field).to_int() else panic("the field has no number")
+      enter(tab, field, "99999")
+      advice = text(tab, ".toast").strip_prefix("{field}: ") else ""
+      ["Enter", low, "to", high, ..] = advice.split(' ').list() else panic("no range is shown")
+      expect (low.to_int() else amount + 1) <= amount <= (high.to_int() else amount - 1)
+      tab.click("Dismiss")
+      checked += 1
+    }
+  }
+
+  expect checked >= 32 and saved_fleet(tab) == before
 }
