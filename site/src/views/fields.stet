@@ -1,11 +1,33 @@
 // The parts that the measurement forms are made of.
+import fields { Fields }
+import widgets/toasts
 
-// The value's type has its limits, and the browser turns down an entry that's outside them.
-pub view Measure(label: Str, unit: Str = "mm", ...input) {
+data Entry<T> { amount: T }
+Entry<T: Fields> is Fields
+
+// T is a whole number with limits, and a sentence that gives them. A field of that type would only
+// say "This isn't valid", so this one takes any whole number and then reads it as a T.
+pub view Measure<T: Fields + Shown + Copy + Owned>(
+  label: Str,
+  amount: T,
+  on.change: T,
+  unit: Str = "mm",
+) {
+  fn enter(number: Int) {
+    var typed = Map<Text, Text>()
+    typed["amount"] = "{number}"
+    if fields.read<Entry<T>>(typed) is some(entry) { return on.change(entry.amount) }
+    for field in fields.inspect<Entry<T>>(typed) {
+      if field.problem is some(problem) { toasts.show("{label}: {problem}", kind: :warning) }
+    }
+  }
+
+  shown = "{amount}".to_int() else panic("a measurement is a whole number")
+
   <label>
     {label}
     <span class="input">
-      <input aria-label={label} autocomplete="off" .../>
+      <input aria-label={label} autocomplete="off" value={shown} on.change={enter(value)}/>
       <span class="muted">{unit}</span>
     </span>
   </label>

@@ -31,37 +31,37 @@ view CameraFields() {
   >
     <Measure
       label="Body width"
-      value={camera.width}
+      amount={camera.width}
       on.change={set_camera(it => it.width = value)}
     />
     <Measure
       label="Body height"
-      value={camera.height}
+      amount={camera.height}
       on.change={set_camera(it => it.height = value)}
     />
     <Measure
       label="Body depth"
-      value={camera.depth}
+      amount={camera.depth}
       on.change={set_camera(it => it.depth = value)}
     />
     <Measure
       label="Lens to glass"
-      value={camera.lens_gap}
+      amount={camera.lens_gap}
       on.change={set_camera(it => it.lens_gap = value)}
     />
     <Measure
       label="Lens right"
-      value={camera.lens_right}
+      amount={camera.lens_right}
       on.change={set_camera(it => it.lens_right = value)}
     />
     <Measure
       label="Lens down"
-      value={camera.lens_down}
+      amount={camera.lens_down}
       on.change={set_camera(it => it.lens_down = value)}
     />
     <Measure
       label="Cable slack"
-      value={garage.kit.cable_slack}
+      amount={garage.kit.cable_slack}
       on.change={set(it => it.cable_slack = value)}
     />
   </Section>
@@ -77,19 +77,19 @@ view RequiredViewFields() {
     <Measure
       label="Sees up"
       unit="°"
-      value={field.up}
+      amount={field.up}
       on.change={set_camera(it => it.required_view.up = value)}
     />
     <Measure
       label="Sees down"
       unit="°"
-      value={field.down}
+      amount={field.down}
       on.change={set_camera(it => it.required_view.down = value)}
     />
     <Measure
       label="Sees each side"
       unit="°"
-      value={field.side}
+      amount={field.side}
       on.change={set_camera(it => it.required_view.side = value)}
     />
   </Section>
@@ -105,19 +105,19 @@ view ProtectedViewFields() {
     <Measure
       label="Clear up"
       unit="°"
-      value={field.up}
+      amount={field.up}
       on.change={set(it => it.driver_view.up = value)}
     />
     <Measure
       label="Clear down"
       unit="°"
-      value={field.down}
+      amount={field.down}
       on.change={set(it => it.driver_view.down = value)}
     />
     <Measure
       label="Clear each side"
       unit="°"
-      value={field.side}
+      amount={field.side}
       on.change={set(it => it.driver_view.side = value)}
     />
   </Section>

@@ -58,26 +58,26 @@ view GlassFields() {
   >
     <Measure
       label="Top width"
-      value={pane.top_width}
+      amount={pane.top_width}
       on.change={set(it => it.glass.top_width = value)}
     />
     <Measure
       label="Bottom width"
-      value={pane.bottom_width}
+      amount={pane.bottom_width}
       on.change={set(it => it.glass.bottom_width = value)}
     />
     <Measure
       label="Glass height"
-      value={pane.height}
+      amount={pane.height}
       on.change={set(it => it.glass.height = value)}
     />
     <Measure
       label="Slope"
       unit="°"
-      value={pane.slope}
+      amount={pane.slope}
       on.change={set(it => it.glass.slope = value)}
     />
-    <Measure label="Tinted band" value={pane.tint} on.change={set(it => it.glass.tint = value)}/>
+    <Measure label="Tinted band" amount={pane.tint} on.change={set(it => it.glass.tint = value)}/>
   </Section>
 }
 
@@ -85,34 +85,34 @@ view WiperFields(i: Size, wiper: Wiper) {
   <Group title="Wiper {i + 1}">
     <Measure
       label="Pivot across"
-      value={wiper.across}
+      amount={wiper.across}
       on.change={set(it => it.wipers[i].across = value)}
     />
     <Measure
       label="Below the glass"
-      value={wiper.drop}
+      amount={wiper.drop}
       on.change={set(it => it.wipers[i].drop = value)}
     />
     <Measure
       label="Pivot to tip"
-      value={wiper.reach}
+      amount={wiper.reach}
       on.change={set(it => it.wipers[i].reach = value)}
     />
     <Measure
       label="Blade length"
-      value={wiper.blade}
+      amount={wiper.blade}
       on.change={set(it => it.wipers[i].blade = value)}
     />
     <Measure
       label="Angle at rest"
       unit="°"
-      value={wiper.rest_angle}
+      amount={wiper.rest_angle}
       on.change={set(it => it.wipers[i].rest_angle = value)}
     />
     <Measure
       label="Sweep"
       unit="°"
-      value={wiper.sweep_angle}
+      amount={wiper.sweep_angle}
       on.change={set(it => it.wipers[i].sweep_angle = value)}
     />
     <SideField
@@ -150,22 +150,22 @@ view MirrorFields() {
     if mirror.is_fitted {
       <Measure
         label="Mirror across"
-        value={mirror.across}
+        amount={mirror.across}
         on.change={set(it => it.mirror.across = value)}
       />
       <Measure
         label="Mirror down"
-        value={mirror.down}
+        amount={mirror.down}
         on.change={set(it => it.mirror.down = value)}
       />
       <Measure
         label="Mirror width"
-        value={mirror.width}
+        amount={mirror.width}
         on.change={set(it => it.mirror.width = value)}
       />
       <Measure
         label="Mirror height"
-        value={mirror.height}
+        amount={mirror.height}
         on.change={set(it => it.mirror.height = value)}
       />
     }
@@ -179,17 +179,17 @@ view DriverFields(i: Size, driver: Driver) {
     </label>
     <Measure
       label="Eyes above"
-      value={driver.height}
+      amount={driver.height}
       on.change={set(it => it.drivers[i].height = value)}
     />
     <Measure
       label="Eyes behind"
-      value={driver.setback}
+      amount={driver.setback}
       on.change={set(it => it.drivers[i].setback = value)}
     />
     <Measure
       label="Across (left is −)"
-      value={driver.across}
+      amount={driver.across}
       on.change={set(it => it.drivers[i].across = value)}
     />
     <button
@@ -211,7 +211,7 @@ view PowerFields() {
     hint="The cable leaves the glass at a bottom corner. Measure its run from there to the fuse box."
   >
     <SideField label="Power side" side={power.side} on.change={set(it => it.power.side = value)}/>
-    <Measure label="Run to power" value={power.run} on.change={set(it => it.power.run = value)}/>
+    <Measure label="Run to power" amount={power.run} on.change={set(it => it.power.run = value)}/>
   </Section>
 }
 
