@@ -36,7 +36,7 @@ The three sample vans are made up, and so are the sample angles. Set the drivers
 - The workable area has every position that passes, and no other.
 - Every template passes. So no camera is in a listed driver's protected view, on the mirror or over the edge, and none films through trim, tint, dirt or the mirror.
 - Every millimeter within a template's room for error passes too, and that room is the most that's true, up to 10 mm.
-- Each model gets one template or one list of reasons, for its own measurements and the fleet's camera. It gets reasons only if no position passes. Then there's at least one, each is true, and between them they rule out every position where the camera fits. A near miss keeps every rule but its reason's.
+- Each model gets one template or one list of reasons, for its own measurements and the fleet's camera. It gets reasons only if no position passes. Then there's at least one, each is true of some position where the camera fits, and between them they rule out every such position. A near miss keeps every rule but its reason's.
 - Every plan that a sheet is printed from has the manager's position if that passes. Otherwise any template that it has is at the suggestion that rule 4 describes.
 - Every template has a cable, whose route runs from the camera to the bottom corner on the power's side. It's long enough for that route, the run to the power and the slack. Its length is the sum of its legs, rounded up to a whole 100 mm.
 - A cable that has no warning is out of every listed driver's protected view, and the camera's required view, wherever it isn't on the trim. It has a warning only if neither straight way is clear. Where a stretch slants to a corner, the whole rectangle around it has to be clear.

@@ -1,15 +1,17 @@
 // Explains why a van has no position that passes.
 import ./checks { Rule, is_met }
 import ./geometry { Point }
-import ./grid { distance_from_ideal }
+import ./grid { distance_from_ideal, is_candidate }
 import ./requirements
 import ./scene { Scene }
 
 // `positions` are those that keep every earlier rule, and break this one.
 pub data Reason { rule: Rule, positions: List<Point> }
 
+// Somewhere off the glass breaks nearly every rule, so only positions where the camera fits count.
 pub spec fn Reason.is_true(self, scene: Scene) -> Bool {
-  not @positions.is_empty() and every at in @positions { not is_met(scene, at, @rule) }
+  not @positions.is_empty()
+    and every at in @positions { is_candidate(scene, at) and not is_met(scene, at, @rule) }
 }
 
 pub spec fn rule_out(reasons: [Reason], scene: Scene, at: Point) -> Bool {
@@ -18,6 +20,7 @@ pub spec fn rule_out(reasons: [Reason], scene: Scene, at: Point) -> Bool {
 
 // Applies the rules in turn, and gives a reason for each one that rules out any of what's left.
 pub fn find(scene: Scene, take candidates: List<Point>) -> List<Reason> {
+  proved require every at in candidates { is_candidate(scene, at) }
   claim every reason in result { reason.is_true(scene) }
   claim every at in candidates {
     requirements.passes(scene, at) or rule_out(result, scene, at)
@@ -27,6 +30,7 @@ pub fn find(scene: Scene, take candidates: List<Point>) -> List<Reason> {
   var reasons = List<Reason>(), left = copy candidates
   for done, rule in rules {
     invariant every at in candidates { left.has(at) or rule_out(reasons, scene, at) }
+    invariant every at in left { is_candidate(scene, at) }
     invariant every at in left, earlier in rules[..done] { is_met(scene, at, earlier) }
 
     (kept, lost) = sift(scene, left, rule)
@@ -40,7 +44,7 @@ pub fn find(scene: Scene, take candidates: List<Point>) -> List<Reason> {
 // Splits the positions into those that keep a rule and those that break it.
 fn sift(scene: Scene, positions: [Point], rule: Rule) -> (List<Point>, List<Point>) {
   claim every at in result.0 { positions.has(at) and is_met(scene, at, rule) }
-  claim every at in result.1 { not is_met(scene, at, rule) }
+  claim every at in result.1 { positions.has(at) and not is_met(scene, at, rule) }
   claim every at in positions { result.0.has(at) or result.1.has(at) }
 
   var kept = List<Point>(), lost = List<Point>()

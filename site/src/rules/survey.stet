@@ -186,7 +186,7 @@ fn has_room(scene: Scene, at: Point, distance: Size) -> Bool {
 }
 
 fn explain(scene: Scene, take candidates: List<Point>) -> List<Reason> {
-  proved require every at in candidates { not passes(scene, at) }
+  proved require every at in candidates { is_candidate(scene, at) and not passes(scene, at) }
   claim not result.is_empty()
   claim every reason in result { reason.is_true(scene) }
   claim every at in candidates { rule_out(result, scene, at) }
