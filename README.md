@@ -45,7 +45,7 @@ The proofs stop in three places. They start after the trigonometry, they end bef
 
 ## What's only tested
 
-- **The trigonometry that the proofs start from,** which turns measurements into view cones, wiper sweeps and eye positions, and decides whether a driver looks through the glass. It's checked against answers worked out by hand, and against [a separate ray tracer](site/src/rules/tracer.tests) for each of rules 1 to 3. That runs on the samples, on 300 random vans and kits of every shape with drivers on either side, and on generated ones at the limits of the measurements. The two may differ by rounding. That's 1 to 3 mm for most rules, but more for the mirror and the wipers when the camera's view is very wide or grazes the glass. Where it's 12 mm or more, those two aren't compared.
+- **The trigonometry that the proofs start from,** which turns measurements into view cones, wiper sweeps and eye positions, and decides whether a driver looks through the glass. It's checked against answers worked out by hand, and against [a separate ray tracer](site/src/rules/tracer.tests) for each of rules 1 to 3. That runs on the samples, on 300 random vans and kits of every shape with drivers on either side, and on generated ones at the limits of the measurements. The two may differ by rounding. That's 1 to 3 mm for most rules, but more for the mirror and the wipers when the camera's view is very wide or grazes the glass. Where it's 12 mm or more, those two verdicts aren't compared, but the view's own outline is, to a fiftieth of a degree at every slope.
 - Which of two equally near positions is suggested, the counts beside the reasons, and which near miss is shown.
 - That the cable prefers the nearer edge, steps aside when that helps and stays on the glass, and that its legs are no longer than they need be.
 - **The page itself:** that it hands the rules the right van and kit, and shows their answers in the right words. Also its forms, dragging, undo and saving. The drawn views, shadows and sweeps are checked against the ray tracer.

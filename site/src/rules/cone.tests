@@ -1,4 +1,6 @@
+import ./glass { Glass }
 import ./patch { Patch }
+import ./tracer
 
 type Offset = Int where -1500 <= it <= 1500
 
@@ -39,6 +41,33 @@ test "a cone agrees with angles that are worked out by trigonometry" (
   if (down, inward) == (0, 0) or room.abs() < 0.02 { return }
   point = Rect { left: inward, right: inward, top: down, bottom: down }
   expect Cone(field, slope).meets(right, point) == (room > 0.0)
+}
+
+// A grazing ray moves a long way for a small turn, so this compares angles and not millimeters.
+test "a footprint ends where traced rays do, however wide it is or nearly it grazes the glass" {
+  set_time_limit(120s)
+  (side, gap) = (each(3, 45, 75), each(10, 150))
+  for slope in 20..=90 {
+    pane = Glass { top_width: 2600, bottom_width: 2600, height: 1400, slope, tint: 0 }
+    lens = tracer.in_cab(pane, 0.0, 0.0, F64(gap))
+    for down in [3, min(slope - 3, 45), min(slope - 1, 45), min(slope, 45), 45] {
+      field = FieldOfView { side, up: 48 - down, down }
+      strips = Cone(field, slope).footprint(gap)
+      (first, last) = (strips[0].top, strips[strips.size - 1].top)
+      expect strips.size == last - first + 1
+      var outside: List<(Int, Int)> = [(0, first - 1)]
+      if last < footprint_limit { outside.push((0, last + 1)) }
+      for strip in strips {
+        end = tracer.in_cab(pane, F64(strip.right), F64(strip.top), 0.0)
+        expect strip.left == -strip.right and tracer.degrees_inside(end, lens, field) > -0.02
+        outside.push((strip.right + 1, strip.top))
+      }
+
+      for (x, y) in outside {
+        expect tracer.degrees_inside(tracer.in_cab(pane, F64(x), F64(y), 0.0), lens, field) < 0.02
+      }
+    }
+  }
 }
 
 test "a narrow cone meets a section whose corners are all outside it" {
