@@ -12,6 +12,15 @@ A page for a fleet manager who has to tell installers where a road camera goes i
 
 The three sample vans are made up, and so are the sample angles. Set the drivers' protected view from your own rules and local law.
 
+## Questions for the owner
+
+The spec doesn't settle these, and each lets a bad template pass. They should be answered before installers rely on the page.
+
+1. **Should the drivers between those listed be protected too?** Today only the listed eyes are. In the Panel van without its Average driver, 252 passing positions block that driver, such as 690 mm down and 470 mm right. If the short and tall drivers' views don't overlap, even the suggestion can be in the gap. The alternative is to protect every eye position between the listed ones, which leaves less room.
+2. **Should a parked wiper in the camera's view fail a position?** Today it doesn't, since that glass is wiped. In the Panel van, one blade rests inside the other's sweep, and a wiper is in the required view at 353 of the 8,610 passing positions. At 910 mm down and 285 mm right, it's straight ahead. The alternative is to treat it like the mirror, which needs its width.
+3. **Should a cable that a driver or the camera can see fail a position?** Today it only gets a warning, and the suggestion can have one while other positions don't. No sample does. The alternatives are to fail the position, or just to avoid suggesting it.
+4. **Should a blade that's longer than "Pivot to tip" be refused?** Today it's taken to wipe right up to the pivot. With those two numbers swapped in the Panel van, 1,319 positions pass that shouldn't. The alternative is to fail every position, as for eyes that don't look through the glass.
+
 ## The rules
 
 1. A position passes only if the camera's required view goes through wiped glass and stays clear of the tinted band.
@@ -23,10 +32,9 @@ The three sample vans are made up, and so are the sample angles. Set the drivers
 ## What it takes for granted
 
 - The glass is a flat trapezoid. Real glass curves, most of all near the pillars, so try the first fitting in each model.
-- The camera is a box that lies flat on the glass, with its lens aimed level and straight ahead. The mirror is a rectangle on the glass. The resting wipers hide nothing.
+- The camera is a box that lies flat on the glass, with its lens aimed level and straight ahead. The mirror is a rectangle on the glass.
 - The cable is a line with no thickness, which lies on the glass and can leave the body on any side. It can pass behind the mirror, so going round the mirror's foot comes out of the slack.
-- Only the listed eye positions are checked, and not those between them.
-- Positions are 5 mm apart, for both dragging and the search. Each is judged at every whole millimeter, so a sliver thinner than that can go unseen. The camera's view is followed for 1.6 m along the glass, and it's proved that one which reaches farther fails.
+- Positions are 5 mm apart, for both dragging and the search. So a model whose only workable glass is under 5 mm wide may get reasons. Each position is judged at every whole millimeter, so a sliver thinner than that can go unseen. The camera's view is followed for 1.6 m along the glass, and it's proved that one which reaches farther fails.
 
 ## What's proved
 
@@ -53,7 +61,7 @@ The proofs stop in three places. They start after the trigonometry, they end bef
 
 ## What's checked as the page runs
 
-Each measurement is within its range, the lens is inside the body, a van has a wiper and a driver, and a fleet has a model and no two with one name. An entry or a file that breaks one of those is refused.
+Each measurement is within its range, the lens is inside the body, a van has a wiper and a driver, and a fleet has a model and no two with one name. An entry or a file that breaks one of those is refused. A file's chosen position may be anywhere, and is used only if it passes.
 
 ## Stet's parts
 

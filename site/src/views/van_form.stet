@@ -32,7 +32,7 @@ pub view VanForm() {
   <MirrorFields/>
   <Section
     title="Drivers' eyes"
-    hint="Measure plumb and level from the glass's bottom edge. List at least your shortest and tallest drivers."
+    hint="Measure plumb and level from the glass's bottom edge. Only these eyes are checked, so list your shortest driver, your tallest and some in between."
   >
     for i, driver in garage.van.drivers key i { <DriverFields i={i} driver={driver}/> }
     <button
