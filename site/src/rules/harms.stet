@@ -76,7 +76,6 @@ pub proof fn no_cable_is_filmed_unannounced(
   }
 
   whole_view_is_followed(plan.scene, at, from_lens)
-  prove requirements.is_required(plan.scene, from_lens.x, from_lens.y)
   prove not requirements.is_near_body(plan.scene, at, 0, part.x, part.y)
   prove every from: Point, to: Point {
     if cable.is_between(part.x, part.y, from, to) { cable.is_filmed(plan.scene, at, from, to) }
