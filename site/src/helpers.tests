@@ -6,6 +6,7 @@ import ./rules/fleet { Fleet, Model }
 import ./rules/geometry { Point }
 import ./rules/glass { Glass }
 import ./rules/kit { Kit }
+import ./rules/samples { sample_fleet }
 import ./rules/van { Van }
 
 // This band covers all of the glass.
@@ -31,11 +32,24 @@ pub fn open_van(van: Van, choice: Point? = none, kit: Kit = plain_kit) -> Browse
   open_fleet(fleet: Fleet { kit, models: [Model { id: 1, name: "Van", van, choice }] })
 }
 
+// Opens a van that has the sample fleet's camera.
+pub fn open_sample(van: Van, choice: Point? = none) -> BrowserTab {
+  open_van(van, choice: choice, kit: sample_fleet().kit)
+}
+
 pub fn outline(tab: BrowserTab, selector: Str) -> Text? { tab.attribute(css(selector), "points") }
 
 pub fn text(tab: BrowserTab, selector: Str) -> Text { tab.texts(css(selector)).join(" | ") }
 
 pub const drawing = "Camera position"
+
+// Moves the camera this many millimeters with the arrow keys.
+pub fn walk(tab: BrowserTab, right: Int = 0, down: Int = 0) {
+  for (distance, key) in [(right, "right"), (-right, "left"), (down, "down"), (-down, "up")] {
+    for _ in 0..distance / 50 { tab.press_in(drawing, "shift+{key}") }
+    for _ in 0..distance % 50 / 5 { tab.press_in(drawing, key) }
+  }
+}
 
 pub fn enter(tab: BrowserTab, field: Str, entry: Str) {
   tab.type(field, entry)

@@ -1,5 +1,8 @@
 import test_tabs { css }
-import ../helpers { drawing, open_fleet, text }
+import ../helpers { drawing, open_fleet, open_sample, text, walk }
+import ../rules/geometry { Point }
+import ../rules/samples { panel_van }
+import ../rules/van { Driver, Van }
 
 with test_tabs
 
@@ -25,4 +28,28 @@ test "a position that breaks one rule fails, and names just that rule" {
   for _ in 0..right { tab.press_in(drawing, "shift+right") }
   for _ in 0..down { tab.press_in(drawing, "shift+down") }
   expect tab.is_visible("This position fails") and text(tab, "#checks .broken") == expected
+}
+
+const short = panel_van.drivers[0]
+const tall = panel_van.drivers[2]
+
+test "a position that only a driver of middling height would see fails, whoever is listed first" {
+  drivers: List<Driver> = each([short, tall], [tall, short])
+  tab = open_sample(Van { ..panel_van, drivers }, choice: Point { x: 660, y: 720 })
+  expect text(tab, ".verdict header") == "This position passes 720 mm down, 660 mm right of center"
+  walk(tab, right: -110)
+  expect text(tab, ".verdict header") == "This position fails 720 mm down, 550 mm right of center"
+  expect text(tab, "#checks .broken") == "Drivers in between: view is blocked"
+}
+
+test "the gap between two drivers' views isn't suggested" {
+  drivers: List<Driver> = [Driver { ..short, height: 250 }, Driver { ..tall, height: 700 }]
+  tab = open_sample(Van { ..panel_van, drivers })
+  expect text(tab, "#template-position") != "270 mm down, on the centerline"
+
+  chosen = open_sample(Van { ..panel_van, drivers }, choice: Point { x: 450, y: 340 })
+  expect text(chosen, "#template-position") == "340 mm down, 450 mm right of center"
+  walk(chosen, right: -450, down: -70)
+  expect text(chosen, "#position") == "270 mm down, on the centerline"
+  expect text(chosen, "#checks .broken") == "Drivers in between: view is blocked"
 }
