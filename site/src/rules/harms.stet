@@ -2,12 +2,12 @@
 // measurements as they were entered, so they'd fail if a driver or a wiper got lost on the way.
 import ./cable { Cable }
 import ./cone { Cone, footprint_limit }
-import ./geometry { Point }
+import ./geometry { Point, ratio_scale }
 import ./glass { Glass }
 import ./plan { Plan }
 import ./requirements
 import ./scene { Scene }
-import ./van { Mirror }
+import ./van { Eye, Mirror, Van }
 
 // No listed driver has any part of a camera in their protected view.
 pub proof fn no_driver_is_blocked(plan: Plan, at: Point, i: Size, part: Point, depth: Size) {
@@ -27,6 +27,44 @@ pub proof fn no_driver_is_blocked(plan: Plan, at: Point, i: Size, part: Point, d
   prove requirements.spares_driver(plan.scene, at, i)
   prove plan.scene.eyes[i] == some(eye)
   prove requirements.is_near_body(plan.scene, at, 0, part.x, part.y)
+}
+
+// Someone whose eyes are `share` parts in `whole` of the way from one listed driver's to another's.
+// `eye` is that place in whole millimeters, each of which may be rounded up or down.
+pub data Middling { first: Size, second: Size, share: Size, whole: Size, eye: Eye }
+
+spec fn Middling.sits_in(self, van: Van) -> Bool {
+  if @first == @second or max(@first, @second) >= van.drivers.size { return false }
+  (from, to) = (van.drivers[@first].exact_eye(van.glass), van.drivers[@second].exact_eye(van.glass))
+  @share <= @whole
+    and @rounds_to(@eye.over.x, from.x, to.x)
+    and @rounds_to(@eye.over.y, from.y, to.y)
+    and @rounds_to(@eye.inward, from.inward, to.inward)
+}
+
+spec fn Middling.rounds_to(self, rounded: Int, from: Int, to: Int) -> Bool {
+  ((rounded * ratio_scale - from) * @whole - (to - from) * @share).abs() < ratio_scale * @whole
+}
+
+// Nobody between two listed drivers has any part of a camera in their protected view.
+pub proof fn nobody_in_between_is_blocked(
+  plan: Plan,
+  at: Point,
+  someone: Middling,
+  part: Point,
+  depth: Size,
+) {
+  spec van = plan.model.van
+  spec kit = plan.scene.kit
+  spec eye = someone.eye
+
+  require plan.outcome == :template(at) and someone.sits_in(van)
+  require 2 * (part.x - at.x).abs() <= kit.camera.width
+    and 2 * (part.y - at.y).abs() <= kit.camera.height
+  require depth <= kit.camera.depth
+
+  claim not Cone(kit.driver_view, van.glass.slope)
+    .sees(part.x - eye.over.x, part.y - eye.over.y, depth - eye.inward)
 }
 
 // No cable crosses a listed driver's protected view on its way to the trim, without a warning.
@@ -51,6 +89,27 @@ pub proof fn no_cable_hangs_unannounced(
 
   prove requirements.spares_driver(plan.scene, at, i)
   prove plan.scene.eyes[i] == some(eye)
+}
+
+// Nor does one cross the view of anyone between two listed drivers.
+pub proof fn no_cable_hangs_in_between_unannounced(
+  plan: Plan,
+  at: Point,
+  someone: Middling,
+  stretch: Size,
+  part: Point,
+) {
+  spec van = plan.model.van
+  spec eye = someone.eye
+
+  require plan.outcome == :template(at) and someone.sits_in(van)
+
+  claim if plan.cable() returns some(wire)
+      and not wire.is_in_view
+      and hangs_at(wire, van.glass, stretch, part) {
+    not Cone(plan.scene.kit.driver_view, van.glass.slope)
+      .sees(part.x - eye.over.x, part.y - eye.over.y, -eye.inward)
+  }
 }
 
 // No camera films its own cable without a warning. The cable begins at the body's edge.

@@ -38,17 +38,26 @@ pub data Van is Json {
 // A driver's eyes, as the nearest point in the plane of the glass and the distance in from it.
 pub data Eye { over: Point, inward: Int }
 
+// The same before rounding, with `ratio_scale` parts to the millimeter.
+pub data ExactEye { x: Int, y: Int, inward: Int }
+
 pub fn Mirror.area(self) -> Rect? {
   if not @is_fitted { return none }
   Rect.around(Point { x: @across, y: @down }, @width, @height)
 }
 
-pub fn Driver.eye(self, glass: Glass) -> Eye {
+pub fn Driver.exact_eye(self, glass: Glass) -> ExactEye {
   Angle { cos, sin } = Angle.of_degrees(glass.slope)
-  Eye {
-    over: Point { x: @across, y: glass.height - unscaled(@setback * cos + @height * sin) },
-    inward: unscaled(@setback * sin - @height * cos),
+  ExactEye {
+    x: @across * ratio_scale,
+    y: glass.height * ratio_scale - (@setback * cos + @height * sin),
+    inward: @setback * sin - @height * cos,
   }
+}
+
+pub fn Driver.eye(self, glass: Glass) -> Eye {
+  exact = @exact_eye(glass)
+  Eye { over: Point { x: @across, y: -unscaled(-exact.y) }, inward: unscaled(exact.inward) }
 }
 
 // Whether the driver is behind the glass, and sees through it when looking straight ahead. If not,
