@@ -16,7 +16,6 @@ The three sample vans are made up, and so are the sample angles. Set the drivers
 
 The spec doesn't settle these, and each lets a bad template pass. They should be answered before installers rely on the page.
 
-1. **Should the drivers between those listed be protected too?** Today only the listed eyes are. In the Panel van without its Average driver, 252 passing positions block that driver, such as 690 mm down and 470 mm right. If the short and tall drivers' views don't overlap, even the suggestion can be in the gap. The alternative is to protect every eye position between the listed ones, which leaves less room.
 2. **Should a parked wiper in the camera's view fail a position?** Today it doesn't, since that glass is wiped. In the Panel van, one blade rests inside the other's sweep, and a wiper is in the required view at 353 of the 8,610 passing positions. At 910 mm down and 285 mm right, it's straight ahead. The alternative is to treat it like the mirror, which needs its width.
 3. **Should a cable that a driver or the camera can see fail a position?** Today it only gets a warning, and the suggestion can have one while other positions don't. No sample does. The alternatives are to fail the position, or just to avoid suggesting it.
 4. **Should a blade that's longer than "Pivot to tip" be refused?** Today it's taken to wipe right up to the pivot. With those two numbers swapped in the Panel van, 1,319 positions pass that shouldn't. The alternative is to fail every position, as for eyes that don't look through the glass.
@@ -24,10 +23,10 @@ The spec doesn't settle these, and each lets a bad template pass. They should be
 ## The rules
 
 1. A position passes only if the camera's required view goes through wiped glass and stays clear of the tinted band.
-2. It has to pass for every listed driver, so no part of the camera's body may be in anyone's protected view. A driver whose eyes don't look through the glass fails every position, since that's a slip in the measurements.
+2. It has to pass for every listed driver, so no part of the camera's body may be in anyone's protected view. A driver whose eyes don't look through the glass fails every position, since that's a slip in the measurements. It also has to pass for every eye position on the straight line between any two listed drivers who do look through it, ends included. With two or more drivers that's one more check, "Drivers in between", which errs toward failing, by 3 mm at most.
 3. The body stays 20 mm inside the glass and over 10 mm from the mirror, and the mirror stays out of the required view.
 4. Each model gets exactly one template, or a list of reasons why none works. The template is at the manager's position for as long as that passes. Otherwise it's at the page's suggestion, which is the position nearest the top middle that leaves 10 mm of room for error, or failing that 5 mm, or none.
-5. The cable goes from the camera to the nearer of the top and bottom edges, and keeps to the trim from there. If the camera would film it, it first steps aside, to 10 mm past the body and the required view. If the straight way crosses a driver's protected view, or neither side is out of sight, it tries the other edge. If that's no better, it goes straight to the nearer, unless only the farther is clear of the drivers, and the page and the sheet warn of it. The cable never fails a position.
+5. The cable goes from the camera to the nearer of the top and bottom edges, and keeps to the trim from there. If the camera would film it, it first steps aside, to 10 mm past the body and the required view. If the straight way crosses the protected view of a driver, or of anyone in between, or neither side is out of sight, it tries the other edge. If that's no better, it goes straight to the nearer, unless only the farther is clear of the drivers, and the page and the sheet warn of it. The cable never fails a position.
 
 ## What it takes for granted
 
@@ -42,12 +41,12 @@ The spec doesn't settle these, and each lets a bad template pass. They should be
 
 - A position is passed exactly when it meets rules 1 to 3, and so is each rule by itself.
 - The workable area has every position that passes, and no other.
-- Every template passes. So no camera is in a listed driver's protected view, on the mirror or over the edge, and none films through trim, tint, dirt or the mirror.
+- Every template passes. So no camera is in the protected view of a listed driver or of anyone between two, on the mirror or over the edge, and none films through trim, tint, dirt or the mirror.
 - Every millimeter within a template's room for error passes too, and that room is the most that's true, up to 10 mm.
 - Each model gets one template or one list of reasons, for its own measurements and the fleet's camera. It gets reasons only if no position passes. Then there's at least one, each is true of some position where the camera fits, and between them they rule out every such position. A near miss keeps every rule but its reason's.
 - Every plan that a sheet is printed from has the manager's position if that passes. Otherwise any template that it has is at the suggestion that rule 4 describes.
 - Every template has a cable, whose route runs from the camera to the bottom corner on the power's side. It's long enough for that route, the run to the power and the slack. Its length is the sum of its legs, rounded up to a whole 100 mm.
-- A cable that has no warning is out of every listed driver's protected view, and the camera's required view, wherever it isn't on the trim or under the camera's body. It has a warning only if neither straight way is clear. Where a stretch slants to a corner, the whole rectangle around it has to be clear.
+- A cable that has no warning is out of the protected view of every listed driver and of anyone between two, and the camera's required view, wherever it isn't on the trim or under the camera's body. It has a warning only if neither straight way is clear. Where a stretch slants to a corner, the whole rectangle around it has to be clear.
 
 The proofs stop in three places. They start after the trigonometry, they end before anything is drawn, and they say nothing of a call that panics or never ends.
 

@@ -17,6 +17,7 @@ pub fn kept(rule: Rule, scene: Scene) -> Text {
     :tint => "View is clear of the tinted band"
     :wiped => "View is all on wiped glass"
     :driver(i) => "{scene.van.drivers[i].name}: view is clear"
+    :between => "Drivers in between: view is clear"
   }
 }
 
@@ -29,6 +30,7 @@ pub fn broken(rule: Rule, scene: Scene) -> Text {
     :driver(i) if scene.eyes[i] is none =>
       "{scene.van.drivers[i].name}: eyes aren't behind the glass, so check their position"
     :driver(i) => "{scene.van.drivers[i].name}: view is blocked"
+    :between => "Drivers in between: view is blocked"
   }
 }
 

@@ -47,7 +47,7 @@ test "a driver's view is drawn with its corners on the edge of what's protected"
     for i, corner in Viewpoint.of_driver(driver, van.glass).footprint(kit.driver_view) {
       if i >= 2 and kit.driver_view.down >= van.glass.slope { continue }
       place = tracer.in_cab(van.glass, corner.x, corner.y, 0.0)
-      expect tracer.outside_view(place, driver, kit).abs() <= 1.0
+      expect tracer.outside_view(place, tracer.eyes_of(driver), kit).abs() <= 1.0
     }
   }
 }

@@ -1,6 +1,7 @@
 // The cable's route from the camera to the power point. It goes to the nearer of the glass's top
 // and bottom edges, unless only the way to the other is clear. It steps aside first if the camera
 // would film it, and keeps to the trim once it's there.
+import ./between { Line }
 import ./geometry { Point, Rect }
 import ./glass { Glass, Side }
 import ./requirements { is_near_body, is_required }
@@ -73,10 +74,16 @@ pub spec fn is_on_trim(glass: Glass, from: Point, to: Point) -> Bool {
   }
 }
 
-// Whether any driver's protected view takes in glass between two points. For a stretch that slants,
-// that means anywhere in the rectangle around it.
+// Whether the protected view of a driver, or of anyone between two, takes in glass between two
+// points. For a stretch that slants, that means anywhere in the rectangle around it.
 pub spec fn is_seen(scene: Scene, from: Point, to: Point) -> Bool {
-  any seat in scene.eyes { seat is some(eye) and is_seen_from(eye, scene, from, to) }
+  (any seat in scene.eyes { seat is some(eye) and is_seen_from(eye, scene, from, to) })
+    or any line in scene.lines { is_seen_along(line, scene, from, to) }
+}
+
+pub spec fn is_seen_along(line: Line, scene: Scene, from: Point, to: Point) -> Bool {
+  opaque
+  any eye: Eye { line.has(eye) and is_seen_from(eye, scene, from, to) }
 }
 
 pub spec fn is_seen_from(eye: Eye, scene: Scene, from: Point, to: Point) -> Bool {
@@ -223,15 +230,8 @@ fn crosses_strip(scene: Scene, at: Point, strip: Rect, from: Point, to: Point) -
     is_bare_in(scene, at, strip, x, y) and is_between(x, y, from, to)
   }
 
-  stretch = Rect {
-    left: min(from.x, to.x),
-    right: max(from.x, to.x),
-    top: min(from.y, to.y),
-    bottom: max(from.y, to.y),
-  }
-
   camera = scene.kit.camera
-  both = strip.moved(camera.lens(at)).overlap(stretch) else return false
+  both = strip.moved(camera.lens(at)).overlap(Rect.spanning(from, to)) else return false
   if camera.body(at).encloses(both) { return false }
 
   // One of these two corners sticks out from under the body.
@@ -253,6 +253,13 @@ fn crosses_a_view(scene: Scene, from: Point, to: Point) -> Bool {
   claim result == is_seen(scene, from, to)
 
   scene.eyes.any(seat => seat is some(eye) and crosses_view(eye, scene, from, to))
+    or scene.lines.any(line => crosses_views_along(line, scene, from, to))
+}
+
+fn crosses_views_along(line: Line, scene: Scene, from: Point, to: Point) -> Bool {
+  claim result == is_seen_along(line, scene, from, to)
+
+  line.sees(scene.driver_cone, Rect.spanning(from, to), 0)
 }
 
 // A view is widest straight ahead, so only the column that's nearest to that line is checked.

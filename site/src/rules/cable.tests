@@ -61,6 +61,13 @@ test "a cable with a view above it and one below takes the short way, and says t
   expect cable.route[1] == Point { x: 200, y: 0 } and cable.is_in_view
 }
 
+test "a cable goes the long way round if only the drivers in between would see the short way" {
+  // The two views are from 50 to 850 mm on each side, and run from y = 29.5 to 207.2.
+  left = Driver { name: "Ada", across: -450, height: 900, setback: 400 }
+  van = Van { ..upright_van, drivers: [left, Driver { ..left, across: 450 }] }
+  expect lengths(van, 0, 300) == ([700, 800, 700, 300], 2500)
+}
+
 test "a cable goes round the camera's own view on its way down, on the power's side" {
   // The view is from 35 to 73 mm below the camera's middle, and up to 59 mm to each side.
   cable = Cable(Scene(panel_van, sample_fleet().kit), Point { x: 0, y: 850 })
@@ -88,17 +95,24 @@ test "wherever the camera passes in the samples, its cable stays on the glass an
   }
 }
 
-// By how much a straight stretch of cable is outside the view of every driver who's seated.
+// By how much a straight stretch of cable is outside the view of every driver who's seated, and of
+// everyone between them.
 fn traced_gap(scene: Scene, from: Point, to: Point) -> F64 {
-  var gap = 100.0
+  var gap = tracer.gap_between(scene.van, eyes => gap_from(eyes, scene, from, to))
   for driver in scene.van.drivers {
     if not driver.looks_through(scene.van.glass) { continue }
-    for step in 0..=700 {
-      share = F64(step) / 700.0
-      (x, y) = (F64(from.x) + F64(to.x - from.x) * share, F64(from.y) + F64(to.y - from.y) * share)
-      part = tracer.in_cab(scene.van.glass, x, y, 0.0)
-      gap = min(gap, tracer.outside_view(part, driver, scene.kit))
-    }
+    gap = min(gap, gap_from(tracer.eyes_of(driver), scene, from, to))
+  }
+
+  gap
+}
+
+fn gap_from(eyes: tracer.Place, scene: Scene, from: Point, to: Point) -> F64 {
+  var gap = 10_000.0
+  for step in 0..=700 {
+    share = F64(step) / 700.0
+    (x, y) = (F64(from.x) + F64(to.x - from.x) * share, F64(from.y) + F64(to.y - from.y) * share)
+    gap = min(gap, tracer.outside_view(tracer.in_cab(scene.van.glass, x, y, 0.0), eyes, scene.kit))
   }
 
   gap

@@ -9,16 +9,18 @@ pub const edge_margin = 20
 pub const mirror_margin = 10
 
 // A driver is known by their place in the van's list.
-pub type Rule = on_glass | mirror | tint | wiped | driver(Size)
+pub type Rule = on_glass | mirror | tint | wiped | driver(Size) | between
 
 const van_rules = [Rule.on_glass, Rule.mirror, Rule.tint, Rule.wiped]
 
 pub fn rules(scene: Scene) -> List<Rule> {
   claim every rule in van_rules { result.has(rule) }
   claim every driver in 0..scene.van.drivers.size { result.has(:driver(driver)) }
+  claim result.has(:between) == (scene.van.drivers.size >= 2)
 
   var all: List<Rule> = van_rules
   for driver in 0..scene.van.drivers.size { all.push(:driver(driver)) }
+  if scene.van.drivers.size >= 2 { all.push(:between) }
   all
 }
 
@@ -29,6 +31,7 @@ pub spec fn is_met(scene: Scene, at: Point, rule: Rule) -> Bool {
     :tint => requirements.view_is_untinted(scene, at)
     :wiped => requirements.view_is_wiped(scene, at)
     :driver(driver) => requirements.spares_driver(scene, at, driver)
+    :between => requirements.spares_drivers_between(scene, at)
   }
 }
 
@@ -41,6 +44,7 @@ pub fn keeps(scene: Scene, at: Point, rule: Rule) -> Bool {
     :tint => view_is_untinted(scene, at)
     :wiped => view_is_wiped(scene, at)
     :driver(driver) => spares_driver(scene, at, driver)
+    :between => spares_drivers_between(scene, at)
   }
 }
 
@@ -55,7 +59,7 @@ pub fn passes(scene: Scene, at: Point) -> Bool {
     if not spares_driver(scene, at, driver) { return false }
   }
 
-  true
+  spares_drivers_between(scene, at)
 }
 
 fn view_is_wiped(scene: Scene, at: Point) -> Bool {
@@ -125,4 +129,11 @@ fn spares_driver(scene: Scene, at: Point, driver: Size) -> Bool {
     x: -eye.inward,
     y: -eye.over.y,
   }))
+}
+
+fn spares_drivers_between(scene: Scene, at: Point) -> Bool {
+  claim result == requirements.spares_drivers_between(scene, at)
+
+  (body, depth) = (scene.kit.camera.body(at), scene.kit.camera.depth)
+  not scene.lines.any(line => line.sees(scene.driver_cone, body, depth))
 }

@@ -53,11 +53,44 @@ test "a view that's wider than the body can't look through the mirror" {
 test "each driver is checked" {
   // The tall driver's view runs from y = 323.7 to 767.9, and the short one's from 594.2 to 860.8.
   expect broken(-400, 293) == []
-  expect broken(-400, 294) == [:driver(1)]
-  expect broken(-400, 700) == [:driver(0), :driver(1)]
-  expect broken(-400, 890) == [:driver(0)]
-  expect broken(-400, 891) == []
-  expect broken(650, 600) == [:driver(1)] and broken(651, 600) == []
+  expect broken(-400, 294) == [:driver(1), :between]
+  expect broken(-400, 700) == [:driver(0), :driver(1), :between]
+  expect broken(-400, 890) == [:driver(0), :between]
+  expect broken(650, 600) == [:driver(1), :between] and broken(651, 600) == []
+
+  // The line between them is rounded outward, which here costs a millimeter.
+  expect broken(-400, 891) == [:between] and broken(-400, 892) == []
+}
+
+// On upright glass, this driver's view is 400 mm to each side, 70.5 above the eyes and 107.2 below.
+fn sitting(across: Int, y: Int) -> Driver {
+  Driver { name: "Ada", across, height: 1000 - y, setback: 400 }
+}
+
+test "the line between two drivers is protected, and not the box around it" {
+  // The body's bottom is at y = 530. The lowest eyes that see it are at x = 200.5 and y = 600.5.
+  (high, low) = (sitting(-300, 100), sitting(500, 900))
+  van = Van { ..upright_van, drivers: each([high, low], [low, high]) }
+  expect broken(650, 500, van: van) == [:between] and broken(653, 500, van: van) == []
+}
+
+test "each two drivers have a line, whether or not they're listed together" {
+  (high, low, aside) = (sitting(-700, 100), sitting(-700, 900), sitting(700, 100))
+  van = Van {
+    ..upright_van,
+    drivers: each([high, aside, low], [aside, low, high], [low, high, aside]),
+  }
+
+  expect [(-650, 600), (0, 690), (200, 235)].all(((x, y)) => broken(x, y, van: van).has(:between))
+  expect broken(450, 750, van: van) == []
+}
+
+test "a driver who doesn't look through the glass has no line, but the others keep theirs" {
+  (high, low) = (sitting(0, 100), sitting(0, 900))
+  slip = Driver { ..high, height: 1300 }
+  expect broken(0, 500, van: Van { ..upright_van, drivers: [slip, low] }) == [:driver(0)]
+  expect broken(0, 500, van: Van { ..upright_van, drivers: [high, slip, low] })
+    == [:driver(1), :between]
 }
 
 test "on sloping glass, a deep body hangs into a view that a shallow one clears" {

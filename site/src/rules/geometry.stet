@@ -35,6 +35,15 @@ pub fn Rect.around(center: Point, width: Size, height: Size) -> Rect {
   }
 }
 
+pub fn Rect.spanning(from: Point, to: Point) -> Rect {
+  Rect {
+    left: min(from.x, to.x),
+    right: max(from.x, to.x),
+    top: min(from.y, to.y),
+    bottom: max(from.y, to.y),
+  }
+}
+
 pub spec fn Rect.has(self, x: Int, y: Int) -> Bool { @left <= x <= @right and @top <= y <= @bottom }
 
 pub fn Rect.width(self) -> Int { @right - @left }

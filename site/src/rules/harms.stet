@@ -1,8 +1,9 @@
 // What must never happen to the people who rely on a template. These claims start from the
 // measurements as they were entered, so they'd fail if a driver or a wiper got lost on the way.
+import ./between { Line }
 import ./cable { Cable }
 import ./cone { Cone, footprint_limit }
-import ./geometry { Point, ratio_scale }
+import ./geometry { Point }
 import ./glass { Glass }
 import ./plan { Plan }
 import ./requirements
@@ -36,14 +37,31 @@ pub data Middling { first: Size, second: Size, share: Size, whole: Size, eye: Ey
 spec fn Middling.sits_in(self, van: Van) -> Bool {
   if @first == @second or max(@first, @second) >= van.drivers.size { return false }
   (from, to) = (van.drivers[@first].exact_eye(van.glass), van.drivers[@second].exact_eye(van.glass))
-  @share <= @whole
-    and @rounds_to(@eye.over.x, from.x, to.x)
-    and @rounds_to(@eye.over.y, from.y, to.y)
-    and @rounds_to(@eye.inward, from.inward, to.inward)
+  Line { from, to }.passes_near(@eye, @share, @whole)
 }
 
-spec fn Middling.rounds_to(self, rounded: Int, from: Int, to: Int) -> Bool {
-  ((rounded * ratio_scale - from) * @whole - (to - from) * @share).abs() < ratio_scale * @whole
+// Once a position passes, every driver looks through the glass, so each two of them have a line.
+proof fn is_on_a_line(scene: Scene, at: Point, someone: Middling) {
+  require requirements.passes(scene, at) and someone.sits_in(scene.van)
+  claim any line in scene.lines { line.has(someone.eye) }
+
+  Middling { first, second, share, whole, eye } = someone
+  van = scene.van
+  prove requirements.spares_driver(scene, at, first)
+    and requirements.spares_driver(scene, at, second)
+  prove scene.eyes[first] is not none and scene.eyes[second] is not none
+  (from, to) = (van.drivers[first].exact_eye(van.glass), van.drivers[second].exact_eye(van.glass))
+  if first < second {
+    between.has_every_eye(Line { from, to }, eye, share, whole)
+    prove between.line_between(van, first, second) == some(Line { from, to })
+    prove Line { from, to }.joins_drivers(van)
+  } else {
+    back = Line { from: to, to: from }
+    between.runs_both_ways(Line { from, to }, eye, share, whole)
+    between.has_every_eye(back, eye, whole - share, whole)
+    prove between.line_between(van, second, first) == some(back)
+    prove back.joins_drivers(van)
+  }
 }
 
 // Nobody between two listed drivers has any part of a camera in their protected view.
@@ -65,6 +83,10 @@ pub proof fn nobody_in_between_is_blocked(
 
   claim not Cone(kit.driver_view, van.glass.slope)
     .sees(part.x - eye.over.x, part.y - eye.over.y, depth - eye.inward)
+
+  is_on_a_line(plan.scene, at, someone)
+  prove requirements.spares_eye(plan.scene, at, eye)
+  prove requirements.is_near_body(plan.scene, at, 0, part.x, part.y)
 }
 
 // No cable crosses a listed driver's protected view on its way to the trim, without a warning.
@@ -109,6 +131,16 @@ pub proof fn no_cable_hangs_in_between_unannounced(
       and hangs_at(wire, van.glass, stretch, part) {
     not Cone(plan.scene.kit.driver_view, van.glass.slope)
       .sees(part.x - eye.over.x, part.y - eye.over.y, -eye.inward)
+  }
+
+  is_on_a_line(plan.scene, at, someone)
+  prove every from: Point, to: Point {
+    if cable.is_between(part.x, part.y, from, to)
+        and plan.scene.driver_cone.sees(part.x - eye.over.x, part.y - eye.over.y, -eye.inward) {
+      cable.is_seen(plan.scene, from, to)
+    }
+  } by {
+    prove cable.is_seen_from(eye, plan.scene, from, to)
   }
 }
 

@@ -40,13 +40,17 @@ fn rounding(van: Van, kit: Kit, rule: Rule) -> F64 {
     :on_glass | :tint => 1.1
     :mirror | :wiped => 0.6 + along * (1.0 + F64(camera.required_view.side).to_radians().tan())
     :driver(_) => 2.0
+    :between => 3.0
   }
 }
 
 // Returns whether the tracer says that the rule is kept.
 fn compare(scene: Scene, at: Point, rule: Rule, allowed: F64) -> Bool {
   traced = clearance(scene.van, scene.kit, at, rule)
-  if traced.abs() > allowed { expect checks.keeps(scene, at, rule) == (traced > 0.0) }
+
+  // The line between two drivers is rounded outward, so it errs less toward passing.
+  is_certain = traced.abs() > allowed or (rule == :between and traced < -2.0)
+  if is_certain { expect checks.keeps(scene, at, rule) == (traced > 0.0) }
   traced > 0.0
 }
 
@@ -84,7 +88,7 @@ test "traced rays agree with the checks at the edge of each rule, in vans of eve
   }
 
   // With no edges to close in on, the two could agree by failing everything.
-  expect edges.size == 7 and edges.all((_, count) => count >= 200)
+  expect edges.size == 8 and edges.all((_, count) => count >= 200)
 }
 
 test "traced rays agree with the checks at the limits of the measurements" (
@@ -94,10 +98,8 @@ test "traced rays agree with the checks at the limits of the measurements" (
 ) {
   set_time_limit(120s)
   var rng = random.new(seed)
-  scene = Scene(van, kit)
 
   // A generated van may have thousands of drivers, who are all checked in the same way.
-  for i, rule in checks.rules(scene) {
-    if i < 7 { _ = compare_edges(scene, rule, edit rng) }
-  }
+  scene = Scene(Van { ..van, drivers: van.drivers[..min(3, van.drivers.size)] }, kit)
+  for rule in checks.rules(scene) { _ = compare_edges(scene, rule, edit rng) }
 }

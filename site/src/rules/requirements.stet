@@ -6,6 +6,7 @@
 import ./cone { footprint_limit }
 import ./geometry { Point }
 import ./scene { Scene }
+import ./van { Eye }
 import ./wipers { is_swept }
 
 pub spec fn passes(scene: Scene, at: Point) -> Bool {
@@ -14,6 +15,7 @@ pub spec fn passes(scene: Scene, at: Point) -> Bool {
     and view_is_untinted(scene, at)
     and view_is_wiped(scene, at)
     and every driver in 0..scene.van.drivers.size { spares_driver(scene, at, driver) }
+    and spares_drivers_between(scene, at)
 }
 
 // Whether the camera has to see through the glass at this offset from its lens.
@@ -45,6 +47,20 @@ pub spec fn view_is_untinted(scene: Scene, at: Point) -> Bool {
 pub spec fn spares_driver(scene: Scene, at: Point, driver: Int) -> Bool {
   opaque
   some(some(eye)) = scene.eyes.get(driver) else return false
+  spares_eye(scene, at, eye)
+}
+
+// The same for each eye on the line between any two drivers.
+pub spec fn spares_drivers_between(scene: Scene, at: Point) -> Bool {
+  opaque
+  every line in scene.lines {
+    every eye: Eye {
+      if line.has(eye) { spares_eye(scene, at, eye) }
+    }
+  }
+}
+
+pub spec fn spares_eye(scene: Scene, at: Point, eye: Eye) -> Bool {
   every x: Int, y: Int, depth: Int {
     if is_near_body(scene, at, 0, x, y) and 0 <= depth <= scene.kit.camera.depth {
       not scene.driver_cone.sees(x - eye.over.x, y - eye.over.y, depth - eye.inward)

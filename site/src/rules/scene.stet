@@ -1,4 +1,5 @@
 // A van and a kit, with all that can be worked out before the camera has a position.
+import ./between { Line }
 import ./cone { Cone, footprint_limit }
 import ./kit { Kit }
 import ./patch { Patch }
@@ -6,12 +7,13 @@ import ./van { Driver, Eye, Van }
 import ./wipers { Sweep }
 
 // `view` is where the required view passes through the glass, measured from the lens. `eyes` has
-// none for a driver who doesn't look through the glass.
+// none for a driver who doesn't look through the glass, and `lines` join each two who do.
 pub type Scene {
   pub readonly van: Van,
   pub readonly kit: Kit,
   pub readonly sweeps: List<Sweep>,
   pub readonly eyes: List<Eye?>,
+  pub readonly lines: List<Line>,
   pub readonly driver_cone: Cone,
   pub readonly lens_cone: Cone,
   pub readonly view: Patch,
@@ -19,6 +21,10 @@ pub type Scene {
   claim @sweeps.size == @van.wipers.size and @eyes.size == @van.drivers.size
   claim every i, sweep in @sweeps { sweep == @van.wipers[i].sweep(@van.glass) }
   claim every i, eye in @eyes { eye == seated_eye(@van.drivers[i], @van) }
+  claim every line in @lines { line.joins_drivers(@van) }
+  claim every line: Line {
+    if line.joins_drivers(@van) { @lines.has(line) }
+  }
   claim @driver_cone == Cone(@kit.driver_view, @van.glass.slope)
   claim @lens_cone == Cone(@kit.camera.required_view, @van.glass.slope)
   claim every strip in @view.strips { @lens_cone.sees_all(strip, @kit.camera.lens_gap) }
@@ -38,6 +44,7 @@ pub fn Scene.new(van: Van, kit: Kit) -> Scene {
     kit,
     sweeps: van.wipers.map(wiper => wiper.sweep(van.glass)),
     eyes: van.drivers.map(driver => seated_eye(driver, van)),
+    lines: between.lines(van),
     driver_cone: Cone(kit.driver_view, van.glass.slope),
     lens_cone,
     view: Patch.of(strips) else panic("even the narrowest view is a millimeter tall"),

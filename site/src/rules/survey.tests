@@ -2,7 +2,7 @@ import ./fixtures { plain_kit, upright_van }
 import ./glass { Glass }
 import ./kit { Camera, Kit }
 import ./cone { FieldOfView }
-import ./van { Van }
+import ./van { Driver, Van }
 
 const wide_view_kit = Kit { ..plain_kit, driver_view: FieldOfView { side: 75, up: 10, down: 45 } }
 
@@ -53,8 +53,23 @@ test "one more millimeter of tint leaves only reasons" {
   expect given.sum(reason => reason.positions.size) == 293 * 181
 
   // But for the band, the camera could go beside the mirror, as high as the blade reaches.
+  // Whatever blocks one of the two drivers also blocks an end of the line between them.
   near_misses = given.map(reason => reason.near_miss(survey.scene)?.y)
-  expect near_misses == [none, some(130), none, none, some(295)]
+  expect near_misses == [none, some(130), none, none, none]
+}
+
+test "a near miss can block a lone driver, or only those in between" {
+  dark = with_tint(283).scene.van
+  lone = Survey(Scene(Van { ..dark, drivers: [dark.drivers[1]] }, wide_view_kit))
+  :none_works([.., last]) = lone.outcome(none) else panic("there's a template")
+  expect last.rule == :driver(0) and last.near_miss(lone.scene) == Point { x: 0, y: 295 }
+
+  // These two see from y = 29.5 to 500, and from 829.5 down.
+  high = Driver { name: "Ada", across: 0, height: 900, setback: 400 }
+  pair =
+    Survey(Scene(Van { ..dark, drivers: [high, Driver { ..high, height: 100 }] }, wide_view_kit))
+  :none_works([.., gap]) = pair.outcome(none) else panic("there's a template")
+  expect gap.rule == :between and gap.near_miss(pair.scene) == Point { x: 0, y: 535 }
 }
 
 test "a drag snaps to the nearest position, and stays within the glass's size" {

@@ -10,6 +10,7 @@ import ./wipers { Wiper }
 
 // This is measured from the middle of the glass's bottom edge.
 pub data Place { right: F64, up: F64, ahead: F64 }
+pub Place is vector
 
 // A level line on the glass.
 pub data Row { left: F64, right: F64, y: F64 }
@@ -30,7 +31,9 @@ pub fn clearance(van: Van, kit: Kit, at: Point, rule: Rule) -> F64 {
     )
     :tint => least(view_rows(pane, camera, at).map(row => band_gap(pane, row.y)))
     :wiped => wiped_room(van, view_rows(pane, camera, at))
-    :driver(i) => min(seat_room(van.drivers[i], pane), view_gap(van.drivers[i], pane, kit, at))
+    :driver(i) =>
+      min(seat_room(van.drivers[i], pane), view_gap(eyes_of(van.drivers[i]), pane, kit, at))
+    :between => gap_between(van, eyes => view_gap(eyes, pane, kit, at))
   }
 }
 
@@ -148,8 +151,8 @@ pub fn seat_room(driver: Driver, pane: Glass) -> F64 {
 }
 
 // How far something is outside a driver's protected view.
-pub fn outside_view(part: Place, driver: Driver, kit: Kit) -> F64 {
-  (eyes, field) = (eyes_of(driver), kit.driver_view)
+pub fn outside_view(part: Place, eyes: Place, kit: Kit) -> F64 {
+  field = kit.driver_view
   (aside, up, ahead) = ((part.right - eyes.right).abs(), part.up - eyes.up, part.ahead - eyes.ahead)
   max(
     beyond(aside, ahead, field.side),
@@ -169,11 +172,46 @@ fn beyond(offset: F64, ahead: F64, degrees: Int) -> F64 {
 }
 
 // A view that meets the body meets its surface, on the slice that's nearest to the driver.
-fn view_gap(driver: Driver, pane: Glass, kit: Kit, at: Point) -> F64 {
+fn view_gap(eyes: Place, pane: Glass, kit: Kit, at: Point) -> F64 {
   (rows, back) = (body_rows(kit.camera, at, 0.0), F64(kit.camera.depth))
   (top, bottom) = (rows[0], rows[rows.size - 1])
-  x = F64(driver.across).clamp(top.left, top.right)
+  x = eyes.right.clamp(top.left, top.right)
   surface = rows.flat_map(row => [(row.y, 0.0), (row.y, back)])
     + steps(0.0, back).flat_map(depth => [(top.y, depth), (bottom.y, depth)])
-  least(surface.map(((y, depth)) => outside_view(in_cab(pane, x, y, depth), driver, kit)))
+  var gap = outside_view(in_cab(pane, x, top.y, 0.0), eyes, kit)
+  for (y, depth) in surface {
+    gap = min(gap, outside_view(in_cab(pane, x, y, depth), eyes, kit))
+  }
+
+  gap
+}
+
+// The least gap for any eyes that are between two drivers. A line doesn't count if one of its
+// drivers doesn't look through the glass, so it's clear by at least as much as they miss that by.
+pub fn gap_between(van: Van, gap: fn(Place) -> F64) -> F64 {
+  var found = plenty
+  for i, first in van.drivers {
+    for second in van.drivers[..i] {
+      seat = min(seat_room(first, van.glass), seat_room(second, van.glass))
+      if seat > -plenty {
+        found = min(found, max(-seat, least_along(eyes_of(first), eyes_of(second), gap)))
+      }
+    }
+  }
+
+  found
+}
+
+// A view and whatever it's to miss are both convex, so the gap has just one dip along a line.
+fn least_along(first: Place, second: Place, gap: fn(Place) -> F64) -> F64 {
+  var from = first, to = second
+  loop {
+    third = (to - from) / 3.0
+    (early, late) = (gap(from + third), gap(to - third))
+    (found, length) = (min(early, late), third.right.hypot(third.up).hypot(third.ahead))
+
+    // The gap can't change by more than the eyes move.
+    if length < 0.1 or found - length > plenty or found < -plenty { return found }
+    if early < late { to = to - third } else { from = from + third }
+  }
 }

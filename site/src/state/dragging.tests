@@ -32,7 +32,8 @@ test "a drop that fails says why, and leaves the template alone" {
   carry(tab, -400.0, 400.0)
   tab.pointer_up()
   expect tab.is_visible("This position fails")
-  expect text(tab, "#checks .broken") == "Tall: view is blocked"
+  expect text(tab, "#checks .broken")
+    == "Tall: view is blocked | Drivers in between: view is blocked"
   expect text(tab, "#template-position") == suggested and tab.is_disabled("Undo")
   tab.click("Back to the template's position")
   expect tab.is_visible("This position passes") and text(tab, "#checks .broken") == ""

@@ -1,5 +1,5 @@
 import test_tabs { BrowserTab, css, role }
-import ../helpers { drawing, enter, open_fleet, open_section, open_van, outline, text }
+import ../helpers { drawing, enter, open_fleet, open_section, open_van, outline, text, walk }
 import ../rules/fixtures { plain_kit, upright_van }
 import ../rules/kit { Camera, Kit }
 import ../rules/van { Driver, Mirror, Power, Van }
@@ -51,16 +51,22 @@ test "a low camera on the right has its own wording, and its cable follows the d
 }
 
 test "a cable that can't stay out of view is pointed out, on the page and on the sheet" {
-  // The two views run from y = 29.5 to 207.2 and from 629.5 to 807.2, and 400 mm to each side.
-  high = Driver { name: "Ada", across: 0, height: 900, setback: 400 }
-  van = Van { ..upright_van, drivers: [high, Driver { ..high, height: 300 }] }
-  tab = open_van(van, choice: Point { x: 400, y: 300 })
+  // These three sit at the corners of a triangle, and each sees 200 mm to each side. The camera is
+  // in the middle, where only the drivers in between see its cable.
+  high = Driver { name: "Ada", across: -750, height: 950, setback: 200 }
+  van = Van {
+    ..upright_van,
+    drivers: [high, Driver { ..high, height: 50 }, Driver { ..high, across: 750, height: 500 }],
+  }
+
+  tab = open_van(van, choice: Point { x: -250, y: 500 })
   expect text(tab, ".alert").contains("the cable may cross a driver's protected view")
   tab.click("Open the template")
   expect text(tab, ".sheet .alert").contains("the cable may cross a driver's protected view")
 
   tab.click(role(:tab, "Placement"))
-  tab.press_in(drawing, "right")
+  walk(tab, right: 650, down: -260)
+  expect text(tab, "#template-position") == "240 mm down, 400 mm right of center"
   expect text(tab, ".alert") == ""
   tab.click("Open the template")
   expect text(tab, ".alert") == ""

@@ -32,7 +32,7 @@ pub view VanForm() {
   <MirrorFields/>
   <Section
     title="Drivers' eyes"
-    hint="Measure plumb and level from the glass's bottom edge. Only these eyes are checked, so list your shortest driver, your tallest and some in between."
+    hint="Measure plumb and level from the glass's bottom edge. List your shortest driver and your tallest. Every eye position on the straight line between any two listed drivers is protected too."
   >
     for i, driver in garage.van.drivers key i { <DriverFields i={i} driver={driver}/> }
     <button

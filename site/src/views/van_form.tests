@@ -64,7 +64,7 @@ test "a driver's eyes are measured, and a slip in them is pointed out" {
   expect text(tab, ".reasons li:last-child b")
     == "Ada: eyes aren't behind the glass, so check their position"
   tab.click("Add a driver")
-  expect text(tab, "#checks li:last-child").starts_with("Driver 2:")
+  expect text(tab, "#checks li:nth-last-child(2)").starts_with("Driver 2:")
 }
 
 test "a choice that a new measurement rules out isn't used, and the page says so" {
