@@ -1,9 +1,10 @@
 // Projects between the glass and a lens or an eye, for the drawings.
+import ../rules/between { Line }
 import ../rules/cone { FieldOfView }
-import ../rules/geometry { Point }
+import ../rules/geometry { Point, ratio_scale }
 import ../rules/glass { Glass }
 import ../rules/kit { Camera }
-import ../rules/van { Driver }
+import ../rules/van { Driver, ExactEye }
 import ./shapes { Vertex, vertex }
 
 // It's `inward` from the point `over`, of glass whose `slope` is in radians.
@@ -14,6 +15,14 @@ pub fn Viewpoint.of_driver(driver: Driver, glass: Glass) -> Viewpoint {
   Viewpoint {
     over: vertex(eye.over.x, eye.over.y),
     inward: F64(eye.inward),
+    slope: radians(glass.slope),
+  }
+}
+
+fn Viewpoint.of_eye(eye: ExactEye, glass: Glass) -> Viewpoint {
+  Viewpoint {
+    over: vertex(eye.x, eye.y) / F64(ratio_scale),
+    inward: F64(eye.inward) / F64(ratio_scale),
     slope: radians(glass.slope),
   }
 }
@@ -44,6 +53,12 @@ fn Viewpoint.on_glass(self, bearing: Int, elevation: Int) -> Vertex {
   down = @inward / max(@slope + radians(elevation), 0.002).tan()
   ahead = down * @slope.cos() + @inward * @slope.sin()
   @over + Vertex { x: ahead * radians(bearing).tan(), y: down }
+}
+
+// Where any eye on the line has this field of view pass through the glass. Each corner of a
+// footprint moves in a straight line as the eye does, so the two ends settle it.
+pub fn footprint_along(line: Line, field: FieldOfView, glass: Glass) -> List<Vertex> {
+  hull([line.from, line.to].flat_map(eye => Viewpoint.of_eye(eye, glass).footprint(field)))
 }
 
 // The glass that the camera's body hides from here.

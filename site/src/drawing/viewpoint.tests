@@ -1,5 +1,6 @@
 // The drawings have trigonometry of their own, so the ray tracer checks that too.
 import random
+import ../rules/between
 import ../rules/random_vans { random_kit, random_point, random_van }
 import ../rules/tracer { Place }
 import ./perspective
@@ -48,6 +49,24 @@ test "a driver's view is drawn with its corners on the edge of what's protected"
       if i >= 2 and kit.driver_view.down >= van.glass.slope { continue }
       place = tracer.in_cab(van.glass, corner.x, corner.y, 0.0)
       expect tracer.outside_view(place, tracer.eyes_of(driver), kit).abs() <= 1.0
+    }
+  }
+}
+
+test "the area for the drivers in between is drawn along the edge of what's protected" (seed: u32) {
+  var rng = random.new(seed)
+  (van, kit) = (random_van(edit rng), random_kit(edit rng))
+  if kit.driver_view.down >= van.glass.slope { return }
+  for line in between.lines(van) {
+    ends = [line.from, line.to].map(
+      eye => tracer.in_cab(van.glass, F64(eye.x) / 1e4, F64(eye.y) / 1e4, F64(eye.inward) / 1e4)
+    )
+    drawn = footprint_along(line, kit.driver_view, van.glass)
+    for i, corner in drawn {
+      middle = (corner + drawn[(i + 1) % drawn.size]) / 2.0
+      place = tracer.in_cab(van.glass, middle.x, middle.y, 0.0)
+      gap = tracer.least_along(ends[0], ends[1], eyes => tracer.outside_view(place, eyes, kit))
+      expect gap.abs() <= 0.5
     }
   }
 }

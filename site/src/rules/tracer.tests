@@ -203,7 +203,7 @@ pub fn gap_between(van: Van, gap: fn(Place) -> F64) -> F64 {
 }
 
 // A view and whatever it's to miss are both convex, so the gap has just one dip along a line.
-fn least_along(first: Place, second: Place, gap: fn(Place) -> F64) -> F64 {
+pub fn least_along(first: Place, second: Place, gap: fn(Place) -> F64) -> F64 {
   var from = first, to = second
   loop {
     third = (to - from) / 3.0

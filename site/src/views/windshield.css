@@ -12,6 +12,7 @@ b { color: white }
 .workable { fill: var(--workable); background: var(--workable); fill-opacity: 0.8 }
 .centerline { stroke: #0005; stroke-width: 1.5; stroke-dasharray: 26 8 4 8 }
 .protected { fill: var(--driver); fill-opacity: 0.06; stroke: var(--driver); stroke-width: 3; stroke-dasharray: 14 9 }
+.between { fill: #8b4fe0; opacity: 0.2 }
 text { fill: color-mix(in srgb, var(--driver) 70%, black); font-size: 26px; font-weight: 600; text-anchor: middle }
 .shadow { fill: var(--driver); fill-opacity: 0.45; stroke: var(--driver); stroke-width: 2 }
 .arm { stroke: #596675; stroke-width: 8; stroke-linecap: round }
@@ -29,4 +30,5 @@ figcaption { display: flex; flex-wrap: wrap; justify-content: center; gap: 0.25r
 figcaption span { display: flex; align-items: center; gap: 0.35rem }
 i { width: 0.8rem; height: 0.8rem; border-radius: 3px }
 i.protected { border: 1.5px dashed #c9a5ff }
+i.between { background: #cdbdf2; opacity: 1 }
 i.shadow { background: linear-gradient(135deg, #8b4fe0 50%, #d95f0e 50%) }

@@ -69,6 +69,11 @@ view Surface() {
 }
 
 view Sightlines() {
+  <g class="between">
+    for i, line in placement.scene.lines key i {
+      <polygon points={points(viewpoint.footprint_along(line, garage.kit.driver_view, @glass))}/>
+    }
+  </g>
   for i, driver in garage.van.drivers key i {
     if not driver.looks_through(@glass) { continue }
     eye = Viewpoint.of_driver(driver, @glass)
@@ -133,6 +138,9 @@ view Legend() {
     <span><i class="wiped"></i>"Wiped"</span>
     <span><i class="tint"></i>"Tinted"</span>
     <span><i class="protected"></i>"A driver's protected view"</span>
+    if not placement.scene.lines.is_empty() {
+      <span><i class="between"></i>"Protected for the drivers in between"</span>
+    }
     <span><i class="shadow"></i>"Hidden from a driver"</span>
   </figcaption>
 }

@@ -1,7 +1,7 @@
 import test_tabs { css }
-import ../helpers { open_fleet, open_van, outline }
+import ../helpers { open_fleet, open_van, outline, text }
 import ../rules/fixtures { upright_van }
-import ../rules/van { Mirror, Van }
+import ../rules/van { Driver, Mirror, Van }
 
 with test_tabs
 
@@ -13,6 +13,22 @@ test "the drawing shows the band, each protected view and the camera's view" {
   expect outline(tab, "#windshield .driver-1 .protected")
     == "-1400,323.7 600,323.7 600,767.9 -1400,767.9"
   expect outline(tab, "#windshield .view") == "-195,162.7 -155,162.7 -155,181.5 -195,181.5"
+}
+
+test "the drawing shades what's protected for the drivers in between" {
+  // The outline goes round both of the views in the test above.
+  tab = open_fleet()
+  expect outline(tab, "#windshield .between polygon")
+    == "-1400,323.7 600,323.7 600,767.9 200,860.8 -1000,860.8 -1400,767.9"
+  expect text(tab, ".windshield figcaption").contains("drivers in between")
+
+  (short, tall) = (upright_van.drivers[0], upright_van.drivers[1])
+  three = open_van(Van { ..upright_van, drivers: [short, tall, Driver { ..tall, across: 400 }] })
+  expect three.count(css("#windshield .between polygon")) == 3
+
+  slip = open_van(Van { ..upright_van, drivers: [short, Driver { ..tall, height: 1300 }] })
+  expect slip.count(css("#windshield .between polygon")) == 0
+  expect not text(slip, ".windshield figcaption").contains("drivers in between")
 }
 
 test "a shadow falls away from the driver's eyes" {
