@@ -54,3 +54,19 @@ test "the gap between two drivers' views isn't suggested" {
   expect text(chosen, "#position") == "270 mm down, on the centerline"
   expect text(chosen, "#checks .broken") == "Drivers in between: view is blocked"
 }
+
+test "a position fails once a parked wiper is within 10 mm of its view" {
+  // At 860 mm down the view is 15 mm from Wiper 1, and at 870 it's 5 mm.
+  tab = open_sample(panel_van, choice: Point { x: 285, y: 860 })
+  expect text(tab, ".verdict header") == "This position passes 860 mm down, 285 mm right of center"
+  walk(tab, down: each(10, 50))
+  expect tab.is_visible("This position fails")
+  expect text(tab, "#checks .broken") == "A parked wiper is in the view"
+}
+
+test "a saved position with a parked wiper straight ahead gives way to the suggestion" {
+  tab = open_sample(panel_van, choice: Point { x: 285, y: 910 })
+  expect text(tab, "#template-position") == "200 mm down, on the centerline"
+  expect text(tab, ".alert")
+    == "Your position no longer passes, so the template uses the suggested one."
+}
