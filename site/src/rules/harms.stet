@@ -3,12 +3,13 @@
 import ./between { Line }
 import ./cable { Cable }
 import ./cone { Cone, footprint_limit }
-import ./geometry { Point }
+import ./geometry { Angle, Point, ratio_scale }
 import ./glass { Glass }
 import ./plan { Plan }
 import ./requirements
 import ./scene { Scene }
 import ./van { Eye, Mirror, Van }
+import ./wipers { Wiper }
 
 // No listed driver has any part of a camera in their protected view.
 pub proof fn no_driver_is_blocked(plan: Plan, at: Point, i: Size, part: Point, depth: Size) {
@@ -218,6 +219,36 @@ pub proof fn no_camera_is_blinded(plan: Plan, at: Point, right: Int, down: Int) 
     prove van.wipers[i].sweep(van.glass) == plan.scene.sweeps[i]
   }
 }
+
+// No camera has a parked wiper within 10 mm of its view.
+pub proof fn no_camera_films_a_parked_wiper(
+  plan: Plan,
+  at: Point,
+  i: Size,
+  out: Size,
+  from_lens: Point,
+) {
+  spec van = plan.model.van
+  spec camera = plan.scene.kit.camera
+
+  require plan.outcome == :template(at) and i < van.wipers.size and out <= van.wipers[i].reach
+  require Cone(camera.required_view, van.glass.slope)
+    .sees(from_lens.x, from_lens.y, -camera.lens_gap)
+
+  spec spot = parked_spot(van.wipers[i], van.glass, out)
+  spec right = at.x + camera.lens_right + from_lens.x - spot.0
+  spec down = at.y + camera.lens_down + from_lens.y - spot.1
+  claim right * right + down * down > 10 * 10
+}
+
+// Where a wiper at rest is, `out` from its pivot, to the nearest millimeter.
+spec fn parked_spot(wiper: Wiper, glass: Glass, out: Size) -> (Int, Int) {
+  degrees = if wiper.rests_to == :right { Int(wiper.rest_angle) } else { 180 - wiper.rest_angle }
+  Angle { cos, sin } = Angle.of_degrees(degrees)
+  (wiper.across + rounded(cos * out), glass.height + wiper.drop - rounded(sin * out))
+}
+
+spec fn rounded(length: Int) -> Int { (length + ratio_scale / 2).floor_div(ratio_scale) }
 
 // The checks follow a view only as far as `footprint_limit`. One that went farther would pass
 // through the last row that's followed, which is off the glass.
