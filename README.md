@@ -16,13 +16,12 @@ The three sample vans are made up, and so are the sample angles. Set the drivers
 
 The spec doesn't settle these, and each lets a bad template pass. They should be answered before installers rely on the page.
 
-2. **Should a parked wiper in the camera's view fail a position?** Today it doesn't, since that glass is wiped. In the Panel van, one blade rests inside the other's sweep, and a wiper is in the required view at 353 of the 8,610 passing positions. At 910 mm down and 285 mm right, it's straight ahead. The alternative is to treat it like the mirror, which needs its width.
 3. **Should a cable that a driver or the camera can see fail a position?** Today it only gets a warning, and the suggestion can have one while other positions don't. No sample does. The alternatives are to fail the position, or just to avoid suggesting it.
 4. **Should a blade that's longer than "Pivot to tip" be refused?** Today it's taken to wipe right up to the pivot. With those two numbers swapped in the Panel van, 1,319 positions pass that shouldn't. The alternative is to fail every position, as for eyes that don't look through the glass.
 
 ## The rules
 
-1. A position passes only if the camera's required view goes through wiped glass and stays clear of the tinted band.
+1. A position passes only if the camera's required view goes through wiped glass and stays clear of the tinted band. That view also stays over 10 mm from every parked wiper, give or take rounding.
 2. It has to pass for every listed driver, so no part of the camera's body may be in anyone's protected view. A driver whose eyes don't look through the glass fails every position, since that's a slip in the measurements. It also has to pass for every eye position on the straight line between any two listed drivers who do look through it, ends included. With two or more drivers that's one more check, "Drivers in between", which errs toward failing, by 3 mm at most.
 3. The body stays 20 mm inside the glass and over 10 mm from the mirror, and the mirror stays out of the required view.
 4. Each model gets exactly one template, or a list of reasons why none works. The template is at the manager's position for as long as that passes. Otherwise it's at the page's suggestion, which is the position nearest the top middle that leaves 10 mm of room for error, or failing that 5 mm, or none.
@@ -32,6 +31,7 @@ The spec doesn't settle these, and each lets a bad template pass. They should be
 
 - The glass is a flat trapezoid. Real glass curves, most of all near the pillars, so try the first fitting in each model.
 - The camera is a box that lies flat on the glass, with its lens aimed level and straight ahead. The mirror is a rectangle on the glass.
+- A parked wiper is the straight line from its pivot to its tip, at its angle at rest. A bent arm, or a blade that's over 20 mm wide, can still show at the edge of the picture.
 - The cable is a line with no thickness, which lies on the glass and can leave the body on any side. It can pass behind the mirror, so going round the mirror's foot comes out of the slack.
 - Positions are 5 mm apart, for both dragging and the search. So a model whose only workable glass is under 5 mm wide may get reasons. Each position is judged at every whole millimeter, so a sliver thinner than that can go unseen. The camera's view is followed for 1.6 m along the glass, and it's proved that one which reaches farther fails.
 
@@ -41,7 +41,7 @@ The spec doesn't settle these, and each lets a bad template pass. They should be
 
 - A position is passed exactly when it meets rules 1 to 3, and so is each rule by itself.
 - The workable area has every position that passes, and no other.
-- Every template passes. So no camera is in the protected view of a listed driver or of anyone between two, on the mirror or over the edge, and none films through trim, tint, dirt or the mirror.
+- Every template passes. So no camera is in the protected view of a listed driver or of anyone between two, on the mirror or over the edge, and none films through trim, tint, dirt or the mirror, or has a parked wiper within 10 mm of its view.
 - Every millimeter within a template's room for error passes too, and that room is the most that's true, up to 10 mm.
 - Each model gets one template or one list of reasons, for its own measurements and the fleet's camera. It gets reasons only if no position passes. Then there's at least one, each is true of some position where the camera fits, and between them they rule out every such position. A near miss keeps every rule but its reason's.
 - Every plan that a sheet is printed from has the manager's position if that passes. Otherwise any template that it has is at the suggestion that rule 4 describes.
@@ -52,7 +52,7 @@ The proofs stop in three places. They start after the trigonometry, they end bef
 
 ## What's only tested
 
-- **The trigonometry that the proofs start from,** which turns measurements into view cones, wiper sweeps and eye positions, and decides whether a driver looks through the glass. It's checked against answers worked out by hand, and against [a separate ray tracer](site/src/rules/tracer.tests) for each of rules 1 to 3. That runs on the samples, on 300 random vans and kits of every shape with drivers on either side, and on generated ones at the limits of the measurements. The two may differ by rounding. That's 1 to 3 mm for most rules, but more for the mirror and the wipers when the camera's view is very wide or grazes the glass. Where it's 12 mm or more, those two verdicts aren't compared, but the view's own outline is, to a fiftieth of a degree at every slope.
+- **The trigonometry that the proofs start from,** which turns measurements into view cones, wiper sweeps, parked wipers and eye positions, and decides whether a driver looks through the glass. It's checked against answers worked out by hand, and against [a separate ray tracer](site/src/rules/tracer.tests) for each of rules 1 to 3. That runs on the samples, on 300 random vans and kits of every shape with drivers on either side, and on generated ones at the limits of the measurements. The two may differ by rounding. That's 1 to 3 mm for most rules, but more for the mirror and the wipers when the camera's view is very wide or grazes the glass. Where it's 12 mm or more, those two verdicts aren't compared, but the view's own outline is, to a fiftieth of a degree at every slope.
 - Which of two equally near positions is suggested, the counts beside the reasons, and which near miss is shown.
 - That the cable prefers the nearer edge, steps aside when that helps and stays on the glass, and that its legs are no longer than they need be.
 - **The page itself:** that it hands the rules the right van and kit, and shows their answers in the right words. Also its forms, dragging, undo and saving. The drawn views, shadows and sweeps are checked against the ray tracer.

@@ -16,6 +16,7 @@ pub fn kept(rule: Rule, scene: Scene) -> Text {
     :mirror => "Clear of the mirror"
     :tint => "View is clear of the tinted band"
     :wiped => "View is all on wiped glass"
+    :parked => "View is clear of the parked wipers"
     :driver(i) => "{scene.van.drivers[i].name}: view is clear"
     :between => "Drivers in between: view is clear"
   }
@@ -27,6 +28,7 @@ pub fn broken(rule: Rule, scene: Scene) -> Text {
     :mirror => "Too close to the mirror"
     :tint => "View crosses the tinted band"
     :wiped => "View leaves the wiped glass"
+    :parked => "A parked wiper is in the view"
     :driver(i) if scene.eyes[i] is none =>
       "{scene.van.drivers[i].name}: eyes aren't behind the glass, so check their position"
     :driver(i) => "{scene.van.drivers[i].name}: view is blocked"

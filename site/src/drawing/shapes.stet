@@ -68,8 +68,7 @@ pub fn sweep_outline(wiper: Wiper, glass: Glass) -> List<Vertex> {
 
 // The pivot, and the two ends of the blade.
 pub fn resting_arm(wiper: Wiper, glass: Glass) -> (Vertex, Vertex, Vertex) {
-  sweep = wiper.sweep(glass)
-  angle = if wiper.rests_to == :right { Int(wiper.rest_angle) } else { 180 - wiper.rest_angle }
+  (sweep, angle) = (wiper.sweep(glass), wiper.parked_angle())
   (
     vertex(sweep.pivot.x, sweep.pivot.y),
     along_arm(sweep.pivot, angle, sweep.inner),

@@ -1,5 +1,6 @@
 // Judges one position of the camera. Each check is proved to match its rule in requirements.stet.
 import ./geometry { Point, Rect }
+import ./parked { Arm }
 import ./requirements
 import ./scene { Scene }
 import ./wipers { clear_together }
@@ -8,10 +9,13 @@ import ./wipers { clear_together }
 pub const edge_margin = 20
 pub const mirror_margin = 10
 
-// A driver is known by their place in the van's list.
-pub type Rule = on_glass | mirror | tint | wiped | driver(Size) | between
+// A parked wiper is taken to be a line, so this allows for its width.
+const wiper_margin = 10
 
-const van_rules = [Rule.on_glass, Rule.mirror, Rule.tint, Rule.wiped]
+// A driver is known by their place in the van's list.
+pub type Rule = on_glass | mirror | tint | wiped | parked | driver(Size) | between
+
+const van_rules = [Rule.on_glass, Rule.mirror, Rule.tint, Rule.wiped, Rule.parked]
 
 pub fn rules(scene: Scene) -> List<Rule> {
   claim every rule in van_rules { result.has(rule) }
@@ -30,6 +34,7 @@ pub spec fn is_met(scene: Scene, at: Point, rule: Rule) -> Bool {
     :mirror => requirements.is_clear_of_mirror(scene, at)
     :tint => requirements.view_is_untinted(scene, at)
     :wiped => requirements.view_is_wiped(scene, at)
+    :parked => requirements.view_avoids_wipers(scene, at)
     :driver(driver) => requirements.spares_driver(scene, at, driver)
     :between => requirements.spares_drivers_between(scene, at)
   }
@@ -43,6 +48,7 @@ pub fn keeps(scene: Scene, at: Point, rule: Rule) -> Bool {
     :mirror => is_clear_of_mirror(scene, at)
     :tint => view_is_untinted(scene, at)
     :wiped => view_is_wiped(scene, at)
+    :parked => scene.arms.all(arm => view_avoids_arm(scene, at, arm))
     :driver(driver) => spares_driver(scene, at, driver)
     :between => spares_drivers_between(scene, at)
   }
@@ -77,6 +83,25 @@ fn is_wiped(scene: Scene, lens: Point, part: Rect) -> Bool {
 
   area = part.moved(lens)
   scene.van.glass.holds(area) and clear_together(scene.sweeps, area)
+}
+
+fn view_avoids_arm(scene: Scene, at: Point, arm: Arm) -> Bool {
+  claim result == requirements.view_avoids_arm(scene, at, arm)
+
+  lens = scene.kit.camera.lens(at)
+  if avoids_arm(arm, lens, scene.view.bounds) { return true }
+
+  // A view that grazes the glass has very many strips, and few of them are anywhere near the arm.
+  nearby = arm.surroundings(wiper_margin).moved(Point { x: -lens.x, y: -lens.y })
+  scene.view.strips.all(strip => not strip.touches(nearby) or avoids_arm(arm, lens, strip))
+}
+
+fn avoids_arm(arm: Arm, lens: Point, part: Rect) -> Bool {
+  claim result == every right: Int, down: Int {
+    if part.has(right, down) { not arm.is_near(lens.x + right, lens.y + down, 10) }
+  }
+
+  not arm.comes_near(part.moved(lens), wiper_margin)
 }
 
 fn view_is_untinted(scene: Scene, at: Point) -> Bool {

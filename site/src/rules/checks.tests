@@ -2,6 +2,7 @@ import ./fixtures { plain_kit, upright_van }
 import ./glass { Glass }
 import ./kit { Camera, Kit }
 import ./van { Driver, Mirror, Van }
+import ./wipers { Wiper }
 
 fn broken(x: Int, y: Int, van: Van = upright_van, camera: Camera = plain_kit.camera) -> List<Rule> {
   scene = Scene(van, Kit { ..plain_kit, camera })
@@ -19,6 +20,34 @@ test "the view's far corner has to be wiped" {
   // That corner is 540 mm across and 720 mm up from the pivot, which is just the blade's 900 mm.
   expect broken(520, 287) == []
   expect broken(521, 287) == [:wiped]
+}
+
+test "the view keeps over 10 mm from a parked wiper, from its pivot to its tip" {
+  // This wiper stands at x = 300, from the bottom edge up to y = 240. Its blade is only the top 100
+  // mm of that.
+  mast = Wiper {
+    ..upright_van.wipers[0],
+    across: 300,
+    drop: 0,
+    reach: 760,
+    blade: 100,
+    rest_angle: 90,
+  }
+
+  van = Van { ..upright_van, wipers: upright_van.wipers + [mast] }
+  expect broken(330, 900, van: van) == [:parked] and broken(331, 900, van: van) == []
+  expect broken(270, 900, van: van) == [:parked] and broken(269, 900, van: van) == []
+  expect broken(300, 219, van: van) == [:parked] and broken(300, 218, van: van) == []
+
+  // The view's corner is 6 mm across and 8 mm up from the tip, and then 7 and 8.
+  expect broken(326, 221, van: van) == [:parked] and broken(327, 221, van: van) == []
+}
+
+test "a wiper parks on the side that it points to" {
+  // This one passes through y = 900 at 373 mm from its pivot.
+  arm = Wiper { ..upright_van.wipers[0], rests_to: :left, rest_angle: 15 }
+  van = Van { ..upright_van, wipers: upright_van.wipers + [arm] }
+  expect broken(-375, 900, van: van) == [:parked] and broken(375, 900, van: van) == []
 }
 
 test "the view follows a lens that's off center" {

@@ -24,6 +24,9 @@ fn scaled(ratio: F64) -> Int {
   (ratio * F64(ratio_scale)).round().to_int() else panic("a right angle has no tangent")
 }
 
+// A length that was multiplied by a ratio, to the nearest millimeter.
+pub fn unscaled(length: Int) -> Int { (length + ratio_scale / 2).floor_div(ratio_scale) }
+
 // An odd size is rounded up, so the rectangle is never smaller than the thing that it stands for.
 pub fn Rect.around(center: Point, width: Size, height: Size) -> Rect {
   (across, along) = ((width + 1) / 2, (height + 1) / 2)

@@ -5,6 +5,7 @@ import ./cable { Cable }
 import ./cone { Cone, footprint_limit }
 import ./geometry { Angle, Point, ratio_scale }
 import ./glass { Glass }
+import ./parked { Arm }
 import ./plan { Plan }
 import ./requirements
 import ./scene { Scene }
@@ -235,17 +236,33 @@ pub proof fn no_camera_films_a_parked_wiper(
   require Cone(camera.required_view, van.glass.slope)
     .sees(from_lens.x, from_lens.y, -camera.lens_gap)
 
-  spec spot = parked_spot(van.wipers[i], van.glass, out)
-  spec right = at.x + camera.lens_right + from_lens.x - spot.0
-  spec down = at.y + camera.lens_down + from_lens.y - spot.1
-  claim right * right + down * down > 10 * 10
+  spec x = at.x + camera.lens_right + from_lens.x
+  spec y = at.y + camera.lens_down + from_lens.y
+  claim is_clear_of(van.wipers[i], van.glass, out, x, y)
+
+  whole_view_is_followed(plan.scene, at, from_lens)
+  prove requirements.is_required(plan.scene, from_lens.x, from_lens.y)
+  arm = plan.scene.arms[i]
+  prove arm.stands_for(van.wipers[i], van.glass)
+  prove requirements.view_avoids_arm(plan.scene, at, arm)
+  prove not arm.is_near(x, y, 10)
+  arm_is_the_wiper(arm, van.wipers[i], van.glass, out, x, y)
 }
 
-// Where a wiper at rest is, `out` from its pivot, to the nearest millimeter.
-spec fn parked_spot(wiper: Wiper, glass: Glass, out: Size) -> (Int, Int) {
+proof fn arm_is_the_wiper(arm: Arm, wiper: Wiper, glass: Glass, out: Size, x: Int, y: Int) {
+  require arm.stands_for(wiper, glass) and not arm.is_near_at(out, x, y, 10)
+  claim is_clear_of(wiper, glass, out, x, y)
+}
+
+// Whether a point is over 10 mm from the whole millimeter where a wiper rests, `out` from its
+// pivot.
+spec fn is_clear_of(wiper: Wiper, glass: Glass, out: Size, x: Int, y: Int) -> Bool {
+  opaque
   degrees = if wiper.rests_to == :right { Int(wiper.rest_angle) } else { 180 - wiper.rest_angle }
   Angle { cos, sin } = Angle.of_degrees(degrees)
-  (wiper.across + rounded(cos * out), glass.height + wiper.drop - rounded(sin * out))
+  right = x - wiper.across - rounded(cos * out)
+  down = y - glass.height - wiper.drop + rounded(sin * out)
+  right * right + down * down > 10 * 10
 }
 
 spec fn rounded(length: Int) -> Int { (length + ratio_scale / 2).floor_div(ratio_scale) }

@@ -36,9 +36,11 @@ fn rounding(van: Van, kit: Kit, rule: Rule) -> F64 {
   rows = tracer.view_rows(van.glass, camera, origin)
   length = rows[rows.size - 1].y - F64(camera.lens_down)
   along = 1.0 + 0.00012 * length * length / F64(camera.lens_gap)
+  corner = along * (1.0 + F64(camera.required_view.side).to_radians().tan())
   match rule {
     :on_glass | :tint => 1.1
-    :mirror | :wiped => 0.6 + along * (1.0 + F64(camera.required_view.side).to_radians().tan())
+    :mirror | :wiped => 0.6 + corner
+    :parked => 0.8 + corner
     :driver(_) => 2.0
     :between => 3.0
   }
@@ -88,7 +90,7 @@ test "traced rays agree with the checks at the edge of each rule, in vans of eve
   }
 
   // With no edges to close in on, the two could agree by failing everything.
-  expect edges.size == 8 and edges.all((_, count) => count >= 200)
+  expect edges.size == 9 and edges.all((_, count) => count >= 200)
 }
 
 test "traced rays agree with the checks at the limits of the measurements" (

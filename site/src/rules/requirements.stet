@@ -5,6 +5,7 @@
 // that the checks call. Otherwise one slip would move both the check and its rule.
 import ./cone { footprint_limit }
 import ./geometry { Point }
+import ./parked { Arm }
 import ./scene { Scene }
 import ./van { Eye }
 import ./wipers { is_swept }
@@ -14,6 +15,7 @@ pub spec fn passes(scene: Scene, at: Point) -> Bool {
     and is_clear_of_mirror(scene, at)
     and view_is_untinted(scene, at)
     and view_is_wiped(scene, at)
+    and view_avoids_wipers(scene, at)
     and every driver in 0..scene.van.drivers.size { spares_driver(scene, at, driver) }
     and spares_drivers_between(scene, at)
 }
@@ -33,6 +35,19 @@ pub spec fn view_is_wiped(scene: Scene, at: Point) -> Bool {
 
 pub spec fn is_wiped(scene: Scene, x: Int, y: Int) -> Bool {
   scene.van.glass.has(x, y) and is_swept(scene.sweeps, x, y)
+}
+
+// The required view is more than 10 mm from every parked wiper.
+pub spec fn view_avoids_wipers(scene: Scene, at: Point) -> Bool {
+  opaque
+  every arm in scene.arms { view_avoids_arm(scene, at, arm) }
+}
+
+pub spec fn view_avoids_arm(scene: Scene, at: Point, arm: Arm) -> Bool {
+  (x, y) = lens_of(scene, at)
+  every right: Int, down: Int {
+    if is_required(scene, right, down) { not arm.is_near(x + right, y + down, 10) }
+  }
 }
 
 pub spec fn view_is_untinted(scene: Scene, at: Point) -> Bool {

@@ -2,6 +2,7 @@
 import ./between { Line }
 import ./cone { Cone, footprint_limit }
 import ./kit { Kit }
+import ./parked { Arm }
 import ./patch { Patch }
 import ./van { Driver, Eye, Van }
 import ./wipers { Sweep }
@@ -12,6 +13,7 @@ pub type Scene {
   pub readonly van: Van,
   pub readonly kit: Kit,
   pub readonly sweeps: List<Sweep>,
+  pub readonly arms: List<Arm>,
   pub readonly eyes: List<Eye?>,
   pub readonly lines: List<Line>,
   pub readonly driver_cone: Cone,
@@ -20,6 +22,8 @@ pub type Scene {
 }
   claim @sweeps.size == @van.wipers.size and @eyes.size == @van.drivers.size
   claim every i, sweep in @sweeps { sweep == @van.wipers[i].sweep(@van.glass) }
+  claim @arms.size == @van.wipers.size
+  claim every i, arm in @arms { arm.stands_for(@van.wipers[i], @van.glass) }
   claim every i, eye in @eyes { eye == seated_eye(@van.drivers[i], @van) }
   claim every line in @lines { line.joins_drivers(@van) }
   claim every line: Line {
@@ -43,6 +47,7 @@ pub fn Scene.new(van: Van, kit: Kit) -> Scene {
     van,
     kit,
     sweeps: van.wipers.map(wiper => wiper.sweep(van.glass)),
+    arms: van.wipers.map(wiper => Arm(wiper, van.glass)),
     eyes: van.drivers.map(driver => seated_eye(driver, van)),
     lines: between.lines(van),
     driver_cone: Cone(kit.driver_view, van.glass.slope),

@@ -31,6 +31,7 @@ pub fn clearance(van: Van, kit: Kit, at: Point, rule: Rule) -> F64 {
     )
     :tint => least(view_rows(pane, camera, at).map(row => band_gap(pane, row.y)))
     :wiped => wiped_room(van, view_rows(pane, camera, at))
+    :parked => parked_gap(van, view_rows(pane, camera, at)) - 10.0
     :driver(i) =>
       min(seat_room(van.drivers[i], pane), view_gap(eyes_of(van.drivers[i]), pane, kit, at))
     :between => gap_between(van, eyes => view_gap(eyes, pane, kit, at))
@@ -138,6 +139,33 @@ fn wiped_room(van: Van, rows: [Row]) -> F64 {
       // No point within this stride can have less room than has been found.
       x = min(row.right, x + max(1.0, room - found))
     }
+  }
+
+  found
+}
+
+// How near the rows come to any parked wiper.
+fn parked_gap(van: Van, rows: [Row]) -> F64 {
+  var found = 10.0 + plenty
+  for wiper in van.wipers {
+    for row in rows { found = min(found, arm_gap(wiper, van.glass, row)) }
+  }
+
+  found
+}
+
+// The arm's nearest point is at one of its ends, square to an end of the row, or level with the
+// row.
+pub fn arm_gap(wiper: Wiper, pane: Glass, row: Row) -> F64 {
+  (cos, sin) = (radians(wiper.rest_angle).cos(), radians(wiper.rest_angle).sin())
+  (left, right) = (row.left - F64(wiper.across), row.right - F64(wiper.across))
+  (near, far) = if wiper.rests_to == :right { (left, right) } else { (-right, -left) }
+  (up, reach) = (F64(pane.height + wiper.drop) - row.y, F64(wiper.reach))
+  level = if wiper.rest_angle == 0 { 0.0 } else { up / sin }
+  var found = 1e9
+  for guess in [0.0, reach, near * cos + up * sin, far * cos + up * sin, level] {
+    out = guess.clamp(0.0, reach)
+    found = min(found, (out * cos - (out * cos).clamp(near, far)).hypot(out * sin - up))
   }
 
   found

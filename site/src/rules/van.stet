@@ -1,6 +1,6 @@
 // What's measured in each model of van.
 import json { Json }
-import ./geometry { Angle, Point, Rect, ratio_scale }
+import ./geometry { Angle, Point, Rect, ratio_scale, unscaled }
 import ./glass { Across, Glass, Side }
 import ./wipers { Wiper }
 
@@ -66,8 +66,6 @@ pub fn Driver.looks_through(self, glass: Glass) -> Bool {
   y = glass.height - @height * ratio_scale / Angle.of_degrees(glass.slope).sin
   @eye(glass).inward > 0 and glass.holds(Rect { left: @across, right: @across, top: y, bottom: y })
 }
-
-fn unscaled(length: Int) -> Int { (length + ratio_scale / 2).floor_div(ratio_scale) }
 
 test "an eye is placed by the slope of the glass" {
   glass = Glass { top_width: 1400, bottom_width: 1400, height: 1000, slope: 30, tint: 0 }

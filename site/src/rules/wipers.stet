@@ -34,6 +34,14 @@ pub fn Wiper.first_angle(self) -> Int {
   }
 }
 
+// Where the arm points at rest, measured in the same way.
+pub fn Wiper.parked_angle(self) -> Int {
+  match @rests_to {
+    :right => @rest_angle
+    :left => 180 - @rest_angle
+  }
+}
+
 pub fn Wiper.sweep(self, glass: Glass) -> Sweep {
   Sweep {
     pivot: Point { x: @across, y: glass.height + @drop },

@@ -9,8 +9,13 @@ with test_tabs
 test "a position that passes has a line for each rule and each driver" {
   tab = open_fleet()
   expect tab.texts(css("#checks .kept")) == [
-    "Fits on the glass", "Clear of the mirror", "View is clear of the tinted band",
-    "View is all on wiped glass", "Short: view is clear", "Tall: view is clear",
+    "Fits on the glass",
+    "Clear of the mirror",
+    "View is clear of the tinted band",
+    "View is all on wiped glass",
+    "View is clear of the parked wipers",
+    "Short: view is clear",
+    "Tall: view is clear",
     "Drivers in between: view is clear",
   ]
 }
