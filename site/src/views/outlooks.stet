@@ -28,7 +28,7 @@ view LensOutlook() {
   spread = max(radians(field.side).tan() / 55.0, radians(max(field.up, field.down)).tan() / 34.0)
   zoom = 1.0 / (spread * perspective.focal_length)
 
-  <figure id="lens-outlook" class.failing={not (keeps(:wiped) and keeps(:tint))}>
+  <figure id="lens-outlook" class.failing={not (keeps(:wiped) and keeps(:tint) and keeps(:parked))}>
     <svg viewBox="-70 -45 140 90" role="img" aria-label="The camera's picture">
       <clipPath id="lens-glass">
         <polygon
@@ -53,6 +53,10 @@ view LensOutlook() {
         <polygon class="tint" points={points(photo(shapes.tint_outline(@glass), lens))}/>
         if garage.van.mirror.area() is some(area) {
           <polygon class="mirror" points={points(photo(shapes.corners(area), lens))}/>
+        }
+        for i, wiper in garage.van.wipers key i {
+          (pivot, _, tip) = shapes.resting_arm(wiper, @glass)
+          <polygon class="arm" points={points(photo([pivot, tip], lens))}/>
         }
         <polygon class="required" points={points(photo(lens.footprint(field), lens))}/>
       </g>

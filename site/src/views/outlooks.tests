@@ -1,5 +1,9 @@
 import test_tabs { BrowserTab, css }
-import ../helpers { drawing, open_fleet, outline, text }
+import ../helpers { drawing, open_fleet, open_van, outline, text, walk }
+import ../rules/fixtures { upright_van }
+import ../rules/geometry { Point }
+import ../rules/van { Van }
+import ../rules/wipers { Wiper }
 
 with test_tabs
 
@@ -27,5 +31,19 @@ test "the band comes into the camera's picture as the camera goes up" {
   expect text(tab, ".outlooks .failing b") == ""
   move(tab, "up", 3)
   expect (outline(tab, "#lens-outlook .tint") else "").ends_with(",-25")
+  expect text(tab, ".outlooks .failing b") == "The camera"
+}
+
+test "a parked wiper shows in the camera's picture, and fails it" {
+  // This wiper stands at x = 300, from the bottom edge up to y = 100.
+  mast = Wiper { ..upright_van.wipers[0], across: 300, rest_angle: 90 }
+  tab = open_van(Van { ..upright_van, wipers: [mast, upright_van.wipers[0]] }, choice: Point {
+    x: 260,
+    y: 200,
+  })
+
+  expect text(tab, ".outlooks .failing b") == ""
+  walk(tab, right: 30)
+  expect outline(tab, "#lens-outlook .mirror + .arm") == "50,4000 50,-500"
   expect text(tab, ".outlooks .failing b") == "The camera"
 }
