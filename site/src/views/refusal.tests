@@ -1,7 +1,9 @@
-import test_tabs
-import ../helpers { open_fleet, open_van, text }
+import test_tabs { css, open_tab, role }
+import ../helpers { enter, open_fleet, open_sample, open_section, open_van, text }
 import ../rules/fixtures { upright_van }
+import ../rules/geometry { Point }
 import ../rules/glass { Glass }
+import ../rules/samples { panel_van }
 import ../rules/van { Mirror, Van }
 import ../rules/wipers { Wiper }
 
@@ -41,4 +43,51 @@ test "each reason counts only the positions that the ones above it left" with te
   }
 
   expect text(open_van(bare), ".reasons span") == "Rules out all 29,593."
+}
+
+fn slip(wiper: Int) -> Text {
+  "Wiper {wiper}: the blade is longer than pivot to tip, so check both"
+}
+
+fn blade_field(wiper: Int) -> Text {
+  css("fieldset:nth-of-type({wiper}) [aria-label='Blade length']")
+}
+
+test "a wiper whose two lengths are swapped fails every position" with test_tabs {
+  swapped = Wiper { ..panel_van.wipers[0], reach: 700, blade: 980 }
+  van = Van { ..panel_van, wipers: [swapped, panel_van.wipers[1]] }
+  tab = open_sample(van, choice: Point { x: -400, y: 850 })
+  expect text(tab, "#template-position") == ""
+  expect text(tab, "#checks .broken") == slip(1) and text(tab, ".reasons b") == slip(1)
+}
+
+test "a blade can be as long as pivot to tip, and a longer one is kept but fails" with test_tabs {
+  tab = open_tab("/")
+  open_section(tab, "Wipers")
+  enter(tab, blade_field(1), "980")
+  expect text(tab, "#template-position") == "200 mm down, on the centerline"
+  enter(tab, blade_field(1), "981")
+  expect text(tab, "#template-position") == "" and text(tab, ".reasons b") == slip(1)
+  expect tab.value(blade_field(1)) == "981" and tab.attribute(css("path.workable"), "d") == ""
+  tab.click("Undo")
+  expect text(tab, "#template-position") == "200 mm down, on the centerline"
+}
+
+test "each impossible wiper is a reason, whatever else is wrong" with test_tabs {
+  tab = open_tab("/")
+  tab.type("Van model", "Step van")
+  total = "The camera fits at 45,331 positions, and every one fails."
+  expect tab.is_visible(total)
+  open_section(tab, "Wipers")
+  enter(tab, blade_field(2), "741")
+  expect text(tab, ".reasons b") == slip(2)
+  enter(tab, blade_field(1), "741")
+  expect text(tab, ".reasons b") == "{slip(1)} | {slip(2)}" and tab.is_visible(total)
+  expect text(tab, ".reasons span") == "Rules out all 45,331. | Rules out all 45,331."
+  expect text(tab, "#checks .broken").starts_with("{slip(1)} | {slip(2)}")
+
+  tab.click(role(:tab, "Template"))
+  expect text(tab, ".sheet .reasons b") == "{slip(1)} | {slip(2)}"
+  tab.click(role(:tab, "Fleet"))
+  expect text(tab, ".summary").ends_with("{slip(1)}. {slip(2)}.")
 }
