@@ -267,6 +267,12 @@ spec fn is_clear_of(wiper: Wiper, glass: Glass, out: Size, x: Int, y: Int) -> Bo
 
 spec fn rounded(length: Int) -> Int { (length + ratio_scale / 2).floor_div(ratio_scale) }
 
+// No template relies on a wiper whose blade would reach past its own pivot.
+pub proof fn no_wiper_is_impossible(plan: Plan, at: Point) {
+  require plan.outcome == :template(at)
+  claim every wiper in plan.model.van.wipers { wiper.blade <= wiper.reach }
+}
+
 // The checks follow a view only as far as `footprint_limit`. One that went farther would pass
 // through the last row that's followed, which is off the glass.
 proof fn whole_view_is_followed(scene: Scene, at: Point, far: Point) {
