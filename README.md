@@ -17,11 +17,10 @@ The three sample vans are made up, and so are the sample angles. Set the drivers
 The spec doesn't settle these, and each lets a bad template pass. They should be answered before installers rely on the page.
 
 3. **Should a cable that a driver or the camera can see fail a position?** Today it only gets a warning, and the suggestion can have one while other positions don't. No sample does. The alternatives are to fail the position, or just to avoid suggesting it.
-4. **Should a blade that's longer than "Pivot to tip" be refused?** Today it's taken to wipe right up to the pivot. With those two numbers swapped in the Panel van, 1,319 positions pass that shouldn't. The alternative is to fail every position, as for eyes that don't look through the glass.
 
 ## The rules
 
-1. A position passes only if the camera's required view goes through wiped glass and stays clear of the tinted band. That view also stays over 10 mm from every parked wiper, give or take rounding.
+1. A position passes only if the camera's required view goes through wiped glass and stays clear of the tinted band. That view also stays over 10 mm from every parked wiper, give or take rounding. A blade that's longer than its "Pivot to tip" is a slip in the measurements. The entry is kept, but every position fails, and the model's reasons are just the wipers that have this slip.
 2. It has to pass for every listed driver, so no part of the camera's body may be in anyone's protected view. A driver whose eyes don't look through the glass fails every position, since that's a slip in the measurements. It also has to pass for every eye position on the straight line between any two listed drivers who do look through it, ends included. With two or more drivers that's one more check, "Drivers in between", which errs toward failing, by 3 mm at most.
 3. The body stays 20 mm inside the glass and over 10 mm from the mirror, and the mirror stays out of the required view.
 4. Each model gets exactly one template, or a list of reasons why none works. The template is at the manager's position for as long as that passes. Otherwise it's at the page's suggestion, which is the position nearest the top middle that leaves 10 mm of room for error, or failing that 5 mm, or none.
@@ -41,9 +40,9 @@ The spec doesn't settle these, and each lets a bad template pass. They should be
 
 - A position is passed exactly when it meets rules 1 to 3, and so is each rule by itself.
 - The workable area has every position that passes, and no other.
-- Every template passes. So no camera is in the protected view of a listed driver or of anyone between two, on the mirror or over the edge, and none films through trim, tint, dirt or the mirror, or has a parked wiper within 10 mm of its view.
+- Every template passes. So no camera is in the protected view of a listed driver or of anyone between two, on the mirror or over the edge, and none films through trim, tint, dirt or the mirror, or has a parked wiper within 10 mm of its view. No template's van has an impossible wiper.
 - Every millimeter within a template's room for error passes too, and that room is the most that's true, up to 10 mm.
-- Each model gets one template or one list of reasons, for its own measurements and the fleet's camera. It gets reasons only if no position passes. Then there's at least one, each is true of some position where the camera fits, and between them they rule out every such position. A near miss keeps every rule but its reason's.
+- Each model gets one template or one list of reasons, for its own measurements and the fleet's camera. It gets reasons only if no position passes. Then there's at least one, each is true of some position where the camera fits, and between them they rule out every such position. They name every impossible wiper. A near miss keeps every rule but its reason's.
 - Every plan that a sheet is printed from has the manager's position if that passes. Otherwise any template that it has is at the suggestion that rule 4 describes.
 - Every template has a cable, whose route runs from the camera to the bottom corner on the power's side. It's long enough for that route, the run to the power and the slack. Its length is the sum of its legs, rounded up to a whole 100 mm.
 - A cable that has no warning is out of the protected view of every listed driver and of anyone between two, and the camera's required view, wherever it isn't on the trim or under the camera's body. It has a warning only if neither straight way is clear. Where a stretch slants to a corner, the whole rectangle around it has to be clear.

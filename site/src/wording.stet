@@ -12,6 +12,7 @@ pub fn position(at: Point) -> Text { "{at.y} mm down, {across(at.x)}" }
 
 pub fn kept(rule: Rule, scene: Scene) -> Text {
   match rule {
+    :blade(i) => "Wiper {i + 1}: the blade is within pivot to tip"
     :on_glass => "Fits on the glass"
     :mirror => "Clear of the mirror"
     :tint => "View is clear of the tinted band"
@@ -24,6 +25,7 @@ pub fn kept(rule: Rule, scene: Scene) -> Text {
 
 pub fn broken(rule: Rule, scene: Scene) -> Text {
   match rule {
+    :blade(i) => "Wiper {i + 1}: the blade is longer than pivot to tip, so check both"
     :on_glass => "Within {checks.edge_margin} mm of the glass's edge"
     :mirror => "Too close to the mirror"
     :tint => "View crosses the tinted band"

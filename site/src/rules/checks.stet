@@ -12,24 +12,48 @@ pub const mirror_margin = 10
 // A parked wiper is taken to be a line, so this allows for its width.
 const wiper_margin = 10
 
-// A driver is known by their place in the van's list.
-pub type Rule = on_glass | mirror | tint | wiped | parked | driver(Size) | between
+// A wiper or a driver is known by its place in the van's list.
+pub type Rule = blade(Size) | on_glass | mirror | tint | wiped | parked | driver(Size) | between
 
 const van_rules = [Rule.on_glass, Rule.mirror, Rule.tint, Rule.wiped, Rule.parked]
 
 pub fn rules(scene: Scene) -> List<Rule> {
   claim every rule in van_rules { result.has(rule) }
+  claim every wiper in 0..scene.van.wipers.size {
+    requirements.blade_fits(scene, wiper) or result.has(:blade(wiper))
+  }
+
   claim every driver in 0..scene.van.drivers.size { result.has(:driver(driver)) }
   claim result.has(:between) == (scene.van.drivers.size >= 2)
 
-  var all: List<Rule> = van_rules
+  var all = broken_blades(scene)
+  all.extend(van_rules)
   for driver in 0..scene.van.drivers.size { all.push(:driver(driver)) }
   if scene.van.drivers.size >= 2 { all.push(:between) }
   all
 }
 
+// A blade's rule is the same at every position, so it's only listed if it's broken.
+pub fn broken_blades(scene: Scene) -> List<Rule> {
+  claim every rule in result {
+    rule is :blade(wiper) and not requirements.blade_fits(scene, wiper)
+  }
+
+  claim every wiper in 0..scene.van.wipers.size {
+    requirements.blade_fits(scene, wiper) or result.has(:blade(wiper))
+  }
+
+  var broken = List<Rule>()
+  for i, wiper in scene.van.wipers {
+    if not wiper.is_possible() { broken.push(:blade(i)) }
+  }
+
+  broken
+}
+
 pub spec fn is_met(scene: Scene, at: Point, rule: Rule) -> Bool {
   match rule {
+    :blade(wiper) => requirements.blade_fits(scene, wiper)
     :on_glass => requirements.body_is_on_glass(scene, at)
     :mirror => requirements.is_clear_of_mirror(scene, at)
     :tint => requirements.view_is_untinted(scene, at)
@@ -44,6 +68,7 @@ pub fn keeps(scene: Scene, at: Point, rule: Rule) -> Bool {
   claim result == is_met(scene, at, rule)
 
   match rule {
+    :blade(i) => scene.van.wipers.get(i) is some(wiper) and wiper.is_possible()
     :on_glass => scene.van.glass.holds(scene.kit.camera.body(at).grown(edge_margin))
     :mirror => is_clear_of_mirror(scene, at)
     :tint => view_is_untinted(scene, at)
@@ -57,6 +82,7 @@ pub fn keeps(scene: Scene, at: Point, rule: Rule) -> Bool {
 pub fn passes(scene: Scene, at: Point) -> Bool {
   claim result == requirements.passes(scene, at)
 
+  if not scene.van.wipers.all(wiper => wiper.is_possible()) { return false }
   for rule in van_rules {
     if not keeps(scene, at, rule) { return false }
   }

@@ -38,6 +38,7 @@ fn rounding(van: Van, kit: Kit, rule: Rule) -> F64 {
   along = 1.0 + 0.00012 * length * length / F64(camera.lens_gap)
   corner = along * (1.0 + F64(camera.required_view.side).to_radians().tan())
   match rule {
+    :blade(_) => 0.0
     :on_glass | :tint => 1.1
     :mirror | :wiped => 0.6 + corner
     :parked => 0.8 + corner
@@ -85,7 +86,10 @@ test "traced rays agree with the checks at the edge of each rule, in vans of eve
     van = random_van(edit rng)
     scene = Scene(van, random_kit(edit rng))
     for rule in checks.rules(scene) {
-      edges.get_or_insert(rule, 0) += compare_edges(scene, rule, edit rng)
+      found = compare_edges(scene, rule, edit rng)
+
+      // An impossible wiper fails everywhere, so its rule has no edge.
+      if rule is not :blade(_) { edges.get_or_insert(rule, 0) += found }
     }
   }
 

@@ -5,7 +5,8 @@ import ./grid { distance_from_ideal, is_candidate }
 import ./requirements
 import ./scene { Scene }
 
-// `positions` are those that keep every earlier rule, and break this one.
+// `positions` are those that keep every earlier rule, and break this one. An impossible wiper has
+// them all, even after another.
 pub data Reason { rule: Rule, positions: List<Point> }
 
 // Somewhere off the glass breaks nearly every rule, so only positions where the camera fits count.
@@ -18,12 +19,31 @@ pub spec fn rule_out(reasons: [Reason], scene: Scene, at: Point) -> Bool {
   any reason in reasons { not is_met(scene, at, reason.rule) }
 }
 
+pub spec fn name_each_blade(reasons: [Reason], scene: Scene) -> Bool {
+  every wiper in 0..scene.van.wipers.size {
+    requirements.blade_fits(scene, wiper) or any reason in reasons { reason.rule == :blade(wiper) }
+  }
+}
+
+// How many positions the reasons rule out between them.
+pub fn count_ruled_out(reasons: [Reason]) -> Int {
+  if reasons.first() is some(first) and first.rule is :blade(_) { return first.positions.size }
+  reasons.sum(reason => reason.positions.size)
+}
+
 // Applies the rules in turn, and gives a reason for each one that rules out any of what's left.
 pub fn find(scene: Scene, take candidates: List<Point>) -> List<Reason> {
-  proved require every at in candidates { is_candidate(scene, at) }
+  proved require not candidates.is_empty() and every at in candidates { is_candidate(scene, at) }
+  claim name_each_blade(result, scene)
   claim every reason in result { reason.is_true(scene) }
   claim every at in candidates {
     requirements.passes(scene, at) or rule_out(result, scene, at)
+  }
+
+  // The first impossible wiper would leave nothing for a second one to rule out.
+  blades = checks.broken_blades(scene)
+  if not blades.is_empty() {
+    return blades.map(rule => Reason { rule, positions: candidates })
   }
 
   rules = checks.rules(scene)

@@ -11,13 +11,19 @@ import ./van { Eye }
 import ./wipers { is_swept }
 
 pub spec fn passes(scene: Scene, at: Point) -> Bool {
-  body_is_on_glass(scene, at)
+  (every wiper in 0..scene.van.wipers.size { blade_fits(scene, wiper) })
+    and body_is_on_glass(scene, at)
     and is_clear_of_mirror(scene, at)
     and view_is_untinted(scene, at)
     and view_is_wiped(scene, at)
     and view_avoids_wipers(scene, at)
     and every driver in 0..scene.van.drivers.size { spares_driver(scene, at, driver) }
     and spares_drivers_between(scene, at)
+}
+
+// The wiper's blade is no longer than the way from its pivot to its tip.
+pub spec fn blade_fits(scene: Scene, wiper: Size) -> Bool {
+  wiper < scene.van.wipers.size and scene.van.wipers[wiper].blade <= scene.van.wipers[wiper].reach
 }
 
 // Whether the camera has to see through the glass at this offset from its lens.

@@ -2,7 +2,7 @@
 import ./checks
 import ./geometry { Point }
 import ./grid { distance_from_ideal, is_candidate, is_on_grid }
-import ./reasons { Reason, rule_out }
+import ./reasons { Reason, name_each_blade, rule_out }
 import ./requirements { passes }
 import ./scene { Scene }
 
@@ -27,11 +27,13 @@ pub type Survey {
 pub spec fn is_workable(scene: Scene, at: Point) -> Bool { is_on_grid(at) and passes(scene, at) }
 
 // A template passes. A van goes without one only if nothing passes, and then it has reasons, which
-// are true, and which between them rule out every position where the camera would fit.
+// are true, and which between them rule out every position where the camera would fit. They name
+// every impossible wiper.
 pub spec fn is_right(outcome: Outcome, scene: Scene) -> Bool {
   match outcome {
     :template(at) => is_workable(scene, at)
     :none_works(given) => not given.is_empty()
+      and name_each_blade(given, scene)
       and (every at: Point { not is_workable(scene, at) })
       and (every reason in given { reason.is_true(scene) })
       and (every at: Point {
@@ -187,7 +189,7 @@ fn has_room(scene: Scene, at: Point, distance: Size) -> Bool {
 
 fn explain(scene: Scene, take candidates: List<Point>) -> List<Reason> {
   proved require every at in candidates { is_candidate(scene, at) and not passes(scene, at) }
-  claim not result.is_empty()
+  claim not result.is_empty() and name_each_blade(result, scene)
   claim every reason in result { reason.is_true(scene) }
   claim every at in candidates { rule_out(result, scene, at) }
 

@@ -22,6 +22,7 @@ const plenty = 12.0
 pub fn clearance(van: Van, kit: Kit, at: Point, rule: Rule) -> F64 {
   (pane, camera) = (van.glass, kit.camera)
   match rule {
+    :blade(i) => F64(van.wipers[i].reach - van.wipers[i].blade)
     :on_glass => least(body_rows(camera, at, 20.0)
       .flat_map(row => { [row.left, row.right].map(x => glass_room(pane, x, row.y)) }))
     :mirror => least(

@@ -26,6 +26,9 @@ pub data Wiper is Json {
 // The part of a ring that one blade clears. It runs counterclockwise from `from` to `to`.
 pub data Sweep { pivot: Point, inner: Size, outer: Size, from: Angle, to: Angle }
 
+// A blade that's longer would reach past its own pivot, so one of the two was measured wrongly.
+pub fn Wiper.is_possible(self) -> Bool { @blade <= @reach }
+
 // Where the sweep begins, in degrees counterclockwise from pointing right.
 pub fn Wiper.first_angle(self) -> Int {
   match @rests_to {

@@ -1,12 +1,12 @@
 // The reasons why a model has no template.
-import ../rules/reasons { Reason }
+import ../rules/reasons { Reason, count_ruled_out }
 import ../rules/scene { Scene }
 import ../state/placement
 import ../wording
 
 // `extra` draws whatever goes under a reason, given its place in the list.
 pub view ReasonList(scene: Scene, reasons: [Reason], extra: view(Int)) {
-  total = reasons.sum(reason => reason.positions.size)
+  total = count_ruled_out(reasons)
 
   <p>"The camera fits at {total.with_commas()} positions, and every one fails."</p>
   <ol class="reasons">
@@ -15,7 +15,7 @@ pub view ReasonList(scene: Scene, reasons: [Reason], extra: view(Int)) {
       <li>
         <b>{wording.broken(reason.rule, scene)}</b>
         <span>
-          if reasons.size == 1 {
+          if reason.positions.size == total {
             "Rules out all {count}."
           } else if i == 0 {
             "Rules out {count}."

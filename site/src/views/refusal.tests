@@ -30,7 +30,7 @@ test "each reason counts only the positions that the ones above it left" with te
   van = Van {
     ..upright_van,
     glass: Glass { ..upright_van.glass, height: 600 },
-    wipers: [Wiper { ..upright_van.wipers[0], drop: 400, reach: 200 }],
+    wipers: [Wiper { ..upright_van.wipers[0], drop: 400, reach: 200, blade: 200 }],
   }
 
   expect text(open_van(van), ".reasons span")
