@@ -45,7 +45,7 @@ The spec doesn't settle these, and each lets a bad template pass. They should be
 - Each model gets one template or one list of reasons, for its own measurements and the fleet's camera. It gets reasons only if no position passes. Then there's at least one, each is true of some position where the camera fits, and between them they rule out every such position. They name every impossible wiper. A near miss keeps every rule but its reason's.
 - Every plan that a sheet is printed from has the manager's position if that passes. Otherwise any template that it has is at the suggestion that rule 4 describes.
 - Every template has a cable, whose route runs from the camera to the bottom corner on the power's side. It's long enough for that route, the run to the power and the slack. Its length is the sum of its legs, rounded up to a whole 100 mm.
-- A cable that has no warning is out of the protected view of every listed driver and of anyone between two, and the camera's required view, wherever it isn't on the trim or under the camera's body. It has a warning only if neither straight way is clear. Where a stretch slants to a corner, the whole rectangle around it has to be clear.
+- A cable that has no warning is out of the protected view of every listed driver and of anyone between two, and the camera's required view, wherever it isn't on the trim or under the camera's body. It has a warning only if rule 5 has no clear way to either edge, straight or by stepping aside. Where a stretch slants to a corner, the whole rectangle around it has to be clear.
 
 The proofs stop in three places. They start after the trigonometry, they end before anything is drawn, and they say nothing of a call that panics or never ends.
 
@@ -53,7 +53,7 @@ The proofs stop in three places. They start after the trigonometry, they end bef
 
 - **The trigonometry that the proofs start from,** which turns measurements into view cones, wiper sweeps, parked wipers and eye positions, and decides whether a driver looks through the glass. It's checked against answers worked out by hand, and against [a separate ray tracer](site/src/rules/tracer.tests) for each of rules 1 to 3. That runs on the samples, on 300 random vans and kits of every shape with drivers on either side, and on generated ones at the limits of the measurements. The two may differ by rounding. That's 1 to 3 mm for most rules, but more for the mirror and the wipers when the camera's view is very wide or grazes the glass. Where it's 12 mm or more, those two verdicts aren't compared, but the view's own outline is, to a fiftieth of a degree at every slope.
 - Which of two equally near positions is suggested, the counts beside the reasons, and which near miss is shown.
-- That the cable prefers the nearer edge, steps aside when that helps and stays on the glass, and that its legs are no longer than they need be.
+- That the cable prefers the nearer edge and stays on the glass, how far it steps aside, and that its legs are no longer than they need be.
 - **The page itself:** that it hands the rules the right van and kit, and shows their answers in the right words. Also its forms, dragging, undo and saving. The drawn views, shadows and sweeps are checked against the ray tracer.
 - **The printed sheet.** The cutout, its lens mark and cross, and the 100 mm bar are measured in Chromium's print styles. [A script](site/test/print.py) prints to A4 and Letter PDFs, and checks that each model starts a new page and that the cutout is whole and full size. It hasn't been tried on a real printer or in another browser, so each template has that bar to measure.
 

@@ -110,6 +110,22 @@ pub spec fn is_unseen(scene: Scene, at: Point, from: Point, to: Point) -> Bool {
   not is_seen(scene, from, to) and not is_filmed(scene, at, from, to)
 }
 
+// Whether the cable could go unseen to this edge, straight or by stepping to either side. It only
+// steps aside from a straight way that's clear of the drivers.
+spec fn has_clear_way(scene: Scene, at: Point, edge: Edge) -> Bool {
+  opaque
+  straight = landing(scene.van, at, edge)
+  not is_seen(scene, at, straight)
+    and (not is_filmed(scene, at, at, straight)
+      or any side: Side { is_clear_by(scene, at, sidestep(scene, at, side), edge) })
+}
+
+spec fn is_clear_by(scene: Scene, at: Point, turn: Point, edge: Edge) -> Bool {
+  scene.van.glass.has(turn.x, turn.y)
+    and is_unseen(scene, at, at, turn)
+    and is_unseen(scene, at, turn, landing(scene.van, turn, edge))
+}
+
 pub spec fn is_between(x: Int, y: Int, from: Point, to: Point) -> Bool {
   min(from.x, to.x) <= x <= max(from.x, to.x) and min(from.y, to.y) <= y <= max(from.y, to.y)
 }
@@ -129,12 +145,16 @@ pub fn Cable.new(scene: Scene, at: Point) -> Cable {
   }
 
   // It's in a driver's view only if both ways straight to the trim are, and it's in the picture
-  // only if neither of them is clear.
+  // only if neither edge has a clear way, even by stepping aside.
   spec up = landing(scene.van, at, :top)
   spec down = landing(scene.van, at, :bottom)
   claim if result.is_in_view { is_seen(scene, at, up) and is_seen(scene, at, down) }
   claim if result.is_in_picture {
     not is_unseen(scene, at, at, up) and not is_unseen(scene, at, at, down)
+  }
+
+  claim if result.is_in_picture {
+    not has_clear_way(scene, at, :top) and not has_clear_way(scene, at, :bottom)
   }
 
   (van, slack) = (scene.van, scene.kit.cable_slack)
@@ -173,7 +193,7 @@ fn choose_way(scene: Scene, at: Point) -> Way {
   }
 
   claim if result.turn == at and is_filmed(scene, at, at, end) {
-    not is_unseen(scene, at, at, up) and not is_unseen(scene, at, at, down)
+    not has_clear_way(scene, at, :top) and not has_clear_way(scene, at, :bottom)
   }
 
   (nearer, farther): (Edge, Edge) = if 2 * at.y > scene.van.glass.height {
@@ -193,24 +213,31 @@ fn choose_way(scene: Scene, at: Point) -> Way {
 
 // A way to this edge that neither the drivers nor the camera can see.
 fn clear_way(scene: Scene, at: Point, edge: Edge) -> Way? {
+  claim (result is not none) == has_clear_way(scene, at, edge)
+
   straight = landing(scene.van, at, edge)
   if crosses_a_view(scene, at, straight) { return none }
   if not crosses_picture(scene, at, at, straight) { return Way { turn: at, edge } }
 
-  turn = try sidesteps(scene, at).first_where(
-    turn => scene.van.glass.holds(Rect.around(turn, 0, 0))
-      and is_clear(scene, at, at, turn)
-      and is_clear(scene, at, turn, landing(scene.van, turn, edge))
-  )
+  // The side toward the power is tried first.
+  sides = if scene.van.power.side == :left { [Side.left, :right] } else { [Side.right, :left] }
+  turn = try sides
+    .map(side => sidestep(scene, at, side))
+    .first_where(
+      turn => scene.van.glass.holds(Rect.around(turn, 0, 0))
+        and is_clear(scene, at, at, turn)
+        and is_clear(scene, at, turn, landing(scene.van, turn, edge))
+    )
   Way { turn, edge }
 }
 
-// The points that are beside both the body and its view. The one toward the power comes first.
-fn sidesteps(scene: Scene, at: Point) -> List<Point> {
+// The point that's beside both the body and its view.
+fn sidestep(scene: Scene, at: Point, side: Side) -> Point {
   (body, view) = (scene.kit.camera.body(at), scene.view.bounds.moved(scene.kit.camera.lens(at)))
-  left = Point { x: min(body.left, view.left) - berth, y: at.y }
-  right = Point { x: max(body.right, view.right) + berth, y: at.y }
-  if scene.van.power.side == :left { [left, right] } else { [right, left] }
+  match side {
+    :left => Point { x: min(body.left, view.left) - berth, y: at.y }
+    :right => Point { x: max(body.right, view.right) + berth, y: at.y }
+  }
 }
 
 fn is_clear(scene: Scene, at: Point, from: Point, to: Point) -> Bool {

@@ -1,7 +1,10 @@
 import test_tabs { BrowserTab, css, role }
-import ../helpers { drawing, enter, open_fleet, open_section, open_van, outline, text, walk }
+import ../helpers {
+  drawing, enter, open_fleet, open_sample, open_section, open_van, outline, text, walk,
+}
 import ../rules/fixtures { plain_kit, upright_van }
 import ../rules/kit { Camera, Kit }
+import ../rules/samples { panel_van }
 import ../rules/van { Driver, Mirror, Power, Van }
 
 with test_tabs
@@ -89,6 +92,17 @@ test "a cable that would pass in front of the lens is led aside, or else pointed
   expect text(other, ".alert").contains("the cable may pass in front of the lens")
   other.click("Open the template")
   expect text(other, ".sheet .alert").contains("the cable may pass in front of the lens")
+}
+
+test "a cable steps aside on its way to the farther edge too" {
+  // This driver's view is above the camera, and the camera's own view is below it.
+  van = Van { ..panel_van, drivers: [Driver { ..panel_van.drivers[2], height: 640 }] }
+  tab = open_sample(van, choice: Point { x: 0, y: 490 })
+  expect tab.is_visible("This position passes") and text(tab, ".alert") == ""
+  expect text(tab, "#checks li:last-child") == "Tall driver: view is clear"
+  tab.click("Open the template")
+  expect outline(tab, ".overview .cable") == "0,490 -69,490 -69,1000 -840,1000"
+  expect text(tab, ".figures dd").ends_with("2.3 m") and text(tab, ".alert") == ""
 }
 
 test "a position that fails is never printed" {
