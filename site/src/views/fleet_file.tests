@@ -1,5 +1,5 @@
 import test_tabs { BrowserTab, css, open_tab, role }
-import ../helpers { open_fleet, saved_fleet, test_fleet, text }
+import ../helpers { enter, open_fleet, saved_fleet, test_fleet, text }
 import ../rules/geometry { Point }
 
 with test_tabs
@@ -69,4 +69,26 @@ test "whichever number in a file is huge, the file is refused or every screen st
     tab.click("Open the template")
     expect tab.count(css(".cutout")) == 1
   }
+}
+
+// Saves each unreadable text that the Fleet screen offers, and returns what the files hold.
+fn save_unreadable(tab: BrowserTab) -> List<Text> {
+  before = tab.downloads().size
+  for label in tab.texts(css(".unreadable button")) { tab.click(label) }
+  tab.downloads()[before..].map(file => file.text())
+}
+
+test "an unreadable fleet can still be saved to a file after an edit has replaced it" {
+  tab = open_tab("/")
+  tab.click(role(:tab, "Fleet"))
+  expect text(tab, ".unreadable") == ""
+
+  tab.store(:local, "fleet", "not a fleet")
+  tab.reload()
+  enter(tab, "Slope", "50")
+  tab.reload()
+  expect tab.value("Slope") == "50"
+  tab.click(role(:tab, "Fleet"))
+  expect text(tab, ".unreadable").contains("holds a saved fleet that can't be read")
+  expect save_unreadable(tab) == ["not a fleet"]
 }
