@@ -92,3 +92,44 @@ test "an unreadable fleet can still be saved to a file after an edit has replace
   expect text(tab, ".unreadable").contains("holds a saved fleet that can't be read")
   expect save_unreadable(tab) == ["not a fleet"]
 }
+
+type Damage = empty | cut_short | out_of_range | odd_characters
+type Event = damage(Damage) | duplicate | reload | fill_storage(Bool) | clear_storage
+type Events = List<Event> where it.size <= 8
+
+fn damaged(file: Str, damage: Damage) -> Text {
+  match damage {
+    :empty => ""
+    :cut_short => file[..100]
+    :out_of_range => file.replace(`"slope":90`, `"slope":0`)
+    :odd_characters => " é\r\n\t\"<b>\n"
+  }
+}
+
+test "whatever happens, the Fleet screen offers just the unreadable texts that the browser holds" (
+  events: Events,
+) {
+  set_time_limit(120s)
+  tab = open_tab("/")
+  tab.store(:local, "fleet", json.encode(Fleet {
+    ..test_fleet(),
+    models: [test_fleet().models[1]],
+  }))
+
+  tab.click(role(:tab, "Fleet"))
+  for event in events {
+    match event {
+      :damage(damage) => tab.store(:local, "fleet", damaged(json.encode(test_fleet()), damage))
+      :duplicate => tab.click(css("tbody tr:first-child [data-tip=Duplicate]"))
+      :reload => tab.reload()
+      :fill_storage(is_full) => tab.set_storage_full(is_full)
+      :clear_storage => for key in tab.stored_keys(:local) { tab.store(:local, key, none) }
+    }
+
+    tab.click(role(:tab, "Fleet"))
+    held = tab.stored_keys(:local).filter_map(key => tab.stored(:local, key))
+    unreadable = Set.of(held.filter(saved => json.try_decode<Fleet>(saved) is none))
+    offered = save_unreadable(tab)
+    expect offered.size == unreadable.size and Set.of(offered) == unreadable
+  }
+}
