@@ -8,7 +8,7 @@ A page for a fleet manager who has to tell installers where a road camera goes i
 
 - **Placement.** Enter the glass, the wipers, the mirror and the drivers' eyes. Drag the camera, or use the arrow keys (Shift goes farther, and Escape gives up a drag). Green is the workable area. A drop that passes moves the template, and one that fails says why and leaves the template alone.
 - **Template.** Print one model's sheet, or every model's, at 100%.
-- **Fleet.** Add, duplicate and delete models. The fleet is kept in the browser, and can be saved to a file.
+- **Fleet.** Add, duplicate and delete models. The fleet is kept in the browser, and can be saved to a file. For as long as the browser holds a saved fleet that can't be read, this screen says so, and offers each such text as a file, unchanged.
 
 The three sample vans are made up, and so are the sample angles. Set the drivers' protected view from your own rules and local law.
 

@@ -1,5 +1,6 @@
 // The fleet as it's saved in the browser, and the model that's open. Every change comes through
 // here, so that it can be undone.
+import json
 import storage
 import extra/undo
 import ../rules/fleet { Fleet, Model }
@@ -23,6 +24,20 @@ pub live can_undo = @history.can_undo()
 pub live can_redo = @history.can_redo()
 
 live current = Step { fleet: @fleet, open_id: @model.id }
+
+// Each saved text that can't be read as a fleet. Before the slot saves over one, it copies it to
+// "fleet.unread", or if that's taken, to "fleet.unread.2" and so on.
+pub fn unreadable_texts() -> List<Text> {
+  var texts = List<Text>()
+  for key in Storage.keys(:local) {
+    text = Storage.get(:local, key) else continue
+    is_unread = key.starts_with("fleet.unread")
+      or (key == "fleet" and json.try_decode<Fleet>(text) is none)
+    if is_unread and not texts.has(text) { texts.push(text) }
+  }
+
+  texts
+}
 
 pub fn open(id: Int) { @open_id = id }
 

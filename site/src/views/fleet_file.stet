@@ -2,6 +2,7 @@
 import browser
 import icons { Icon }
 import json
+import storage
 import uploads
 import widgets/toasts
 import ../rules/fleet { Fleet }
@@ -19,6 +20,28 @@ action open_file(file: File) {
 }
 
 fn refuse(why: Str) { toasts.show("That file isn't a fleet: {why}", kind: :error) }
+
+pub view UnreadableFleets() {
+  var texts = garage.unreadable_texts()
+  live other_tabs = storage.watch("fleet", on.outside_change: @texts = garage.unreadable_texts())
+
+  // The watch doesn't hear this tab's own saves.
+  task look_again {
+    restart on garage.fleet
+
+    @texts = garage.unreadable_texts()
+  }
+
+  for i, text in @texts key i {
+    number = if @texts.size == 1 { "" } else { " {i + 1}" }
+    <div class="unreadable alert warning row">
+      <span>"This browser still holds a saved fleet that can't be read."</span>
+      <button class="end" on.click={Files.download(File([text], "unreadable fleet{number}.json"))}>
+        <Icon name={icons.download}/>"Save unreadable text{number} to a file"
+      </button>
+    </div>
+  }
+}
 
 pub view FleetFile() {
   <div class="row">

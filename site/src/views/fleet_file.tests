@@ -1,4 +1,5 @@
-import test_tabs { BrowserTab, css, open_tab, role }
+import random
+import test_tabs { BrowserTab, css, open_tab, role, wait }
 import ../helpers { enter, open_fleet, saved_fleet, test_fleet, text }
 import ../rules/geometry { Point }
 
@@ -75,6 +76,9 @@ test "whichever number in a file is huge, the file is refused or every screen st
 fn save_unreadable(tab: BrowserTab) -> List<Text> {
   before = tab.downloads().size
   for label in tab.texts(css(".unreadable button")) { tab.click(label) }
+
+  // Only ten downloads can begin in 1.2 s, and the rest wait their turn.
+  wait(2s)
   tab.downloads()[before..].map(file => file.text())
 }
 
@@ -93,43 +97,58 @@ test "an unreadable fleet can still be saved to a file after an edit has replace
   expect save_unreadable(tab) == ["not a fleet"]
 }
 
-type Damage = empty | cut_short | out_of_range | odd_characters
-type Event = damage(Damage) | duplicate | reload | fill_storage(Bool) | clear_storage
-type Events = List<Event> where it.size <= 8
-
-fn damaged(file: Str, damage: Damage) -> Text {
-  match damage {
-    :empty => ""
-    :cut_short => file[..100]
-    :out_of_range => file.replace(`"slope":90`, `"slope":0`)
-    :odd_characters => " é\r\n\t\"<b>\n"
+test "each unreadable fleet is offered, whether or not it has been replaced yet" {
+  tab = open_fleet()
+  for damaged in ["first", "second"] {
+    tab.store(:local, "fleet", damaged)
+    enter(tab, "Slope", "{40 + damaged.size}")
   }
-}
-
-test "whatever happens, the Fleet screen offers just the unreadable texts that the browser holds" (
-  events: Events,
-) {
-  set_time_limit(120s)
-  tab = open_tab("/")
-  tab.store(:local, "fleet", json.encode(Fleet {
-    ..test_fleet(),
-    models: [test_fleet().models[1]],
-  }))
 
   tab.click(role(:tab, "Fleet"))
-  for event in events {
-    match event {
-      :damage(damage) => tab.store(:local, "fleet", damaged(json.encode(test_fleet()), damage))
+  tab.store(:local, "fleet", "third")
+  expect save_unreadable(tab).sorted() == ["first", "second", "third"]
+}
+
+type Event =
+  | damage
+  | repeat_damage
+  | duplicate
+  | reload
+  | fill_storage
+  | free_storage
+  | clear_storage
+
+// Damage and edits are the likeliest, so that several unreadable texts pile up.
+const events = Event.all[..] + [Event.damage, :damage, :duplicate, :duplicate, :free_storage]
+
+test "whatever happens, the Fleet screen offers just the unreadable texts that the browser holds" {
+  set_time_limit(120s)
+  file = json.encode(test_fleet())
+  texts: List<Text> = ["", file[..100], file.replace(`"slope":90`, `"slope":0`), " é\r\n\t\"<b>\n"]
+  var rng = random.new(1), saved = 0, most = 0
+  tab = open_fleet()
+  tab.click(role(:tab, "Fleet"))
+  for _ in 0..60 {
+    match events[rng.below(events.size)] {
+      :damage => {
+        saved += 1
+        tab.store(:local, "fleet", texts[saved % texts.size])
+      }
+      :repeat_damage => tab.store(:local, "fleet", texts[saved % texts.size])
       :duplicate => tab.click(css("tbody tr:first-child [data-tip=Duplicate]"))
       :reload => tab.reload()
-      :fill_storage(is_full) => tab.set_storage_full(is_full)
+      :fill_storage => tab.set_storage_full(true)
+      :free_storage => tab.set_storage_full(false)
       :clear_storage => for key in tab.stored_keys(:local) { tab.store(:local, key, none) }
     }
 
     tab.click(role(:tab, "Fleet"))
     held = tab.stored_keys(:local).filter_map(key => tab.stored(:local, key))
-    unreadable = Set.of(held.filter(saved => json.try_decode<Fleet>(saved) is none))
+    unreadable = Set.of(held.filter(it => json.try_decode<Fleet>(it) is none))
     offered = save_unreadable(tab)
     expect offered.size == unreadable.size and Set.of(offered) == unreadable
+    most = max(most, offered.size)
   }
+
+  expect most >= 2
 }

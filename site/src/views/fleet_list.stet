@@ -10,7 +10,7 @@ import ../state/garage
 import ../state/plans
 import ../state/screens
 import ../wording
-import ./fleet_file { FleetFile }
+import ./fleet_file { FleetFile, UnreadableFleets }
 
 data Row { id: Int, name: Text, has_template: Bool, summary: Text, cable: Int? }
 pub Row is fields.Fields
@@ -74,6 +74,7 @@ pub view FleetList() {
         <Icon name={icons.plus}/>"Add a model"
       </button>
     </header>
+    <UnreadableFleets/>
     <data_table.Table table={@table} label="Van models">
       view cell(row, field) { <Cell row={row} field={field}/> }
     </data_table.Table>
