@@ -79,7 +79,12 @@ view DriverOutlook(i: Size, driver: Driver) {
     <figcaption>
       <b>{driver.name}</b>
       if driver.looks_through(@glass) {
-        <span>"Loses {describe(across, "left", "right")}, {describe(up, "down", "up")}."</span>
+        <span>
+          "Loses "
+          <bdi class="range">"{describe(across, "left", "right")},"</bdi>
+          " "
+          <bdi class="range">"{describe(up, "down", "up")}."</bdi>
+        </span>
       } else {
         <span>"These eyes don't look through the glass."</span>
       }

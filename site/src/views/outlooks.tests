@@ -1,4 +1,4 @@
-import test_tabs { BrowserTab, css }
+import test_tabs { BrowserTab, css, open_tab }
 import ../helpers { drawing, open_fleet, open_van, outline, text, walk }
 import ../rules/fixtures { upright_van }
 import ../rules/geometry { Point }
@@ -46,4 +46,21 @@ test "a parked wiper shows in the camera's picture, and fails it" {
   walk(tab, right: 30)
   expect outline(tab, "#lens-outlook .mirror + .arm") == "50,4000 50,-500"
   expect text(tab, ".outlooks .failing b") == "The camera"
+}
+
+// Each range takes one line, and none of it is cut off by its card.
+fn expect_whole_ranges(tab: BrowserTab, count: Int) {
+  line = tab.bounding_box(css("#lens-outlook b")).height
+  (ranges, cards) = (tab.bounding_boxes(css(".range")), tab.bounding_boxes(css(".outlooks figure")))
+  expect ranges.size == count
+  for i, range in ranges {
+    card = cards[1 + i / 2]
+    expect range.height <= line and range.x + range.width < card.x + card.width
+  }
+}
+
+test "a caption doesn't break a line inside a range" {
+  tab = open_tab("/")
+  tab.resize(1280, 800)
+  expect_whole_ranges(tab, 6)
 }
