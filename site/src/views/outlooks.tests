@@ -1,8 +1,9 @@
 import test_tabs { BrowserTab, css, open_tab }
 import ../helpers { drawing, open_fleet, open_van, outline, text, walk }
-import ../rules/fixtures { upright_van }
+import ../rules/fixtures { plain_kit, upright_van }
 import ../rules/geometry { Point }
-import ../rules/van { Van }
+import ../rules/kit { Camera, Kit }
+import ../rules/van { Driver, Van }
 import ../rules/wipers { Wiper }
 
 with test_tabs
@@ -63,4 +64,22 @@ test "a caption doesn't break a line inside a range" {
   tab = open_tab("/")
   tab.resize(1280, 800)
   expect_whole_ranges(tab, 6)
+}
+
+test "the longest ranges stay whole at every width of window" {
+  // From just behind the body, the camera hides wide angles on both sides of straight ahead.
+  near = Driver { name: "Ada", across: 0, height: 500, setback: 200 }
+  van = Van { ..upright_van, drivers: [near, near, near, Driver { ..near, across: 300 }] }
+  kit = Kit {
+    ..plain_kit,
+    camera: Camera { ..plain_kit.camera, width: 160, height: 120, depth: 150 },
+  }
+
+  tab = open_van(van, kit: kit)
+  tab.click(drawing)
+  expect text(tab, ".outlooks .driver-0 span").starts_with("Loses 58° left to 58° right, ")
+  for width in 320..=1600 by 20 {
+    tab.resize(width, 800)
+    expect_whole_ranges(tab, 8)
+  }
 }
