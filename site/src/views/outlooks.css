@@ -4,6 +4,7 @@ figure.failing { outline: 3px solid #d33; outline-offset: -1px }
 svg { display: block; width: 100%; background: var(--cab); border-bottom: 3px solid var(--driver, var(--view)) }
 figcaption { margin: 0; padding: 0.4rem 0.6rem 0.5rem; color: var(--muted-foreground); font-size: 0.78rem; line-height: 1.35 }
 b { display: block; color: var(--foreground); overflow-wrap: anywhere }
+.range { white-space: nowrap }
 
 polygon { vector-effect: non-scaling-stroke }
 .cab { fill: var(--cab); fill-rule: evenodd }
