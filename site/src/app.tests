@@ -8,6 +8,14 @@ test "a first visit opens a sample whose camera passes" {
   expect tab.value("Model name") == "Panel van" and tab.is_visible("This position passes")
 }
 
+test "two samples have a template, and the third has reasons" {
+  tab = open_tab("/")
+  tab.click(role(:tab, "Fleet"))
+  expect tab.texts(css(".summary"))[..2]
+    == ["200 mm down, on the centerline", "115 mm down, 190 mm left of center"]
+  expect text(tab, ".cable") == "2.9 m | 2.6 m | –"
+}
+
 test "saved data that can't be read is reported" {
   tab = open_tab("/")
   expect text(tab, ".alert") == ""
