@@ -12,19 +12,13 @@ A page for a fleet manager who has to tell installers where a road camera goes i
 
 The three sample vans are made up, and so are the sample angles. Set the drivers' protected view from your own rules and local law.
 
-## Questions for the owner
-
-The spec doesn't settle these, and each lets a bad template pass. They should be answered before installers rely on the page.
-
-3. **Should a cable that a driver or the camera can see fail a position?** Today it only gets a warning, and the suggestion can have one while other positions don't. No sample does. The alternatives are to fail the position, or just to avoid suggesting it.
-
 ## The rules
 
 1. A position passes only if the camera's required view goes through wiped glass and stays clear of the tinted band. That view also stays over 10 mm from every parked wiper, give or take rounding. A blade that's longer than its "Pivot to tip" is a slip in the measurements. The entry is kept, but every position fails, and the model's reasons are just the wipers that have this slip.
-2. It has to pass for every listed driver, so no part of the camera's body may be in anyone's protected view. A driver whose eyes don't look through the glass fails every position, since that's a slip in the measurements. It also has to pass for every eye position on the straight line between any two listed drivers who do look through it, ends included. With two or more drivers that's one more check, "Drivers in between", which errs toward failing, by 3 mm at most.
+2. It has to pass for every listed driver, so no part of the camera's body may be in anyone's protected view. A driver whose eyes don't look through the glass fails every position, since that's a slip in the measurements. It also has to pass for every eye position on the straight line between any two listed drivers who do look through it, ends included. With two or more drivers that's one more check, "Drivers in between", which errs toward failing, by 3 mm at most from the view's edge. Whatever blocks a listed driver then fails this check too, so that driver's reason has no near miss to show.
 3. The body stays 20 mm inside the glass and over 10 mm from the mirror, and the mirror stays out of the required view.
 4. Each model gets exactly one template, or a list of reasons why none works. The template is at the manager's position for as long as that passes. Otherwise it's at the page's suggestion, which is the position nearest the top middle that leaves 10 mm of room for error, or failing that 5 mm, or none.
-5. The cable goes from the camera to the nearer of the top and bottom edges, and keeps to the trim from there. If the camera would film it, it first steps aside, to 10 mm past the body and the required view. If the straight way crosses the protected view of a driver, or of anyone in between, or neither side is out of sight, it tries the other edge. If that's no better, it goes straight to the nearer, unless only the farther is clear of the drivers, and the page and the sheet warn of it. The cable never fails a position.
+5. The cable goes from the camera to the nearer of the top and bottom edges, and keeps to the trim from there. If the camera would film it, it first steps aside, to 10 mm past the body and the required view. If the straight way crosses the protected view of a driver, or of anyone in between, or neither side is out of sight, it tries the other edge. If that's no better, it goes straight to the nearer, unless only the farther is clear of the drivers, and the page and the sheet warn of it. The cable never fails a position, and its warning has no say in the suggestion.
 
 ## What it takes for granted
 
@@ -38,23 +32,24 @@ The spec doesn't settle these, and each lets a bad template pass. They should be
 
 [requirements.stet](site/src/rules/requirements.stet) says what it means to pass, point by point, and [harms.stet](site/src/rules/harms.stet) says what must never happen. For any measurements:
 
-- A position is passed exactly when it meets rules 1 to 3, and so is each rule by itself.
+- A position is passed exactly when it meets rules 1 to 3, and so is each rule by itself. For the drivers in between, that means every eye on the line, rounded both ways to whole millimeters.
 - The workable area has every position that passes, and no other.
-- Every template passes. So no camera is in the protected view of a listed driver or of anyone between two, on the mirror or over the edge, and none films through trim, tint, dirt or the mirror, or has a parked wiper within 10 mm of its view. No template's van has an impossible wiper.
+- Every template passes. So no camera is in the protected view of a listed driver, or of anyone between two of them. None is on the mirror or over the edge, films through trim, tint, dirt or the mirror, has a parked wiper within 10 mm of its view, or relies on an impossible wiper.
 - Every millimeter within a template's room for error passes too, and that room is the most that's true, up to 10 mm.
 - Each model gets one template or one list of reasons, for its own measurements and the fleet's camera. It gets reasons only if no position passes. Then there's at least one, each is true of some position where the camera fits, and between them they rule out every such position. They name every impossible wiper. A near miss keeps every rule but its reason's.
 - Every plan that a sheet is printed from has the manager's position if that passes. Otherwise any template that it has is at the suggestion that rule 4 describes.
 - Every template has a cable, whose route runs from the camera to the bottom corner on the power's side. It's long enough for that route, the run to the power and the slack. Its length is the sum of its legs, rounded up to a whole 100 mm.
-- A cable that has no warning is out of the protected view of every listed driver and of anyone between two, and the camera's required view, wherever it isn't on the trim or under the camera's body. It has a warning only if rule 5 has no clear way to either edge, straight or by stepping aside. Where a stretch slants to a corner, the whole rectangle around it has to be clear.
+- A cable that has no warning is out of the camera's required view, and the protected view of every listed driver and of anyone between two, wherever it isn't on the trim or under the camera's body. It has a warning only if rule 5 has no clear way to either edge, straight or by stepping aside. Where a stretch slants to a corner, the whole rectangle around it has to be clear.
 
 The proofs stop in three places. They start after the trigonometry, they end before anything is drawn, and they say nothing of a call that panics or never ends.
 
 ## What's only tested
 
-- **The trigonometry that the proofs start from,** which turns measurements into view cones, wiper sweeps, parked wipers and eye positions, and decides whether a driver looks through the glass. It's checked against answers worked out by hand, and against [a separate ray tracer](site/src/rules/tracer.tests) for each of rules 1 to 3. That runs on the samples, on 300 random vans and kits of every shape with drivers on either side, and on generated ones at the limits of the measurements. The two may differ by rounding. That's 1 to 3 mm for most rules, but more for the mirror and the wipers when the camera's view is very wide or grazes the glass. Where it's 12 mm or more, those two verdicts aren't compared, but the view's own outline is, to a fiftieth of a degree at every slope.
+- **The trigonometry that the proofs start from,** which turns measurements into view cones, wiper sweeps, parked wipers and eye positions, and decides whether a driver looks through the glass. It's checked against answers worked out by hand, and against [a separate ray tracer](site/src/rules/tracer.tests) for each of rules 1 to 3. That runs on the samples, on 300 random vans and kits of every shape with drivers on either side, and on generated ones at the limits of the measurements. The two may differ by rounding. That's 1 to 3 mm for most rules, but more for the mirror and the wipers when the camera's view is very wide or grazes the glass. Where it's 12 mm or more, those verdicts aren't compared, but the view's own outline is, to a fiftieth of a degree at every slope.
+- That the check of the drivers in between errs by no more than 3 mm.
 - Which of two equally near positions is suggested, the counts beside the reasons, and which near miss is shown.
 - That the cable prefers the nearer edge and stays on the glass, how far it steps aside, and that its legs are no longer than they need be.
-- **The page itself:** that it hands the rules the right van and kit, and shows their answers in the right words. Also its forms, dragging, undo and saving. The drawn views, shadows and sweeps are checked against the ray tracer.
+- **The page itself:** that it hands the rules the right van and kit, and shows their answers in the right words. Also its forms, dragging, undo and saving, the offer of an unreadable fleet, and the captions' line breaks. The drawn views, the area for the drivers in between, the shadows and the sweeps are checked against the ray tracer.
 - **The printed sheet.** The cutout, its lens mark and cross, and the 100 mm bar are measured in Chromium's print styles. [A script](site/test/print.py) prints to A4 and Letter PDFs, and checks that each model starts a new page and that the cutout is whole and full size. It hasn't been tried on a real printer or in another browser, so each template has that bar to measure.
 
 ## What's checked as the page runs
