@@ -59,9 +59,6 @@ pub fn lines(van: Van) -> List<Line> {
 
   var all = List<Line>()
   for later in 0..van.drivers.size {
-    invariant every line in all { line.joins_drivers(van) }
-    invariant every done in 0..later { has_lines_to(done, done, all, van) }
-
     for earlier in 0..later {
       invariant every line in all { line.joins_drivers(van) }
       invariant every done in 0..later { has_lines_to(done, done, all, van) }
@@ -103,6 +100,7 @@ fn Line.sees_from(self, cone: Cone, area: Rect, depth: Size, first: Int, end: In
   prove every eye: Eye, piece: Int {
     if first <= piece < end and @is_beside(eye, piece, piece + 1) { @is_beside(eye, first, end) }
   } by {
+    // The box around a run of pieces holds each piece's box, in all three directions.
     span_has_piece(eye.over.x, @from.x, @to.x, first, piece, end)
     span_has_piece(eye.over.y, @from.y, @to.y, first, piece, end)
     span_has_piece(eye.inward, @from.inward, @to.inward, first, piece, end)
@@ -156,6 +154,7 @@ fn EyeBox.sees(self, cone: Cone, area: Rect, depth: Size) -> Bool {
     bottom: area.bottom - @over.top,
   }
 
+  // Each point of that larger block is some part of the real one, as some eye in the box sees it.
   prove every inward: Int, down: Int {
     if section.has(inward, down) and cone.sees(aside, down, inward) {
       any eye: Eye { @has(eye) and is_in_sight(cone, eye, area, depth) }
@@ -165,7 +164,6 @@ fn EyeBox.sees(self, cone: Cone, area: Rect, depth: Size) -> Bool {
     eye = Eye { over, inward: max(@nearest, -inward) }
     part = Point { x: over.x.clamp(area.left, area.right), y: over.y + down }
     sights(cone, eye, area, depth, part, eye.inward + inward)
-    prove @has(eye)
   }
 
   cone.meets(aside, section)
@@ -200,14 +198,11 @@ pub proof fn has_every_eye(line: Line, eye: Eye, share: Int, whole: Int) {
   require line.passes_near(eye, share, whole)
   claim line.has(eye)
 
-  prove whole > 0
-
+  // This piece has that place in it.
   piece = min(share * pieces / whole, pieces - 1)
-  prove 0 <= piece and piece * whole <= share * pieces <= (piece + 1) * whole
   piece_has(eye.over.x, line.from.x, line.to.x, share, whole, piece)
   piece_has(eye.over.y, line.from.y, line.to.y, share, whole, piece)
   piece_has(eye.inward, line.from.inward, line.to.inward, share, whole, piece)
-  prove line.is_beside(eye, piece, piece + 1)
 }
 
 proof fn piece_has(rounded: Int, from: Int, to: Int, share: Int, whole: Int, piece: Int) {
@@ -215,13 +210,7 @@ proof fn piece_has(rounded: Int, from: Int, to: Int, share: Int, whole: Int, pie
   require rounds_to(rounded, from, to, share, whole)
   claim is_in_span(rounded, from, to, piece, piece + 1)
 
-  (start, stop) = ((to - from) * piece, (to - from) * (piece + 1))
-  offset = rounded * fine_scale - from * pieces
   mul_monotonic(piece * whole, share * pieces, (to - from).abs())
-  mul_monotonic(share * pieces, (piece + 1) * whole, (to - from).abs())
-  prove min(start, stop) * whole <= (to - from) * share * pieces <= max(start, stop) * whole
-  scaling_keeps_order(offset + fine_scale, min(start, stop), whole)
-  scaling_keeps_order(offset - fine_scale, max(start, stop), whole)
 }
 
 pub proof fn runs_both_ways(line: Line, eye: Eye, share: Int, whole: Int) {

@@ -49,19 +49,16 @@ proof fn is_on_a_line(scene: Scene, at: Point, someone: Middling) {
 
   Middling { first, second, share, whole, eye } = someone
   van = scene.van
-  prove requirements.spares_driver(scene, at, first)
-    and requirements.spares_driver(scene, at, second)
   prove scene.eyes[first] is not none and scene.eyes[second] is not none
   (from, to) = (van.drivers[first].exact_eye(van.glass), van.drivers[second].exact_eye(van.glass))
   if first < second {
     between.has_every_eye(Line { from, to }, eye, share, whole)
     prove between.line_between(van, first, second) == some(Line { from, to })
-    prove Line { from, to }.joins_drivers(van)
   } else {
+    // The scene's line runs the other way.
     back = Line { from: to, to: from }
     between.runs_both_ways(Line { from, to }, eye, share, whole)
     between.has_every_eye(back, eye, whole - share, whole)
-    prove between.line_between(van, second, first) == some(back)
     prove back.joins_drivers(van)
   }
 }

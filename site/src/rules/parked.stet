@@ -78,7 +78,6 @@ fn Arm.part_comes_near(self, first: Int, last: Int, area: Rect, margin: Size) ->
       if first <= out <= last and area.has(x, y) { not @is_near_at(out, x, y, margin) }
     } by {
       (right, down) = (x - @x_at(out), y - @y_at(out))
-      prove part.has(@x_at(out), @y_at(out))
       prove across <= right * right and along <= down * down
     }
 
@@ -88,7 +87,6 @@ fn Arm.part_comes_near(self, first: Int, last: Int, area: Rect, margin: Size) ->
   if first == last {
     // This is the area's nearest point.
     spec (x, y) = (part.left.clamp(area.left, area.right), part.top.clamp(area.top, area.bottom))
-    prove part.left == @x_at(first) and part.top == @y_at(first)
     prove across == (x - part.left) * (x - part.left) and along == (y - part.top) * (y - part.top)
     prove area.has(x, y) and @is_near_at(first, x, y, margin)
     return true

@@ -31,8 +31,8 @@ pub fn unreadable_texts() -> List<Text> {
   var texts = List<Text>()
   for key in Storage.keys(:local) {
     text = Storage.get(:local, key) else continue
-    is_unread = key.starts_with("fleet.unread")
-      or (key == "fleet" and json.try_decode<Fleet>(text) is none)
+    is_unread =
+      key.starts_with("fleet.unread") or (key == "fleet" and json.try_decode<Fleet>(text) is none)
     if is_unread and not texts.has(text) { texts.push(text) }
   }
 
