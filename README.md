@@ -6,7 +6,7 @@ A page for a fleet manager who has to tell installers where a road camera goes i
     stet prove
     stet test --scripts # needs Chromium, and Python for the script that prints to a PDF
 
-- **Placement.** Enter the glass, the wipers, the mirror and the drivers' eyes. Drag the camera, or use the arrow keys (Shift goes farther, and Escape gives up a drag). Green is the workable area. A drop that passes moves the template, and one that fails says why and leaves the template alone.
+- **Placement.** Enter the glass, the wipers, the mirror, any keep-out areas and the drivers' eyes. Drag the camera, or use the arrow keys (Shift goes farther, and Escape gives up a drag). Green is the workable area. A drop that passes moves the template, and one that fails says why and leaves the template alone.
 - **Template.** Print one model's sheet, or every model's, at 100%.
 - **Fleet.** Add, duplicate and delete models. The fleet is kept in the browser, and can be saved to a file. For as long as the browser holds a saved fleet that can't be read, this screen says so, and offers each such text as a file, unchanged.
 
@@ -15,17 +15,18 @@ The three sample vans are made up, and so are the sample angles. Set the drivers
 ## The rules
 
 1. A position passes only if the camera's required view goes through wiped glass and stays clear of the tinted band. That view also stays over 10 mm from every parked wiper, give or take rounding. A blade that's longer than its "Pivot to tip" is a slip in the measurements. The entry is kept, but every position fails, and the model's reasons are just the wipers that have this slip.
-2. It has to pass for every listed driver, so no part of the camera's body may be in anyone's protected view. A driver whose eyes don't look through the glass fails every position, since that's a slip in the measurements. It also has to pass for every eye position on the straight line between any two listed drivers who do look through it, ends included. With two or more drivers that's one more check, "Drivers in between", which errs toward failing, by 3 mm at most from the view's edge. Whatever blocks a listed driver then fails this check too, so that driver's reason has no near miss to show.
-3. The body stays 20 mm inside the glass and over 10 mm from the mirror, and the mirror stays out of the required view.
+2. It has to pass for every listed driver, so no part of the camera's body may be in anyone's protected view. A driver whose eyes don't look through the glass fails every position, since that's a slip in the measurements. It also has to pass for every eye position on the straight line between any two listed drivers who do look through it, ends included. With two or more drivers that's one more check, "Drivers in between", which errs toward failing, by 3 mm at most from the view's edge. Whatever blocks a listed driver then fails this check too, so that driver's near miss may fail it as well, but nothing else.
+3. The body stays 20 mm inside the glass and over 10 mm from the mirror, and the mirror stays out of the required view. A model may also have up to 12 keep-out areas, which may overlap or hang over the edge. Each is one more check, after the mirror's. The body stays more than the area's "Keep clear by" from it, across or down. The required view has to miss a fitting or a sticker, but may pass through a no-mount zone.
 4. Each model gets exactly one template, or a list of reasons why none works. The template is at the manager's position for as long as that passes. Otherwise it's at the page's suggestion, which is the position nearest the top middle that leaves 10 mm of room for error, or failing that 5 mm, or none.
 5. The cable goes from the camera to the nearer of the top and bottom edges, and keeps to the trim from there. If the camera would film it, it first steps aside, to 10 mm past the body and the required view. If the straight way crosses the protected view of a driver, or of anyone in between, or neither side is out of sight, it tries the other edge. If that's no better, it goes straight to the nearer, unless only the farther is clear of the drivers, and the page and the sheet warn of it. The cable never fails a position, and its warning has no say in the suggestion.
+6. Until it reaches the trim, the cable also keeps at least 10 mm, across or down, from the mirror and every fitting, whatever "Keep clear by" says. If the straight way doesn't, it steps aside, even where that way is in a driver's view too. It goes level from the camera's middle, and turns for the edge 10 mm past whatever blocks it, and past the next thing if that then blocks it. If it would be filmed at any of those turns, it steps at least as far as in rule 5. Both stretches have to be clear of the drivers' views, the picture, the mirror and the fittings, with the turn on the glass. The nearer edge is tried first, and for each edge the power's side. If no way is clear, the cable has the route and the warnings of rule 5 alone, and the page and the sheet name whatever that route is too near.
 
 ## What it takes for granted
 
 - The glass is a flat trapezoid. Real glass curves, most of all near the pillars, so try the first fitting in each model.
-- The camera is a box that lies flat on the glass, with its lens aimed level and straight ahead. The mirror is a rectangle on the glass.
+- The camera is a box that lies flat on the glass, with its lens aimed level and straight ahead. The mirror and each keep-out area are rectangles on the glass, with no depth.
 - A parked wiper is the straight line from its pivot to its tip, at its angle at rest. A bent arm, or a blade that's over 20 mm wide, can still show at the edge of the picture.
-- The cable is a line with no thickness, which lies on the glass and can leave the body on any side. It can pass behind the mirror, so going round the mirror's foot comes out of the slack.
+- The cable is a line with no thickness, which lies on the glass and can leave the body on any side. Once it's on the trim, it's taken to pass behind anything that reaches the edge.
 - Positions are 5 mm apart, for both dragging and the search. So a model whose only workable glass is under 5 mm wide may get reasons. Each position is judged at every whole millimeter, so a sliver thinner than that can go unseen. The camera's view is followed for 1.6 m along the glass, and it's proved that one which reaches farther fails.
 
 ## What's proved
