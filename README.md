@@ -37,7 +37,7 @@ The three sample vans are made up, and so are the sample angles. Set the drivers
 - The workable area has every position that passes, and no other.
 - Every template passes. So no camera is in the protected view of a listed driver, or of anyone between two of them. None is on the mirror or over the edge, films through trim, tint, dirt or the mirror, has a parked wiper within 10 mm of its view, or relies on an impossible wiper.
 - Every millimeter within a template's room for error passes too, and that room is the most that's true, up to 10 mm.
-- Each model gets one template or one list of reasons, for its own measurements and the fleet's camera. It gets reasons only if no position passes. Then there's at least one, each is true of some position where the camera fits, and between them they rule out every such position. They name every impossible wiper. A near miss keeps every rule but its reason's.
+- Each model gets one template or one list of reasons, for its own measurements and the fleet's camera. It gets reasons only if no position passes. Then there's at least one, each is true of some position where the camera fits, and between them they rule out every such position. They name every impossible wiper. A near miss keeps every rule but its reason's, except that a listed driver's may fail "Drivers in between" too.
 - Every plan that a sheet is printed from has the manager's position if that passes. Otherwise any template that it has is at the suggestion that rule 4 describes.
 - Every template has a cable, whose route runs from the camera to the bottom corner on the power's side. It's long enough for that route, the run to the power and the slack. Its length is the sum of its legs, rounded up to a whole 100 mm.
 - A cable that has no warning is out of the camera's required view, and the protected view of every listed driver and of anyone between two, wherever it isn't on the trim or under the camera's body. It has a warning only if rule 5 has no clear way to either edge, straight or by stepping aside. Where a stretch slants to a corner, the whole rectangle around it has to be clear.

@@ -75,14 +75,18 @@ fn sift(scene: Scene, positions: [Point], rule: Rule) -> (List<Point>, List<Poin
   (kept, lost)
 }
 
-// The best position that would pass if it weren't for this one reason.
+// The best position that would pass if it weren't for this one reason. Whatever blocks a listed
+// driver also blocks an end of a line between drivers, so that doesn't count as a second reason.
 pub fn Reason.near_miss(self, scene: Scene) -> Point? {
   claim if result is some(at) {
     @positions.has(at)
-      and every rule in checks.rules(scene) { rule == @rule or is_met(scene, at, rule) }
+      and every rule in checks.rules(scene) {
+        rule == @rule or (@rule is :driver(_) and rule == :between) or is_met(scene, at, rule)
+      }
   }
 
-  others = checks.rules(scene).filter(rule => rule != @rule)
+  is_for_driver = @rule is :driver(_)
+  others = checks.rules(scene).filter(rule => rule != @rule and not (is_for_driver and rule == :between))
   @positions
     .filter(at => others.all(rule => checks.keeps(scene, at, rule)))
     .min_by(distance_from_ideal)

@@ -53,9 +53,10 @@ test "one more millimeter of tint leaves only reasons" {
   expect given.sum(reason => reason.positions.size) == 293 * 181
 
   // But for the band, the camera could go beside the mirror, as high as the blade reaches.
-  // Whatever blocks one of the two drivers also blocks an end of the line between them.
+  // The tall driver's near miss blocks the drivers in between too. The short one has none, since
+  // whatever blocks that driver blocks the tall one.
   near_misses = given.map(reason => reason.near_miss(survey.scene)?.y)
-  expect near_misses == [none, some(130), none, none, none]
+  expect near_misses == [none, some(130), none, none, some(295)]
 }
 
 test "a near miss can block a lone driver, or only those in between" {

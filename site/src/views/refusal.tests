@@ -91,3 +91,16 @@ test "each impossible wiper is a reason, whatever else is wrong" with test_tabs 
   tab.click(role(:tab, "Fleet"))
   expect text(tab, ".summary").ends_with("{slip(1)}. {slip(2)}.")
 }
+
+test "a listed driver's near miss fails the drivers in between too, and nothing else"
+    with test_tabs {
+  tab = open_tab("/")
+  tab.type("Van model", "Step van")
+  for (from_end, name) in [(2, "Short driver"), (1, "Tall driver")] {
+    tab.click(
+      css(".reasons li:nth-last-child({from_end}) button", text: "Show where only this fails")
+    )
+    expect text(tab, "#checks .broken")
+      == "{name}: view is blocked | Drivers in between: view is blocked"
+  }
+}
