@@ -1,4 +1,5 @@
 // A van and a kit whose answers can be worked out by hand.
+import ./areas { Area, AreaKind }
 import ./cone { FieldOfView }
 import ./glass { Glass }
 import ./kit { Camera, Kit }
@@ -41,4 +42,9 @@ pub const plain_kit = Kit {
   },
   driver_view: FieldOfView { side: 45, up: 10, down: 15 },
   cable_slack: 300,
+}
+
+// `middle` is across and down, and `size` is the width and the height.
+pub fn area(name: Str, kind: AreaKind, middle: (Int, Int), size: (Int, Int), margin: Int = 10) -> Area {
+  Area { name, kind, across: middle.0, down: middle.1, width: size.0, height: size.1, margin }
 }

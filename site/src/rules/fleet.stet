@@ -1,6 +1,7 @@
 // All that the manager has entered. This is what's saved, undone and exported.
 import json { Json }
 import unicode
+import ./areas
 import ./geometry { Point }
 import ./kit { Kit }
 import ./van { Name, Van }
@@ -8,6 +9,7 @@ import ./van { Name, Van }
 // `choice` is where the manager last left the camera with a pass. A measurement may have changed
 // since, so it's only a wish, and `Survey.outcome` decides.
 pub data Model is Json { key id: Int, name: Name, van: Van, choice: Point? = none }
+  where areas.have_own_names(van.areas), "needs each of its areas to have its own name"
 
 // Two models with one name would look like one model with two templates.
 pub data Fleet is Json { kit: Kit, models: List<Model> }

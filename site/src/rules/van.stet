@@ -1,5 +1,6 @@
 // What's measured in each model of van.
 import json { Json }
+import ./areas { Areas }
 import ./geometry { Angle, Point, Rect, ratio_scale, unscaled }
 import ./glass { Across, Glass, Side }
 import ./wipers { Wiper }
@@ -31,6 +32,7 @@ pub data Van is Json {
   glass: Glass,
   wipers: List<Wiper>,
   mirror: Mirror,
+  areas: Areas = [],
   drivers: List<Driver>,
   power: Power,
 } where not wipers.is_empty() and not drivers.is_empty(), "needs a wiper and a driver"

@@ -1,6 +1,7 @@
 import random
 import test_tabs { BrowserTab, css, open_tab, role, wait }
 import ../helpers { enter, open_fleet, saved_fleet, test_fleet, text }
+import ../rules/fixtures { area }
 import ../rules/geometry { Point }
 
 with test_tabs
@@ -30,6 +31,39 @@ test "a file with an impossible measurement changes nothing" {
   expect saved_fleet(tab) == test_fleet()
 }
 
+test "a file with 13 areas in a model changes nothing" {
+  var full = test_fleet()
+  full.change_model(
+    1,
+    model => model.van.areas =
+      List.filled_by(12, i => area("Tag {i}", :sticker, (0, 900), (10, 10))),
+  )
+  extra = json.encode(area("One more", :sticker, (0, 900), (10, 10)))
+  tab = open_fleet()
+  choose_file(tab, json.encode(full).replace(`{"name":"Tag 0"`, extra + `,{"name":"Tag 0"`))
+  expect text(tab, ".toast").contains("at most 12 areas") and saved_fleet(tab) == test_fleet()
+  choose_file(tab, json.encode(full))
+  expect saved_fleet(tab) == full
+}
+
+test "a fleet that was saved before there were areas opens with none, and with its position" {
+  saved = `{"kit":{"camera":{"width":100,"height":60,"depth":40,"lens_right":0,"lens_down":0,`
+    + `"lens_gap":20,"required_view":{"side":45,"up":20,"down":30}},`
+    + `"driver_view":{"side":45,"up":10,"down":15},"cable_slack":300},`
+    + `"models":[{"id":1,"name":"Old","van":{`
+    + `"glass":{"top_width":1600,"bottom_width":1600,"height":1000,"slope":90,"tint":150},`
+    + `"wipers":[{"across":0,"drop":0,"reach":900,"blade":700,"rests_to":"right",`
+    + `"rest_angle":0,"sweep_angle":180}],`
+    + `"mirror":{"across":0,"down":150,"width":200,"height":100,"is_fitted":true},`
+    + `"drivers":[{"name":"Tall","across":-400,"height":500,"setback":1000}],`
+    + `"power":{"side":"left","run":700}},"choice":{"x":300,"y":250}}]}`
+  tab = open_tab("/")
+  tab.store(:local, "fleet", saved)
+  tab.reload()
+  expect text(tab, "#template-position") == "250 mm down, 300 mm right of center"
+  expect text(tab, ".alert") == "" and saved_fleet(tab).models[0].van.areas == []
+}
+
 test "a file whose position is far off the glass opens, and gets the suggested one" {
   var far = test_fleet()
   far.change_model(1, model => model.choice = Point { x: 9_000_000_000_000_000, y: 200 })
@@ -57,9 +91,10 @@ test "whichever number in a file is huge, the file is refused or every screen st
   var fleet = test_fleet()
   fleet.remove(2)
   fleet.change_model(1, model => model.choice = Point { x: 300, y: 250 })
+  fleet.change_model(1, model => model.van.areas = [area("Tag", :fitting, (300, 100), (90, 30))])
   huge = each(9_000_000_000_000_000, -9_000_000_000_000_000)
   files = with_each_number(json.encode(fleet), huge)
-  expect files.size >= 38
+  expect files.size >= 43
   for i, file in files {
     if json.try_decode<Fleet>(file) is none { continue }
     tab = open_tab("/", browser: "colleague {i}")
