@@ -1,12 +1,13 @@
 // Page tests use a fleet whose answers can be worked out by hand.
 import json
 import test_tabs { BrowserTab, css, open_tab }
+import ./rules/areas { Area }
 import ./rules/fixtures { plain_kit, upright_van }
 import ./rules/fleet { Fleet, Model }
 import ./rules/geometry { Point }
 import ./rules/glass { Glass }
 import ./rules/kit { Kit }
-import ./rules/samples { sample_fleet }
+import ./rules/samples { panel_van, sample_fleet }
 import ./rules/van { Van }
 
 // This band covers all of the glass.
@@ -35,6 +36,10 @@ pub fn open_van(van: Van, choice: Point? = none, kit: Kit = plain_kit) -> Browse
 // Opens a van that has the sample fleet's camera.
 pub fn open_sample(van: Van, choice: Point? = none) -> BrowserTab {
   open_van(van, choice: choice, kit: sample_fleet().kit)
+}
+
+pub fn open_panel_van(areas: List<Area>, choice: Point? = none) -> BrowserTab {
+  open_sample(Van { ..panel_van, areas }, choice: choice)
 }
 
 pub fn outline(tab: BrowserTab, selector: Str) -> Text? { tab.attribute(css(selector), "points") }

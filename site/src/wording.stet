@@ -15,6 +15,7 @@ pub fn kept(rule: Rule, scene: Scene) -> Text {
     :blade(i) => "Wiper {i + 1}: the blade is within pivot to tip"
     :on_glass => "Fits on the glass"
     :mirror => "Clear of the mirror"
+    :area(i) => "{scene.van.areas[i].name}: clear"
     :tint => "View is clear of the tinted band"
     :wiped => "View is all on wiped glass"
     :parked => "View is clear of the parked wipers"
@@ -28,6 +29,7 @@ pub fn broken(rule: Rule, scene: Scene) -> Text {
     :blade(i) => "Wiper {i + 1}: the blade is longer than pivot to tip, so check both"
     :on_glass => "Within {checks.edge_margin} mm of the glass's edge"
     :mirror => "Too close to the mirror"
+    :area(i) => "{scene.van.areas[i].name}: in the way"
     :tint => "View crosses the tinted band"
     :wiped => "View leaves the wiped glass"
     :parked => "A parked wiper is in the view"

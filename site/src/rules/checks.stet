@@ -1,4 +1,5 @@
 // Judges one position of the camera. Each check is proved to match its rule in requirements.stet.
+import ./areas { Area }
 import ./geometry { Point, Rect }
 import ./parked { Arm }
 import ./requirements
@@ -12,13 +13,25 @@ pub const mirror_margin = 10
 // A parked wiper is taken to be a line, so this allows for its width.
 const wiper_margin = 10
 
-// A wiper or a driver is known by its place in the van's list.
-pub type Rule = blade(Size) | on_glass | mirror | tint | wiped | parked | driver(Size) | between
+// A wiper, an area or a driver is known by its place in the van's list.
+pub type Rule =
+  | blade(Size)
+  | on_glass
+  | mirror
+  | area(Size)
+  | tint
+  | wiped
+  | parked
+  | driver(Size)
+  | between
 
-const van_rules = [Rule.on_glass, Rule.mirror, Rule.tint, Rule.wiped, Rule.parked]
+const fit_rules = [Rule.on_glass, Rule.mirror]
+const view_rules = [Rule.tint, Rule.wiped, Rule.parked]
 
 pub fn rules(scene: Scene) -> List<Rule> {
-  claim every rule in van_rules { result.has(rule) }
+  claim every rule in fit_rules { result.has(rule) }
+  claim every rule in view_rules { result.has(rule) }
+  claim every area in 0..scene.van.areas.size { result.has(:area(area)) }
   claim every wiper in 0..scene.van.wipers.size {
     requirements.blade_fits(scene, wiper) or result.has(:blade(wiper))
   }
@@ -27,7 +40,9 @@ pub fn rules(scene: Scene) -> List<Rule> {
   claim result.has(:between) == (scene.van.drivers.size >= 2)
 
   var all = broken_blades(scene)
-  all.extend(van_rules)
+  all.extend(fit_rules)
+  for area in 0..scene.van.areas.size { all.push(:area(area)) }
+  all.extend(view_rules)
   for driver in 0..scene.van.drivers.size { all.push(:driver(driver)) }
   if scene.van.drivers.size >= 2 { all.push(:between) }
   all
@@ -56,6 +71,7 @@ pub spec fn is_met(scene: Scene, at: Point, rule: Rule) -> Bool {
     :blade(wiper) => requirements.blade_fits(scene, wiper)
     :on_glass => requirements.body_is_on_glass(scene, at)
     :mirror => requirements.is_clear_of_mirror(scene, at)
+    :area(area) => requirements.is_clear_of_area(scene, at, area)
     :tint => requirements.view_is_untinted(scene, at)
     :wiped => requirements.view_is_wiped(scene, at)
     :parked => requirements.view_avoids_wipers(scene, at)
@@ -71,6 +87,7 @@ pub fn keeps(scene: Scene, at: Point, rule: Rule) -> Bool {
     :blade(i) => scene.van.wipers.get(i) is some(wiper) and wiper.is_possible()
     :on_glass => scene.van.glass.holds(scene.kit.camera.body(at).grown(edge_margin))
     :mirror => is_clear_of_mirror(scene, at)
+    :area(area) => is_clear_of_area(scene, at, area)
     :tint => view_is_untinted(scene, at)
     :wiped => view_is_wiped(scene, at)
     :parked => scene.arms.all(arm => view_avoids_arm(scene, at, arm))
@@ -83,8 +100,10 @@ pub fn passes(scene: Scene, at: Point) -> Bool {
   claim result == requirements.passes(scene, at)
 
   if not scene.van.wipers.all(wiper => wiper.is_possible()) { return false }
-  for rule in van_rules {
-    if not keeps(scene, at, rule) { return false }
+  if not fit_rules.all(rule => keeps(scene, at, rule)) { return false }
+  if not view_rules.all(rule => keeps(scene, at, rule)) { return false }
+  for area in 0..scene.van.areas.size {
+    if not is_clear_of_area(scene, at, area) { return false }
   }
 
   for driver in 0..scene.van.drivers.size {
@@ -165,6 +184,27 @@ fn view_avoids_mirror(scene: Scene, at: Point) -> Bool {
   mirror = scene.van.mirror.area() else return true
   lens = scene.kit.camera.lens(at)
   not scene.view.touches(mirror.moved(Point { x: -lens.x, y: -lens.y }))
+}
+
+fn is_clear_of_area(scene: Scene, at: Point, i: Size) -> Bool {
+  claim result == requirements.is_clear_of_area(scene, at, i)
+
+  area = scene.van.areas.get(i) else return false
+  body_avoids_area(scene, at, area) and view_avoids_area(scene, at, area)
+}
+
+fn body_avoids_area(scene: Scene, at: Point, area: Area) -> Bool {
+  claim result == requirements.body_avoids_area(scene, at, area)
+
+  not scene.kit.camera.body(at).grown(area.margin).touches(area.rect())
+}
+
+pub fn view_avoids_area(scene: Scene, at: Point, area: Area) -> Bool {
+  claim result == requirements.view_avoids_area(scene, at, area)
+
+  lens = scene.kit.camera.lens(at)
+  not (area.kind.bars_view
+    and scene.view.touches(area.rect().moved(Point { x: -lens.x, y: -lens.y })))
 }
 
 // The protected view is widest straight ahead, so only the slice of the body that's nearest to that

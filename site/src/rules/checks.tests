@@ -1,4 +1,5 @@
-import ./fixtures { plain_kit, upright_van }
+import ./areas { AreaKind }
+import ./fixtures { area, plain_kit, upright_van }
 import ./glass { Glass }
 import ./kit { Camera, Kit }
 import ./van { Driver, Mirror, Van }
@@ -77,6 +78,24 @@ test "a mirror that's off center bars its own side, and not the other" {
 test "a view that's wider than the body can't look through the mirror" {
   camera = Camera { ..plain_kit.camera, width: 20, lens_gap: 40 }
   expect broken(141, 180, camera: camera) == [] and broken(140, 180, camera: camera) == [:mirror]
+}
+
+test "the body is more than its own margin from an area of any kind, across or down" {
+  // This area covers 380 to 420 mm right of center, and 190 to 210 mm down.
+  (kind, margin) = (each(AreaKind.fitting, :sticker, :no_mount), each(0, 25))
+  van = Van { ..upright_van, areas: [area("Tag", kind, (400, 200), (40, 20), margin: margin)] }
+  (left, below) = (330 - margin, 240 + margin)
+  expect broken(left, below, van: van) == [:area(0)] and broken(-left, below, van: van) == []
+  expect broken(left - 1, below, van: van) == [] and broken(left, below + 1, van: van) == []
+}
+
+test "the view only has to miss an area itself, and may cross a no-mount zone" {
+  // The view reaches 40 mm to each side, which is 30 mm past the body.
+  camera = Camera { ..plain_kit.camera, width: 20, lens_gap: 40 }
+  kind = each(AreaKind.fitting, :sticker, :no_mount)
+  van = Van { ..upright_van, areas: [area("Tag", kind, (400, 250), (40, 20), margin: 20)] }
+  expect broken(339, 250, van: van, camera: camera) == []
+  expect broken(340, 250, van: van, camera: camera).is_empty() == (kind == :no_mount)
 }
 
 test "each driver is checked" {

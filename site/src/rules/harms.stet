@@ -1,5 +1,6 @@
 // What must never happen to the people who rely on a template. These claims start from the
 // measurements as they were entered, so they'd fail if a driver or a wiper got lost on the way.
+import ./areas { Area }
 import ./between { Line }
 import ./cable { Cable }
 import ./cone { Cone, footprint_limit }
@@ -216,6 +217,38 @@ pub proof fn no_camera_is_blinded(plan: Plan, at: Point, right: Int, down: Int) 
   if plan.scene.sweeps.find_where(sweep => sweep.has(x, y)) is some(i) {
     prove van.wipers[i].sweep(van.glass) == plan.scene.sweeps[i]
   }
+}
+
+// No camera is within an area's "Keep clear by". `part` is in the body, and `spot` is in the area.
+pub proof fn no_camera_crowds_an_area(plan: Plan, at: Point, i: Size, part: Point, spot: Point) {
+  spec areas = plan.model.van.areas
+  spec camera = plan.scene.kit.camera
+
+  require plan.outcome == :template(at) and i < areas.size and takes_in(areas[i], spot.x, spot.y)
+  require 2 * (part.x - at.x).abs() <= camera.width and 2 * (part.y - at.y).abs() <= camera.height
+
+  claim max((spot.x - part.x).abs(), (spot.y - part.y).abs()) > areas[i].margin
+}
+
+// No camera has a fitting or a sticker in its required view, however far that reaches.
+pub proof fn no_camera_films_an_area(plan: Plan, at: Point, i: Size, from_lens: Point) {
+  spec van = plan.model.van
+  spec camera = plan.scene.kit.camera
+
+  require plan.outcome == :template(at) and i < van.areas.size
+  require van.areas[i].kind is :fitting | :sticker
+  require Cone(camera.required_view, van.glass.slope)
+    .sees(from_lens.x, from_lens.y, -camera.lens_gap)
+
+  spec x = at.x + camera.lens_right + from_lens.x
+  spec y = at.y + camera.lens_down + from_lens.y
+  claim not takes_in(van.areas[i], x, y)
+
+  whole_view_is_followed(plan.scene, at, from_lens)
+}
+
+spec fn takes_in(area: Area, x: Int, y: Int) -> Bool {
+  2 * (x - area.across).abs() <= area.width and 2 * (y - area.down).abs() <= area.height
 }
 
 // No camera has a parked wiper within 10 mm of its view.

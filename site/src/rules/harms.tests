@@ -1,8 +1,9 @@
 // Compares the verdicts with the ray tracer's.
 import random { Rng }
+import ./areas { AreaKind }
 import ./checks { Rule }
 import ./kit { Camera, Kit }
-import ./random_vans { random_kit, random_point, random_van }
+import ./random_vans { random_areas, random_kit, random_point, random_van }
 import ./samples { sample_fleet }
 import ./tracer { clearance }
 import ./van { Van }
@@ -40,7 +41,7 @@ fn rounding(van: Van, kit: Kit, rule: Rule) -> F64 {
   match rule {
     :blade(_) => 0.0
     :on_glass | :tint => 1.1
-    :mirror | :wiped => 0.6 + corner
+    :mirror | :area(_) | :wiped => 0.6 + corner
     :parked => 0.8 + corner
     :driver(_) => 2.0
     :between => 3.0
@@ -95,6 +96,21 @@ test "traced rays agree with the checks at the edge of each rule, in vans of eve
 
   // With no edges to close in on, the two could agree by failing everything.
   expect edges.size == 9 and edges.all((_, count) => count >= 200)
+}
+
+test "traced rays agree with the checks at the edge of each kind of area" {
+  set_time_limit(120s)
+  var rng = random.new(4), edges = Map<AreaKind, Int>()
+  for _ in 0..150 {
+    bare = random_van(edit rng)
+    van = Van { ..bare, areas: random_areas(edit rng, bare.glass, 3) }
+    scene = Scene(van, random_kit(edit rng))
+    for i, area in van.areas {
+      edges.get_or_insert(area.kind, 0) += compare_edges(scene, :area(i), edit rng)
+    }
+  }
+
+  expect edges.size == 3 and edges.all((_, count) => count >= 200)
 }
 
 test "traced rays agree with the checks at the limits of the measurements" (

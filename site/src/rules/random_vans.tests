@@ -1,6 +1,7 @@
 // Vans and kits of every shape. Unlike those that Stet generates, most of these have wipers that
 // reach the glass and drivers who look through it, so each rule has an edge to find.
 import random { Rng }
+import ./areas { Area, AreaKind }
 import ./cone { FieldOfView }
 import ./geometry { Point }
 import ./glass { Glass, Side }
@@ -31,6 +32,25 @@ pub fn random_van(edit rng: Rng) -> Van {
 
   power = Power { side: Side.all[rng.below(2)], run: rng.between(0, 9000) }
   Van { glass, wipers, mirror, drivers, power }
+}
+
+// These may overlap, or hang over the edge.
+pub fn random_areas(edit rng: Rng, glass: Glass, count: Int) -> List<Area> {
+  var areas = List<Area>()
+  for i in 0..count {
+    spot = random_point(edit rng, glass)
+    areas.push(Area {
+      name: "Area {i + 1}",
+      kind: AreaKind.all[rng.below(3)],
+      across: spot.x,
+      down: spot.y,
+      width: rng.between(10, 600),
+      height: rng.between(10, 400),
+      margin: max(0, rng.between(-100, 200)),
+    })
+  }
+
+  areas
 }
 
 fn random_wiper(edit rng: Rng, glass: Glass) -> Wiper {

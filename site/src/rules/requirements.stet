@@ -1,8 +1,9 @@
 // What it means for a position to pass, said point by point. Nothing here ever runs. checks.stet
 // gets the same answers quickly, and is proved to.
 //
-// The body, the lens and the mirror are placed from their measurements, and not by the functions
-// that the checks call. Otherwise one slip would move both the check and its rule.
+// The body, the lens, the mirror and the areas are placed from their measurements, and not by the
+// functions that the checks call. Otherwise one slip would move both the check and its rule.
+import ./areas { Area }
 import ./cone { footprint_limit }
 import ./geometry { Point }
 import ./parked { Arm }
@@ -14,6 +15,7 @@ pub spec fn passes(scene: Scene, at: Point) -> Bool {
   (every wiper in 0..scene.van.wipers.size { blade_fits(scene, wiper) })
     and body_is_on_glass(scene, at)
     and is_clear_of_mirror(scene, at)
+    and (every area in 0..scene.van.areas.size { is_clear_of_area(scene, at, area) })
     and view_is_untinted(scene, at)
     and view_is_wiped(scene, at)
     and view_avoids_wipers(scene, at)
@@ -121,6 +123,31 @@ pub spec fn is_under_mirror(scene: Scene, x: Int, y: Int) -> Bool {
   mirror.is_fitted
     and (x - mirror.across).abs() <= (mirror.width + 1) / 2
     and (y - mirror.down).abs() <= (mirror.height + 1) / 2
+}
+
+// The area is more than its "Keep clear by" from the body. Unless it's a no-mount zone, it's also
+// out of the required view.
+pub spec fn is_clear_of_area(scene: Scene, at: Point, i: Int) -> Bool {
+  opaque
+  area = scene.van.areas.get(i) else return false
+  body_avoids_area(scene, at, area) and view_avoids_area(scene, at, area)
+}
+
+pub spec fn body_avoids_area(scene: Scene, at: Point, area: Area) -> Bool {
+  every x: Int, y: Int {
+    if is_near_body(scene, at, area.margin, x, y) { not is_in_area(area, x, y) }
+  }
+}
+
+pub spec fn view_avoids_area(scene: Scene, at: Point, area: Area) -> Bool {
+  (x, y) = lens_of(scene, at)
+  area.kind == :no_mount or every right: Int, down: Int {
+    if is_required(scene, right, down) { not is_in_area(area, x + right, y + down) }
+  }
+}
+
+pub spec fn is_in_area(area: Area, x: Int, y: Int) -> Bool {
+  (x - area.across).abs() <= (area.width + 1) / 2 and (y - area.down).abs() <= (area.height + 1) / 2
 }
 
 spec fn lens_of(scene: Scene, at: Point) -> (Int, Int) {

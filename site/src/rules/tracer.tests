@@ -1,5 +1,6 @@
 // A second opinion on the verdicts. It traces rays in the cab's own directions, with floats and
 // angles. It takes only measurements from the rules, and mustn't call their functions.
+import ./areas { Area }
 import ./checks { Rule }
 import ./cone { FieldOfView }
 import ./geometry { Point }
@@ -30,6 +31,11 @@ pub fn clearance(van: Van, kit: Kit, at: Point, rule: Rule) -> F64 {
         row => mirror_gap(van.mirror, row)
       )
     )
+    :area(i) => {
+      area = van.areas[i]
+      seen: List<Row> = if area.kind == :no_mount { [] } else { view_rows(pane, camera, at) }
+      least((body_rows(camera, at, F64(area.margin)) + seen).map(row => area_gap(area, row)))
+    }
     :tint => least(view_rows(pane, camera, at).map(row => band_gap(pane, row.y)))
     :wiped => wiped_room(van, view_rows(pane, camera, at))
     :parked => parked_gap(van, view_rows(pane, camera, at)) - 10.0
@@ -113,6 +119,11 @@ fn mirror_gap(mirror: Mirror, row: Row) -> F64 {
   if not mirror.is_fitted { return plenty }
   beside = max(row.left - F64(mirror.across), F64(mirror.across) - row.right)
   max(beside - F64(mirror.width) / 2.0, (row.y - F64(mirror.down)).abs() - F64(mirror.height) / 2.0)
+}
+
+fn area_gap(area: Area, row: Row) -> F64 {
+  beside = max(row.left - F64(area.across), F64(area.across) - row.right)
+  max(beside - F64(area.width) / 2.0, (row.y - F64(area.down)).abs() - F64(area.height) / 2.0)
 }
 
 pub fn blade_room(wiper: Wiper, pane: Glass, x: F64, y: F64) -> F64 {

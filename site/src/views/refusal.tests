@@ -1,6 +1,6 @@
 import test_tabs { css, open_tab, role }
 import ../helpers { enter, open_fleet, open_sample, open_section, open_van, text }
-import ../rules/fixtures { upright_van }
+import ../rules/fixtures { area, upright_van }
 import ../rules/geometry { Point }
 import ../rules/glass { Glass }
 import ../rules/samples { panel_van }
@@ -103,4 +103,17 @@ test "a listed driver's near miss fails the drivers in between too, and nothing 
     expect text(tab, "#checks .broken")
       == "{name}: view is blocked | Drivers in between: view is blocked"
   }
+}
+
+test "an area is a reason, and a near miss keeps out of every other area" with test_tabs {
+  // Between them, these cover the glass. They meet on the centerline.
+  areas = [
+    area("Left", :no_mount, (-400, 500), (800, 1000), margin: 0),
+    area("Right", :sticker, (400, 500), (800, 1000), margin: 0),
+  ]
+  tab = open_van(Van { ..upright_van, areas })
+  expect text(tab, ".reasons b") == "Too close to the mirror | Left: in the way | Right: in the way"
+  tab.click(css(".reasons li:nth-child(2) button"))
+  expect text(tab, "#position") == "160 mm down, 165 mm left of center"
+  expect text(tab, "#checks .broken") == "Left: in the way"
 }

@@ -1,5 +1,7 @@
 import test_tabs { css }
-import ../helpers { drawing, open_fleet, open_sample, text, walk }
+import ../helpers { drawing, open_fleet, open_panel_van, open_sample, text, walk }
+import ../rules/areas { AreaKind }
+import ../rules/fixtures { area }
 import ../rules/geometry { Point }
 import ../rules/samples { panel_van }
 import ../rules/van { Driver, Van }
@@ -74,4 +76,27 @@ test "a saved position with a parked wiper straight ahead gives way to the sugge
   expect text(tab, "#template-position") == "200 mm down, on the centerline"
   expect text(tab, ".alert")
     == "Your position no longer passes, so the template uses the suggested one."
+}
+
+test "each area is one more check, after the mirror's and in the order listed" {
+  tab = open_panel_van([
+    area("Toll tag", :fitting, (175, 200), (90, 30)),
+    area("Inspection", :sticker, (-600, 900), (80, 80)),
+  ])
+
+  walk(tab, right: 100)
+  expect tab.texts(css("#checks li"))[1..5] == [
+    "Clear of the mirror",
+    "Toll tag: in the way",
+    "Inspection: clear",
+    "View is clear of the tinted band",
+  ]
+}
+
+test "an area below the body fails the required view, unless it's a no-mount zone" {
+  kind = each(AreaKind.fitting, :sticker, :no_mount)
+  tab = open_panel_van([area("Label", kind, (0, 280), (60, 40))], choice: Point { x: 150, y: 200 })
+  walk(tab, right: -150)
+  expect text(tab, "#position") == "200 mm down, on the centerline"
+  expect text(tab, "#checks .broken") == if kind == :no_mount { "" } else { "Label: in the way" }
 }
