@@ -1,6 +1,6 @@
 // Page tests use a fleet whose answers can be worked out by hand.
 import json
-import test_tabs { BrowserTab, css, open_tab }
+import test_tabs { BrowserTab, css, open_tab, role }
 import ./rules/areas { Area }
 import ./rules/fixtures { plain_kit, upright_van }
 import ./rules/fleet { Fleet, Model }
@@ -62,6 +62,12 @@ pub fn enter(tab: BrowserTab, field: Str, entry: Str) {
 }
 
 pub fn open_section(tab: BrowserTab, title: Str) { tab.click(css("summary", text: title)) }
+
+pub fn choose_file(tab: BrowserTab, contents: Str) {
+  tab.click(role(:tab, "Fleet"))
+  tab.add_file("fleet.json", "application/json", contents.bytes)
+  tab.type(css("input[type=file]"), "fleet.json")
+}
 
 pub fn saved_fleet(tab: BrowserTab) -> Fleet {
   json.try_decode<Fleet>(tab.stored(:local, "fleet") else "") else panic("no fleet is saved")

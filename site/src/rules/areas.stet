@@ -39,3 +39,14 @@ pub fn have_own_names(areas: [Area]) -> Bool {
 
 pub fn Area.middle(self) -> Point { Point { x: @across, y: @down } }
 pub fn Area.rect(self) -> Rect { Rect.around(@middle(), @width, @height) }
+
+pub fn find_named(areas: [Area], name: Str) -> Int? {
+  areas.find_where(area => unicode.name_key(area.name) == unicode.name_key(name))
+}
+
+// An area to start from, with a name that none of the others has.
+pub fn Area.beside(others: [Area]) -> Area {
+  var number = others.size + 1
+  while find_named(others, "Area {number}") is not none { number += 1 }
+  Area { name: "Area {number}", kind: :fitting, across: 250, down: 100, width: 100, height: 60 }
+}

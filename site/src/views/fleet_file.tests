@@ -1,16 +1,10 @@
 import random
 import test_tabs { BrowserTab, css, open_tab, role, wait }
-import ../helpers { enter, open_fleet, saved_fleet, test_fleet, text }
+import ../helpers { choose_file, enter, open_fleet, saved_fleet, test_fleet, text }
 import ../rules/fixtures { area }
 import ../rules/geometry { Point }
 
 with test_tabs
-
-fn choose_file(tab: BrowserTab, contents: Str) {
-  tab.click(role(:tab, "Fleet"))
-  tab.add_file("fleet.json", "application/json", contents.bytes)
-  tab.type(css("input[type=file]"), "fleet.json")
-}
 
 test "a saved file opens in another browser, and that can be undone" {
   mine = open_fleet()

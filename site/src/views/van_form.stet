@@ -4,6 +4,7 @@ import ../rules/glass { Side }
 import ../rules/van { Driver, Van }
 import ../rules/wipers { Wiper }
 import ../state/garage
+import ./area_form { AreaForm }
 import ./fields { Group, Measure, Section }
 
 fn set(change: pure fn(edit Van)) { garage.change_model(model => change(edit model.van)) }
@@ -30,6 +31,7 @@ pub view VanForm() {
     </button>
   </Section>
   <MirrorFields/>
+  <AreaForm/>
   <Section
     title="Drivers' eyes"
     hint="Measure plumb and level from the glass's bottom edge. List your shortest driver and your tallest. Every eye position on the straight line between any two listed drivers is protected too."
