@@ -11,6 +11,9 @@
   --tint: #27598f;
   --workable: #2fc27a;
   --view: #ffd23f;
+  --fitting: #6f7f8f;
+  --sticker: #ffe9c2;
+  --no-mount: #9a4a12;
 }
 
 .driver-0 { --driver: #8b4fe0 }

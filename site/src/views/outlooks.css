@@ -11,6 +11,8 @@ polygon { vector-effect: non-scaling-stroke }
 .dirt { fill: #8a8468; fill-opacity: 0.88 }
 .tint { fill: var(--tint); fill-opacity: 0.7 }
 .mirror { fill: #9fb0bf; stroke: #222c37 }
+.fitting { fill: var(--fitting); stroke: #222c37 }
+.sticker { fill: var(--sticker); stroke: #222c37 }
 .arm { stroke: #222c37; stroke-width: 6; stroke-linejoin: round }
 .required { fill: none; stroke: var(--view); stroke-width: 2.5 }
 .protected { fill: none; stroke: var(--driver); stroke-width: 2; stroke-dasharray: 4 3 }

@@ -11,6 +11,9 @@ import ./street { Street }
 live glass = garage.van.glass
 live camera = garage.kit.camera
 
+// A no-mount zone is only a rule, so there's nothing of it to see.
+live visible_areas = garage.van.areas.filter(area => area.kind.bars_view)
+
 fn keeps(rule: Rule) -> Bool { checks.keeps(placement.scene, placement.position, rule) }
 
 pub view Outlooks() {
@@ -28,7 +31,14 @@ view LensOutlook() {
   spread = max(radians(field.side).tan() / 55.0, radians(max(field.up, field.down)).tan() / 34.0)
   zoom = 1.0 / (spread * perspective.focal_length)
 
-  <figure id="lens-outlook" class.failing={not (keeps(:wiped) and keeps(:tint) and keeps(:parked))}>
+  is_clear = keeps(:wiped)
+    and keeps(:tint)
+    and keeps(:parked)
+    and @visible_areas.all(
+      area => checks.view_avoids_area(placement.scene, placement.position, area)
+    )
+
+  <figure id="lens-outlook" class.failing={not is_clear}>
     <svg viewBox="-70 -45 140 90" role="img" aria-label="The camera's picture">
       <clipPath id="lens-glass">
         <polygon
@@ -51,6 +61,12 @@ view LensOutlook() {
       </g>
       <g transform="scale({zoom})">
         <polygon class="tint" points={points(photo(shapes.tint_outline(@glass), lens))}/>
+        for i, area in @visible_areas key i {
+          <polygon
+            class="area {area.kind.name}"
+            points={points(photo(shapes.corners(area.rect()), lens))}
+          />
+        }
         if garage.van.mirror.area() is some(area) {
           <polygon class="mirror" points={points(photo(shapes.corners(area), lens))}/>
         }
@@ -97,6 +113,12 @@ view Cab(eye: Viewpoint) {
 
   <Street/>
   <polygon class="tint" points={points(panorama(shapes.tint_outline(@glass), eye))}/>
+  for i, area in @visible_areas key i {
+    <polygon
+      class="area {area.kind.name}"
+      points={points(panorama(shapes.corners(area.rect()), eye))}
+    />
+  }
   <polygon class="protected" points={points(perspective.field_outline(garage.kit.driver_view))}/>
   <path class="cab" d="M-200,-200h400v400h-400zM{opening}z"/>
   if garage.van.mirror.area() is some(area) {

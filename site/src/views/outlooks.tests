@@ -1,6 +1,7 @@
 import test_tabs { BrowserTab, css, open_tab }
 import ../helpers { drawing, open_fleet, open_van, outline, text, walk }
-import ../rules/fixtures { plain_kit, upright_van }
+import ../rules/areas { AreaKind }
+import ../rules/fixtures { area, plain_kit, upright_van }
 import ../rules/geometry { Point }
 import ../rules/kit { Camera, Kit }
 import ../rules/van { Driver, Van }
@@ -47,6 +48,27 @@ test "a parked wiper shows in the camera's picture, and fails it" {
   walk(tab, right: 30)
   expect outline(tab, "#lens-outlook .mirror + .arm") == "50,4000 50,-500"
   expect text(tab, ".outlooks .failing b") == "The camera"
+}
+
+test "a fitting or a sticker shows in every picture, and fails the camera's if it's in the frame" {
+  kind = each(AreaKind.fitting, :sticker, :no_mount)
+  van = Van { ..upright_van, areas: [area("Tag", kind, (400, 200), (40, 20))] }
+  tab = open_van(van, choice: Point { x: 300, y: 200 })
+  is_seen = kind != :no_mount
+  expect tab.count(css(".outlooks .area.{kind.name}")) == if is_seen { 3 } else { 0 }
+
+  // The body is against the area here, but the view is 10 mm short of it.
+  walk(tab, right: 50)
+  expect text(tab, "#checks .broken") == "Tag: in the way"
+    and text(tab, ".outlooks .failing b") == ""
+  walk(tab, right: 10)
+  expect text(tab, ".outlooks .failing b") == if is_seen { "The camera" } else { "" }
+  if is_seen {
+    expect outline(tab, "#lens-outlook .area") == "100,-50 300,-50 300,50 100,50"
+
+    // The near corner is 780 mm across, 310 mm up and 1,000 mm ahead.
+    expect (outline(tab, ".outlooks .driver-1 .area") else "").starts_with("38,-13.7 ")
+  }
 }
 
 // Each range takes one line, and none of it is cut off by its card.

@@ -32,3 +32,6 @@ i { width: 0.8rem; height: 0.8rem; border-radius: 3px }
 i.protected { border: 1.5px dashed #c9a5ff }
 i.between { background: #cdbdf2; opacity: 1 }
 i.shadow { background: linear-gradient(135deg, #8b4fe0 50%, #d95f0e 50%) }
+i.fitting { background: var(--fitting) }
+i.sticker { background: var(--sticker) }
+i.no_mount { border: 2px dotted #e9a46f }

@@ -1,20 +1,29 @@
 // The main drawing, which shows the windshield from inside the cab.
 import ../drawing/shapes { points }
 import ../drawing/viewpoint { Viewpoint }
+import ../rules/areas { AreaKind }
+import ../rules/checks
 import ../rules/geometry { Point, Rect }
 import ../state/dragging
 import ../state/garage
 import ../state/placement
+import ./area_marks { AreaMarks }
 
 live glass = garage.van.glass
 
-// The part of the glass's plane that's drawn. It takes in the wipers' pivots.
+// The part of the glass's plane that's drawn. It takes in the wipers' pivots and the areas'
+// middles.
 live frame = {
-  half =
-    max(@glass.widest() / 2, garage.van.wipers.map(wiper => wiper.across.abs()).max() else 0) + 50
+  reach = area_marks.reach(garage.van)
+  half = max(reach.x, garage.van.wipers.map(wiper => wiper.across.abs()).max() else 0) + 50
   drop = garage.van.wipers.map(wiper => max(wiper.drop, 0)).max() else 0
-  Rect { left: -half, right: half, top: -50, bottom: @glass.height + drop + 40 }
+  Rect { left: -half, right: half, top: -50, bottom: max(reach.y, @glass.height + drop) + 40 }
 }
+
+live failing_areas = List.filled_by(
+  garage.van.areas.size,
+  i => not checks.keeps(placement.scene, placement.position, :area(i)),
+)
 
 live workable_path = shapes.area_path(placement.survey.workable)
 
@@ -52,6 +61,7 @@ pub view Windshield() {
         <Sightlines/>
       </g>
       <Fittings/>
+      <AreaMarks areas={garage.van.areas} frame={@frame} failing={@failing_areas}/>
       <TemplateMark/>
       <CameraMark/>
     </svg>
@@ -142,5 +152,10 @@ view Legend() {
       <span><i class="between"></i>"Protected for the drivers in between"</span>
     }
     <span><i class="shadow"></i>"Hidden from a driver"</span>
+    for kind in AreaKind.all {
+      if garage.van.areas.any(area => area.kind == kind) {
+        <span><i class="{kind.name}"></i>{kind.label}</span>
+      }
+    }
   </figcaption>
 }

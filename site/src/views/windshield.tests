@@ -1,6 +1,6 @@
 import test_tabs { css }
-import ../helpers { open_fleet, open_van, outline, text }
-import ../rules/fixtures { upright_van }
+import ../helpers { open_fleet, open_van, outline, text, walk }
+import ../rules/fixtures { area, upright_van }
 import ../rules/van { Driver, Mirror, Van }
 
 with test_tabs
@@ -51,4 +51,38 @@ test "a mirror that's off center is drawn on its own side" {
   tab = open_van(Van { ..upright_van, mirror })
   drawn = ["x", "y", "width", "height"].map(name => tab.attribute(css("rect.mirror"), name) else "")
   expect drawn == ["200", "180", "200", "40"]
+}
+
+test "each area is drawn with its name and its kind, and one that fails is marked" {
+  tab = open_van(Van {
+    ..upright_van,
+    areas: [
+      area("Toll tag", :fitting, (-300, 170), (90, 30)),
+      area("Inspection", :sticker, (600, 900), (80, 60)),
+      area("Law", :no_mount, (400, 100), (200, 200)),
+    ],
+  })
+
+  expect text(tab, "#windshield .area-name") == "Toll tag | Inspection | Law"
+  expect outline(tab, "#windshield .fitting") == "-345,155 -255,155 -255,185 -345,185"
+  expect outline(tab, "#windshield .sticker") == "560,870 640,870 640,930 560,930"
+  expect outline(tab, "#windshield .no_mount") == "300,0 500,0 500,200 300,200"
+  expect text(tab, ".windshield figcaption").ends_with("Fitting Sticker No-mount zone")
+  expect tab.count(css("#windshield .area.failing")) == 0
+
+  walk(tab, right: -50)
+  expect tab.count(css("#windshield .area.failing")) == 1
+  expect tab.count(css("#windshield .fitting.failing")) == 1
+  expect text(tab, "#windshield .area-name.failing") == "Toll tag"
+}
+
+test "an area that's off the glass is still in the drawing, with all of its name" {
+  tab = open_van(Van {
+    ..upright_van,
+    areas: [area("A sticker that fell off", :sticker, (each(-1300, 1300), 1400), (10, 10))],
+  })
+
+  (whole, name) = (tab.bounding_box(helpers.drawing), tab.bounding_box(css(".area-name")))
+  expect whole.x < name.x and name.x + name.width < whole.x + whole.width
+  expect name.y + name.height < whole.y + whole.height
 }
