@@ -10,7 +10,7 @@ import tempfile, threading, time, zlib
 PAPERS = {"A4": (8.27, 11.69), "Letter": (8.5, 11)}
 
 
-def model(name, has_template, driver="Ada"):
+def model(name, has_template, driver="Ada", areas=()):
     """With no template, that's because the band covers all of the glass."""
     return {"name": name, "van": {
         "glass": {"top_width": 1600, "bottom_width": 1600, "slope": 90,
@@ -18,6 +18,7 @@ def model(name, has_template, driver="Ada"):
         "wipers": [{"across": 0, "drop": 0, "reach": 900, "blade": 700, "rests_to": "right",
                     "rest_angle": 0, "sweep_angle": 180}],
         "mirror": {"across": 0, "down": 150, "width": 200, "height": 100},
+        "areas": list(areas),
         "drivers": [{"name": driver, "across": -400, "height": 300, "setback": 600}],
         "power": {"side": "left", "run": 700},
     }}
@@ -151,6 +152,12 @@ CASES = {
     "a long name doesn't shrink the cutout": (
         fleet(100, 40, [model("W" * 60, True, driver="W" * 90)]),
         all_outlines, [(100, 40)],
+    ),
+    "nor do 12 areas with long names, on the glass or off it": (
+        fleet(160, 120, [model("A", True, areas=[
+            {"name": f"{'W' * 90} {i}", "kind": "fitting", "across": 1300 - 200 * i,
+             "down": 1400 if i % 2 else 20, "width": 190, "height": 30} for i in range(12)])]),
+        all_outlines, [(160, 120)],
     ),
 }
 

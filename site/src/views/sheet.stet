@@ -100,11 +100,13 @@ fn leg_name(kind: LegKind, side: Side) -> Text {
 // With these, an installer can tell that a van isn't the one that was measured.
 view Basis(plan: Plan) {
   (pane, camera) = (plan.scene.van.glass, plan.scene.kit.camera)
+  areas = plan.scene.van.areas.map(area => "{area.name} ({area.kind.label.lower_ascii()})")
 
   <footer>
     "For glass {pane.top_width} mm wide at the top, {pane.bottom_width} mm at the bottom and {pane.height} mm high, "
     "at {pane.slope}°, with {pane.tint} mm of tint. "
     "The camera is {camera.width} × {camera.height} × {camera.depth} mm. "
     "Checked for: {plan.scene.van.drivers.map(driver => driver.name).join(", ")}."
+    if not areas.is_empty() { " Keep-out areas: {areas.join(", ")}." }
   </footer>
 }

@@ -2,7 +2,7 @@ import test_tabs { BrowserTab, css, role }
 import ../helpers {
   drawing, enter, open_fleet, open_sample, open_section, open_van, outline, text, walk,
 }
-import ../rules/fixtures { plain_kit, upright_van }
+import ../rules/fixtures { area, plain_kit, upright_van }
 import ../rules/kit { Camera, Kit }
 import ../rules/samples { panel_van }
 import ../rules/van { Driver, Mirror, Power, Van }
@@ -103,6 +103,25 @@ test "a cable steps aside on its way to the farther edge too" {
   tab.click("Open the template")
   expect outline(tab, ".overview .cable") == "0,490 -69,490 -69,1000 -840,1000"
   expect text(tab, ".figures dd").ends_with("2.3 m") and text(tab, ".alert") == ""
+}
+
+test "a sheet draws every area, and its footer names them, even if it has no template" {
+  tag = area("Toll tag", :fitting, (300, 170), (90, 30))
+  sticker = area("Inspection", :sticker, (600, 900), (80, 60))
+  zone = area("Law", :no_mount, (400, 500), (200, 200))
+  named = "Keep-out areas: Toll tag (fitting), Inspection (sticker), Law (no-mount zone)."
+  tab = open_van(Van { ..upright_van, areas: [tag, sticker, zone] })
+  tab.click("Open the template")
+  expect text(tab, ".overview .area-name") == "Toll tag | Inspection | Law"
+  expect outline(tab, ".overview .fitting") == "255,155 345,155 345,185 255,185"
+  expect outline(tab, ".overview .sticker") == "560,870 640,870 640,930 560,930"
+  expect outline(tab, ".overview .no_mount") == "300,400 500,400 500,600 300,600"
+  expect text(tab, ".sheet footer").ends_with("Checked for: Short, Tall. {named}")
+
+  everywhere = area("Law", :no_mount, (0, 500), (2600, 1400))
+  barred = open_van(Van { ..upright_van, areas: [tag, sticker, everywhere] })
+  barred.click(role(:tab, "Template"))
+  expect barred.count(css(".cutout")) == 0 and text(barred, ".sheet footer").ends_with(named)
 }
 
 test "a position that fails is never printed" {

@@ -1,16 +1,18 @@
 // The two drawings on a template. They're all lines, so they print well in black and white.
 import ../drawing/shapes { points }
-import ../rules/geometry { Point }
+import ../rules/geometry { Point, Rect }
 import ../rules/kit { Camera }
 import ../rules/scene { Scene }
+import ./area_marks { AreaMarks }
 
 pub view Overview(model_id: Int, scene: Scene, at: Point, route: [Point]) {
-  (glass, half) = (scene.van.glass, scene.van.glass.widest() / 2)
-  (outline, ruler) = (points(shapes.glass_outline(glass)), half + 50)
+  (glass, reach) = (scene.van.glass, area_marks.reach(scene.van))
+  (outline, ruler) = (points(shapes.glass_outline(glass)), reach.x + 50)
+  frame = Rect { left: -reach.x - 30, right: reach.x + 260, top: -50, bottom: reach.y + 40 }
 
   <svg
     class="overview"
-    viewBox="{-half - 30} -50 {2 * half + 290} {glass.height + 90}"
+    viewBox="{frame.left} {frame.top} {frame.width()} {frame.height()}"
     role="img"
     aria-label="The camera and its cable, from inside"
   >
@@ -27,6 +29,7 @@ pub view Overview(model_id: Int, scene: Scene, at: Point, route: [Point]) {
     if scene.van.mirror.area() is some(area) {
       <polygon class="mirror" points={points(shapes.corners(area))}/>
     }
+    <AreaMarks areas={scene.van.areas} frame={frame}/>
     <path class="guide" d="M0,-40V{glass.height + 30}M{at.x},{at.y}H{ruler}M0,0H{ruler}"/>
     <path d="M{ruler - 20},0h40m-20,0V{at.y}m-20,0h40"/>
     <text x={ruler + 25} y={at.y / 2 + 22}>"{at.y}"</text>
