@@ -1,9 +1,10 @@
 // The cable's route from the camera to the power point. It goes to the nearer of the glass's top
 // and bottom edges, unless only the way to the other is clear. It steps aside first if the camera
-// would film it, and keeps to the trim once it's there.
+// would film it or an obstacle is in its way, and keeps to the trim once it's there.
 import ./between { Line }
 import ./geometry { Point, Rect }
 import ./glass { Glass, Side }
+import ./obstacles { Obstacle, obstacles_in }
 import ./requirements { is_near_body, is_required }
 import ./scene { Scene }
 import ./van { Eye, Van }
@@ -26,20 +27,26 @@ pub type LegKind =
 
 pub data Leg { kind: LegKind, length: Size }
 
-// `route` has the bends, from the camera to the corner where the cable leaves the glass.
-// It may be in a driver's view, or in the camera's own picture.
+// Something that a cable steps aside for.
+pub type Hindrance = picture | obstacle(Obstacle)
+
+// `route` has the bends, from the camera to the corner where the cable leaves the glass. If it
+// steps aside, `passed` says what for. It may be in a driver's view, in the camera's own picture,
+// or too near some obstacles.
 pub data Cable {
   route: List<Point>,
   legs: List<Leg>,
   length: Int,
+  passed: List<Hindrance>,
   is_in_view: Bool,
   is_in_picture: Bool,
+  too_near: List<Obstacle>,
 }
 
 type Edge = top | bottom
 
 // The cable makes for the edge from `turn`, which is the camera's middle unless it steps aside.
-data Way { turn: Point, edge: Edge }
+data Way { turn: Point, edge: Edge, passed: List<Hindrance> = [] }
 
 // The route goes from the camera to the bottom corner on the power's side. Each stretch of it has a
 // leg that's long enough, and after those come the run to the power and the slack.
@@ -126,6 +133,41 @@ spec fn is_clear_by(scene: Scene, at: Point, turn: Point, edge: Edge) -> Bool {
     and is_unseen(scene, at, turn, landing(scene.van, turn, edge))
 }
 
+// The same, where it also has to keep off the obstacles. It steps aside from any straight way that
+// one of them blocks.
+spec fn has_open_way(scene: Scene, at: Point, obstacles: [Obstacle], edge: Edge) -> Bool {
+  opaque
+  straight = landing(scene.van, at, edge)
+  if is_uncrowded(obstacles, at, straight) {
+    if is_seen(scene, at, straight) { return false }
+    if not is_filmed(scene, at, at, straight) { return true }
+  }
+
+  any side: Side {
+    turn = detour(scene, at, obstacles, edge, side).turn
+    is_clear_by(scene, at, turn, edge)
+      and is_uncrowded(obstacles, at, turn)
+      and is_uncrowded(obstacles, turn, landing(scene.van, turn, edge))
+  }
+}
+
+spec fn is_open_by(
+  scene: Scene,
+  at: Point,
+  obstacles: [Obstacle],
+  turn: Point,
+  edge: Edge,
+) -> Bool {
+  end = landing(scene.van, turn, edge)
+  (turn == at or (is_unseen(scene, at, at, turn) and is_uncrowded(obstacles, at, turn)))
+    and is_unseen(scene, at, turn, end)
+    and is_uncrowded(obstacles, turn, end)
+}
+
+spec fn is_uncrowded(obstacles: [Obstacle], from: Point, to: Point) -> Bool {
+  every obstacle in obstacles { not obstacle.crowds(from, to) }
+}
+
 pub spec fn is_between(x: Int, y: Int, from: Point, to: Point) -> Bool {
   min(from.x, to.x) <= x <= max(from.x, to.x) and min(from.y, to.y) <= y <= max(from.y, to.y)
 }
@@ -136,7 +178,7 @@ pub fn Cable.new(scene: Scene, at: Point) -> Cable {
   claim needed <= result.length < needed + 100 and result.length % 100 == 0
   claim result.reaches(scene.van, scene.kit.cable_slack, at)
 
-  // A warning is about the first stretch. Each later one is on the trim, or is clear.
+  // A warning about a view is about the first stretch. Each later one is on the trim, or is clear.
   claim result.is_in_view == is_seen(scene, at, result.route[1])
   claim result.is_in_picture == is_filmed(scene, at, at, result.route[1])
   claim every i in 2..result.route.size {
@@ -157,8 +199,28 @@ pub fn Cable.new(scene: Scene, at: Point) -> Cable {
     not has_clear_way(scene, at, :top) and not has_clear_way(scene, at, :bottom)
   }
 
-  (van, slack) = (scene.van, scene.kit.cable_slack)
-  stops = bends(van, at, choose_way(scene, at))
+  // It names just the obstacles that it's too near before it reaches the trim.
+  spec landed = if result.legs[0].kind is :aside(_) { 2 } else { 1 }
+  claim every i in landed + 1..result.route.size {
+    is_on_trim(scene.van.glass, result.route[i - 1], result.route[i])
+  }
+
+  claim every obstacle: Obstacle {
+    result.too_near.has(obstacle)
+      == (obstacle.is_in(scene.van)
+        and (obstacle.crowds(at, result.route[1])
+          or obstacle.crowds(result.route[landed - 1], result.route[landed])))
+  }
+
+  // It has no warning of any kind if either edge has a way that's clear of everything.
+  spec all = obstacles_in(scene.van)
+  claim if has_open_way(scene, at, all, :top) or has_open_way(scene, at, all, :bottom) {
+    not result.is_in_view and not result.is_in_picture and result.too_near.is_empty()
+  }
+
+  (van, slack, in_van) = (scene.van, scene.kit.cable_slack, obstacles_in(scene.van))
+  way = choose_way(scene, at, in_van)
+  stops = bends(van, at, way)
   var route: List<Point> = [at], legs = List<Leg>(), from = at
   for done, (kind, to) in stops {
     invariant route.size == done + 1
@@ -179,10 +241,13 @@ pub fn Cable.new(scene: Scene, at: Point) -> Cable {
   length = legs.sum(leg => leg.length).ceil_div(cut_step) * cut_step
   is_in_view = crosses_a_view(scene, at, route[1])
   is_in_picture = crosses_picture(scene, at, at, route[1])
-  Cable { route, legs, length, is_in_view, is_in_picture }
+  end = landing(van, way.turn, way.edge)
+  too_near =
+    in_van.filter(obstacle => obstacle.blocks(at, route[1]) or obstacle.blocks(way.turn, end))
+  Cable { route, legs, length, passed: way.passed, is_in_view, is_in_picture, too_near }
 }
 
-fn choose_way(scene: Scene, at: Point) -> Way {
+fn choose_way(scene: Scene, at: Point, obstacles: [Obstacle]) -> Way {
   spec up = landing(scene.van, at, :top)
   spec down = landing(scene.van, at, :bottom)
   spec end = landing(scene.van, result.turn, result.edge)
@@ -196,14 +261,22 @@ fn choose_way(scene: Scene, at: Point) -> Way {
     not has_clear_way(scene, at, :top) and not has_clear_way(scene, at, :bottom)
   }
 
+  claim if has_open_way(scene, at, obstacles, :top) or has_open_way(scene, at, obstacles, :bottom) {
+    is_open_by(scene, at, obstacles, result.turn, result.edge)
+  }
+
   (nearer, farther): (Edge, Edge) = if 2 * at.y > scene.van.glass.height {
     (:bottom, :top)
   } else {
     (:top, :bottom)
   }
 
-  if clear_way(scene, at, nearer) is some(way) { return way }
-  if clear_way(scene, at, farther) is some(way) { return way }
+  if open_way(scene, at, obstacles, nearer) is some(way) { return way }
+  if open_way(scene, at, obstacles, farther) is some(way) { return way }
+
+  // The installer can lead the cable around an obstacle, so it only has to stay out of sight.
+  if open_way(scene, at, [], nearer) is some(way) { return way }
+  if open_way(scene, at, [], farther) is some(way) { return way }
 
   // The drivers' views matter more than the picture.
   is_farther_better = crosses_a_view(scene, at, landing(scene.van, at, nearer))
@@ -211,24 +284,63 @@ fn choose_way(scene: Scene, at: Point) -> Way {
   Way { turn: at, edge: if is_farther_better { farther } else { nearer } }
 }
 
-// A way to this edge that neither the drivers nor the camera can see.
-fn clear_way(scene: Scene, at: Point, edge: Edge) -> Way? {
-  claim (result is not none) == has_clear_way(scene, at, edge)
+// A way to this edge that neither the drivers nor the camera can see, and that keeps off these
+// obstacles.
+fn open_way(scene: Scene, at: Point, obstacles: [Obstacle], edge: Edge) -> Way? {
+  claim (result is not none) == has_open_way(scene, at, obstacles, edge)
+  claim if obstacles.is_empty() { (result is not none) == has_clear_way(scene, at, edge) }
+  claim if result is some(way) {
+    way.turn.y == at.y and is_open_by(scene, at, obstacles, way.turn, way.edge)
+  }
 
   straight = landing(scene.van, at, edge)
-  if crosses_a_view(scene, at, straight) { return none }
-  if not crosses_picture(scene, at, at, straight) { return Way { turn: at, edge } }
+  if not obstacles.any(obstacle => obstacle.blocks(at, straight)) {
+    if crosses_a_view(scene, at, straight) { return none }
+    if not crosses_picture(scene, at, at, straight) { return Way { turn: at, edge } }
+  }
 
   // The side toward the power is tried first.
   sides = if scene.van.power.side == :left { [Side.left, :right] } else { [Side.right, :left] }
-  turn = try sides
-    .map(side => sidestep(scene, at, side))
+  sides
+    .map(side => detour(scene, at, obstacles, edge, side))
     .first_where(
-      turn => scene.van.glass.holds(Rect.around(turn, 0, 0))
-        and is_clear(scene, at, at, turn)
-        and is_clear(scene, at, turn, landing(scene.van, turn, edge))
+      way => scene.van.glass.holds(Rect.around(way.turn, 0, 0))
+        and is_open(scene, at, obstacles, at, way.turn)
+        and is_open(scene, at, obstacles, way.turn, landing(scene.van, way.turn, edge))
     )
-  Way { turn, edge }
+}
+
+// Steps to one side, past whatever blocks the way to the edge, until nothing more is left to pass.
+// The turn only moves outward, so nothing is passed twice.
+fn detour(scene: Scene, at: Point, obstacles: [Obstacle], edge: Edge, side: Side) -> Way {
+  claim result.edge == edge and result.turn.y == at.y
+  claim if obstacles.is_empty() and is_filmed(scene, at, at, landing(scene.van, at, edge)) {
+    result.turn == sidestep(scene, at, side)
+  }
+
+  var turn = at, passed = List<Hindrance>()
+  loop {
+    (from, to) = (turn, landing(scene.van, turn, edge))
+    aside = sidestep(scene, at, side)
+    if is_past(aside.x, from.x, side) and crosses_picture(scene, at, from, to) {
+      turn = aside
+      passed.push(:picture)
+    }
+
+    for obstacle in obstacles {
+      x = obstacle.beside(side)
+      if is_past(x, from.x, side) and obstacle.blocks(from, to) {
+        if is_past(x, turn.x, side) { turn.x = x }
+        passed.push(:obstacle(obstacle))
+      }
+    }
+
+    if turn == from { return Way { turn, edge, passed } }
+  }
+}
+
+fn is_past(x: Int, other: Int, side: Side) -> Bool {
+  if side == :left { x < other } else { x > other }
 }
 
 // The point that's beside both the body and its view.
@@ -240,10 +352,12 @@ fn sidestep(scene: Scene, at: Point, side: Side) -> Point {
   }
 }
 
-fn is_clear(scene: Scene, at: Point, from: Point, to: Point) -> Bool {
-  claim result == is_unseen(scene, at, from, to)
+fn is_open(scene: Scene, at: Point, obstacles: [Obstacle], from: Point, to: Point) -> Bool {
+  claim result == (is_unseen(scene, at, from, to) and is_uncrowded(obstacles, from, to))
 
-  not crosses_a_view(scene, from, to) and not crosses_picture(scene, at, from, to)
+  not obstacles.any(obstacle => obstacle.blocks(from, to))
+    and not crosses_a_view(scene, from, to)
+    and not crosses_picture(scene, at, from, to)
 }
 
 fn crosses_picture(scene: Scene, at: Point, from: Point, to: Point) -> Bool {

@@ -88,7 +88,7 @@ test "wherever the camera passes in the samples, its cable stays on the glass an
   expect survey.workable.size > 2000
   for at in survey.workable {
     cable = Cable(survey.scene, at)
-    expect not cable.is_in_view and not cable.is_in_picture
+    expect not cable.is_in_view and not cable.is_in_picture and cable.too_near.is_empty()
     expect cable.route.all(
       bend => tracer.glass_room(survey.scene.van.glass, F64(bend.x), F64(bend.y)) >= 0.0
     )

@@ -10,7 +10,7 @@ const gap = 10
 pub data Obstacle { fitting: Name?, rect: Rect }
 
 // The mirror comes first, and then the fittings in the order listed.
-pub fn of_van(van: Van) -> List<Obstacle> {
+pub fn obstacles_in(van: Van) -> List<Obstacle> {
   claim every obstacle: Obstacle { result.has(obstacle) == obstacle.is_in(van) }
 
   var all = List<Obstacle>()

@@ -19,8 +19,8 @@ test "the obstacles are the mirror, if there is one, and the fittings" {
 
   mirror = Obstacle { fitting: none, rect: Rect { left: -100, right: 100, top: 100, bottom: 200 } }
   tag = Obstacle { fitting: "Tag", rect: Rect { left: 254, right: 346, top: 185, bottom: 215 } }
-  expect of_van(van) == [mirror, tag]
-  expect of_van(Van { ..van, mirror: Mirror { ..van.mirror, is_fitted: false } }) == [tag]
+  expect obstacles_in(van) == [mirror, tag]
+  expect obstacles_in(Van { ..van, mirror: Mirror { ..van.mirror, is_fitted: false } }) == [tag]
 }
 
 test "10 mm is far enough, across or down, and 9 isn't" {

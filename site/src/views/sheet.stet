@@ -1,5 +1,5 @@
 // The page that an installer gets for one model, which has its template or its reasons.
-import ../rules/cable { Cable, LegKind }
+import ../rules/cable { Cable, Hindrance, LegKind }
 import ../rules/geometry { Point }
 import ../rules/glass { Side }
 import ../rules/plan { Plan }
@@ -73,20 +73,26 @@ pub view CableWarning(cable: Cable) {
       "From here, the cable may pass in front of the lens. Lead it aside, and check the picture."
     </p>
   }
+  if not cable.too_near.is_empty() {
+    names = cable.too_near.map(obstacle => obstacle.fitting else "Mirror").join(", ")
+    <p class="alert warning">"The cable has no clear way past: {names}. Lead it around."</p>
+  }
 }
 
 view Legs(cable: Cable, side: Side) {
   <dl class="legs">
     for leg in cable.legs key leg.kind {
-      <div><dt>{leg_name(leg.kind, side)}</dt><dd>"{leg.length.with_commas()} mm"</dd></div>
+      <div>
+        <dt>{leg_name(leg.kind, side, cable.passed)}</dt><dd>"{leg.length.with_commas()} mm"</dd>
+      </div>
     }
     <div><dt>"Total, rounded up"</dt><dd>"{cable.length.with_commas()} mm"</dd></div>
   </dl>
 }
 
-fn leg_name(kind: LegKind, side: Side) -> Text {
+fn leg_name(kind: LegKind, side: Side, passed: [Hindrance]) -> Text {
   match kind {
-    :aside(toward) => "To the {toward.name}, past the lens's view"
+    :aside(toward) => "To the {toward.name}, past {passed.map(hindrance_name).join(" and ")}"
     :to_headliner => "Up to the headliner"
     :along_headliner => "Along the headliner"
     :down_pillar => "Down the {side.name} pillar"
@@ -94,6 +100,13 @@ fn leg_name(kind: LegKind, side: Side) -> Text {
     :along_dash => "Along the dash, to the {side.name}"
     :to_power => "On to the power"
     :slack => "Slack"
+  }
+}
+
+fn hindrance_name(hindrance: Hindrance) -> Text {
+  match hindrance {
+    :picture => "the lens's view"
+    :obstacle(obstacle) => obstacle.fitting else "the mirror"
   }
 }
 

@@ -1,7 +1,9 @@
 import test_tabs { BrowserTab, css, role }
 import ../helpers {
-  drawing, enter, open_fleet, open_sample, open_section, open_van, outline, text, walk,
+  drawing, enter, open_fleet, open_panel_van, open_sample, open_section, open_van, outline, text,
+  walk,
 }
+import ../rules/areas { Area, AreaKind }
 import ../rules/fixtures { area, plain_kit, upright_van }
 import ../rules/kit { Camera, Kit }
 import ../rules/samples { panel_van }
@@ -103,6 +105,64 @@ test "a cable steps aside on its way to the farther edge too" {
   tab.click("Open the template")
   expect outline(tab, ".overview .cable") == "0,490 -69,490 -69,1000 -840,1000"
   expect text(tab, ".figures dd").ends_with("2.3 m") and text(tab, ".alert") == ""
+}
+
+fn legs(tab: BrowserTab) -> List<Text> {
+  expect text(tab, "#template-position") == "200 mm down, on the centerline"
+  tab.click("Open the template")
+  tab.texts(css(".legs div"))
+}
+
+test "the Panel van's cable goes around its mirror, and may cross a sticker or a zone" {
+  kind = each(AreaKind.sticker, :no_mount)
+  areas: List<Area> = each([], [area("Tag", kind, (-170, 80), (100, 60))])
+  tab = open_panel_van(areas)
+  expect legs(tab) == [
+    "To the left, past the mirror 125 mm",
+    "Up to the headliner 200 mm",
+    "Along the headliner 575 mm",
+    "Down the left pillar 1,010 mm",
+    "On to the power 600 mm",
+    "Slack 300 mm",
+    "Total, rounded up 2,900 mm",
+  ]
+  expect outline(tab, ".overview .cable") == "0,200 -125,200 -125,0 -700,0 -840,1000"
+  expect text(tab, ".alert") == ""
+}
+
+test "a cable goes on past a fitting that's beside the mirror" {
+  tab = open_panel_van([area("Toll tag", :fitting, (-170, 80), (100, 60))])
+  expect legs(tab)[..3] == [
+    "To the left, past the mirror and Toll tag 230 mm",
+    "Up to the headliner 200 mm",
+    "Along the headliner 470 mm",
+  ]
+  expect text(tab, ".alert") == ""
+}
+
+const left_tag = area("Left tag", :fitting, (-130, 200), (60, 40))
+
+test "a cable steps away from the power if a fitting is on that side" {
+  tab = open_panel_van([left_tag])
+  expect legs(tab)[..3] == [
+    "To the right, past the mirror 125 mm",
+    "Up to the headliner 200 mm",
+    "Along the headliner 825 mm",
+  ]
+  expect text(tab, ".figures dd").ends_with("3.1 m") and text(tab, ".alert") == ""
+}
+
+test "a cable with no clear way goes straight, and the page and the sheet name what it's too near" {
+  sides: List<Area> = [left_tag, area("Right tag", :fitting, (130, 200), (60, 40))]
+  (areas, names) = each(
+    (sides, "Mirror"),
+    (sides + [area("Toll tag", :fitting, (0, 30), (90, 30))], "Mirror, Toll tag"),
+  )
+
+  warning = "The cable has no clear way past: {names}. Lead it around."
+  tab = open_panel_van(areas)
+  expect text(tab, ".alert") == warning and tab.is_visible("Needs 2.9 m of cable")
+  expect legs(tab)[0] == "Up to the headliner 200 mm" and text(tab, ".sheet .alert") == warning
 }
 
 test "a sheet draws every area, and its footer names them, even if it has no template" {
