@@ -1,11 +1,14 @@
 import random
-import ./fixtures { plain_kit, upright_van }
+import ./areas { Area }
+import ./checks
+import ./fixtures { area, plain_kit, upright_van }
 import ./glass { Glass }
-import ./random_vans { random_kit, random_point, random_van }
+import ./kit { Camera, Kit }
+import ./random_vans { random_areas, random_kit, random_point, random_van }
 import ./samples { panel_van, sample_fleet }
 import ./survey { Survey }
 import ./tracer
-import ./van { Driver, Power }
+import ./van { Driver, Mirror, Power }
 
 // Each pillar is 1,020 mm long, rounded up from 1,019.8.
 const tapered_van = Van { ..upright_van, glass: Glass { ..upright_van.glass, top_width: 1200 } }
@@ -79,6 +82,70 @@ test "a cable goes round the camera's own view on its way down, on the power's s
 test "a cable steps away from the power if that keeps it out of a driver's view" {
   cable = Cable(Scene(panel_van, sample_fleet().kit), Point { x: 570, y: 505 })
   expect cable.route[1] == Point { x: 639, y: 505 } and cable.route[2] == Point { x: 639, y: 1000 }
+}
+
+fn fitting(middle: (Int, Int), size: (Int, Int)) -> Area { area("Tag", :fitting, middle, size) }
+
+fn route_in(van: Van, x: Int, y: Int, kit: Kit = plain_kit) -> List<(Int, Int)> {
+  Cable(Scene(van, kit), Point { x, y }).route.map(bend => (bend.x, bend.y))
+}
+
+test "a cable keeps just 10 mm from a fitting, whatever the fitting's margin" {
+  // This covers 380 to 420 mm right of center.
+  van = Van {
+    ..upright_van,
+    areas: [Area { ..fitting((400, 20), (40, 20)), margin: each(0, 200) }],
+  }
+
+  expect route_in(van, 430, 280)[1] == (430, 0) and route_in(van, 429, 280)[1] == (370, 280)
+}
+
+test "a cable that would be filmed steps as far as it would without a small fitting" {
+  // The view is from 35 to 73 mm below the camera's middle, and up to 59 mm to each side.
+  kit = sample_fleet().kit
+  small = Van { ..panel_van, areas: [fitting((0, 970), (20, 20))] }
+  wide = Van { ..panel_van, areas: [fitting((0, 970), (200, 20))] }
+  expect route_in(small, 0, 850, kit: kit)[1] == (-69, 850)
+  expect route_in(wide, 0, 850, kit: kit)[1] == (-110, 850)
+}
+
+test "a cable that a fitting pushes into the picture goes on past that too" {
+  // The view is from 20 to 60 mm left of the camera's middle, and runs 11 mm below the body.
+  kit = Kit { ..plain_kit, camera: Camera { ..plain_kit.camera, lens_right: -40, lens_down: 30 } }
+  van = Van { ..upright_van, areas: [fitting((400, 980), (40, 20))] }
+  expect route_in(upright_van, 400, 900, kit: kit)[1] == (400, 1000)
+  expect route_in(van, 400, 900, kit: kit)[1] == (330, 900)
+}
+
+test "a cable that can't get past on the glass goes to the other edge" {
+  van = Van { ..upright_van, areas: [fitting((0, 20), (2600, 20))] }
+  expect route_in(van, 700, 300) == [(700, 300), (700, 1000), (-800, 1000)]
+}
+
+test "a cable steps around a fitting even if the straight way is in a driver's view too" {
+  // This view is up to 400 mm to each side, and runs from y = 29.5 to 207.2.
+  van = Van {
+    ..upright_van,
+    drivers: [Driver { name: "Ada", across: 0, height: 900, setback: 400 }],
+  }
+
+  expect route_in(van, 380, 300)[1] == (380, 1000)
+  expect route_in(Van { ..van, areas: [fitting((380, 100), (60, 20))] }, 380, 300)[1..3]
+    == [(420, 300), (420, 0)]
+}
+
+test "with no clear way, a cable still steps aside for the picture, and names what that's near" {
+  van = Van {
+    ..panel_van,
+    areas: [
+      Area { ..fitting((-90, 850), (40, 20)), name: "Left" },
+      Area { ..fitting((90, 850), (40, 20)), name: "Right" },
+    ],
+  }
+
+  cable = Cable(Scene(van, sample_fleet().kit), Point { x: 0, y: 850 })
+  expect cable.route[1] == Point { x: -69, y: 850 } and cable.passed == [:picture]
+  expect cable.too_near.map(obstacle => obstacle.fitting) == [some("Left")]
 }
 
 test "wherever the camera passes in the samples, its cable stays on the glass and needs no warning" {
@@ -193,4 +260,129 @@ test "traced rays agree on whether a camera films its own cable" {
   }
 
   expect filmed >= 20 and clear >= 20
+}
+
+// The mirror or a fitting, from its measurements.
+data Thing { name: Text, across: Int, down: Int, width: Int, height: Int }
+
+fn things_in(van: Van) -> List<Thing> {
+  var things = List<Thing>()
+  Mirror { across, down, width, height, is_fitted } = van.mirror
+  if is_fitted {
+    things.push(Thing { name: "Mirror", across, down, width, height })
+  }
+
+  for each_area in van.areas.filter(it => it.kind == :fitting) {
+    things.push(Thing {
+      name: each_area.name,
+      across: each_area.across,
+      down: each_area.down,
+      width: each_area.width,
+      height: each_area.height,
+    })
+  }
+
+  things
+}
+
+// How near a stretch comes, across or down, to within a tenth of a millimeter.
+fn Thing.distance(self, from: Point, to: Point) -> F64 {
+  (first, last) = (
+    tracer.Place { right: F64(from.x), up: F64(from.y), ahead: 0.0 },
+    tracer.Place { right: F64(to.x), up: F64(to.y), ahead: 0.0 },
+  )
+  tracer.least_along(
+    first,
+    last,
+    spot => max(
+      (spot.right - F64(@across)).abs() - F64((@width + 1) / 2),
+      (spot.up - F64(@down)).abs() - F64((@height + 1) / 2),
+    ),
+  )
+}
+
+test "on glass of every shape, a cable names just the things that it comes within 10 mm of" {
+  var rng = random.new(5), named = 0, stepped = 0, slanting = 0
+  for _ in 0..600 {
+    bare = random_van(edit rng)
+    van = Van { ..bare, areas: random_areas(edit rng, bare.glass, 8) }
+    cable = Cable(Scene(van, random_kit(edit rng)), random_point(edit rng, van.glass))
+    landed = if cable.legs[0].kind is :aside(_) { 2 } else { 1 }
+    (turn, end) = (cable.route[landed - 1], cable.route[landed])
+    for thing in things_in(van) {
+      distance = min(thing.distance(cable.route[0], turn), thing.distance(turn, end))
+      is_named = cable.too_near.any(obstacle => (obstacle.fitting else "Mirror") == thing.name)
+      expect if is_named { distance < 10.1 } else { distance >= 10.0 - 1e-6 }
+    }
+
+    if not cable.too_near.is_empty() { named += 1 }
+    if cable.passed.any(it => it is :obstacle(_)) { stepped += 1 }
+    if turn.x != end.x { slanting += 1 }
+  }
+
+  expect named >= 20 and stepped >= 20 and slanting >= 20
+}
+
+// A slow model of rule 6, for glass with upright sides. It finds a turn a millimeter at a time. It
+// shares only the tests of the two kinds of view, which the rays check above.
+fn modeled_way(scene: Scene, at: Point) -> (Point, Point)? {
+  (van, things) = (scene.van, things_in(scene.van))
+  (height, toward) = (Int(van.glass.height), van.power.side.sign)
+  edges = if at.y <= height - at.y { [0, height] } else { [height, 0] }
+  for y in edges {
+    straight = Point { ..at, y }
+    is_blocked = things.any(thing => thing.is_near(at, straight))
+    if not is_blocked and crosses_a_view(scene, at, straight) { continue }
+    for sign in [toward, -toward] {
+      turn = modeled_turn(scene, at, y, sign)
+      end = Point { ..turn, y }
+      is_clear = [(at, turn), (turn, end)].all(
+        ((from, to)) => not things.any(thing => thing.is_near(from, to))
+          and not crosses_a_view(scene, from, to)
+          and not crosses_picture(scene, at, from, to)
+      )
+      if is_clear and 2 * turn.x.abs() <= van.glass.top_width { return (turn, end) }
+    }
+  }
+
+  none
+}
+
+fn Thing.is_near(self, from: Point, to: Point) -> Bool { @distance(from, to) < 9.5 }
+
+fn modeled_turn(scene: Scene, at: Point, y: Int, sign: Int) -> Point {
+  usual = sidestep(scene, at, if sign < 0 { :left } else { :right })
+  var turn = at
+  loop {
+    before = turn
+    blocking = things_in(scene.van).filter(thing => thing.is_near(turn, Point { ..turn, y }))
+    if crosses_picture(scene, at, turn, Point { ..turn, y }) { turn = usual }
+    while blocking.any(thing => thing.is_near(turn, Point { ..turn, y })) { turn.x += sign }
+    if turn == before { return turn }
+  }
+}
+
+test "a cable takes the way that a slow model finds, or else the one that it would on bare glass" {
+  set_time_limit(120s)
+  var rng = random.new(6), stepped = 0, chained = 0, stuck = 0
+  for _ in 0..800 {
+    shaped = random_van(edit rng)
+    glass = Glass { ..shaped.glass, bottom_width: shaped.glass.top_width }
+    van = Van { ..shaped, glass, areas: random_areas(edit rng, glass, 12) }
+    (scene, at) = (Scene(van, random_kit(edit rng)), random_point(edit rng, glass))
+    if not checks.keeps(scene, at, :on_glass) { continue }
+    cable = Cable(scene, at)
+    if modeled_way(scene, at) is some((turn, end)) {
+      expect cable.route.starts_with(if turn == at { [at, end] } else { [at, turn, end] })
+      expect not cable.is_in_view and not cable.is_in_picture and cable.too_near.is_empty()
+      if not cable.passed.is_empty() { stepped += 1 }
+      if cable.passed.size > 1 { chained += 1 }
+    } else {
+      bare = Van { ..van, areas: [], mirror: Mirror { ..van.mirror, is_fitted: false } }
+      expect Cable { ..cable, too_near: [] } == Cable(Scene(bare, scene.kit), at)
+      stuck += 1
+    }
+  }
+
+  expect stepped >= 20 and chained >= 10 and stuck >= 20
 }
