@@ -143,12 +143,21 @@ spec fn has_open_way(scene: Scene, at: Point, obstacles: [Obstacle], edge: Edge)
     if not is_filmed(scene, at, at, straight) { return true }
   }
 
-  any side: Side {
-    turn = detour(scene, at, obstacles, edge, side).turn
-    is_clear_by(scene, at, turn, edge)
-      and is_uncrowded(obstacles, at, turn)
-      and is_uncrowded(obstacles, turn, landing(scene.van, turn, edge))
-  }
+  any side: Side { has_open_detour(scene, at, obstacles, edge, side) }
+}
+
+spec fn has_open_detour(
+  scene: Scene,
+  at: Point,
+  obstacles: [Obstacle],
+  edge: Edge,
+  side: Side,
+) -> Bool {
+  opaque
+  turn = detour(scene, at, obstacles, edge, side).turn
+  is_clear_by(scene, at, turn, edge)
+    and is_uncrowded(obstacles, at, turn)
+    and is_uncrowded(obstacles, turn, landing(scene.van, turn, edge))
 }
 
 spec fn is_open_by(
@@ -228,7 +237,9 @@ pub fn Cable.new(scene: Scene, at: Point) -> Cable {
       and route[0] == at
       and from == route[done]
     invariant every i in 0..done {
-      route[i + 1] == stops[i].1 and spans(legs[i].length, route[i], route[i + 1])
+      route[i + 1] == stops[i].1
+        and legs[i].kind == stops[i].0
+        and spans(legs[i].length, route[i], route[i + 1])
     }
 
     legs.push(Leg { kind, length: distance(from, to) })
@@ -242,6 +253,8 @@ pub fn Cable.new(scene: Scene, at: Point) -> Cable {
   is_in_view = crosses_a_view(scene, at, route[1])
   is_in_picture = crosses_picture(scene, at, at, route[1])
   end = landing(van, way.turn, way.edge)
+  prove (legs[0].kind is :aside(_)) == (way.turn != at)
+  prove if way.turn == at { route[1] == end } else { route[1] == way.turn and route[2] == end }
   too_near =
     in_van.filter(obstacle => obstacle.blocks(at, route[1]) or obstacle.blocks(way.turn, end))
   Cable { route, legs, length, passed: way.passed, is_in_view, is_in_picture, too_near }
@@ -289,9 +302,7 @@ fn choose_way(scene: Scene, at: Point, obstacles: [Obstacle]) -> Way {
 fn open_way(scene: Scene, at: Point, obstacles: [Obstacle], edge: Edge) -> Way? {
   claim (result is not none) == has_open_way(scene, at, obstacles, edge)
   claim if obstacles.is_empty() { (result is not none) == has_clear_way(scene, at, edge) }
-  claim if result is some(way) {
-    way.turn.y == at.y and is_open_by(scene, at, obstacles, way.turn, way.edge)
-  }
+  claim if result is some(way) { is_open_by(scene, at, obstacles, way.turn, way.edge) }
 
   straight = landing(scene.van, at, edge)
   if not obstacles.any(obstacle => obstacle.blocks(at, straight)) {
@@ -300,14 +311,29 @@ fn open_way(scene: Scene, at: Point, obstacles: [Obstacle], edge: Edge) -> Way? 
   }
 
   // The side toward the power is tried first.
-  sides = if scene.van.power.side == :left { [Side.left, :right] } else { [Side.right, :left] }
-  sides
-    .map(side => detour(scene, at, obstacles, edge, side))
-    .first_where(
-      way => scene.van.glass.holds(Rect.around(way.turn, 0, 0))
-        and is_open(scene, at, obstacles, at, way.turn)
-        and is_open(scene, at, obstacles, way.turn, landing(scene.van, way.turn, edge))
-    )
+  (first, second): (Side, Side) = if scene.van.power.side == :left {
+    (:left, :right)
+  } else {
+    (:right, :left)
+  }
+
+  open_detour(scene, at, obstacles, edge, first)
+    else open_detour(scene, at, obstacles, edge, second)
+}
+
+fn open_detour(scene: Scene, at: Point, obstacles: [Obstacle], edge: Edge, side: Side) -> Way? {
+  claim (result is not none) == has_open_detour(scene, at, obstacles, edge, side)
+  claim if obstacles.is_empty() and is_filmed(scene, at, at, landing(scene.van, at, edge)) {
+    (result is not none) == is_clear_by(scene, at, sidestep(scene, at, side), edge)
+  }
+
+  claim if result is some(way) { is_open_by(scene, at, obstacles, way.turn, way.edge) }
+
+  way = detour(scene, at, obstacles, edge, side)
+  is_usable = scene.van.glass.holds(Rect.around(way.turn, 0, 0))
+    and is_open(scene, at, obstacles, at, way.turn)
+    and is_open(scene, at, obstacles, way.turn, landing(scene.van, way.turn, edge))
+  if is_usable { way } else { none }
 }
 
 // Steps to one side, past whatever blocks the way to the edge, until nothing more is left to pass.

@@ -196,7 +196,15 @@ fn is_clear_of_area(scene: Scene, at: Point, i: Size) -> Bool {
 fn body_avoids_area(scene: Scene, at: Point, area: Area) -> Bool {
   claim result == requirements.body_avoids_area(scene, at, area)
 
-  not scene.kit.camera.body(at).grown(area.margin).touches(area.rect())
+  (room, rect) = (scene.kit.camera.body(at).grown(area.margin), area.rect())
+
+  // If they overlap at all, they do at this corner.
+  spec (x, y) = (max(room.left, rect.left), max(room.top, rect.top))
+  prove if room.touches(rect) {
+    requirements.is_near_body(scene, at, area.margin, x, y) and requirements.is_in_area(area, x, y)
+  }
+
+  not room.touches(rect)
 }
 
 pub fn view_avoids_area(scene: Scene, at: Point, area: Area) -> Bool {

@@ -45,6 +45,12 @@ pub const plain_kit = Kit {
 }
 
 // `middle` is across and down, and `size` is the width and the height.
-pub fn area(name: Str, kind: AreaKind, middle: (Int, Int), size: (Int, Int), margin: Int = 10) -> Area {
+pub fn area(
+  name: Str,
+  kind: AreaKind,
+  middle: (Int, Int),
+  size: (Int, Int),
+  margin: Int = 10,
+) -> Area {
   Area { name, kind, across: middle.0, down: middle.1, width: size.0, height: size.1, margin }
 }

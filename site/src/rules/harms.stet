@@ -6,6 +6,7 @@ import ./cable { Cable }
 import ./cone { Cone, footprint_limit }
 import ./geometry { Angle, Point, ratio_scale }
 import ./glass { Glass }
+import ./obstacles { Fraction, Obstacle }
 import ./parked { Arm }
 import ./plan { Plan }
 import ./requirements
@@ -111,6 +112,14 @@ pub proof fn no_cable_hangs_unannounced(
 
   prove requirements.spares_driver(plan.scene, at, i)
   prove plan.scene.eyes[i] == some(eye)
+  prove every from: Point, to: Point {
+    if cable.is_between(part.x, part.y, from, to)
+        and plan.scene.driver_cone.sees(part.x - eye.over.x, part.y - eye.over.y, -eye.inward) {
+      cable.is_seen(plan.scene, from, to)
+    }
+  } by {
+    prove cable.is_seen_from(eye, plan.scene, from, to)
+  }
 }
 
 // Nor does one cross the view of anyone between two listed drivers.
@@ -173,6 +182,69 @@ pub proof fn no_cable_is_filmed_unannounced(
   }
 }
 
+// A place on a stretch of the cable, which is `share` parts in `whole` of the way along it.
+pub data Along { stretch: Size, share: Size, whole: Size } where share <= whole and whole > 0
+
+// No cable comes within 10 mm of the mirror or a fitting on its way to the trim, without a warning.
+pub proof fn no_cable_is_snagged_unannounced(plan: Plan, at: Point, place: Along, spot: Point) {
+  spec van = plan.model.van
+
+  require plan.outcome == :template(at)
+  require covers(van.mirror, spot.x, spot.y)
+    or any area in van.areas { area.kind == :fitting and takes_in(area, spot.x, spot.y) }
+
+  claim if plan.cable() returns some(wire) and hangs_near(wire, van.glass, place, spot) {
+    not wire.too_near.is_empty()
+  }
+
+  spot_is_in_an_obstacle(van, spot)
+  prove every obstacle: Obstacle, from: Point, to: Point {
+    if obstacle.rect.has(spot.x, spot.y) and passes_near(from, to, place, spot) {
+      obstacle.crowds(from, to)
+    }
+  } by {
+    spot_is_crowded(obstacle, spot, from, to, place)
+  }
+}
+
+proof fn spot_is_in_an_obstacle(van: Van, spot: Point) {
+  require covers(van.mirror, spot.x, spot.y)
+    or any area in van.areas { area.kind == :fitting and takes_in(area, spot.x, spot.y) }
+  claim any obstacle: Obstacle { obstacle.is_in(van) and obstacle.rect.has(spot.x, spot.y) }
+
+  if van.areas.first_where(area => area.kind == :fitting and takes_in(area, spot.x, spot.y))
+      is some(area) {
+    prove Obstacle { fitting: area.name, rect: area.rect() }.is_in(van)
+  } else if van.mirror.area() is some(rect) {
+    prove Obstacle { fitting: none, rect }.is_in(van)
+  }
+}
+
+proof fn spot_is_crowded(obstacle: Obstacle, spot: Point, from: Point, to: Point, place: Along) {
+  require obstacle.rect.has(spot.x, spot.y) and passes_near(from, to, place, spot)
+  claim obstacle.crowds(from, to)
+
+  mul_monotonic(obstacle.rect.left, spot.x, place.whole)
+  mul_monotonic(spot.x, obstacle.rect.right, place.whole)
+  mul_monotonic(obstacle.rect.top, spot.y, place.whole)
+  mul_monotonic(spot.y, obstacle.rect.bottom, place.whole)
+  prove obstacle.crowds_at(from, to, Fraction { share: place.share, whole: place.whole })
+}
+
+// Whether this place is on open glass, and is less than 10 mm from a spot, both across and down.
+spec fn hangs_near(wire: Cable, glass: Glass, place: Along, spot: Point) -> Bool {
+  if place.stretch + 1 >= wire.route.size { return false }
+  (from, to) = (wire.route[place.stretch], wire.route[place.stretch + 1])
+  not cable.is_on_trim(glass, from, to) and passes_near(from, to, place, spot)
+}
+
+spec fn passes_near(from: Point, to: Point, place: Along, spot: Point) -> Bool {
+  opaque
+  (share, whole) = (place.share, place.whole)
+  ((from.x - spot.x) * whole + (to.x - from.x) * share).abs() < 10 * whole
+    and ((from.y - spot.y) * whole + (to.y - from.y) * share).abs() < 10 * whole
+}
+
 // Whether a stretch of the cable is on open glass, and passes this point.
 spec fn hangs_at(wire: Cable, glass: Glass, stretch: Size, part: Point) -> Bool {
   stretch + 1 < wire.route.size
@@ -228,6 +300,11 @@ pub proof fn no_camera_crowds_an_area(plan: Plan, at: Point, i: Size, part: Poin
   require 2 * (part.x - at.x).abs() <= camera.width and 2 * (part.y - at.y).abs() <= camera.height
 
   claim max((spot.x - part.x).abs(), (spot.y - part.y).abs()) > areas[i].margin
+
+  prove requirements.is_clear_of_area(plan.scene, at, i)
+  prove requirements.body_avoids_area(plan.scene, at, areas[i])
+  prove requirements.is_in_area(areas[i], spot.x, spot.y)
+  prove not requirements.is_near_body(plan.scene, at, areas[i].margin, spot.x, spot.y)
 }
 
 // No camera has a fitting or a sticker in its required view, however far that reaches.
@@ -245,6 +322,10 @@ pub proof fn no_camera_films_an_area(plan: Plan, at: Point, i: Size, from_lens: 
   claim not takes_in(van.areas[i], x, y)
 
   whole_view_is_followed(plan.scene, at, from_lens)
+  prove requirements.is_required(plan.scene, from_lens.x, from_lens.y)
+  prove requirements.is_clear_of_area(plan.scene, at, i)
+  prove requirements.view_avoids_area(plan.scene, at, van.areas[i])
+  prove not requirements.is_in_area(van.areas[i], x, y)
 }
 
 spec fn takes_in(area: Area, x: Int, y: Int) -> Bool {

@@ -36,29 +36,47 @@ pub fn Obstacle.beside(self, side: Side) -> Int {
   if side == :left { @rect.left - gap } else { @rect.right + gap }
 }
 
+// The point of a stretch that's `share` parts in `whole` of the way along it.
+pub spec data Fraction { share: Int, whole: Int }
+
 // Whether some point of a straight stretch is less than 10 mm away, both across and down. A stretch
 // that slants is followed exactly, so that no warning names something that it's clear of.
 pub spec fn Obstacle.crowds(self, from: Point, to: Point) -> Bool {
   opaque
-  any share: Int, whole: Int { @crowds_at(from, to, share, whole) }
+  any part: Fraction { @crowds_at(from, to, part) }
 }
 
-// The same for the one point that's `share` parts in `whole` of the way.
-pub spec fn Obstacle.crowds_at(self, from: Point, to: Point, share: Int, whole: Int) -> Bool {
-  0 <= share <= whole
-    and is_within(@rect.left - 10, @rect.right + 10, from.x, to.x, share, whole)
-    and is_within(@rect.top - 10, @rect.bottom + 10, from.y, to.y, share, whole)
+pub spec fn Obstacle.crowds_at(self, from: Point, to: Point, part: Fraction) -> Bool {
+  0 <= part.share <= part.whole
+    and is_within(@rect.left - 10, @rect.right + 10, from.x, to.x, part)
+    and is_within(@rect.top - 10, @rect.bottom + 10, from.y, to.y, part)
 }
 
-pub spec fn is_within(low: Int, high: Int, from: Int, to: Int, share: Int, whole: Int) -> Bool {
-  low * whole < from * whole + (to - from) * share < high * whole
+pub spec fn is_within(low: Int, high: Int, from: Int, to: Int, part: Fraction) -> Bool {
+  opaque
+  low * part.whole < from * part.whole + (to - from) * part.share < high * part.whole
 }
 
 pub fn Obstacle.blocks(self, from: Point, to: Point) -> Bool {
   claim result == @crowds(from, to)
 
   room = @rect.grown(gap)
-  Crossing(room.left, room.right, from.x, to.x).meets(Crossing(room.top, room.bottom, from.y, to.y))
+  across = Crossing(room.left, room.right, from.x, to.x)
+  down = Crossing(room.top, room.bottom, from.y, to.y)
+  prove every part: Fraction {
+    @crowds_at(from, to, part) == share_a_point(across, down, part)
+  }
+
+  spec do_meet = is_in_time(across, down) and is_in_time(down, across)
+  prove if do_meet { @crowds(from, to) } by { meet_at_a_point(across, down) }
+  prove every part: Fraction {
+    if @crowds_at(from, to, part) { do_meet }
+  } by {
+    meet_if_they_share(across, down, part)
+    meet_if_they_share(down, across, part)
+  }
+
+  across.meets(down)
 }
 
 // A stretch goes `length` in one direction, across or down. In that direction, it's too near once
@@ -67,6 +85,7 @@ data Crossing { length: Size, enters: Int, leaves: Int } where enters < leaves
 
 fn Crossing.new(low: Int, high: Int, from: Int, to: Int) -> Crossing {
   require low < high
+  claim every part: Fraction { result.has(part) == is_within(low, high, from, to, part) }
 
   if from <= to {
     Crossing { length: to - from, enters: low - from, leaves: high - from }
@@ -77,6 +96,8 @@ fn Crossing.new(low: Int, high: Int, from: Int, to: Int) -> Crossing {
 
 // Whether the stretch is too near in both directions at once.
 fn Crossing.meets(self, other: Crossing) -> Bool {
+  claim result == (is_in_time(self, other) and is_in_time(other, self))
+
   @happens() and other.happens() and @enters_before(other) and other.enters_before(self)
 }
 
@@ -85,4 +106,62 @@ fn Crossing.happens(self) -> Bool { @enters < @length and @leaves > 0 }
 // Whether this one begins before the other has ended.
 fn Crossing.enters_before(self, other: Crossing) -> Bool {
   @length == 0 or other.length == 0 or @enters * other.length < other.leaves * @length
+}
+
+spec fn Crossing.has(self, part: Fraction) -> Bool {
+  opaque
+  @enters * part.whole < @length * part.share < @leaves * part.whole
+}
+
+spec fn is_in_time(first: Crossing, second: Crossing) -> Bool {
+  first.enters < first.length
+    and first.leaves > 0
+    and (first.length == 0
+      or second.length == 0
+      or first.enters * second.length < second.leaves * first.length)
+}
+
+spec fn share_a_point(first: Crossing, second: Crossing, part: Fraction) -> Bool {
+  0 <= part.share <= part.whole and first.has(part) and second.has(part)
+}
+
+// If they meet, they do just after the later one has begun.
+proof fn meet_at_a_point(first: Crossing, second: Crossing) {
+  require is_in_time(first, second) and is_in_time(second, first)
+  claim any part: Fraction { share_a_point(first, second, part) }
+
+  (a, b) = (max(first.length, 1), max(second.length, 1))
+  part = Fraction {
+    share: max(0, 2 * max(first.enters * b, second.enters * a) + 1),
+    whole: 2 * a * b,
+  }
+
+  prove first.enters * b < a * b and second.enters * a < a * b
+  prove first.leaves * b > 0 and second.leaves * a > 0
+  prove first.enters * b < first.leaves * b and second.enters * a < second.leaves * a
+  prove first.enters * b < second.leaves * a and second.enters * a < first.leaves * b
+  has_between(first, b, part)
+  has_between(second, a, part)
+  prove share_a_point(first, second, part)
+}
+
+proof fn has_between(crossing: Crossing, scale: Int, part: Fraction) {
+  require crossing.enters < crossing.length and crossing.leaves > 0
+  require scale > 0 and part.whole == 2 * max(crossing.length, 1) * scale
+  require 2 * crossing.enters * scale < part.share < 2 * crossing.leaves * scale
+  claim crossing.has(part)
+
+  mul_monotonic(2 * crossing.enters * scale + 1, part.share, crossing.length)
+  mul_monotonic(part.share + 1, 2 * crossing.leaves * scale, crossing.length)
+}
+
+proof fn meet_if_they_share(first: Crossing, second: Crossing, part: Fraction) {
+  require share_a_point(first, second, part)
+  claim is_in_time(first, second)
+
+  prove part.whole > 0
+
+  mul_monotonic(part.share, part.whole, first.length)
+  mul_monotonic(first.enters * part.whole + 1, first.length * part.share, second.length)
+  mul_monotonic(second.length * part.share + 1, second.leaves * part.whole, first.length)
 }

@@ -79,14 +79,14 @@ fn sift(scene: Scene, positions: [Point], rule: Rule) -> (List<Point>, List<Poin
 // driver also blocks an end of a line between drivers, so that doesn't count as a second reason.
 pub fn Reason.near_miss(self, scene: Scene) -> Point? {
   claim if result is some(at) {
-    @positions.has(at)
-      and every rule in checks.rules(scene) {
-        rule == @rule or (@rule is :driver(_) and rule == :between) or is_met(scene, at, rule)
-      }
+    @positions.has(at) and every rule in checks.rules(scene) {
+      rule == @rule or (@rule is :driver(_) and rule == :between) or is_met(scene, at, rule)
+    }
   }
 
   is_for_driver = @rule is :driver(_)
-  others = checks.rules(scene).filter(rule => rule != @rule and not (is_for_driver and rule == :between))
+  others =
+    checks.rules(scene).filter(rule => rule != @rule and not (is_for_driver and rule == :between))
   @positions
     .filter(at => others.all(rule => checks.keeps(scene, at, rule)))
     .min_by(distance_from_ideal)

@@ -23,12 +23,22 @@ pub view AreaMarks(areas: [Area], frame: Rect, failing: [Bool] = []) {
     />
   }
   for i, area in areas key i {
-    <text class="area-name" class.failing={failing.get(i) == true} x={area.across} y={name_drop(area)} text-anchor={anchor(area.across, frame)}>{area.name}</text>
+    <text
+      class="area-name"
+      class.failing={failing.get(i) == true}
+      x={area.across}
+      y={name_drop(area)}
+      text-anchor={anchor(area.across, frame)}
+    >
+      {area.name}
+    </text>
   }
 }
 
 // A name would hide a small area, so it goes just below one.
-fn name_drop(area: Area) -> Int { if area.height < 100 { area.rect().bottom + 26 } else { area.down } }
+fn name_drop(area: Area) -> Int {
+  if area.height < 100 { area.rect().bottom + 26 } else { area.down }
+}
 
 // Near a side of the frame, a name runs inward so that it isn't cut off.
 fn anchor(x: Int, frame: Rect) -> Literal {
