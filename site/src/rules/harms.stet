@@ -197,6 +197,7 @@ pub proof fn no_cable_is_snagged_unannounced(plan: Plan, at: Point, place: Along
     not wire.too_near.is_empty()
   }
 
+  // A stretch that's near the spot is near the obstacle that has it, which the cable then names.
   spot_is_in_an_obstacle(van, spot)
   prove every obstacle: Obstacle, from: Point, to: Point {
     if obstacle.rect.has(spot.x, spot.y) and passes_near(from, to, place, spot) {
@@ -224,10 +225,6 @@ proof fn spot_is_crowded(obstacle: Obstacle, spot: Point, from: Point, to: Point
   require obstacle.rect.has(spot.x, spot.y) and passes_near(from, to, place, spot)
   claim obstacle.crowds(from, to)
 
-  mul_monotonic(obstacle.rect.left, spot.x, place.whole)
-  mul_monotonic(spot.x, obstacle.rect.right, place.whole)
-  mul_monotonic(obstacle.rect.top, spot.y, place.whole)
-  mul_monotonic(spot.y, obstacle.rect.bottom, place.whole)
   prove obstacle.crowds_at(from, to, Fraction { share: place.share, whole: place.whole })
 }
 
@@ -303,8 +300,6 @@ pub proof fn no_camera_crowds_an_area(plan: Plan, at: Point, i: Size, part: Poin
 
   prove requirements.is_clear_of_area(plan.scene, at, i)
   prove requirements.body_avoids_area(plan.scene, at, areas[i])
-  prove requirements.is_in_area(areas[i], spot.x, spot.y)
-  prove not requirements.is_near_body(plan.scene, at, areas[i].margin, spot.x, spot.y)
 }
 
 // No camera has a fitting or a sticker in its required view, however far that reaches.

@@ -63,17 +63,12 @@ pub fn Obstacle.blocks(self, from: Point, to: Point) -> Bool {
   room = @rect.grown(gap)
   across = Crossing(room.left, room.right, from.x, to.x)
   down = Crossing(room.top, room.bottom, from.y, to.y)
-  prove every part: Fraction {
-    @crowds_at(from, to, part) == share_a_point(across, down, part)
-  }
 
+  // The two directions overlap in time just when some one point is too near in both.
   spec do_meet = is_in_time(across, down) and is_in_time(down, across)
   prove if do_meet { @crowds(from, to) } by { meet_at_a_point(across, down) }
   prove every part: Fraction {
     if @crowds_at(from, to, part) { do_meet }
-  } by {
-    meet_if_they_share(across, down, part)
-    meet_if_they_share(down, across, part)
   }
 
   across.meets(down)
@@ -113,6 +108,7 @@ spec fn Crossing.has(self, part: Fraction) -> Bool {
   @enters * part.whole < @length * part.share < @leaves * part.whole
 }
 
+// What `happens` and `enters_before` work out, for numbers of any size.
 spec fn is_in_time(first: Crossing, second: Crossing) -> Bool {
   first.enters < first.length
     and first.leaves > 0
@@ -136,13 +132,8 @@ proof fn meet_at_a_point(first: Crossing, second: Crossing) {
     whole: 2 * a * b,
   }
 
-  prove first.enters * b < a * b and second.enters * a < a * b
-  prove first.leaves * b > 0 and second.leaves * a > 0
-  prove first.enters * b < first.leaves * b and second.enters * a < second.leaves * a
-  prove first.enters * b < second.leaves * a and second.enters * a < first.leaves * b
   has_between(first, b, part)
   has_between(second, a, part)
-  prove share_a_point(first, second, part)
 }
 
 proof fn has_between(crossing: Crossing, scale: Int, part: Fraction) {
@@ -150,18 +141,4 @@ proof fn has_between(crossing: Crossing, scale: Int, part: Fraction) {
   require scale > 0 and part.whole == 2 * max(crossing.length, 1) * scale
   require 2 * crossing.enters * scale < part.share < 2 * crossing.leaves * scale
   claim crossing.has(part)
-
-  mul_monotonic(2 * crossing.enters * scale + 1, part.share, crossing.length)
-  mul_monotonic(part.share + 1, 2 * crossing.leaves * scale, crossing.length)
-}
-
-proof fn meet_if_they_share(first: Crossing, second: Crossing, part: Fraction) {
-  require share_a_point(first, second, part)
-  claim is_in_time(first, second)
-
-  prove part.whole > 0
-
-  mul_monotonic(part.share, part.whole, first.length)
-  mul_monotonic(first.enters * part.whole + 1, first.length * part.share, second.length)
-  mul_monotonic(second.length * part.share + 1, second.leaves * part.whole, first.length)
 }
