@@ -15,6 +15,7 @@ footer { padding-top: 2mm; border-top: 1px solid #b8c0c8; font-size: 8pt }
 .route { display: grid; grid-template-columns: 3fr 2fr; gap: 6mm; align-items: center }
 .legs { display: block }
 .legs div { display: flex; justify-content: space-between; gap: 3mm; padding: 1mm 0; border-top: 1px solid #dde2e7; font-variant-numeric: tabular-nums }
+.legs dd { flex: none }
 .legs div:last-child { border-color: currentColor; font-weight: 700 }
 .steps { padding-inline-start: 5mm }
 .cutout { break-inside: avoid }

@@ -140,6 +140,15 @@ test "a cable goes on past a fitting that's beside the mirror" {
   expect text(tab, ".alert") == ""
 }
 
+test "a long name in a leg doesn't break its length across two lines" {
+  tab = open_panel_van([area("Rain and light sensor housing", :fitting, (-170, 80), (100, 60))])
+  tab.click("Open the template")
+
+  // These are 230 mm and 200 mm.
+  widths = tab.bounding_boxes(css(".legs div:nth-child(-n + 2) dd")).map(box => box.width)
+  expect widths[0].is_near(widths[1], 0.1)
+}
+
 const left_tag = area("Left tag", :fitting, (-130, 200), (60, 40))
 
 test "a cable steps away from the power if a fitting is on that side" {

@@ -8,4 +8,4 @@ li { display: flex; gap: 0.5rem; overflow-wrap: anywhere }
 li :global(svg) { flex: none; margin-top: 0.15rem }
 .kept :global(svg) { color: light-dark(#13774a, #5ad89b) }
 .broken { color: light-dark(#b92b2b, #ff8f8f); font-weight: 600 }
-.status-panel { display: grid; gap: 0.5rem; padding: 0.8rem 1rem }
+.status-panel { display: grid; gap: 0.5rem; padding: 0.8rem 1rem; overflow-wrap: anywhere }
