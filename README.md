@@ -12,6 +12,10 @@ A page for a fleet manager who has to tell installers where a road camera goes i
 
 The three sample vans are made up, and so are the sample angles. Set the drivers' protected view from your own rules and local law.
 
+## A question for the owner
+
+If the straight way to an edge is blocked by the mirror or a fitting, and is also in a driver's view, should the cable step aside there? It does now, and takes that way if both stretches are clear of everything. A straight way that's only in a driver's view is still given up for the other edge.
+
 ## The rules
 
 1. A position passes only if the camera's required view goes through wiped glass and stays clear of the tinted band. That view also stays over 10 mm from every parked wiper, give or take rounding. A blade that's longer than its "Pivot to tip" is a slip in the measurements. The entry is kept, but every position fails, and the model's reasons are just the wipers that have this slip.
@@ -35,27 +39,28 @@ The three sample vans are made up, and so are the sample angles. Set the drivers
 
 - A position is passed exactly when it meets rules 1 to 3, and so is each rule by itself. For the drivers in between, that means every eye on the line, rounded both ways to whole millimeters.
 - The workable area has every position that passes, and no other.
-- Every template passes. So no camera is in the protected view of a listed driver, or of anyone between two of them. None is on the mirror or over the edge, films through trim, tint, dirt or the mirror, has a parked wiper within 10 mm of its view, or relies on an impossible wiper.
+- Every template passes. So no camera is in the protected view of a listed driver, or of anyone between two of them. None is on the mirror, within an area's "Keep clear by" or over the edge, films through trim, tint, dirt, the mirror, a fitting or a sticker, has a parked wiper within 10 mm of its view, or relies on an impossible wiper.
 - Every millimeter within a template's room for error passes too, and that room is the most that's true, up to 10 mm.
 - Each model gets one template or one list of reasons, for its own measurements and the fleet's camera. It gets reasons only if no position passes. Then there's at least one, each is true of some position where the camera fits, and between them they rule out every such position. They name every impossible wiper. A near miss keeps every rule but its reason's, except that a listed driver's may fail "Drivers in between" too.
 - Every plan that a sheet is printed from has the manager's position if that passes. Otherwise any template that it has is at the suggestion that rule 4 describes.
 - Every template has a cable, whose route runs from the camera to the bottom corner on the power's side. It's long enough for that route, the run to the power and the slack. Its length is the sum of its legs, rounded up to a whole 100 mm.
-- A cable that has no warning is out of the camera's required view, and the protected view of every listed driver and of anyone between two, wherever it isn't on the trim or under the camera's body. It has a warning only if rule 5 has no clear way to either edge, straight or by stepping aside. Where a stretch slants to a corner, the whole rectangle around it has to be clear.
+- A cable that has no warning is out of the camera's required view, and the protected view of every listed driver and of anyone between two, wherever it isn't on the trim or under the camera's body. It has a warning about a view only if rule 5 has no clear way to either edge, straight or by stepping aside. Where a stretch slants to a corner, the whole rectangle around it has to be clear of the views.
+- A cable that has no warning keeps 10 mm from the mirror and every fitting, at every point until it reaches the trim. Otherwise it lists just those that it's too near. It has no warning of any kind if one of the ways that rule 6 tries is clear. Finding where those ways turn is only tested.
 
 The proofs stop in three places. They start after the trigonometry, they end before anything is drawn, and they say nothing of a call that panics or never ends.
 
 ## What's only tested
 
-- **The trigonometry that the proofs start from,** which turns measurements into view cones, wiper sweeps, parked wipers and eye positions, and decides whether a driver looks through the glass. It's checked against answers worked out by hand, and against [a separate ray tracer](site/src/rules/tracer.tests) for each of rules 1 to 3. That runs on the samples, on 300 random vans and kits of every shape with drivers on either side, and on generated ones at the limits of the measurements. The two may differ by rounding. That's 1 to 3 mm for most rules, but more for the mirror and the wipers when the camera's view is very wide or grazes the glass. Where it's 12 mm or more, those verdicts aren't compared, but the view's own outline is, to a fiftieth of a degree at every slope.
+- **The trigonometry that the proofs start from,** which turns measurements into view cones, wiper sweeps, parked wipers and eye positions, and decides whether a driver looks through the glass. It's checked against answers worked out by hand, and against [a separate ray tracer](site/src/rules/tracer.tests) for each of rules 1 to 3. That runs on the samples, on 300 random vans and kits of every shape with drivers on either side, on 150 more with keep-out areas, and on generated ones at the limits of the measurements. The two may differ by rounding. That's 1 to 3 mm for most rules, but more for the mirror, the areas and the wipers when the camera's view is very wide or grazes the glass. Where it's 12 mm or more, those verdicts aren't compared, but the view's own outline is, to a fiftieth of a degree at every slope.
 - That the check of the drivers in between errs by no more than 3 mm.
 - Which of two equally near positions is suggested, the counts beside the reasons, and which near miss is shown.
-- That the cable prefers the nearer edge and stays on the glass, how far it steps aside, and that its legs are no longer than they need be.
-- **The page itself:** that it hands the rules the right van and kit, and shows their answers in the right words. Also its forms, dragging, undo and saving, the offer of an unreadable fleet, and the captions' line breaks. The drawn views, the area for the drivers in between, the shadows and the sweeps are checked against the ray tracer.
+- That the cable prefers the nearer edge and stays on the glass, how far it steps aside and what its leg says that's for, and that its legs are no longer than they need be. On glass with upright sides, rule 6's routes are compared with [a slow model](site/src/rules/cable.tests).
+- **The page itself:** that it hands the rules the right van and kit, and shows their answers in the right words. Also its forms, the drawn areas, dragging, undo and saving, the offer of an unreadable fleet, and the captions' line breaks. The drawn views, the area for the drivers in between, the shadows and the sweeps are checked against the ray tracer.
 - **The printed sheet.** The cutout, its lens mark and cross, and the 100 mm bar are measured in Chromium's print styles. [A script](site/test/print.py) prints to A4 and Letter PDFs, and checks that each model starts a new page and that the cutout is whole and full size. It hasn't been tried on a real printer or in another browser, so each template has that bar to measure.
 
 ## What's checked as the page runs
 
-Each measurement is within its range, the lens is inside the body, a van has a wiper and a driver, and a fleet has a model and no two with one name. An entry or a file that breaks one of those is refused. A file's chosen position may be anywhere, and is used only if it passes.
+Each measurement is within its range, the lens is inside the body, a van has a wiper and a driver, a model has at most 12 areas and no two with one name, and a fleet has a model and no two with one name. Names can't be blank, and count as the same if only their capitals differ. An entry or a file that breaks one of those is refused. A file's chosen position may be anywhere, and is used only if it passes.
 
 ## Stet's parts
 
