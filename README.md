@@ -12,10 +12,6 @@ A page for a fleet manager who has to tell installers where a road camera goes i
 
 The three sample vans are made up, and so are the sample angles. Set the drivers' protected view from your own rules and local law.
 
-## A question for the owner
-
-If the straight way to an edge is blocked by the mirror or a fitting, and is also in a driver's view, should the cable step aside there? It does now, and takes that way if both stretches are clear of everything. A straight way that's only in a driver's view is still given up for the other edge.
-
 ## The rules
 
 1. A position passes only if the camera's required view goes through wiped glass and stays clear of the tinted band. That view also stays over 10 mm from every parked wiper, give or take rounding. A blade that's longer than its "Pivot to tip" is a slip in the measurements. The entry is kept, but every position fails, and the model's reasons are just the wipers that have this slip.
