@@ -20,6 +20,9 @@ The three sample vans are made up, and so are the sample angles. Set the drivers
 4. Each model gets exactly one template, or a list of reasons why none works. The template is at the manager's position for as long as that passes. Otherwise it's at the page's suggestion, which is the position nearest the top middle that leaves 10 mm of room for error, or failing that 5 mm, or none.
 5. The cable goes from the camera to the nearer of the top and bottom edges, and keeps to the trim from there. If the camera would film it, it first steps aside, to 10 mm past the body and the required view. If the straight way crosses the protected view of a driver, or of anyone in between, or neither side is out of sight, it tries the other edge. If that's no better, it goes straight to the nearer, unless only the farther is clear of the drivers, and the page and the sheet warn of it. The cable never fails a position, and its warning has no say in the suggestion.
 6. Until it reaches the trim, the cable also keeps at least 10 mm, across or down, from the mirror and every fitting, whatever "Keep clear by" says. If the straight way doesn't, it steps aside, even where that way is in a driver's view too. It goes level from the camera's middle, and turns for the edge 10 mm past whatever blocks it, and past the next thing if that then blocks it. If it would be filmed at any of those turns, it steps at least as far as in rule 5. Both stretches have to be clear of the drivers' views, the picture, the mirror and the fittings, with the turn on the glass. The nearer edge is tried first, and for each edge the power's side. If no way is clear, the cable has the route and the warnings of rule 5 alone, and the page and the sheet name whatever that route is too near.
+7. With "Inches" on, the sheets are in inches and eighths. It's one setting for the fleet, which is saved and undone like a measurement, and changes no other screen and no reason. Each leg of the cable is rounded up to an eighth, and their sum to six inches. The footer's sizes are the nearest eighth, and the bar is 4 in long.
+8. The position that's printed in inches has to pass too. It's the nearest eighth down and across if that passes, and otherwise the nearest that does, with each distance rounded up or down. If none of those passes, the sheet gives that position in millimeters, and says why. The room for error is measured from the printed position, in whole eighths up to 3/8 in. A place between whole millimeters passes only if those on both sides of it do.
+9. In a drawing, an area's name keeps off the other names, the drivers' included, and off any area that it could be mistaken for. A name that can't, or that would be cut off, gives way to the area's number, and is in a key under the drawing. A number that isn't plainly on its own area has a line to it.
 
 ## What it takes for granted
 
