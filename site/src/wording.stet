@@ -1,6 +1,7 @@
 // The sentences for positions and rules, which several screens share.
 import ./rules/checks { Rule }
 import ./rules/geometry { Point }
+import ./rules/inches { per_inch }
 import ./rules/scene { Scene }
 
 pub fn across(x: Int) -> Text {
@@ -41,3 +42,37 @@ pub fn broken(rule: Rule, scene: Scene) -> Text {
 }
 
 pub fn meters(millimeters: Int) -> Text { "{(F64(millimeters) / 1000.0).to_fixed(1)} m" }
+
+const fractions: List<Text> = ["0", "1/8", "1/4", "3/8", "1/2", "5/8", "3/4", "7/8"]
+
+// A number of inches, as a tape reads.
+pub fn mixed_number(eighths: Size) -> Text {
+  (whole, rest) = (eighths / per_inch, eighths % per_inch)
+  if whole == 0 { return fractions[rest] }
+  if rest == 0 { "{whole}" } else { "{whole} {fractions[rest]}" }
+}
+
+pub fn in_inches(eighths: Size) -> Text { "{mixed_number(eighths)} in" }
+
+pub fn in_feet(eighths: Size) -> Text {
+  (feet, rest) = (eighths / (12 * per_inch), eighths % (12 * per_inch))
+  if feet == 0 { return in_inches(rest) }
+  if rest == 0 { "{feet} ft" } else { "{feet} ft {in_inches(rest)}" }
+}
+
+test in_inches {
+  0  => "0 in"
+  3  => "3/8 in"
+  36 => "4 1/2 in"
+  40 => "5 in"
+  63 => "7 7/8 in"
+}
+
+expect List.filled_by(6, i => mixed_number(9 + i)).join(", ")
+  == "1 1/8, 1 1/4, 1 3/8, 1 1/2, 1 5/8, 1 3/4"
+
+test in_feet {
+  48  => "6 in"
+  912 => "9 ft 6 in"
+  960 => "10 ft"
+}
