@@ -1,6 +1,6 @@
 // Tries every position in a van, and gives it one template or the reasons why it has none.
 import ./checks
-import ./geometry { Point }
+import ./geometry { Point, Rect }
 import ./grid { distance_from_ideal, is_candidate, is_on_grid }
 import ./reasons { Reason, name_each_blade, rule_out }
 import ./requirements { passes }
@@ -130,14 +130,22 @@ pub spec fn passes_around(scene: Scene, at: Point, distance: Int) -> Bool {
 fn has_leeway(scene: Scene, at: Point, distance: Size) -> Bool {
   claim result == passes_around(scene, at, distance)
 
-  for y in at.y - distance..=at.y + distance {
+  passes_throughout(scene, Rect.spanning(at, at).grown(distance))
+}
+
+pub fn passes_throughout(scene: Scene, area: Rect) -> Bool {
+  claim result == every near: Point {
+    if area.has(near.x, near.y) { passes(scene, near) }
+  }
+
+  for y in area.top..=area.bottom {
     invariant every near: Point {
-      if (near.x - at.x).abs() <= distance and at.y - distance <= near.y < y { passes(scene, near) }
+      if area.has(near.x, near.y) and near.y < y { passes(scene, near) }
     }
 
-    for x in at.x - distance..=at.x + distance {
+    for x in area.left..=area.right {
       invariant every near: Point {
-        if near.y == y and at.x - distance <= near.x < x { passes(scene, near) }
+        if near.y == y and area.left <= near.x < x { passes(scene, near) }
       }
 
       if not checks.passes(scene, Point { x, y }) { return false }

@@ -1,0 +1,88 @@
+// Where a tape in inches puts a template. An eighth of an inch can be enough to take a camera out
+// of the workable area, so the rounded position is judged again, and so is its room for error.
+import ./geometry { Point, Rect }
+import ./inches
+import ./requirements { passes }
+import ./scene { Scene }
+import ./survey
+
+// In eighths, this is the most that's within the 10 mm that `survey.leeway` looks for.
+const ample_leeway = 3
+
+// A position in eighths of an inch. `across` is negative on the left.
+pub data Mark { across: Int, down: Int }
+
+pub fn nearest_mark(at: Point) -> Mark {
+  Mark { across: inches.nearest(at.x), down: inches.nearest(at.y) }
+}
+
+// The rules judge whole millimeters, so each one that's less than 1 mm from the square has to pass.
+pub spec fn passes_around(scene: Scene, mark: Mark, eighths: Int) -> Bool {
+  every near: Point {
+    if is_reached(near.x, mark.across, eighths) and is_reached(near.y, mark.down, eighths) {
+      passes(scene, near)
+    }
+  }
+}
+
+spec fn is_reached(millimeters: Int, middle: Int, eighths: Int) -> Bool {
+  (40 * millimeters - 127 * middle).abs() < 127 * eighths + 40
+}
+
+// Each distance is the position's own, rounded up or down.
+pub spec fn is_beside(mark: Mark, at: Point) -> Bool {
+  (127 * mark.across - 40 * at.x).abs() < 127 and (127 * mark.down - 40 * at.y).abs() < 127
+}
+
+// The mark to print for a template's position. There's none if only a sliver of glass passes there.
+pub fn mark_for(scene: Scene, at: Point) -> Mark? {
+  claim if result is some(mark) {
+    is_beside(mark, at) and passes_around(scene, mark, 0)
+  } else {
+    every other: Mark {
+      not (is_beside(other, at) and passes_around(scene, other, 0))
+    }
+  }
+
+  claim if passes_around(scene, nearest_mark(at), 0) { result == some(nearest_mark(at)) }
+
+  (left, right) = (inches.rounded_down(at.x), inches.rounded_up(at.x))
+  (above, below) = (inches.rounded_down(at.y), inches.rounded_up(at.y))
+  marks = [
+    Mark { across: left, down: above },
+    Mark { across: right, down: above },
+    Mark { across: left, down: below },
+    Mark { across: right, down: below },
+  ]
+  marks.filter(mark => has_leeway(scene, mark, 0)).min_by(mark => squared_distance(mark, at))
+}
+
+fn squared_distance(mark: Mark, at: Point) -> Int {
+  (x, y) = (127 * mark.across - 40 * at.x, 127 * mark.down - 40 * at.y)
+  x * x + y * y
+}
+
+// How many eighths the camera can be stuck from this mark, across and down at once, and still pass.
+pub fn leeway(scene: Scene, mark: Mark) -> Size {
+  claim result == 0 or passes_around(scene, mark, result)
+  claim result <= 3 and (result == 3 or not passes_around(scene, mark, result + 1))
+
+  for eighths in reverse 1..=ample_leeway {
+    invariant eighths == 3 or not passes_around(scene, mark, eighths + 1)
+
+    if has_leeway(scene, mark, eighths) { return eighths }
+  }
+
+  0
+}
+
+fn has_leeway(scene: Scene, mark: Mark, eighths: Size) -> Bool {
+  claim result == passes_around(scene, mark, eighths)
+
+  survey.passes_throughout(scene, Rect {
+    left: (127 * (mark.across - eighths)).floor_div(40),
+    right: (127 * (mark.across + eighths)).ceil_div(40),
+    top: (127 * (mark.down - eighths)).floor_div(40),
+    bottom: (127 * (mark.down + eighths)).ceil_div(40),
+  })
+}
