@@ -4,9 +4,11 @@ import ./rules/geometry { Point }
 import ./rules/inches { per_inch }
 import ./rules/scene { Scene }
 
-pub fn across(x: Int) -> Text {
+pub fn across(x: Int) -> Text { to_side(x, "{x.abs()} mm") }
+
+pub fn to_side(x: Int, distance: Str) -> Text {
   if x == 0 { return "on the centerline" }
-  "{x.abs()} mm {if x < 0 { "left" } else { "right" }} of center"
+  "{distance} {if x < 0 { "left" } else { "right" }} of center"
 }
 
 pub fn position(at: Point) -> Text { "{at.y} mm down, {across(at.x)}" }

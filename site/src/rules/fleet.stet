@@ -11,8 +11,9 @@ import ./van { Name, Van }
 pub data Model is Json { key id: Int, name: Name, van: Van, choice: Point? = none }
   where areas.have_own_names(van.areas), "needs each of its areas to have its own name"
 
-// Two models with one name would look like one model with two templates.
-pub data Fleet is Json { kit: Kit, models: List<Model> }
+// Two models with one name would look like one model with two templates. `is_in_inches` is only for
+// the sheets, so it's kept out of the Kit, where changing it would start every search again.
+pub data Fleet is Json { kit: Kit, models: List<Model>, is_in_inches: Bool = false }
   where not models.is_empty() and are_distinct(models),
     "needs at least one model, each with its own name"
 

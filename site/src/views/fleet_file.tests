@@ -56,6 +56,10 @@ test "a fleet that was saved before there were areas opens with none, and with i
   tab.reload()
   expect text(tab, "#template-position") == "250 mm down, 300 mm right of center"
   expect text(tab, ".alert") == "" and saved_fleet(tab).models[0].van.areas == []
+
+  // It's from before there were inches too.
+  tab.click("Open the template")
+  expect not tab.is_checked("Inches") and text(tab, ".figures dd").starts_with("250 mm | 300 mm")
 }
 
 test "a file whose position is far off the glass opens, and gets the suggested one" {

@@ -9,6 +9,9 @@ header p { font-weight: 600 }
 dt, footer { color: #4a5561 }
 footer { padding-top: 2mm; border-top: 1px solid #b8c0c8; font-size: 8pt }
 
+/* "4 3/8 in" would be misread if it broke across two lines. */
+.length { white-space: nowrap }
+
 .figures { display: flex; flex-wrap: wrap; justify-content: space-between; gap: 2mm 5mm }
 .figures div { display: block }
 .figures dd { font-size: 15pt; font-weight: 700 }

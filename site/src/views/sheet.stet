@@ -1,14 +1,15 @@
 // The page that an installer gets for one model, which has its template or its reasons.
+import ../figures { Figures }
 import ../rules/cable { Cable, Hindrance, LegKind }
 import ../rules/geometry { Point }
 import ../rules/glass { Side }
+import ../rules/inches
 import ../rules/plan { Plan }
-import ../rules/survey
 import ../wording
 import ./refusal { ReasonList }
 import ./sheet_drawings { Cutout, Overview }
 
-pub view Sheet(plan: Plan) {
+pub view Sheet(plan: Plan, is_in_inches: Bool) {
   <article class="sheet light">
     <header>
       <h2>{plan.model.name}</h2>
@@ -21,36 +22,44 @@ pub view Sheet(plan: Plan) {
       </p>
     </header>
     match plan.outcome {
-      :template(at) => <Template plan={plan} at={at}/>
+      :template(at) => <Template plan={plan} at={at} is_in_inches={is_in_inches}/>
       :none_works(reasons) => <ReasonList scene={plan.scene} reasons={reasons}/>
     }
-    <Basis plan={plan}/>
+    <Basis plan={plan} is_in_inches={is_in_inches}/>
   </article>
 }
 
-view Template(plan: Plan, at: Point) {
+view Template(plan: Plan, at: Point, is_in_inches: Bool) {
   cable = plan.cable() else return
-  leeway = survey.leeway(plan.scene, at)
+  shown = if is_in_inches {
+    Figures.in_inches(plan.scene, at, cable)
+  } else {
+    Figures.metric(plan.scene, at, cable)
+  }
 
   <dl class="figures">
-    <div><dt>"Down from the top edge"</dt><dd>"{at.y} mm"</dd></div>
-    <div><dt>"Across, seen from inside"</dt><dd>{wording.across(at.x)}</dd></div>
-    <div>
-      <dt>"Room for error"</dt>
-      <dd>
-        if leeway == 0 { "none" } else { "±{leeway} mm" }
-      </dd>
-    </div>
-    <div><dt>"Cable"</dt><dd>{wording.meters(cable.length)}</dd></div>
+    <div><dt>"Down from the top edge"</dt><dd>{shown.down}</dd></div>
+    <div><dt>"Across, seen from inside"</dt><dd>{shown.across}</dd></div>
+    <div><dt>"Room for error"</dt><dd>{shown.leeway}</dd></div>
+    <div><dt>"Cable"</dt><dd>{shown.cable}</dd></div>
   </dl>
+  if shown.note is some(note) { <p class="alert warning">{note}</p> }
   <div class="route">
-    <Overview model_id={plan.model.id} scene={plan.scene} at={at} route={cable.route}/>
-    <Legs cable={cable} side={plan.scene.van.power.side}/>
+    <Overview
+      model_id={plan.model.id}
+      scene={plan.scene}
+      at={at}
+      down={shown.drawn_down}
+      route={cable.route}
+    />
+    <Legs cable={cable} shown={shown} side={plan.scene.van.power.side}/>
   </div>
   <CableWarning cable={cable}/>
   <ol class="steps">
     <li>
-      "From inside, measure {at.y} mm down the glass's centerline{if at.x == 0 { "" } else { ", then {wording.across(at.x)}" }}. Mark the spot."
+      "From inside, measure "<span class="length">{shown.down}</span>" down the glass's centerline"
+      if at.x != 0 { ", then "<span class="length">{shown.across}</span> }
+      ". Mark the spot."
     </li>
     <li>
       "Cut out the shape below. Tape it inside the glass, print toward you, with its cross on the mark."
@@ -59,7 +68,7 @@ view Template(plan: Plan, at: Point) {
       "Trace around it on the outside, take it off, and stick the camera within the line. Aim the lens level and straight ahead."
     </li>
   </ol>
-  <div class="cutout"><Cutout camera={plan.scene.kit.camera}/></div>
+  <div class="cutout"><Cutout camera={plan.scene.kit.camera} is_in_inches={is_in_inches}/></div>
 }
 
 pub view CableWarning(cable: Cable) {
@@ -79,14 +88,12 @@ pub view CableWarning(cable: Cable) {
   }
 }
 
-view Legs(cable: Cable, side: Side) {
+view Legs(cable: Cable, shown: Figures, side: Side) {
   <dl class="legs">
-    for leg in cable.legs key leg.kind {
-      <div>
-        <dt>{leg_name(leg.kind, side, cable.passed)}</dt><dd>"{leg.length.with_commas()} mm"</dd>
-      </div>
+    for i, leg in cable.legs key leg.kind {
+      <div><dt>{leg_name(leg.kind, side, cable.passed)}</dt><dd>{shown.legs[i]}</dd></div>
     }
-    <div><dt>"Total, rounded up"</dt><dd>"{cable.length.with_commas()} mm"</dd></div>
+    <div><dt>"Total, rounded up"</dt><dd>{shown.total}</dd></div>
   </dl>
 }
 
@@ -111,15 +118,27 @@ fn hindrance_name(hindrance: Hindrance) -> Text {
 }
 
 // With these, an installer can tell that a van isn't the one that was measured.
-view Basis(plan: Plan) {
+view Basis(plan: Plan, is_in_inches: Bool) {
   (pane, camera) = (plan.scene.van.glass, plan.scene.kit.camera)
   areas = plan.scene.van.areas.map(area => "{area.name} ({area.kind.label.lower_ascii()})")
 
   <footer>
-    "For glass {pane.top_width} mm wide at the top, {pane.bottom_width} mm at the bottom and {pane.height} mm high, "
-    "at {pane.slope}°, with {pane.tint} mm of tint. "
-    "The camera is {camera.width} × {camera.height} × {camera.depth} mm. "
+    "For glass "<Sizes of={[pane.top_width]} is_in_inches={is_in_inches}/>" wide at the top, "
+    <Sizes of={[pane.bottom_width]} is_in_inches={is_in_inches}/>" at the bottom and "
+    <Sizes of={[pane.height]} is_in_inches={is_in_inches}/>" high, at {pane.slope}°, with "
+    <Sizes of={[pane.tint]} is_in_inches={is_in_inches}/>" of tint. The camera is "
+    <Sizes of={[camera.width, camera.height, camera.depth]} is_in_inches={is_in_inches}/>". "
     "Checked for: {plan.scene.van.drivers.map(driver => driver.name).join(", ")}."
     if not areas.is_empty() { " Keep-out areas: {areas.join(", ")}." }
   </footer>
+}
+
+view Sizes(of: [Int], is_in_inches: Bool) {
+  <span class="length">
+    if is_in_inches {
+      "{of.map(size => wording.mixed_number(inches.nearest(size))).join(" × ")} in"
+    } else {
+      "{of.map(size => "{size}").join(" × ")} mm"
+    }
+  </span>
 }

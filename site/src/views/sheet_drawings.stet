@@ -5,10 +5,12 @@ import ../rules/kit { Camera }
 import ../rules/scene { Scene }
 import ./area_marks { AreaMarks }
 
-pub view Overview(model_id: Int, scene: Scene, at: Point, route: [Point]) {
+// `down` is what to write beside the ruler.
+pub view Overview(model_id: Int, scene: Scene, at: Point, down: Str, route: [Point]) {
   (glass, reach) = (scene.van.glass, area_marks.reach(scene.van))
   (outline, ruler) = (points(shapes.glass_outline(glass)), reach.x + 50)
-  frame = Rect { left: -reach.x - 30, right: reach.x + 260, top: -50, bottom: reach.y + 40 }
+  right = ruler + max(210, 25 + 44 * down.size)
+  frame = Rect { left: -reach.x - 30, right, top: -50, bottom: reach.y + 40 }
 
   <svg
     class="overview"
@@ -32,15 +34,16 @@ pub view Overview(model_id: Int, scene: Scene, at: Point, route: [Point]) {
     <AreaMarks areas={scene.van.areas} frame={frame}/>
     <path class="guide" d="M0,-40V{glass.height + 30}M{at.x},{at.y}H{ruler}M0,0H{ruler}"/>
     <path d="M{ruler - 20},0h40m-20,0V{at.y}m-20,0h40"/>
-    <text x={ruler + 25} y={at.y / 2 + 22}>"{at.y}"</text>
+    <text x={ruler + 25} y={at.y / 2 + 22}>{down}</text>
     <polyline class="cable" points={points(route.map(bend => shapes.vertex(bend.x, bend.y)))}/>
     <polygon class="body" points={points(shapes.corners(scene.kit.camera.body(at)))}/>
   </svg>
 }
 
 // The camera's outline at full size. The style sheet makes it 180 mm wide, so a unit is 1 mm.
-pub view Cutout(camera: Camera) {
+pub view Cutout(camera: Camera, is_in_inches: Bool) {
   (half_width, half_height) = (F64(camera.width) / 2.0, F64(camera.height) / 2.0)
+  (bar, bar_name) = if is_in_inches { (101.6, "4 in") } else { (100.0, "100 mm") }
 
   <svg
     class="full-size"
@@ -55,9 +58,9 @@ pub view Cutout(camera: Camera) {
     <path class="cross" d="M-6,0h12M0,-6v12"/>
     <path class="arrow" d="M-2,{3.5 - half_height}l2,-3l2,3"/>
     <text y={-half_height - 2.0}>"TOP"</text>
-    <path class="scale" d="M-50,{half_height + 5.0}v4m0,-2h100m0,-2v4"/>
+    <path class="scale" d="M{-bar / 2.0},{half_height + 5.0}v4m0,-2h{bar}m0,-2v4"/>
     <text y={half_height + 13.0}>
-      "This bar must measure 100 mm. If it doesn't, print again at 100%."
+      "This bar must measure {bar_name}. If it doesn't, print again at 100%."
     </text>
   </svg>
 }
