@@ -4,10 +4,11 @@
 A page test can apply the print styles, but it doesn't split the page into sheets of paper, or
 shrink it to fit them as a browser does.
 """
-import base64, contextlib, functools, http.server, json, os, re, shutil, signal, subprocess
-import tempfile, threading, time, zlib
+import base64, contextlib, functools, http.server, itertools, json, os, re, shutil, signal
+import subprocess, tempfile, threading, time, zlib
 
 PAPERS = {"A4": (8.27, 11.69), "Letter": (8.5, 11)}
+BARS = {"millimeters": 100, "inches": 101.6}
 
 
 def model(name, has_template, driver="Ada", areas=()):
@@ -99,9 +100,10 @@ def chromium():
                 browser.terminate()
 
 
-def outlines(pdf):
-    """For each page, the width and height in millimeters of each whole outline that's on it."""
-    pages = []
+def measure_pdf(pdf):
+    """For each page, the width and height in millimeters of each whole outline that's on it, and
+    then the length of every bar."""
+    pages, bars = [], []
     for box, number in re.findall(rb"/Type /Page\b.*?/MediaBox \[(.*?)\].*?/Contents (\d+) ", pdf, re.S):
         paper_width, paper_height = map(float, box.split()[2:])
         stream = re.search(rb"\n%s 0 obj.*?stream\n(.*?)\nendstream" % number, pdf, re.S)[1]
@@ -118,6 +120,11 @@ def outlines(pdf):
             elif word == b"cm":
                 a, _, _, d, e, f = map(float, words[i - 6:i])
                 transforms[-1] = (sx * a, sy * d, dx + sx * e, dy + sy * f)
+            elif word == b"S" and words[i - 16:i:3] == [b"m", b"l"] * 3:
+                # A bar is three strokes, of which the middle one is level. The ruler's is upright.
+                start_x, start_y, _, end_x, end_y = words[i - 12:i - 7]
+                if start_y == end_y:
+                    bars.append(round(sx * (float(end_x) - float(start_x)) / 72 * 25.4, 1))
             elif word == b"re" and words[i + 1] == b"S":
                 x, y, width, height = map(float, words[i - 4:i])
                 xs = sorted([dx + sx * x, dx + sx * (x + width)])
@@ -130,11 +137,15 @@ def outlines(pdf):
                 if (2 * x, 2 * y) == (-width, -height) and is_whole:
                     found.append(tuple(round((end - start) / 72 * 25.4, 1) for start, end in [xs, ys]))
         pages.append(found)
+    return pages, bars
+
+
+def outlines(pages):
     return pages
 
 
-def all_outlines(pdf):
-    return [outline for page in outlines(pdf) for outline in page]
+def all_outlines(pages):
+    return [outline for page in pages for outline in page]
 
 
 # Each case has a fleet, what to measure, and the answer. A tall sheet may run to a second page,
@@ -174,12 +185,17 @@ def main():
     threading.Thread(target=server.serve_forever, daemon=True).start()
     failures = []
     with chromium() as browser:
-        for title, (saved, measure, expected) in CASES.items():
+        for (title, (saved, measure, expected)), unit in itertools.product(CASES.items(), BARS):
             tab = Tab(browser)
+            saved = {**saved, "is_in_inches": unit == "inches"}
             tab.show_sheets(f"http://127.0.0.1:{server.server_port}/", saved)
             for paper in PAPERS:
-                if (found := measure(tab.print(paper))) != expected:
-                    failures.append(f"{title}, on {paper}: found {found}, and not {expected}")
+                pages, bars = measure_pdf(tab.print(paper))
+                case = f"{title}, in {unit} on {paper}"
+                if (found := measure(pages)) != expected:
+                    failures.append(f"{case}: found {found}, and not {expected}")
+                if bars != [BARS[unit]] * len(all_outlines(pages)):
+                    failures.append(f"{case}: found bars of {bars} mm")
             tab.call("Page.close")
     if failures:
         raise SystemExit("\n".join(failures))

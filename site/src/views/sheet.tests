@@ -241,17 +241,19 @@ fn measure(tab: BrowserTab, target: Str) -> Mark {
   }
 }
 
-test "on paper, the bar is 100 mm long, and each mark is where it is on the camera" {
+test "on paper, the bar is 100 mm or 4 in long, and each mark is where it is on the camera" {
+  (length, name) = each((100.0, "100 mm"), (101.6, "4 in"))
   (width, height, right, down) = each((125, 61, -30, 18), (160, 120, 45, -50), (20, 20, 0, 0))
   camera = Camera { ..plain_kit.camera, width, height, lens_right: right, lens_down: down }
   tab = open_van(upright_van, kit: Kit { ..plain_kit, camera })
   tab.click("Open the template")
+  if name == "4 in" { tab.click("Inches") }
   tab.set_printing(true)
 
   (body, bar) = (measure(tab, css(".cutout rect")), measure(tab, css(".cutout .scale")))
   expect body.width.is_near(F64(width), 0.1) and body.height.is_near(F64(height), 0.1)
-  expect bar.width.is_near(100.0, 0.1)
-  expect tab.has_text(css(".cutout"), "This bar must measure 100 mm.")
+  expect bar.width.is_near(length, 0.1)
+  expect tab.has_text(css(".cutout"), "This bar must measure {name}.")
 
   (lens, cross) = (measure(tab, css(".cutout circle")), measure(tab, css(".cutout .cross")))
   expect lens.x.is_near(F64(right), 0.1) and lens.y.is_near(F64(down), 0.1)
