@@ -1,8 +1,9 @@
 // The keep-out areas, as they're drawn on the windshield and on a sheet. The kinds differ in their
 // lines as well as their colors, so that they can be told apart in black and white.
+import ../drawing/labels { Label, name_drop }
 import ../drawing/shapes { points }
 import ../rules/areas { Area }
-import ../rules/geometry { Point, Rect }
+import ../rules/geometry { Point }
 import ../rules/van { Van }
 
 // An area may lie off the glass, so a drawing is widened until it has each one's middle and name.
@@ -13,8 +14,7 @@ pub fn reach(van: Van) -> Point {
   }
 }
 
-// `frame` is all that's drawn. The names go last, so that no area covers another's.
-pub view AreaMarks(areas: [Area], frame: Rect, failing: [Bool] = []) {
+pub view AreaMarks(areas: [Area], failing: [Bool] = []) {
   for i, area in areas key i {
     <polygon
       class="area {area.kind.name}"
@@ -22,26 +22,39 @@ pub view AreaMarks(areas: [Area], frame: Rect, failing: [Bool] = []) {
       points={points(shapes.corners(area.rect()))}
     />
   }
-  for i, area in areas key i {
+}
+
+// These go last in a drawing, so that nothing covers them. Their lines go under all of them.
+pub view AreaLabels(areas: [Area], placed: [Label], font_size: Size, failing: [Bool] = []) {
+  for label in placed {
+    if not label.has_leader { continue }
+    (from, to) = (label.at(), areas[label.area].middle())
+    <path class="leader" d="M{from.x},{from.y}L{to.x},{to.y}"/>
+  }
+  for label in placed {
+    at = label.at()
+    if label.is_number {
+      <circle class="disc" cx={at.x} cy={at.y} r={label.box.height() / 2}/>
+    }
     <text
       class="area-name"
-      class.failing={failing.get(i) == true}
-      x={area.across}
-      y={name_drop(area)}
-      text-anchor={anchor(area.across, frame)}
+      class.failing={failing.get(label.area) == true}
+      x={at.x}
+      y={at.y}
+      font-size={font_size}
+      text-anchor={label.anchor.name}
     >
-      {area.name}
+      {label.text}
     </text>
   }
 }
 
-// A name would hide a small area, so it goes just below one.
-fn name_drop(area: Area) -> Int {
-  if area.height < 100 { area.rect().bottom + 26 } else { area.down }
-}
+// Names the areas that a drawing only numbers.
+pub view AreaKey(areas: [Area], placed: [Label]) {
+  numbered = placed.filter(label => label.is_number)
 
-// Near a side of the frame, a name runs inward so that it isn't cut off.
-fn anchor(x: Int, frame: Rect) -> Literal {
-  if x < frame.left + frame.width() / 8 { return "start" }
-  if x > frame.right - frame.width() / 8 { "end" } else { "middle" }
+  if numbered.is_empty() { return }
+  <ul class="area-key" aria-label="Numbered areas">
+    for label in numbered { <li><b>{label.text}</b>" {areas[label.area].name}"</li> }
+  </ul>
 }

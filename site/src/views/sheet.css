@@ -16,6 +16,7 @@ footer { padding-top: 2mm; border-top: 1px solid #b8c0c8; font-size: 8pt }
 .figures div { display: block }
 .figures dd { font-size: 15pt; font-weight: 700 }
 .route { display: grid; grid-template-columns: 3fr 2fr; gap: 6mm; align-items: center }
+.picture { display: grid; gap: 1mm; font-size: 8pt }
 .legs { display: block }
 .legs div { display: flex; justify-content: space-between; gap: 3mm; padding: 1mm 0; border-top: 1px solid #dde2e7; font-variant-numeric: tabular-nums }
 .legs dd { flex: none }

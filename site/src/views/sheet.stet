@@ -45,13 +45,15 @@ view Template(plan: Plan, at: Point, is_in_inches: Bool) {
   </dl>
   if shown.note is some(note) { <p class="alert warning">{note}</p> }
   <div class="route">
-    <Overview
-      model_id={plan.model.id}
-      scene={plan.scene}
-      at={at}
-      down={shown.drawn_down}
-      route={cable.route}
-    />
+    <div class="picture">
+      <Overview
+        model_id={plan.model.id}
+        scene={plan.scene}
+        at={at}
+        down={shown.drawn_down}
+        route={cable.route}
+      />
+    </div>
     <Legs cable={cable} shown={shown} side={plan.scene.van.power.side}/>
   </div>
   <CableWarning cable={cable}/>

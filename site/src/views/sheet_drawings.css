@@ -1,7 +1,7 @@
 svg { display: block; fill: none; stroke: #131a22 }
 text { fill: #131a22; stroke: none }
 
-.overview { width: 100%; stroke-width: 6; font-size: 66px; --area-line: 5; --area-text: 42px }
+.overview { width: 100%; stroke-width: 6; font-size: 66px; --area-line: 5 }
 .faint { fill: #0000000a; stroke: #aab3bc; stroke-width: 3 }
 .overview .guide { stroke-width: 2.5; stroke-dasharray: 30 12 6 12 }
 .cable { stroke: #d9480f; stroke-width: 16; stroke-linejoin: round; stroke-linecap: round }

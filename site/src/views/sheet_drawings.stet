@@ -1,9 +1,12 @@
 // The two drawings on a template. They're all lines, so they print well in black and white.
+import ../drawing/labels { Canvas }
 import ../drawing/shapes { points }
 import ../rules/geometry { Point, Rect }
 import ../rules/kit { Camera }
 import ../rules/scene { Scene }
-import ./area_marks { AreaMarks }
+import ./area_marks { AreaKey, AreaLabels, AreaMarks }
+
+const area_font = 42
 
 // `down` is what to write beside the ruler.
 pub view Overview(model_id: Int, scene: Scene, at: Point, down: Str, route: [Point]) {
@@ -11,6 +14,9 @@ pub view Overview(model_id: Int, scene: Scene, at: Point, down: Str, route: [Poi
   (outline, ruler) = (points(shapes.glass_outline(glass)), reach.x + 50)
   right = ruler + max(210, 25 + 44 * down.size)
   frame = Rect { left: -reach.x - 30, right, top: -50, bottom: reach.y + 40 }
+  (areas, body) = (scene.van.areas, scene.kit.camera.body(at))
+  canvas = Canvas { frame: Rect { ..frame, right: ruler }, font_size: area_font, taken: [body] }
+  placed = labels.lay_out(areas, canvas)
 
   <svg
     class="overview"
@@ -31,13 +37,15 @@ pub view Overview(model_id: Int, scene: Scene, at: Point, down: Str, route: [Poi
     if scene.van.mirror.area() is some(area) {
       <polygon class="mirror" points={points(shapes.corners(area))}/>
     }
-    <AreaMarks areas={scene.van.areas} frame={frame}/>
+    <AreaMarks areas={areas}/>
     <path class="guide" d="M0,-40V{glass.height + 30}M{at.x},{at.y}H{ruler}M0,0H{ruler}"/>
     <path d="M{ruler - 20},0h40m-20,0V{at.y}m-20,0h40"/>
     <text x={ruler + 25} y={at.y / 2 + 22}>{down}</text>
     <polyline class="cable" points={points(route.map(bend => shapes.vertex(bend.x, bend.y)))}/>
-    <polygon class="body" points={points(shapes.corners(scene.kit.camera.body(at)))}/>
+    <polygon class="body" points={points(shapes.corners(body))}/>
+    <AreaLabels areas={areas} placed={placed} font_size={area_font}/>
   </svg>
+  <AreaKey areas={areas} placed={placed}/>
 }
 
 // The camera's outline at full size. The style sheet makes it 180 mm wide, so a unit is 1 mm.

@@ -13,7 +13,7 @@ b { color: white }
 .centerline { stroke: #0005; stroke-width: 1.5; stroke-dasharray: 26 8 4 8 }
 .protected { fill: var(--driver); fill-opacity: 0.06; stroke: var(--driver); stroke-width: 3; stroke-dasharray: 14 9 }
 .between { fill: #8b4fe0; opacity: 0.2 }
-text { fill: color-mix(in srgb, var(--driver) 70%, black); font-size: 26px; font-weight: 600; text-anchor: middle }
+text { fill: color-mix(in srgb, var(--driver) 70%, black); font-weight: 600; text-anchor: middle; dominant-baseline: central }
 .shadow { fill: var(--driver); fill-opacity: 0.45; stroke: var(--driver); stroke-width: 2 }
 .arm { stroke: #596675; stroke-width: 8; stroke-linecap: round }
 .blade { stroke: #222c37; stroke-width: 13 }
@@ -26,6 +26,7 @@ text { fill: color-mix(in srgb, var(--driver) 70%, black); font-size: 26px; font
 .view { fill: var(--view); background: var(--view); fill-opacity: 0.8; stroke: #7a5600; stroke-width: 1.5 }
 .lens { fill: #3b9ae1; stroke: white; stroke-width: 3 }
 
+.windshield :global(.area-key) { --key-align: center; padding: 0 0.75rem 0.6rem; color: white; font-size: 0.8rem }
 figcaption { display: flex; flex-wrap: wrap; justify-content: center; gap: 0.25rem 0.9rem; padding: 0 0.75rem 0.7rem; color: #c9d4de; font-size: 0.75rem }
 figcaption span { display: flex; align-items: center; gap: 0.35rem }
 i { width: 0.8rem; height: 0.8rem; border-radius: 3px }

@@ -1,13 +1,18 @@
 // The main drawing, which shows the windshield from inside the cab.
+import ../drawing/labels { Canvas }
 import ../drawing/shapes { points }
 import ../drawing/viewpoint { Viewpoint }
 import ../rules/areas { AreaKind }
 import ../rules/checks
 import ../rules/geometry { Point, Rect }
+import ../rules/van { Driver }
 import ../state/dragging
 import ../state/garage
 import ../state/placement
-import ./area_marks { AreaMarks }
+import ./area_marks { AreaKey, AreaLabels, AreaMarks }
+
+const area_font = 24
+const driver_font = 26
 
 live glass = garage.van.glass
 
@@ -24,6 +29,19 @@ live failing_areas = List.filled_by(
   garage.van.areas.size,
   i => not checks.keeps(placement.scene, placement.position, :area(i)),
 )
+
+live area_labels = {
+  taken = garage.van.drivers
+    .filter(driver => driver.looks_through(@glass))
+    .map(driver => labels.text_box(driver.name, name_place(driver), driver_font))
+  labels.lay_out(garage.van.areas, Canvas { frame: @frame, font_size: area_font, taken })
+}
+
+// The middle of a driver's name, which is just inside the top of the protected view.
+fn name_place(driver: Driver) -> Point {
+  top = Viewpoint.of_driver(driver, @glass).footprint(garage.kit.driver_view)[0].y
+  Point { x: driver.across, y: top.round().to_int_clamped() + 23 }
+}
 
 live workable_path = shapes.area_path(placement.survey.workable)
 
@@ -61,10 +79,17 @@ pub view Windshield() {
         <Sightlines/>
       </g>
       <Fittings/>
-      <AreaMarks areas={garage.van.areas} frame={@frame} failing={@failing_areas}/>
+      <AreaMarks areas={garage.van.areas} failing={@failing_areas}/>
       <TemplateMark/>
       <CameraMark/>
+      <AreaLabels
+        areas={garage.van.areas}
+        placed={@area_labels}
+        font_size={area_font}
+        failing={@failing_areas}
+      />
     </svg>
+    <AreaKey areas={garage.van.areas} placed={@area_labels}/>
     <Legend/>
   </figure>
 }
@@ -87,10 +112,10 @@ view Sightlines() {
   for i, driver in garage.van.drivers key i {
     if not driver.looks_through(@glass) { continue }
     eye = Viewpoint.of_driver(driver, @glass)
-    protected = eye.footprint(garage.kit.driver_view)
+    (protected, name) = (eye.footprint(garage.kit.driver_view), name_place(driver))
     <g class="driver-{i % 5}">
       <polygon class="protected" points={points(protected)}/>
-      <text x={driver.across} y={protected[0].y + 32.0}>{driver.name}</text>
+      <text x={name.x} y={name.y} font-size={driver_font}>{driver.name}</text>
       <polygon class="shadow" points={points(eye.shadow(garage.kit.camera, placement.position))}/>
     </g>
   }
