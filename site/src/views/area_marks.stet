@@ -34,7 +34,13 @@ pub view AreaLabels(areas: [Area], placed: [Label], font_size: Size, failing: [B
   for label in placed {
     at = label.at()
     if label.is_number {
-      <circle class="disc" cx={at.x} cy={at.y} r={label.box.height() / 2}/>
+      <ellipse
+        class="disc"
+        cx={at.x}
+        cy={at.y}
+        rx={label.box.width() / 2}
+        ry={label.box.height() / 2}
+      />
     }
     <text
       class="area-name"

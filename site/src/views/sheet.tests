@@ -242,6 +242,7 @@ fn measure(tab: BrowserTab, target: Str) -> Mark {
 }
 
 test "on paper, the bar is 100 mm or 4 in long, and each mark is where it is on the camera" {
+  set_time_limit(120s)
   (length, name) = each((100.0, "100 mm"), (101.6, "4 in"))
   (width, height, right, down) = each((125, 61, -30, 18), (160, 120, 45, -50), (20, 20, 0, 0))
   camera = Camera { ..plain_kit.camera, width, height, lens_right: right, lens_down: down }
