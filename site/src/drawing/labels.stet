@@ -75,8 +75,6 @@ fn rivals(areas: [Area], i: Size) -> List<Rect> {
   areas.map(Area.rect).filter(other => not other.encloses(areas[i].rect()))
 }
 
-// The number goes in the free place that's nearest to the area's middle, or a little farther if
-// that keeps it off the other areas. Only a frame that's full of text has no free place.
 fn number_label(areas: [Area], i: Size, canvas: Canvas) -> Label {
   (area, text) = (areas[i], "{i + 1}")
   middle = text_box(text, area.middle(), canvas.font_size)
@@ -84,25 +82,34 @@ fn number_label(areas: [Area], i: Size, canvas: Canvas) -> Label {
 
   // A number would hide a small area too.
   if not area.rect().encloses(middle) { shunned.push(area.rect()) }
-  box = places(middle, canvas.frame).min_by(place => {
-    distance = (place.left - middle.left).abs() + (place.top - middle.top).abs()
-    penalty = if touches_any(place, shunned) { 4 * canvas.font_size } else { 0 }
-    (touches_any(place, canvas.taken), distance + penalty)
-  }) else panic("the smallest drawing has room for a number")
 
+  // Searching all of a large frame is slow. Only one that's full of text has no free place.
+  nearby = canvas.frame.overlap(middle.grown(6 * canvas.font_size)) else canvas.frame
+  box = best_place(middle, shunned, Canvas { ..canvas, frame: nearby })
+    else best_place(middle, shunned, canvas)
+    else middle
   is_plain = area.rect().encloses(box) and not touches_any(box, shunned)
   Label { area: i, text, box, is_number: true, has_leader: not is_plain }
 }
 
+// The nearest free place, or one that's a little farther if it's off what's `shunned`.
+fn best_place(wanted: Rect, shunned: [Rect], canvas: Canvas) -> Rect? {
+  free = places(wanted, canvas.frame).filter(place => not touches_any(place, canvas.taken))
+  free.min_by(place => {
+    distance = (place.left - wanted.left).abs() + (place.top - wanted.top).abs()
+    if touches_any(place, shunned) { distance + 4 * canvas.font_size } else { distance }
+  })
+}
+
 // Tiles the frame with boxes that are in line with this one.
 fn places(box: Rect, frame: Rect) -> List<Rect> {
-  (wide, high) = (box.width() + 1, box.height() + 1)
+  (width, height) = (box.width(), box.height())
+  first_left = frame.left + (box.left - frame.left).floor_mod(width + 1)
+  first_top = frame.top + (box.top - frame.top).floor_mod(height + 1)
   var found = List<Rect>()
-  for row in (frame.top - box.top).ceil_div(high)..=(frame.bottom - box.bottom).floor_div(high) {
-    for column in (frame.left - box.left).ceil_div(wide)..=(frame.right - box.right).floor_div(
-      wide
-    ) {
-      found.push(box.moved(Point { x: column * wide, y: row * high }))
+  for top in first_top..=frame.bottom - height by height + 1 {
+    for left in first_left..=frame.right - width by width + 1 {
+      found.push(Rect { left, right: left + width, top, bottom: top + height })
     }
   }
 

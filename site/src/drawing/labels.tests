@@ -44,6 +44,11 @@ test "a number moves off a driver's name, and off an area that it would hide" {
   expect shown(dots) == ["1 -10,269 →", "2 41,300 →"]
 }
 
+test "a number goes as far as it has to for a free place" {
+  wall = Rect { left: -900, right: 900, top: -50, bottom: 1000 }
+  expect shown([zone], canvas: Canvas { ..bare, taken: [wall] }) == ["1 -450,1027 →"]
+}
+
 test "on glass of every size, 12 areas' labels are apart, in the frame, and tied to their areas" {
   set_time_limit(120s)
   var rng = random.new(1), numbers = 0

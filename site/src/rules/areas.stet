@@ -37,7 +37,8 @@ pub fn have_own_names(areas: [Area]) -> Bool {
   Set.of(areas.map(area => unicode.name_key(area.name))).size == areas.size
 }
 
-pub fn Area.middle(self) -> Point { Point { x: @across, y: @down } }
+// Without `inline`, the search takes twice as long in Chromium when there are 12 areas.
+pub inline fn Area.middle(self) -> Point { Point { x: @across, y: @down } }
 pub fn Area.rect(self) -> Rect { Rect.around(@middle(), @width, @height) }
 
 pub fn find_named(areas: [Area], name: Str) -> Int? {
