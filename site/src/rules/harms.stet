@@ -11,6 +11,7 @@ import ./parked { Arm }
 import ./plan { Plan }
 import ./requirements
 import ./scene { Scene }
+import ./tape
 import ./van { Eye, Mirror, Van }
 import ./wipers { Wiper }
 
@@ -247,6 +248,21 @@ spec fn hangs_at(wire: Cable, glass: Glass, stretch: Size, part: Point) -> Bool 
   stretch + 1 < wire.route.size
     and not cable.is_on_trim(glass, wire.route[stretch], wire.route[stretch + 1])
     and cable.is_between(part.x, part.y, wire.route[stretch], wire.route[stretch + 1])
+}
+
+// An installer who measures in inches, and keeps within the sheet's room for error, never sticks a
+// camera where it fails. `stuck` is where it ends up, in micrometers, of which an eighth has 3,175.
+// `near` is that place in whole millimeters, each of which may be rounded up or down.
+pub proof fn no_tape_misleads(plan: Plan, at: Point, stuck: Point, near: Point) {
+  require plan.outcome == :template(at)
+  require (1000 * near.x - stuck.x).abs() < 1000 and (1000 * near.y - stuck.y).abs() < 1000
+
+  claim if tape.mark_for(plan.scene, at) returns some(mark)
+      and tape.leeway(plan.scene, mark) returns room
+      and (stuck.x - 3175 * mark.across).abs() <= 3175 * room
+      and (stuck.y - 3175 * mark.down).abs() <= 3175 * room {
+    requirements.passes(plan.scene, near)
+  }
 }
 
 // No camera is stuck on the mirror, or over the edge of the glass.

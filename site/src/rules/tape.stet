@@ -13,6 +13,9 @@ const ample_leeway = 3
 pub data Mark { across: Int, down: Int }
 
 pub fn nearest_mark(at: Point) -> Mark {
+  claim 2 * (127 * result.across - 40 * at.x).abs() < 127
+  claim 2 * (127 * result.down - 40 * at.y).abs() < 127
+
   Mark { across: inches.nearest(at.x), down: inches.nearest(at.y) }
 }
 
@@ -46,6 +49,9 @@ pub fn mark_for(scene: Scene, at: Point) -> Mark? {
 
   claim if passes_around(scene, nearest_mark(at), 0) { result == some(nearest_mark(at)) }
 
+  // So no installer is sent for a metric tape if the template has 2 mm of room for error.
+  claim if survey.passes_around(scene, at, 2) { result == some(nearest_mark(at)) }
+
   (left, right) = (inches.rounded_down(at.x), inches.rounded_up(at.x))
   (above, below) = (inches.rounded_down(at.y), inches.rounded_up(at.y))
   marks = [
@@ -54,12 +60,12 @@ pub fn mark_for(scene: Scene, at: Point) -> Mark? {
     Mark { across: left, down: below },
     Mark { across: right, down: below },
   ]
-  marks.filter(mark => has_leeway(scene, mark, 0)).min_by(mark => squared_distance(mark, at))
+  marks.filter(mark => has_leeway(scene, mark, 0)).min_by(mark => offset(mark, at))
 }
 
-fn squared_distance(mark: Mark, at: Point) -> Int {
-  (x, y) = (127 * mark.across - 40 * at.x, 127 * mark.down - 40 * at.y)
-  x * x + y * y
+// Across and down together. That puts the four marks in the same order as a straight line would.
+fn offset(mark: Mark, at: Point) -> Int {
+  (127 * mark.across - 40 * at.x).abs() + (127 * mark.down - 40 * at.y).abs()
 }
 
 // How many eighths the camera can be stuck from this mark, across and down at once, and still pass.
