@@ -7,7 +7,7 @@ A page for a fleet manager who has to tell installers where a road camera goes i
     stet test --scripts # needs Chromium, and Python for the script that prints to a PDF
 
 - **Placement.** Enter the glass, the wipers, the mirror, any keep-out areas and the drivers' eyes. Drag the camera, or use the arrow keys (Shift goes farther, and Escape gives up a drag). Green is the workable area. A drop that passes moves the template, and one that fails says why and leaves the template alone.
-- **Template.** Print one model's sheet, or every model's, at 100%.
+- **Template.** Print one model's sheet, or every model's, at 100%, in millimeters or inches.
 - **Fleet.** Add, duplicate and delete models. The fleet is kept in the browser, and can be saved to a file. For as long as the browser holds a saved fleet that can't be read, this screen says so, and offers each such text as a file, unchanged.
 
 The three sample vans are made up, and so are the sample angles. Set the drivers' protected view from your own rules and local law.
@@ -30,6 +30,7 @@ The three sample vans are made up, and so are the sample angles. Set the drivers
 - The camera is a box that lies flat on the glass, with its lens aimed level and straight ahead. The mirror and each keep-out area are rectangles on the glass, with no depth.
 - A parked wiper is the straight line from its pivot to its tip, at its angle at rest. A bent arm, or a blade that's over 20 mm wide, can still show at the edge of the picture.
 - The cable is a line with no thickness, which lies on the glass and can leave the body on any side. Once it's on the trim, it's taken to pass behind anything that reaches the edge.
+- A sheet in inches has the cable of the position in millimeters, which is less than 1/8 in away, across and down. Like an installer's own error, that difference comes out of the slack and the cable's clearances.
 - Positions are 5 mm apart, for both dragging and the search. So a model whose only workable glass is under 5 mm wide may get reasons. Each position is judged at every whole millimeter, so a sliver thinner than that can go unseen. The camera's view is followed for 1.6 m along the glass, and it's proved that one which reaches farther fails.
 
 ## What's proved
@@ -40,9 +41,10 @@ The three sample vans are made up, and so are the sample angles. Set the drivers
 - The workable area has every position that passes, and no other.
 - Every template passes. So no camera is in the protected view of a listed driver, or of anyone between two of them. None is on the mirror, within an area's "Keep clear by" or over the edge, films through trim, tint, dirt, the mirror, a fitting or a sticker, has a parked wiper within 10 mm of its view, or relies on an impossible wiper.
 - Every millimeter within a template's room for error passes too, and that room is the most that's true, up to 10 mm.
+- In inches, the position that's worked out passes, and so does everywhere within its room for error, which is the most that's true, up to 3/8 in. It's the nearest eighth whenever that passes, as it does with 2 mm of room, and is otherwise less than an eighth away, across and down. There's none only if every such position fails.
 - Each model gets one template or one list of reasons, for its own measurements and the fleet's camera. It gets reasons only if no position passes. Then there's at least one, each is true of some position where the camera fits, and between them they rule out every such position. They name every impossible wiper. A near miss keeps every rule but its reason's, except that a listed driver's may fail "Drivers in between" too.
 - Every plan that a sheet is printed from has the manager's position if that passes. Otherwise any template that it has is at the suggestion that rule 4 describes.
-- Every template has a cable, whose route runs from the camera to the bottom corner on the power's side. It's long enough for that route, the run to the power and the slack. Its length is the sum of its legs, rounded up to a whole 100 mm.
+- Every template has a cable, whose route runs from the camera to the bottom corner on the power's side. It's long enough for that route, the run to the power and the slack. Its length is the sum of its legs, rounded up to a whole 100 mm. In inches, each leg and the total are rounded as rule 7 says, and the total is never less than the legs come to in millimeters.
 - A cable that has no warning is out of the camera's required view, and the protected view of every listed driver and of anyone between two, wherever it isn't on the trim or under the camera's body. It has a warning about a view only if rule 5 has no clear way to either edge, straight or by stepping aside. Where a stretch slants to a corner, the whole rectangle around it has to be clear of the views.
 - A cable that has no warning keeps 10 mm from the mirror and every fitting, at every point until it reaches the trim. Otherwise it lists just those that it's too near. It has no warning of any kind if one of the ways that rule 6 tries is clear. Finding where those ways turn is only tested.
 
@@ -52,10 +54,12 @@ The proofs stop in three places. They start after the trigonometry, they end bef
 
 - **The trigonometry that the proofs start from,** which turns measurements into view cones, wiper sweeps, parked wipers and eye positions, and decides whether a driver looks through the glass. It's checked against answers worked out by hand, and against [a separate ray tracer](site/src/rules/tracer.tests) for each of rules 1 to 3. That runs on the samples, on 300 random vans and kits of every shape with drivers on either side, on 150 more with keep-out areas, and on generated ones at the limits of the measurements. The two may differ by rounding. That's 1 to 3 mm for most rules, but more for the mirror, the areas and the wipers when the camera's view is very wide or grazes the glass. Where it's 12 mm or more, those verdicts aren't compared, but the view's own outline is, to a fiftieth of a degree at every slope.
 - That the check of the drivers in between errs by no more than 3 mm.
+- Which eighth is printed when the nearest fails, and how inches and feet are written.
+- That the areas' names keep apart. A name's width is an estimate that allows for a wide font, and the real text is measured in Chromium. A number can still land on a name in a drawing that's full of text from edge to edge.
 - Which of two equally near positions is suggested, the counts beside the reasons, and which near miss is shown.
 - That the cable prefers the nearer edge and stays on the glass, how far it steps aside and what its leg says that's for, and that its legs are no longer than they need be. On glass with upright sides, rule 6's routes are compared with [a slow model](site/src/rules/cable.tests).
 - **The page itself:** that it hands the rules the right van and kit, and shows their answers in the right words. Also its forms, the drawn areas, dragging, undo and saving, the offer of an unreadable fleet, and the captions' line breaks. The drawn views, the area for the drivers in between, the shadows and the sweeps are checked against the ray tracer.
-- **The printed sheet.** The cutout, its lens mark and cross, and the 100 mm bar are measured in Chromium's print styles. [A script](site/test/print.py) prints to A4 and Letter PDFs, and checks that each model starts a new page and that the cutout is whole and full size. It hasn't been tried on a real printer or in another browser, so each template has that bar to measure.
+- **The printed sheet.** The cutout, its lens mark and cross, and the 100 mm or 4 in bar are measured in Chromium's print styles. [A script](site/test/print.py) prints to A4 and Letter PDFs, and checks in both units that each model starts a new page, that the cutout is whole and full size, and that the bar is its length. It hasn't been tried on a real printer or in another browser, so each template has that bar to measure.
 
 ## What's checked as the page runs
 
@@ -71,4 +75,4 @@ The page uses the starter's look, data_table, tabs, toasts, tooltips, shortcuts,
 - menus, since a plain select is enough to pick a model.
 - data_table for the cable's legs, which are a fixed sum on a printed sheet.
 
-The rules are in site/src/rules, the outlines to draw in drawing/, the vars in state/ and the markup in views/.
+The rules are in site/src/rules, the outlines and labels to draw in drawing/, the vars in state/ and the markup in views/.
