@@ -12,4 +12,4 @@
 
 .area-key { display: flex; flex-wrap: wrap; justify-content: var(--key-align, start); gap: 0.25em 1.2em; margin: 0; padding: 0; list-style: none; overflow-wrap: anywhere }
 li { margin: 0 }
-b { display: inline-block; min-width: 1.5em; border: 1px solid #131a22; border-radius: 1em; background: white; color: #131a22; line-height: 1.4; text-align: center }
+b { display: inline-block; min-width: 1.5em; padding: 0 0.25em; border: 1px solid #131a22; border-radius: 1em; background: white; color: #131a22; line-height: 1.4; text-align: center }
