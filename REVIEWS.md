@@ -1,0 +1,37 @@
+# Reviews
+
+## 2027-01-09, at 092b050
+
+Two bugs, neither of which changes a position or a cable. Sizes are width × height in mm.
+
+I tried the built page in Chromium:
+
+- About 1,450 random vans and kits, with up to 12 areas, against a separate model in floating point. Of those, 1,327 had a template, mostly dropped at the edge of the green. Their positions and room for error passed in both units. No cable that I traced was too short, or was in a view or by a fitting without a warning. Nothing panicked.
+- Odd numbers and names, an entry left unfinished, undo by button and by key, a double click on Delete, and a drag that ends outside the drawing. Windows from 390 to 2560 px wide.
+- Two tabs, full storage, and an unreadable fleet. Files that were cut short, doubled, empty or in UTF-16, and replacing the fleet and getting it back.
+- PDFs in inches on A4 and Letter, and 51 models at once. I had no real printer and no other browser.
+
+### Bugs
+
+**1. Two models can print under one name, with different templates.**
+
+- Input: in the sample fleet, rename the Panel van to `City  van`, with two spaces. A no-break space between the words, as pasted text can have, is accepted too.
+- Right answer: it's refused, as `City van`, `city VAN` and ` City van ` are, or else the two can be told apart. SPEC.md gives each model exactly one template, and README.md says that no two models have one name.
+- What it did: it took the name. The Fleet list has two rows that read "City van", and "All sheets" has two sheets with that heading. One says 200 mm down on the centerline, and the other 115 mm down and 190 mm left. An installer has only the drawing and the footer's small print to choose by. One model can also have both `Toll tag` and `Toll  tag` as areas.
+
+**2. An area's number is drawn on another area, with no line to its own.**
+
+- Input: in the Panel van, add a no-mount zone, "Top strip", 1400 × 300. Then add a fitting, "Sensor housing", 320 × 300. Put both on the centerline, 150 down.
+- Right answer: each number can be matched to its area. README.md's rule 9 says that a number that isn't plainly on its own area has a line to it. The strip has 540 mm free on each side of the housing.
+- What it did: on the windshield and on the sheet, 1 and 2 are both in the middle of the housing, with no line to be seen. Nothing marks the rest of the strip. On the windshield it's the same with a strip of 1400 × 240 and a housing of 240 × 240, both 120 down, in either order.
+- Also: add a fitting of 400 × 200 and then a sticker of 300 × 150, both 400 right and 850 down. The fitting's number has a line, which ends at the sticker's number, in the middle of the sticker.
+
+### For the owner to decide
+
+1. **A change to the camera can move another model's template unannounced.** Drop the City van's camera at 150 down, 200 right. Open the Panel van, and set "Body width" to 160. The City van's template is now at 105 down, 215 left. Only its own Placement screen says so. The Fleet list and "All sheets" don't, so she may not know to replace the sheets that are out.
+2. **A replaced fleet is gone after a reload.** "Replace from a file" doesn't ask first, since "Undo brings back the fleet that you had". It does, but a reload empties Undo, and so does an edit in another tab. The browser keeps no other copy.
+3. **The cable is taken to pass behind a fitting that reaches the trim.** In the Panel van, add a fitting of 240 × 240 on the centerline, 120 down, and put the power on the right. The cable runs along the top of it, at 3.0 m, with no warning. If it can't go behind, the way around is about 500 mm more, and the slack is 300.
+4. **A view that dips as steeply as the glass freezes the page.** The Panel van at 30°, with no tint and "Sees down" at 30, takes 2.5 s to answer. With 20 such models, the Fleet screen takes 32 s to open. One random van of ordinary size took 11 s, and the largest glass took 16 s.
+5. **A false banner,** which was noted before and is still there. If another tab saves text that can't be read, this tab says "these are the samples" over her own fleet. I had to write that text by hand.
+
+I also tried two gaps that README.md names, and neither seems to hurt. A strip that passes only from 201 to 204 mm down gets "No position works". In inches, the Panel van at 200 down, 125 left is marked at 4 7/8 in, so its cable passes 9 mm from the mirror, and not 10.
