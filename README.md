@@ -35,18 +35,32 @@ The three sample vans are made up, and so are the sample angles. Set the drivers
 
 ## What's proved
 
-[requirements.stet](site/src/rules/requirements.stet) says what it means to pass, point by point, and [harms.stet](site/src/rules/harms.stet) says what must never happen. For any measurements:
+[requirements.stet](site/src/rules/requirements.stet) says what it means to pass, point by point, and [harms.stet](site/src/rules/harms.stet) says what must never happen. These hold for any measurements, given what's taken for granted above.
 
-- A position is passed exactly when it meets rules 1 to 3, and so is each rule by itself. For the drivers in between, that means every eye on the line, rounded both ways to whole millimeters.
-- The workable area has every position that passes, and no other.
-- Every template passes. So no camera is in the protected view of a listed driver, or of anyone between two of them. None is on the mirror, within an area's "Keep clear by" or over the edge, films through trim, tint, dirt, the mirror, a fitting or a sticker, has a parked wiper within 10 mm of its view, or relies on an impossible wiper.
-- Every millimeter within a template's room for error passes too, and that room is the most that's true, up to 10 mm.
-- In inches, the position that's worked out passes, and so does everywhere within its room for error, which is the most that's true, up to 3/8 in. It's the nearest eighth whenever that passes, as it does with 2 mm of room, and is otherwise less than an eighth away, across and down. There's none only if every such position fails.
-- Each model gets one template or one list of reasons, for its own measurements and the fleet's camera. It gets reasons only if no position passes. Then there's at least one, each is true of some position where the camera fits, and between them they rule out every such position. They name every impossible wiper. A near miss keeps every rule but its reason's, except that a listed driver's may fail "Drivers in between" too.
-- Every plan that a sheet is printed from has the manager's position if that passes. Otherwise any template that it has is at the suggestion that rule 4 describes.
-- Every template has a cable, whose route runs from the camera to the bottom corner on the power's side. It's long enough for that route, the run to the power and the slack. Its length is the sum of its legs, rounded up to a whole 100 mm. In inches, each leg and the total are rounded as rule 7 says, and the total is never less than the legs come to in millimeters.
-- A cable that has no warning is out of the camera's required view, and the protected view of every listed driver and of anyone between two, wherever it isn't on the trim or under the camera's body. It has a warning about a view only if rule 5 has no clear way to either edge, straight or by stepping aside. Where a stretch slants to a corner, the whole rectangle around it has to be clear of the views.
-- A cable that has no warning keeps 10 mm from the mirror and every fitting, at every point until it reaches the trim. Otherwise it lists just those that it's too near. It has no warning of any kind if one of the ways that rule 6 tries is clear. Finding where those ways turn is only tested.
+**Positions**
+
+- A position passes exactly when it meets rules 1 to 3, and each check's own verdict is right too. The drivers in between are every eye on the line, rounded both ways to whole millimeters.
+- Of the positions 5 mm apart, the workable area has every one that passes, and no other.
+- Every template passes. So its camera is out of the protected view of every listed driver, and of anyone between two of them. It's on the glass, off the mirror, and outside each area's "Keep clear by". Its required view has no trim, tint, dirt, mirror, fitting or sticker in it, and no parked wiper within 10 mm. It relies on no impossible wiper.
+- A template is at the manager's position if that's in the workable area, and otherwise at rule 4's suggestion.
+- Every millimeter within a template's room for error passes too. The room is as large as it can be, up to 10 mm.
+- In inches, the position passes, and so does everywhere within its room for error, which is as large as it can be, up to 3/8 in. The position is the nearest eighth if that passes, which it always does when the template has 2 mm of room. Otherwise it's less than an eighth away, across and down. It stays in millimeters only if no such eighth passes.
+
+**Reasons**
+
+- Each model gets one template or one list of reasons, for its own measurements and the fleet's camera. It gets reasons only if the workable area is empty.
+- There's then at least one reason. Each is true of some position where the camera fits, and between them they rule out every such position. They name every impossible wiper.
+- A near miss ("Show where only this fails") fails no other check, except that a listed driver's may fail "Drivers in between" too.
+
+**The cable**
+
+- Every template has a cable, which runs from the camera to the bottom corner on the power's side. It's long enough for that route, the run to the power and the slack.
+- Its length is the sum of its legs, rounded up to a whole 100 mm. In inches, the legs and the total are rounded as rule 7 says, and the total is never less than the legs come to in millimeters.
+- Until it reaches the trim, a cable that has no warning is out of the protected view of every listed driver, and of anyone between two. It's out of the camera's required view too, except under the camera's own body.
+- Until it reaches the trim, it also keeps 10 mm from the mirror and every fitting, or else its warning names just those that it's too near.
+- It has no warning if one of the ways that rules 5 and 6 try is clear of everything. It has none about a view if one of rule 5's ways is out of sight.
+
+All of that is about the route as it's drawn, from the template's exact position in millimeters. The room for error and the rounding to inches don't allow for the cable. A warning doesn't prove that there's no way around, since only a few ways are tried, and finding where they turn is only tested. A stretch that slants to a corner counts as in view if any of the rectangle around it is.
 
 The proofs stop in three places. They start after the trigonometry, they end before anything is drawn, and they say nothing of a call that panics or never ends.
 
@@ -56,7 +70,7 @@ The proofs stop in three places. They start after the trigonometry, they end bef
 - That the check of the drivers in between errs by no more than 3 mm.
 - Which eighth is printed when the nearest fails, and how inches and feet are written.
 - That the areas' names keep apart. A name's width is an estimate that allows for a wide font, and the real text is measured in Chromium. A number can still land on a name in a drawing that's full of text from edge to edge.
-- Which of two equally near positions is suggested, the counts beside the reasons, and which near miss is shown.
+- Which of two equally near positions is suggested, the counts beside the reasons, and whether a reason has a near miss and which it is.
 - That the cable prefers the nearer edge and stays on the glass, how far it steps aside and what its leg says that's for, and that its legs are no longer than they need be. On glass with upright sides, rule 6's routes are compared with [a slow model](site/src/rules/cable.tests).
 - **The page itself:** that it hands the rules the right van and kit, and shows their answers in the right words. Also its forms, the drawn areas, dragging, undo and saving, the offer of an unreadable fleet, and the captions' line breaks. The drawn views, the area for the drivers in between, the shadows and the sweeps are checked against the ray tracer.
 - **The printed sheet.** The cutout, its lens mark and cross, and the 100 mm or 4 in bar are measured in Chromium's print styles. [A script](site/test/print.py) prints to A4 and Letter PDFs, and checks in both units that each model starts a new page, that the cutout is whole and full size, and that the bar is its length. It hasn't been tried on a real printer or in another browser, so each template has that bar to measure.
