@@ -35,3 +35,48 @@ I tried the built page in Chromium:
 5. **A false banner,** which was noted before and is still there. If another tab saves text that can't be read, this tab says "these are the samples" over her own fleet. I had to write that text by hand.
 
 I also tried two gaps that README.md names, and neither seems to hurt. A strip that passes only from 201 to 204 mm down gets "No position works". In inches, the Panel van at 200 down, 125 left is marked at 4 7/8 in, so its cable passes 9 mm from the mirror, and not 10.
+
+## 2027-01-09, a second review, at b5f9b4d
+
+Four more bugs, all small. None puts a failing position or a short cable on a sheet. The code hasn't changed since the review above, so its findings stand.
+
+I tried the built page in Chromium, where that review didn't:
+
+- 874 random vans and kits, of which 454 had no template. The reasons' counts added up to my own count of positions, and each of 599 near misses failed only what it should. At 5,244 drops the green agreed with the verdict, and the angles that each driver loses agreed with a separate model.
+- About 1,000 random edits, drops, deletions, undos and changes of screen. After every third, the page matched a fresh load of the saved fleet. Nothing panicked.
+- Touch, with a second finger and a canceled drag. It was emulated, and I had no real tablet. Undo partway through a drag, Back after another tab's edit, and blocked storage.
+- Numbers with commas and points, in English and German. Files with a byte order mark, in Latin-1, or with a key twice. Sorting and paging 51 models, printing with a toast up, and up to 150 drivers.
+
+### Bugs
+
+**1. On a touch screen, a drag is judged without the measurement that was just typed.**
+
+- Input: in the Panel van, tap "Tinted band" and type 260, without Enter. Drag the camera with a finger to 150 down, 300 left. Then tap "Open the template".
+- Right answer: the drop fails with "View crosses the tinted band", as it does after the same steps with a mouse. SPEC.md passes a position only if its view is clear of the band.
+- What it did: with 260 in the field, it said "This position passes" and "View is clear of the tinted band". It moved the template there, with 2.5 m of cable. The tap then opened a sheet for 285 down, 415 right, with 3.4 m. That sheet is right for 260, but nothing on it or around it says that her position was dropped.
+
+**2. An area's name is printed on the mirror.**
+
+- Input: in the Panel van, add a fitting, "Rain sensor", 80 × 50, on the centerline and 45 down. That's just above the mirror.
+- Right answer: the name can be matched to its area, as the ticket asks. Rule 9 keeps a name off another area for that reason, though it doesn't mention the mirror.
+- What it did: on the windshield and on the sheet, "Rain sensor" is written across the mirror, which has no name of its own. The sensor has no label and no line. So the installer's drawing calls the mirror the rain sensor, beside a leg that says "past the mirror and Rain sensor".
+
+**3. The page gives two drivers one name.**
+
+- Input: in the Panel van, press "Add a driver", remove the Average driver, and press "Add a driver" again. Set the last driver's "Eyes above" to 500, and put the camera at 200 down on the centerline.
+- Right answer: the new driver gets a name that's free, as a new area or model does, since a check knows a driver only by name.
+- What it did: it named both "Driver 4". The checks read "Driver 4: view is clear" and then "Driver 4: view is blocked". The sheet says "Checked for: Short driver, Tall driver, Driver 4, Driver 4".
+
+**4. The camera's picture isn't marked as failing when the mirror is in it.**
+
+- Input: in the Panel van, set "Mirror down" to 260, and put the camera at 170 down on the centerline.
+- Right answer: the picture captioned "The camera" gets its red outline, as it does for a fitting of the same size and place. Rule 3 keeps both out of the required view.
+- What it did: the mirror covers a third of the yellow frame, and the picture has no outline. The verdict does fail, with "Too close to the mirror".
+
+### For the owner to decide
+
+1. **"Lens right" doesn't say from which side.** Neither the form nor README.md does. The page means as seen from the cab, behind the camera, but someone who measures a lens is likely to face it. With 40 entered for a lens that's really at -40, the City van's sheet says 100 down, 190 right, ±10 mm. The real camera's view leaves the wiped glass there. The cutout's lens mark is the only clue.
+2. **Placement never shows the room for error, and the arrow keys use it up.** In the Panel van, press Down 12 times to look at a position that fails. The template is left at the last one that passed, 230 down, and Escape doesn't bring it back. Only the sheet shows that ±10 mm has become ±2 mm.
+3. **A duplicate loses the chosen position.** Drop the Panel van's camera at 150 down, 300 left, and duplicate it. The copy has the same measurements, and a template at 200 down on the centerline.
+4. **Drivers' names print over each other,** as the areas' did. Add a driver to the Panel van with "Eyes above" at 310, and "Driver 4" lies across "Short driver".
+5. **A long list of drivers is slow,** and has no limit. An edit to the Panel van takes about 1 s with 40 drivers, 4 s with 80 and 29 s with 150.
