@@ -1,5 +1,5 @@
-import test_tabs
-import ../helpers { enter, fill, open_fleet, open_section, saved_fleet }
+import test_tabs { css, open_tab }
+import ../helpers { enter, fill, open_fleet, open_section, saved_fleet, text }
 import ../rules/cone { FieldOfView }
 
 with test_tabs
@@ -35,4 +35,26 @@ test "the lens can't be left outside the body" {
   enter(tab, "Body depth", "19")
   expect tab.is_visible("That would put the lens outside the camera's body.")
   expect tab.value("Body depth") == "40"
+}
+
+test "the Camera section says which way Lens right goes" {
+  tab = open_tab("/")
+  open_section(tab, "Camera")
+  advice = text(tab, "details[open] small")
+  expect advice.contains("“Lens right” is as seen from the cab, behind the camera")
+  expect advice.contains("left is negative")
+  expect advice.contains("Facing the lens, it's the other way around")
+}
+
+test "a lens on the right, as seen from the cab, is on the right of the cutout" {
+  (right, position, cable) =
+    each((40, "100 mm | 190 mm right", "2.2 m"), (-40, "100 mm | 190 mm left", "2.6 m"))
+
+  tab = open_tab("/")
+  tab.type("Van model", "City van")
+  open_section(tab, "Camera")
+  fill(tab, [("Lens right", right)])
+  tab.click("Open the template")
+  expect text(tab, ".figures dd") == "{position} of center | ±10 mm | {cable}"
+  expect tab.attribute(css(".cutout circle"), "cx") == "{right}"
 }
