@@ -1,6 +1,6 @@
 import test_tabs { css }
 import ../helpers { enter, open_fleet, open_section, open_van, saved_fleet, text }
-import ../rules/fixtures { upright_van }
+import ../rules/fixtures { area, upright_van }
 import ../rules/van { Van }
 
 with test_tabs
@@ -32,4 +32,28 @@ test "every measurement's field names a range that has its value in it, and save
   }
 
   expect checked >= 32 and saved_fleet(tab) == before
+}
+
+fn is_sideways(label: Str) -> Bool {
+  label.lower_ascii().words().list().any(word => word is "across" | "left" | "right")
+}
+
+test "every section that has a left and a right says from where they're seen" {
+  set_time_limit(120s)
+  tab = open_van(Van { ..upright_van, areas: [area("Tag", :sticker, (0, 900), (10, 10))] })
+  var sideways = 0, unexplained = List<Text>()
+  for i, title in tab.texts(css("summary")) {
+    if i > 0 { open_section(tab, title) }
+    has_number = tab.texts(css("details[open] label:has(.input)")).any(is_sideways)
+    has_side = tab.count(css("details[open] select:has(option[value=left])")) > 0
+    if not has_number and not has_side { continue }
+    sideways += 1
+    advice = text(tab, "details[open] small")
+    if not advice.contains("from the cab")
+        or (has_number and not advice.contains("left is negative")) {
+      unexplained.push(title)
+    }
+  }
+
+  expect unexplained == [] and sideways >= 6
 }
