@@ -10,6 +10,8 @@ A page for a fleet manager who has to tell installers where a road camera goes i
 - **Template.** Print one model's sheet, or every model's, at 100%, in millimeters or inches.
 - **Fleet.** Add, duplicate and delete models. The fleet is kept in the browser, and can be saved to a file. For as long as the browser holds a saved fleet that can't be read, this screen says so, and offers each such text as a file, unchanged.
 
+Left and right are always as seen from the cab, and left is negative. That goes for "Lens right" too, which is as seen from behind the camera. Facing the lens, it's the other way around: a lens that's then 40 mm to your right is at -40.
+
 The three sample vans are made up, and so are the sample angles. Set the drivers' protected view from your own rules and local law.
 
 ## The rules

@@ -11,7 +11,8 @@ pub type LensOffset = Int where -80 <= it <= 80, "Enter -80 to 80 mm."
 pub type Slack = Int where 0 <= it <= 2000, "Enter 0 to 2000 mm."
 
 // The body is a box that lies flat on the glass. The lens is `lens_right` and `lens_down` from the
-// middle of that box, and `lens_gap` in from the glass. It's aimed level and straight ahead.
+// middle of that box, as seen from the cab, and `lens_gap` in from the glass. It's aimed level and
+// straight ahead.
 pub data Camera is Json {
   width: BodyWidth,
   height: BodyHeight,

@@ -22,7 +22,7 @@ pub view AreaForm() {
 
   <Section
     title="Keep-out areas"
-    hint="The camera's body keeps out of every area. Its required view also keeps out of a sticker or a fitting, and its cable out of a fitting. Measure to the middle, as for the mirror."
+    hint="The camera's body keeps out of every area. Its required view also keeps out of a sticker or a fitting, and its cable out of a fitting. Measure to the middle, as for the mirror. As seen from the cab, left is negative."
   >
     for i, area in garage.van.areas key i { <AreaFields i={i} area={area}/> }
     <button

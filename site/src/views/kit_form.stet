@@ -59,6 +59,9 @@ view CameraFields() {
       amount={camera.lens_down}
       on.change={set_camera(it => it.lens_down = value)}
     />
+    <small class="muted whole">
+      "“Lens right” is as seen from the cab, behind the camera, and left is negative. Facing the lens, it's the other way around."
+    </small>
     <Measure
       label="Cable slack"
       amount={garage.kit.cable_slack}

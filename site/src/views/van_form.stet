@@ -23,7 +23,7 @@ pub view VanForm() {
   <GlassFields/>
   <Section
     title="Wipers"
-    hint="Across is from the centerline, and is negative on the left as you sit in the cab."
+    hint="Across is from the centerline. As seen from the cab, left is negative."
   >
     for i, wiper in garage.van.wipers key i { <WiperFields i={i} wiper={wiper}/> }
     <button class="whole" on.click={set(it => it.wipers.push(Wiper { ..it.wipers[0], across: 0 }))}>
@@ -34,7 +34,7 @@ pub view VanForm() {
   <AreaForm/>
   <Section
     title="Drivers' eyes"
-    hint="Measure plumb and level from the glass's bottom edge. List your shortest driver and your tallest. Every eye position on the straight line between any two listed drivers is protected too."
+    hint="Measure plumb and level from the glass's bottom edge. As seen from the cab, left is negative. List your shortest driver and your tallest. Every eye position on the straight line between any two listed drivers is protected too."
   >
     for i, driver in garage.van.drivers key i { <DriverFields i={i} driver={driver}/> }
     <button
@@ -138,7 +138,7 @@ view MirrorFields() {
 
   <Section
     title="Mirror"
-    hint="The glass that the mirror and any sensor cover. Measure to its middle, from the centerline and the top edge."
+    hint="The glass that the mirror and any sensor cover. Measure to its middle, from the centerline and the top edge. As seen from the cab, left is negative."
   >
     <label class="whole">
       <input
@@ -210,7 +210,7 @@ view PowerFields() {
 
   <Section
     title="Power"
-    hint="The cable leaves the glass at a bottom corner. Measure its run from there to the fuse box."
+    hint="The cable leaves the glass at a bottom corner, left or right as seen from the cab. Measure its run from there to the fuse box."
   >
     <SideField label="Power side" side={power.side} on.change={set(it => it.power.side = value)}/>
     <Measure label="Run to power" amount={power.run} on.change={set(it => it.power.run = value)}/>
