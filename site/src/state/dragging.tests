@@ -146,3 +146,33 @@ test "two tabs share the fleet, and neither can undo the other's work" {
   expect text(first, "#position") == "175 mm down, 180 mm left of center"
   expect first.is_disabled("Undo") and second.is_enabled("Undo")
 }
+
+// Types this in the Panel van's "Tinted band", and drags its camera to 150 down, 300 left.
+fn drag_by_finger_after_typing(tint: Str) -> BrowserTab {
+  tab = open_tab("/")
+  tab.tap("Tinted band")
+  tab.type("Tinted band", tint)
+  tab.finger_down(drawing, 0.0, 200.0)
+  tab.finger_move(drawing, -300.0, 150.0)
+  tab.finger_up()
+  expect text(tab, "#position") == "150 mm down, 300 mm left of center"
+  tab
+}
+
+test "a finger's drop fails in a band that has only just been typed" {
+  tab = drag_by_finger_after_typing("260")
+  expect tab.is_visible("This position fails")
+  expect text(tab, "#checks .broken") == "View crosses the tinted band"
+  expect text(tab, "#template-position") == "285 mm down, 415 mm right of center"
+  expect tab.is_visible("Needs 3.4 m of cable")
+  tab.tap("Open the template")
+  expect text(tab, ".figures dd") == "285 mm | 415 mm right of center | ±10 mm | 3.4 m"
+}
+
+test "a finger's drop that passes is saved, and so is what had just been typed" {
+  tab = drag_by_finger_after_typing("130")
+  expect tab.is_visible("This position passes") and tab.is_visible("Needs 2.5 m of cable")
+  tab.reload()
+  expect tab.value("Tinted band") == "130"
+  expect text(tab, "#template-position") == "150 mm down, 300 mm left of center"
+}
