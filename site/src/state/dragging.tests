@@ -1,5 +1,7 @@
+import json
 import test_tabs { BrowserTab, open_tab, role }
-import ../helpers { drawing, open_fleet, text }
+import ../helpers { drawing, open_fleet, open_section, saved_fleet, test_fleet, text }
+import ../rules/fleet { Fleet }
 
 with test_tabs
 
@@ -175,4 +177,49 @@ test "a finger's drop that passes is saved, and so is what had just been typed" 
   tab.reload()
   expect tab.value("Tinted band") == "130"
   expect text(tab, "#template-position") == "150 mm down, 300 mm left of center"
+}
+
+type Pointer = mouse | finger
+type Typing = entered | just_before | on_the_way
+
+// `section` is the one to open first, if the field isn't in sight.
+data Entry { field: Str, typed: Str, section: Str? = none, is_given_up: Bool = false }
+
+const entries = [
+  Entry { field: "Tinted band", typed: "260" },
+  Entry { field: "Tinted band", typed: "260", is_given_up: true },
+  Entry { field: "Tinted band", typed: "9999" },
+  Entry { field: "Glass height", typed: "1100" },
+  Entry { field: "Clear up", typed: "20", section: "Drivers' protected view" },
+]
+
+// Brings the camera to 250 down, 300 right, and returns what the page then says and has saved.
+fn after_drag(tab: BrowserTab, entry: Entry, pointer: Pointer, typing: Typing) -> (Text, Fleet) {
+  tab.store(:local, "fleet", json.encode(test_fleet()))
+  tab.reload()
+  if entry.section is some(title) { open_section(tab, title) }
+  if typing != :on_the_way { tab.type(entry.field, entry.typed) }
+  if typing == :entered { tab.press("enter") }
+  if pointer == :mouse {
+    tab.point_at(drawing, 300.0, 250.0)
+    tab.pointer_down()
+  } else {
+    tab.finger_down(drawing, 300.0, 250.0)
+  }
+
+  if typing == :on_the_way { tab.type(entry.field, entry.typed) }
+  if entry.is_given_up { tab.press_in(drawing, "escape") }
+  if pointer == :mouse { tab.pointer_up() } else { tab.finger_up() }
+  (text(tab, ".results"), saved_fleet(tab))
+}
+
+test "whatever is typed counts for a drag, as if Enter had been pressed before it" {
+  set_time_limit(120s)
+  (tab, entry) = (open_tab("/"), each(entries))
+  expected = after_drag(tab, entry, :mouse, :entered)
+  for pointer in Pointer.all {
+    for typing in [Typing.just_before, :on_the_way] {
+      expect after_drag(tab, entry, pointer, typing) == expected
+    }
+  }
 }
