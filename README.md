@@ -6,7 +6,7 @@ A page for a fleet manager who has to tell installers where a road camera goes i
     stet prove
     stet test --scripts # needs Chromium, and Python for the script that prints to a PDF
 
-- **Placement.** Enter the glass, the wipers, the mirror, any keep-out areas and the drivers' eyes. Drag the camera, or use the arrow keys (Shift goes farther, and Escape gives up a drag). Green is the workable area. A drop that passes moves the template, and one that fails says why and leaves the template alone.
+- **Placement.** Enter the glass, the wipers, the mirror, any keep-out areas and the drivers' eyes. Drag the camera, or use the arrow keys (Shift goes farther, and Escape gives up a drag). Green is the workable area. A drop that passes moves the template, and one that fails says why and leaves the template alone. Whatever has just been typed counts for a drag, by finger or mouse, with or without Enter.
 - **Template.** Print one model's sheet, or every model's, at 100%, in millimeters or inches.
 - **Fleet.** Add, duplicate and delete models. The fleet is kept in the browser, and can be saved to a file. For as long as the browser holds a saved fleet that can't be read, this screen says so, and offers each such text as a file, unchanged.
 

@@ -1,12 +1,14 @@
 // Moves the camera with a pointer or the arrow keys.
+import browser
 import ../rules/geometry { Point }
 import ../rules/grid
 import ./garage
 import ./placement
 import ./screens
 
-// `grip` goes from the pointer to the camera's middle, and `start` is where the camera was.
-data Drag { pointer: Int, model_id: Int, grip: Point, start: Point }
+// `grip` goes from the pointer to the camera's middle, and `trial` is the position that was being
+// tried before the drag.
+data Drag { pointer: Int, model_id: Int, grip: Point, trial: Point? }
 
 var drag: Drag? = none
 
@@ -22,9 +24,16 @@ task give_up_on_leaving {
   cancel()
 }
 
+// A field sends what's been typed once it loses the focus, and a finger's press doesn't take that
+// from it as a mouse's does. The entry arrives after the handler that calls this.
+fn take_focus() {
+  document.element("svg#windshield").focus(focus_visible: false, prevent_scroll: true)
+}
+
 // A press on the camera picks it up where it is, and a press elsewhere brings it there.
 pub fn begin(pointer: Int, at: Point) {
   if @held is some(other) and other.pointer != pointer { return }
+  take_focus()
   start = placement.position
   is_on_camera = garage.kit.camera.body(start).touches(geometry.Rect.around(at, 0, 0))
   grip = if is_on_camera {
@@ -33,7 +42,7 @@ pub fn begin(pointer: Int, at: Point) {
     Point { x: 0, y: 0 }
   }
 
-  @drag = Drag { pointer, model_id: garage.model.id, grip, start }
+  @drag = Drag { pointer, model_id: garage.model.id, grip, trial: placement.trial }
   follow(pointer, at)
 }
 
@@ -43,19 +52,21 @@ pub fn follow(pointer: Int, at: Point) {
   }
 }
 
-pub fn finish(pointer: Int) {
+pub action finish(pointer: Int) {
+  queue if running
+
   if @drag?.pointer != pointer { return }
+
+  // A field may have been typed in since the press.
+  take_focus()
+  await next_draw()
   if @is_dragging { placement.put_down() }
   @drag = none
 }
 
 pub fn cancel() {
   if @held is some(drag) {
-    if drag.start == placement.template_position {
-      placement.end_trial()
-    } else {
-      placement.try_at(drag.start)
-    }
+    if drag.trial is some(at) { placement.try_at(at) } else { placement.end_trial() }
   }
 
   @drag = none

@@ -9,7 +9,7 @@ import ../rules/survey { Survey }
 import ./garage
 
 // A position that's being tried, and isn't saved.
-var trial: Point? = none
+pub var trial: Point? = none
 
 // A trial belongs to one model, and ends if Undo or another tab moves the template.
 task end_stale_trial {
