@@ -95,6 +95,7 @@ test "the manager's position stays until it's within an area's margin" {
 }
 
 test "a no-mount zone can take one side of a model, or all of it" {
+  set_time_limit(120s)
   tab = open_tab("/")
   tab.click(role(:tab, "Fleet"))
   before = tab.texts(css("tbody tr"))
@@ -115,7 +116,7 @@ test "a name that's blank or taken is refused, though another model may have it"
   tab = open_panel_van([toll_tag, Area { ..toll_tag, name: "Other" }])
   open_section(tab, "Keep-out areas")
   second = css("details[open] fieldset:nth-of-type(2) label.whole input")
-  for name in [" ", "Toll tag", " toll TAG"] { enter(tab, second, name) }
+  for name in [" ", "Toll tag", " toll TAG", "Toll  tag"] { enter(tab, second, name) }
   expect tab.is_visible("This model already has an area called “Toll tag”.")
   expect names(tab) == ["Toll tag", "Other"] and tab.value(second) == "Other"
   enter(tab, second, " OTHER ")

@@ -3,6 +3,7 @@ import test_tabs { BrowserTab, css, open_tab, role, wait }
 import ../helpers { choose_file, enter, open_fleet, saved_fleet, test_fleet, text }
 import ../rules/fixtures { area }
 import ../rules/geometry { Point }
+import ../rules/samples { sample_fleet }
 
 with test_tabs
 
@@ -60,6 +61,25 @@ test "a fleet that was saved before there were areas opens with none, and with i
   // It's from before there were inches too.
   tab.click("Open the template")
   expect not tab.is_checked("Inches") and text(tab, ".figures dd").starts_with("250 mm | 300 mm")
+}
+
+test "a fleet that was saved with two names that read alike opens, and they're told apart" {
+  set_time_limit(120s)
+  saved = json.encode(sample_fleet()).replace("Panel van", "City  van")
+  tab = open_tab("/")
+  if each(true, false) {
+    tab.store(:local, "fleet", saved)
+    tab.reload()
+    tab.click(role(:tab, "Fleet"))
+  } else {
+    choose_file(tab, saved)
+  }
+
+  expect text(tab, "td .link") == "City van | City van 2 | Step van" and text(tab, ".alert") == ""
+  expect tab.texts(css(".summary"))[..2]
+    == ["200 mm down, on the centerline", "115 mm down, 190 mm left of center"]
+  tab.click("All sheets")
+  expect text(tab, ".sheet h2") == "City van | City van 2 | Step van"
 }
 
 test "a file whose position is far off the glass opens, and gets the suggested one" {

@@ -1,4 +1,4 @@
-import test_tabs { css }
+import test_tabs { css, open_tab }
 import ../helpers { drawing, enter, fill, open_fleet, open_section, saved_fleet, text }
 import ../rules/glass { Glass }
 import ../rules/van { Mirror, Power }
@@ -103,4 +103,13 @@ test "an entry that's left unfinished goes to the model that it was typed for" {
   tab.type("Tinted band", "77")
   tab.type("Van model", "Dark")
   expect saved_fleet(tab).models.map(model => Int(model.van.glass.tint)) == [77, 600]
+}
+
+test "another model's name is refused, whatever the gap between its words" {
+  (tab, name) = (open_tab("/"), each("City  van", "City\u{a0}van"))
+  enter(tab, "Model name", name)
+  expect text(tab, ".toast").starts_with("There's already a model called")
+  expect tab.value("Model name") == "Panel van"
+  enter(tab, "Model name", "Cityvan")
+  expect saved_fleet(tab).models[0].name == "Cityvan"
 }
