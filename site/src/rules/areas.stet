@@ -1,8 +1,8 @@
 // The places on the glass that a camera keeps out of, apart from the mirror.
 import json { Json }
-import unicode
 import ./geometry { Point, Rect }
 import ./glass { Across }
+import ./names
 import ./van { Name }
 
 pub const most_areas = 12
@@ -33,16 +33,14 @@ pub data Area is Json {
 pub type Areas = List<Area> where it.size <= most_areas, "must be at most 12 areas"
 
 // A check or a warning knows an area only by its name.
-pub fn have_own_names(areas: [Area]) -> Bool {
-  Set.of(areas.map(area => unicode.name_key(area.name))).size == areas.size
-}
+pub fn have_own_names(areas: [Area]) -> Bool { names.are_distinct(areas.map(area => area.name)) }
 
 // Without `inline`, the search takes twice as long in Chromium when there are 12 areas.
 pub inline fn Area.middle(self) -> Point { Point { x: @across, y: @down } }
 pub fn Area.rect(self) -> Rect { Rect.around(@middle(), @width, @height) }
 
 pub fn find_named(areas: [Area], name: Str) -> Int? {
-  areas.find_where(area => unicode.name_key(area.name) == unicode.name_key(name))
+  areas.find_where(area => names.are_same(area.name, name))
 }
 
 // An area to start from, with a name that none of the others has.

@@ -1,41 +1,76 @@
 // All that the manager has entered. This is what's saved, undone and exported.
 import json { Json }
-import unicode
 import ./areas
 import ./geometry { Point }
 import ./kit { Kit }
+import ./names
 import ./van { Name, Van }
 
 // `choice` is where the manager last left the camera with a pass. A measurement may have changed
 // since, so it's only a wish, and `Survey.outcome` decides.
-pub data Model is Json { key id: Int, name: Name, van: Van, choice: Point? = none }
+pub data Model { key id: Int, name: Name, van: Van, choice: Point? = none }
   where areas.have_own_names(van.areas), "needs each of its areas to have its own name"
 
 // Two models with one name would look like one model with two templates. `is_in_inches` is only for
 // the sheets, so it's kept out of the Kit, where changing it would start every search again.
-pub data Fleet is Json { kit: Kit, models: List<Model>, is_in_inches: Bool = false }
-  where not models.is_empty() and are_distinct(models),
+pub data Fleet { kit: Kit, models: List<Model>, is_in_inches: Bool = false }
+  where not models.is_empty() and have_own_ids(models) and names.are_distinct(names_of(models)),
     "needs at least one model, each with its own name"
 
-fn are_distinct(models: [Model]) -> Bool {
+fn have_own_ids(models: [Model]) -> Bool {
   Set.of(models.map(model => model.id)).size == models.size
-    and Set.of(models.map(model => unicode.name_key(model.name))).size == models.size
+}
+
+fn names_of(models: [Model]) -> List<Name> { models.map(model => model.name) }
+
+// What's in the browser or a file may have names that differ only in their gaps. They're told apart
+// as it's read.
+pub data SavedModel is Json { id: Int, name: Name, van: Van, choice: Point? = none }
+  where names.are_spelled_apart(van.areas.map(area => area.name)),
+    "needs each of its areas to have its own name"
+
+pub data SavedFleet is Json { kit: Kit, models: List<Model>, is_in_inches: Bool = false }
+  where not models.is_empty()
+      and have_own_ids(models)
+      and names.are_spelled_apart(names_of(models)),
+    "needs at least one model, each with its own name"
+
+pub Model is StandIn {
+  fn stand_in(self) -> SavedModel {
+    SavedModel { id: @id, name: @name, van: @van, choice: @choice }
+  }
+
+  fn from_stand_in(take saved: SavedModel) -> Model? {
+    var van = saved.van
+    for i, name in names.made_distinct(van.areas.map(area => area.name)) {
+      van.areas[i].name = name
+    }
+
+    Model { id: saved.id, name: saved.name, van, choice: saved.choice }
+  }
+}
+
+pub Fleet is StandIn {
+  fn stand_in(self) -> SavedFleet {
+    SavedFleet { kit: @kit, models: @models, is_in_inches: @is_in_inches }
+  }
+
+  fn from_stand_in(take saved: SavedFleet) -> Fleet? {
+    var models = saved.models
+    for i, name in names.made_distinct(names_of(models)) { models[i].name = name }
+    Fleet { kit: saved.kit, models, is_in_inches: saved.is_in_inches }
+  }
 }
 
 pub fn Fleet.model(self, id: Int) -> Model? { @models.first_where(model => model.id == id) }
 
 pub fn Fleet.model_named(self, name: Str) -> Model? {
-  @models.first_where(model => unicode.name_key(model.name) == unicode.name_key(name))
+  @models.first_where(model => names.are_same(model.name, name))
 }
 
 // Returns the new model's id. If the name is taken, it gets a number after it.
 pub fn Fleet.add(edit self, name: Name, van: Van) -> Int {
-  var free_name = copy name, number = 1
-  while @model_named(free_name) is not none {
-    number += 1
-    free_name = "{name} {number}"
-  }
-
+  free_name = names.made_free(name, names_of(@models))
   var id = 1
   while @model(id) is not none { id += 1 }
   @models.push(Model { id, name: free_name, van })
