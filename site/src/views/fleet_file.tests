@@ -18,6 +18,38 @@ test "a saved file opens in another browser, and that can be undone" {
   expect text(theirs, "td .link") == "Panel van | City van | Step van"
 }
 
+test "a file replaces the fleet only once she has been asked, and could save it" {
+  set_time_limit(120s)
+  file = json.encode(Fleet { ..sample_fleet(), models: [sample_fleet().models[2]] })
+  tab = open_tab("/")
+  enter(tab, "Model name", "My van")
+  mine = saved_fleet(tab)
+  choose_file(tab, file)
+  expect saved_fleet(tab) == mine
+  expect text(tab, "dialog h2") == "Replace your 3 models?"
+  expect text(tab, "dialog p").contains("After a reload, Undo won't bring them back")
+  tab.click("Cancel")
+  expect text(tab, "td .link") == "My van | City van | Step van" and text(tab, "dialog") == ""
+  tab.reload()
+  tab.click(role(:tab, "Fleet"))
+  expect text(tab, "td .link") == "My van | City van | Step van"
+
+  choose_file(tab, file)
+  tab.click("Save mine to a file")
+  expect json.decode<Fleet>(tab.downloads()[0].text()) == mine
+  tab.click("Replace")
+  expect text(tab, "td .link") == "Step van" and text(tab, "dialog") == ""
+  tab.click("Undo")
+  expect text(tab, "td .link") == "My van | City van | Step van" and saved_fleet(tab) == mine
+}
+
+test "a file that isn't a fleet is refused with no question" {
+  tab = open_fleet()
+  choose_file(tab, "hello")
+  expect text(tab, ".toast").starts_with("That file isn't a fleet") and text(tab, "dialog") == ""
+  expect saved_fleet(tab) == test_fleet()
+}
+
 test "a file with an impossible measurement changes nothing" {
   tab = open_fleet()
   choose_file(tab, json.encode(test_fleet()).replace(`"slope":90`, `"slope":0`))
