@@ -2,6 +2,7 @@ import random
 import test_tabs { BrowserTab, css, open_tab, role, wait }
 import ../helpers { choose_file, enter, open_fleet, saved_fleet, test_fleet, text }
 import ../rules/fixtures { area }
+import ../rules/fleet { Model }
 import ../rules/geometry { Point }
 import ../rules/samples { sample_fleet }
 
@@ -48,6 +49,62 @@ test "a file that isn't a fleet is refused with no question" {
   choose_file(tab, "hello")
   expect text(tab, ".toast").starts_with("That file isn't a fleet") and text(tab, "dialog") == ""
   expect saved_fleet(tab) == test_fleet()
+}
+
+type Answer = go_on | cancel | escape | reload
+
+// Each of these has its own names, and from one to four models.
+fn numbered_fleet(number: Int) -> Fleet {
+  dark = test_fleet().models[1]
+  models = List.filled_by(1 + number % 4, i => Model { ..dark, id: i, name: "Van {number}.{i}" })
+  Fleet { ..test_fleet(), models }
+}
+
+test "models go only when she says so, and she's never promised an Undo that outlasts a reload" {
+  set_time_limit(120s)
+  var rng = random.new(1), mine = numbered_fleet(2)
+  tab = open_fleet(fleet: mine)
+  tab.click(role(:tab, "Fleet"))
+  for round in 0..12 {
+    if mine.models.size > 1 and rng.chance(0.5) {
+      tab.click("Delete {mine.models[0].name}")
+      mine.remove(mine.models[0].id)
+      expect text(tab, ".toast").contains("until you reload")
+    }
+
+    theirs = numbered_fleet(100 + rng.below(100))
+    choose_file(tab, json.encode(theirs))
+    expect saved_fleet(tab) == mine
+
+    // Another tab may change the fleet while the question is up.
+    if rng.chance(0.5) {
+      mine = numbered_fleet(rng.below(100))
+      tab.store(:local, "fleet", json.encode(mine))
+    }
+
+    expect text(tab, "dialog h2") == "Replace your {mine.models.size.with_noun("model", "models")}?"
+    if rng.chance(0.5) {
+      tab.click("Save mine to a file")
+      expect tab.downloads().last()?.text() == json.encode(mine)
+    }
+
+    match Answer.all[round % 4] {
+      :go_on => {
+        tab.click("Replace")
+        mine = theirs
+        expect text(tab, ".toast").contains("until you reload")
+      }
+      :cancel => tab.click("Cancel")
+      :escape => tab.press("escape")
+      :reload => tab.reload()
+    }
+
+    expect saved_fleet(tab) == mine and text(tab, "dialog") == ""
+    tab.click(role(:tab, "Fleet"))
+
+    // The toasts go.
+    wait(1m)
+  }
 }
 
 test "a file with an impossible measurement changes nothing" {
