@@ -8,7 +8,7 @@ A page for a fleet manager who has to tell installers where a road camera goes i
 
 - **Placement.** Enter the glass, the wipers, the mirror, any keep-out areas and the drivers' eyes. Drag the camera, or use the arrow keys (Shift goes farther, and Escape gives up a drag). Green is the workable area. A drop that passes moves the template, and one that fails says why and leaves the template alone. Whatever has just been typed counts for a drag, by finger or mouse, with or without Enter.
 - **Template.** Print one model's sheet, or every model's, at 100%, in millimeters or inches.
-- **Fleet.** Add, duplicate and delete models. The fleet is kept in the browser, and can be saved to a file. For as long as the browser holds a saved fleet that can't be read, this screen says so, and offers each such text as a file, unchanged.
+- **Fleet.** Add, duplicate and delete models. The fleet is kept in the browser, and can be saved to a file. "Replace from a file" asks first, and offers to save the fleet that you have, since Undo lasts only until a reload or another tab's edit. For as long as the browser holds a saved fleet that can't be read, this screen says so, and offers each such text as a file, unchanged.
 
 Left and right are always as seen from the cab, and left is negative. That goes for "Lens right" too, which is as seen from behind the camera. Facing the lens, it's the other way around: a lens that's then 40 mm to your right is at -40.
 
@@ -76,7 +76,7 @@ The proofs stop in three places. They start after the trigonometry, they end bef
 - Which names count as the same, and that a fleet whose names have to be numbered opens with nothing else changed. Both are tried on drawn names with every kind of white space.
 - Which of two equally near positions is suggested, the counts beside the reasons, and whether a reason has a near miss and which it is.
 - That the cable prefers the nearer edge and stays on the glass, how far it steps aside and what its leg says that's for, and that its legs are no longer than they need be. On glass with upright sides, rule 6's routes are compared with [a slow model](site/src/rules/cable.tests).
-- **The page itself:** that it hands the rules the right van and kit, and shows their answers in the right words. Also its forms, the drawn areas, dragging, undo and saving, the offer of an unreadable fleet, and the captions' line breaks. The drawn views, the area for the drivers in between, the shadows and the sweeps are checked against the ray tracer.
+- **The page itself:** that it hands the rules the right van and kit, and shows their answers in the right words. Also its forms, the drawn areas, dragging, undo and saving, the question before a file replaces the fleet, the offer of an unreadable fleet, and the captions' line breaks. The drawn views, the area for the drivers in between, the shadows and the sweeps are checked against the ray tracer.
 - **The printed sheet.** The cutout, its lens mark and cross, and the 100 mm or 4 in bar are measured in Chromium's print styles. [A script](site/test/print.py) prints to A4 and Letter PDFs, and checks in both units that each model starts a new page, that the cutout is whole and full size, and that the bar is its length. It hasn't been tried on a real printer or in another browser, so each template has that bar to measure.
 
 ## What's checked as the page runs
@@ -85,11 +85,10 @@ Each measurement is within its range, the lens is inside the body, a van has a w
 
 ## Stet's parts
 
-The page uses the starter's look, data_table, tabs, toasts, tooltips, shortcuts, undo, uploads and icons. It leaves out:
+The page uses the starter's look, data_table, dialog, tabs, toasts, tooltips, shortcuts, undo, uploads and icons. It leaves out:
 
 - zoomable, since a drag there pans the picture, and here it has to move the camera.
 - panes, since the columns are rearranged for a tablet or a phone, and the page scrolls as one.
-- dialog, since every change can be undone, and none needs confirming.
 - menus, since a plain select is enough to pick a model.
 - data_table for the cable's legs, which are a fixed sum on a printed sheet.
 

@@ -69,6 +69,11 @@ pub fn choose_file(tab: BrowserTab, contents: Str) {
   tab.type(css("input[type=file]"), "fleet.json")
 }
 
+pub fn replace_from_file(tab: BrowserTab, contents: Str) {
+  choose_file(tab, contents)
+  tab.click("Replace")
+}
+
 pub fn saved_fleet(tab: BrowserTab) -> Fleet {
   json.try_decode<Fleet>(tab.stored(:local, "fleet") else "") else panic("no fleet is saved")
 }

@@ -69,7 +69,7 @@ test "a housing moves the template, after a reload, in a duplicate and from a fi
   tab.click(role(:tab, "Fleet"))
   tab.click("Save to a file")
   theirs = open_tab("/", browser: "colleague")
-  helpers.choose_file(theirs, tab.downloads()[0].text())
+  helpers.replace_from_file(theirs, tab.downloads()[0].text())
   theirs.click("Open Panel van 2")
   expect_beside_housing(theirs)
 }

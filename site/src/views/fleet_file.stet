@@ -4,18 +4,21 @@ import icons { Icon }
 import json
 import storage
 import uploads
+import widgets/dialog
 import widgets/toasts
 import ../rules/fleet { Fleet }
 import ../state/garage
 
-action open_file(file: File) {
-  queue if running
+fn save() {
+  Files.download(File([json.encode(garage.fleet)], "fleet.json"))
+}
 
-  text = await Files.read_text(file) else return refuse("it isn't text")
-  opened = json.decode<Fleet>(text) catch problem { return refuse("{problem}") }
-  garage.change(fleet => fleet = copy opened)
+fn model_count(fleet: Fleet) -> Text { fleet.models.size.with_noun("model", "models") }
+
+fn replace_with(theirs: Fleet) {
+  garage.change(fleet => fleet = copy theirs)
   toasts.show(
-    "Opened {opened.models.size.with_noun("model", "models")}. Undo brings back the fleet that you had."
+    "Opened {model_count(theirs)}. Undo brings back the fleet that you had, until you reload."
   )
 }
 
@@ -44,12 +47,19 @@ pub view UnreadableFleets() {
 }
 
 pub view FleetFile() {
+  // A file's fleet waits here until the manager has answered.
+  var opened: Fleet? = none
+
+  action open_file(file: File) {
+    queue if running
+
+    text = await Files.read_text(file) else return refuse("it isn't text")
+    @opened = json.decode<Fleet>(text) catch problem { return refuse("{problem}") }
+  }
+
   <div class="row">
     <span class="muted">"Your fleet is kept only in this browser."</span>
-    <button
-      class="ghost end"
-      on.click={Files.download(File([json.encode(garage.fleet)], "fleet.json"))}
-    >
+    <button class="ghost end" on.click={save()}>
       <Icon name={icons.download}/>"Save to a file"
     </button>
     <uploads.FileButton
@@ -61,4 +71,34 @@ pub view FleetFile() {
       <Icon name={icons.folder_open}/>"Replace from a file"
     </uploads.FileButton>
   </div>
+  if @opened is some(theirs) {
+    <ReplaceQuestion theirs={theirs} on.close={@opened = none}/>
+  }
+}
+
+// It stays up after a save, so that she can see that the file has arrived before she goes on.
+view ReplaceQuestion(theirs: Fleet, on.close) {
+  <dialog.AlertDialog
+    aria-labelledby="replace-title"
+    aria-describedby="replace-detail"
+    on.close={on.close()}
+  >
+    <h2 id="replace-title">"Replace your {model_count(garage.fleet)}?"</h2>
+    <p id="replace-detail">
+      "The file's fleet takes the place of all your measurements, the camera's included. After a reload, Undo won't bring them back."
+    </p>
+    <footer>
+      <button on.click={save()}><Icon name={icons.download}/>"Save mine to a file"</button>
+      <button autofocus on.click={on.close()}>"Cancel"</button>
+      <button
+        class="danger"
+        on.click={
+          replace_with(theirs)
+          on.close()
+        }
+      >
+        "Replace"
+      </button>
+    </footer>
+  </dialog.AlertDialog>
 }

@@ -1,6 +1,8 @@
 import random
 import test_tabs { BrowserTab, css, open_tab, role, wait }
-import ../helpers { choose_file, enter, open_fleet, saved_fleet, test_fleet, text }
+import ../helpers {
+  choose_file, enter, open_fleet, replace_from_file, saved_fleet, test_fleet, text,
+}
 import ../rules/fixtures { area }
 import ../rules/fleet { Model }
 import ../rules/geometry { Point }
@@ -13,7 +15,7 @@ test "a saved file opens in another browser, and that can be undone" {
   mine.click(role(:tab, "Fleet"))
   mine.click("Save to a file")
   theirs = open_tab("/", browser: "colleague")
-  choose_file(theirs, mine.downloads()[0].text())
+  replace_from_file(theirs, mine.downloads()[0].text())
   expect saved_fleet(theirs) == test_fleet() and text(theirs, "td .link") == "Upright | Dark"
   theirs.click("Undo")
   expect text(theirs, "td .link") == "Panel van | City van | Step van"
@@ -126,7 +128,7 @@ test "a file with 13 areas in a model changes nothing" {
   tab = open_fleet()
   choose_file(tab, json.encode(full).replace(`{"name":"Tag 0"`, extra + `,{"name":"Tag 0"`))
   expect text(tab, ".toast").contains("at most 12 areas") and saved_fleet(tab) == test_fleet()
-  choose_file(tab, json.encode(full))
+  replace_from_file(tab, json.encode(full))
   expect saved_fleet(tab) == full
 }
 
@@ -161,7 +163,7 @@ test "a fleet that was saved with two names that read alike opens, and they're t
     tab.reload()
     tab.click(role(:tab, "Fleet"))
   } else {
-    choose_file(tab, saved)
+    replace_from_file(tab, saved)
   }
 
   expect text(tab, "td .link") == "City van | City van 2 | Step van" and text(tab, ".alert") == ""
@@ -175,7 +177,7 @@ test "a file whose position is far off the glass opens, and gets the suggested o
   var far = test_fleet()
   far.change_model(1, model => model.choice = Point { x: 9_000_000_000_000_000, y: 200 })
   tab = open_fleet()
-  choose_file(tab, json.encode(far))
+  replace_from_file(tab, json.encode(far))
   tab.reload()
   expect text(tab, "#template-position") == "170 mm down, 175 mm left of center"
   expect text(tab, ".alert").starts_with("Your position no longer passes")
@@ -205,7 +207,7 @@ test "whichever number in a file is huge, the file is refused or every screen st
   for i, file in files {
     if json.try_decode<Fleet>(file) is none { continue }
     tab = open_tab("/", browser: "colleague {i}")
-    choose_file(tab, file)
+    replace_from_file(tab, file)
     expect tab.is_visible("Templates for 1 of 1 model")
     tab.click("Open Upright")
     expect tab.is_visible("This position passes")

@@ -48,7 +48,7 @@ fn duplicate(id: Int) {
 
 fn remove(row: Row) {
   garage.change(fleet => fleet.remove(row.id))
-  toasts.show("Deleted “{row.name}”. Undo brings it back.")
+  toasts.show("Deleted “{row.name}”. Undo brings it back, until you reload.")
 }
 
 pub view FleetList() {
