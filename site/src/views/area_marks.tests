@@ -71,3 +71,29 @@ test "12 areas in a heap on a driver's name each get a number, and a line to it"
     expect not tab.overflows_horizontally(css("html"))
   }
 }
+
+const rain_sensor = area("Rain sensor", :fitting, (0, 45), (80, 50))
+
+fn expect_off_the_mirror(tab: BrowserTab, drawing: Str) {
+  label = tab.bounding_box(css("{drawing} .area-name"))
+  mirror = tab.bounding_box(css("{drawing} .mirror"))
+  expect label.y + label.height <= mirror.y
+    or label.x + label.width <= mirror.x
+    or mirror.x + mirror.width <= label.x
+}
+
+test "a sensor's name isn't written on the mirror below it" {
+  set_time_limit(120s)
+  tab = open_panel_van([rain_sensor])
+  expect_off_the_mirror(tab, "#windshield")
+  expect text(tab, ".area-key li") == "1 Rain sensor"
+  expect text(tab, "#template-position") == "200 mm down, on the centerline"
+  expect tab.is_visible("Needs 2.9 m of cable")
+
+  tab.click("Open the template")
+  for _ in 0..2 {
+    expect_off_the_mirror(tab, ".overview")
+    expect text(tab, ".area-key li") == "1 Rain sensor" and tab.count(css(".leader")) == 1
+    tab.click("Inches")
+  }
+}
