@@ -1,6 +1,9 @@
+import random
 import test_tabs { BrowserTab, css }
+import ../drawing/legibility { Drawn, crowded_areas, misreadings }
 import ../helpers { open_panel_van, text }
 import ../rules/fixtures { area }
+import ../rules/geometry { Rect }
 
 with test_tabs
 
@@ -96,4 +99,71 @@ test "a sensor's name isn't written on the mirror below it" {
     expect text(tab, ".area-key li") == "1 Rain sensor" and tab.count(css(".leader")) == 1
     tab.click("Inches")
   }
+}
+
+fn numbers_in(tab: BrowserTab, selector: Str, attribute: Str) -> List<Int> {
+  written = tab.attribute(css(selector), attribute) else panic("it has no such attribute")
+  written
+    .replace("M", " ")
+    .replace("L", " ")
+    .replace(",", " ")
+    .words()
+    .list()
+    .filter_map(word => word.to_int())
+}
+
+// Where the browser has put each of these, in the drawing's own millimeters.
+fn measure(tab: BrowserTab, drawing: Str, selector: Str) -> List<Rect> {
+  [left, top, width, _] =
+    numbers_in(tab, drawing, "viewBox") else panic("a viewBox has four numbers")
+  whole = tab.bounding_box(css(drawing))
+  tab.bounding_boxes(css("{drawing} {selector}")).map(box => {
+    [x, y, across, down] = [box.x - whole.x, box.y - whole.y, box.width, box.height].map(
+      pixels => (pixels * F64(width) / whole.width).round().to_int_clamped()
+    ) else panic("there are four")
+    Rect { left: left + x, right: left + x + across, top: top + y, bottom: top + y + down }
+  })
+}
+
+fn misreadings_in(tab: BrowserTab, drawing: Str, areas: [Area], font_size: Int) -> List<Text> {
+  var labels = measure(tab, drawing, ".area-name").map(box => Drawn { box, tip: none })
+  expect labels.size == areas.size
+  for n in 1..=tab.count(css("{drawing} .leader")) {
+    [x, y, tip_x, tip_y] = numbers_in(tab, "{drawing} > :nth-child({n} of .leader)", "d")
+      else panic("a line has two ends")
+    for edit label in labels {
+      if label.box.touches(Rect.around(Point { x, y }, 0, 0)) {
+        label.tip = Point { x: tip_x, y: tip_y }
+      }
+    }
+  }
+
+  fixtures = measure(tab, drawing, ":is(.mirror, .body)")
+  misreadings(areas, fixtures, labels, font_size)
+}
+
+// One of these lies in another, or by the mirror or the camera.
+const awkward: List<List<Area>> = [
+  [rain_sensor],
+  [area("In the mirror", :fitting, (0, 110), (60, 40))],
+  [area("By the camera", :sticker, (95, 150), (20, 20))],
+  [
+    area("Top strip", :no_mount, (0, 150), (1400, 300)),
+    area("Housing", :fitting, (0, 150), (320, 300)),
+  ],
+  [
+    area("Holder", :fitting, (400, 850), (400, 200)),
+    area("Permit", :sticker, (400, 850), (300, 150)),
+  ],
+]
+
+test "on the windshield and the sheet, each label is plainly its area's, or has a line to it" {
+  set_time_limit(120s)
+  round = each(0..10)
+  var rng = random.new(round)
+  areas = awkward.get(round) else crowded_areas(edit rng, round - 2)
+  tab = open_panel_van(areas)
+  expect misreadings_in(tab, "#windshield", areas, 24) == []
+  tab.click("Open the template")
+  expect misreadings_in(tab, ".overview", areas, 42) == []
 }
