@@ -1,21 +1,24 @@
 // Finds a place for each area's name in a drawing, or for its number where the name has no room.
 import ../rules/areas { Area }
 import ../rules/geometry { Point, Rect }
+import ./boxes { cells, crosses, distance, dot, middle, places, squeeze_in, surrounds, touches_any }
 
-// Labels stay within `frame`, and off whatever is `taken`.
-pub data Canvas { frame: Rect, font_size: Size, taken: List<Rect> }
+// Labels stay within `frame`, and off whatever is `taken`. `fixtures` have no label of their own,
+// so they'd seem to have any that was put on them.
+pub data Canvas { frame: Rect, font_size: Size, taken: List<Rect>, fixtures: List<Rect> }
 
 pub type Anchor = start | middle | end
 
 // `area` is a place in the model's list. `box` is all that the text may cover, and `anchor` is the
-// part of it that the text keeps to. A label that `is_number` needs a line in the key.
+// part of it that the text keeps to. A label that `is_number` needs a line in the key. One that
+// isn't plainly its area's has a line to `tip`.
 pub data Label {
   key area: Size,
   text: Text,
   box: Rect,
   anchor: Anchor = :middle,
   is_number: Bool = false,
-  has_leader: Bool = false,
+  tip: Point? = none,
 }
 
 pub fn Label.at(self) -> Point {
@@ -31,11 +34,22 @@ pub fn Label.at(self) -> Point {
 // Returns a label for each area, in the same order.
 pub fn lay_out(areas: [Area], canvas: Canvas) -> List<Label> {
   names = List.filled_by(areas.size, i => name_label(areas, i, canvas))
-  var labels = names.filter(name => is_uncrowded(name, names, areas, canvas))
+  var labels =
+    names.filter(name => is_uncrowded(name, names, canvas) and is_plain(name, areas, canvas))
+  var unplaced = List<Size>()
   for i in 0..areas.size {
     if labels.any(label => label.area == i) { continue }
-    taken = canvas.taken + labels.map(label => label.box)
-    labels.push(number_label(areas, i, Canvas { ..canvas, taken }))
+    if number_on_area(areas, i, labels, canvas) is some(label) {
+      labels.push(label)
+    } else {
+      unplaced.push(i)
+    }
+  }
+
+  // Every line's end is chosen first, so that no later number can cover one.
+  tips = unplaced.map(i => tip_on(areas, i, labels, canvas))
+  for n, i in unplaced {
+    labels.push(number_with_line(areas, i, tips[n], tips, labels, canvas))
   }
 
   labels.sorted_by(label => label.area)
@@ -62,67 +76,102 @@ pub fn name_drop(area: Area) -> Int {
   if area.height < 100 { area.rect().bottom + 26 } else { area.down }
 }
 
-fn is_uncrowded(name: Label, names: [Label], areas: [Area], canvas: Canvas) -> Bool {
+fn is_uncrowded(name: Label, names: [Label], canvas: Canvas) -> Bool {
   canvas.frame.encloses(name.box)
     and not touches_any(name.box, canvas.taken)
-    and not touches_any(name.box, rivals(areas, name.area))
     and names.all(other => other.area == name.area or not other.box.touches(name.box))
 }
 
-// The areas that this one's label could be mistaken for. One that's all around it is only a
-// background.
-fn rivals(areas: [Area], i: Size) -> List<Rect> {
-  areas.map(Area.rect).filter(other => not other.encloses(areas[i].rect()))
+// A name is read as that of whatever it's on, or is nearest to above or below.
+fn is_plain(name: Label, areas: [Area], canvas: Canvas) -> Bool {
+  (own, box) = (areas[name.area].rect(), name.box)
+  gap = max(0, box.top - own.bottom) + canvas.font_size / 2
+  reach = Rect { ..box, top: box.top - gap, bottom: box.bottom + gap }
+  rivals = others(areas, name.area).filter(other => not is_background(other, own, name))
+  not touches_any(reach, rivals.map(Area.rect) + canvas.fixtures)
 }
 
-fn number_label(areas: [Area], i: Size, canvas: Canvas) -> Label {
-  (area, text) = (areas[i], "{i + 1}")
-  middle = text_box(text, area.middle(), canvas.font_size)
-  var shunned = rivals(areas, i)
-
-  // A number would hide a small area too.
-  if not area.rect().encloses(middle) { shunned.push(area.rect()) }
-
-  // Searching all of a large frame is slow. Only one that's full of text has no free place.
-  nearby = canvas.frame.overlap(middle.grown(6 * canvas.font_size)) else canvas.frame
-  box = best_place(middle, shunned, Canvas { ..canvas, frame: nearby })
-    else best_place(middle, shunned, canvas)
-    else middle
-  is_plain = area.rect().encloses(box) and not touches_any(box, shunned)
-  Label { area: i, text, box, is_number: true, has_leader: not is_plain }
+// A name that sticks out of its own area can lie on a zone, but would seem to name a solid thing.
+fn is_background(other: Area, own: Rect, name: Label) -> Bool {
+  is_on_zone = other.kind == :no_mount and other.rect().encloses(dot(name.at()))
+  surrounds(other.rect(), own) and (own.encloses(name.box) or is_on_zone)
 }
 
-// The nearest free place, or one that's a little farther if it's off what's `shunned`.
-fn best_place(wanted: Rect, shunned: [Rect], canvas: Canvas) -> Rect? {
-  free = places(wanted, canvas.frame).filter(place => not touches_any(place, canvas.taken))
-  free.min_by(place => {
-    distance = (place.left - wanted.left).abs() + (place.top - wanted.top).abs()
-    if touches_any(place, shunned) { distance + 4 * canvas.font_size } else { distance }
+// A number needs no line if it's all on its area, and clear of any other that isn't all around
+// that.
+fn number_on_area(areas: [Area], i: Size, placed: [Label], canvas: Canvas) -> Label? {
+  (own, text, size) = (areas[i].rect(), "{i + 1}", canvas.font_size)
+  rivals = others(areas, i).map(Area.rect).filter(other => not surrounds(other, own))
+  shunned = (rivals + canvas.fixtures).map(shape => shape.grown(size / 2))
+  taken = (canvas.taken + boxes_of(placed) + shunned).filter(it => it.touches(own))
+  room = Canvas { ..canvas, frame: try own.overlap(canvas.frame), taken }
+  box = try best_place(text_box(text, areas[i].middle(), size), room, _ => 0)
+  Label { area: i, text, box, is_number: true }
+}
+
+// A line ends where the fewest other things overlap its area, and clear of their edges if it can.
+fn tip_on(areas: [Area], i: Size, placed: [Label], canvas: Canvas) -> Point {
+  own = areas[i].rect().overlap(canvas.frame) else areas[i].rect()
+  shapes = (others(areas, i).map(Area.rect) + canvas.fixtures).filter_map(it => it.overlap(own))
+  texts = boxes_of(placed).filter_map(it => it.overlap(own))
+  best = cells(shapes + texts + [own]).min_by(cell => {
+    (spot, room) = (middle(cell), min(min(cell.width(), cell.height()), canvas.font_size))
+    overlaps = shapes.count(shape => shape.touches(dot(spot)))
+    (touches_any(dot(spot), texts), overlaps, -room, distance(spot, areas[i].middle()))
   })
+
+  middle(best else own)
 }
 
-// Tiles the frame with boxes that are in line with this one.
-fn places(box: Rect, frame: Rect) -> List<Rect> {
-  (width, height) = (box.width(), box.height())
-  first_left = frame.left + (box.left - frame.left).floor_mod(width + 1)
-  first_top = frame.top + (box.top - frame.top).floor_mod(height + 1)
-  var found = List<Rect>()
-  for top in first_top..=frame.bottom - height by height + 1 {
-    for left in first_left..=frame.right - width by width + 1 {
-      found.push(Rect { left, right: left + width, top, bottom: top + height })
-    }
+// `tips` has the end of every area's line, and this one's is at `tip`.
+fn number_with_line(
+  areas: [Area],
+  i: Size,
+  tip: Point,
+  tips: [Point],
+  placed: [Label],
+  canvas: Canvas,
+) -> Label {
+  (text, size) = ("{i + 1}", canvas.font_size)
+  (wanted, shapes) = (text_box(text, tip, size), areas.map(Area.rect) + canvas.fixtures)
+  marks = boxes_of(placed) + tips.filter(it => it != tip).map(it => dot(it).grown(size / 4))
+
+  // It stands far enough from the tip for its line to be seen.
+  room = Canvas { ..canvas, taken: canvas.taken + marks + [dot(tip).grown(size)] }
+
+  // It goes a little farther to be on bare glass, and farther still to keep the lines in the open.
+  best = best_place(wanted, room, place => {
+    is_tangled = marks.any(mark => crosses(middle(place), tip, mark))
+      or placed.any(other => other.tip is some(end) and crosses(other.at(), end, place))
+    if is_tangled { 12 * size } else if touches_any(place, shapes) { 4 * size } else { 0 }
+  })
+
+  // Only a drawing that's full of text has no free place.
+  box = best else squeeze_in(wanted, room.frame, room.taken) else wanted
+  Label { area: i, text, box, is_number: true, tip }
+}
+
+// The free place that's nearest to the one that's wanted, counting its `penalty` as distance.
+fn best_place(wanted: Rect, canvas: Canvas, penalty: fn(Rect) -> Int) -> Rect? {
+  // Searching all of a large frame is slow, and is seldom needed.
+  nearby = canvas.frame.overlap(wanted.grown(6 * canvas.font_size)) else canvas.frame
+  for frame in [nearby, canvas.frame] {
+    free = places(wanted, frame).filter(place => not touches_any(place, canvas.taken))
+    best = free.min_by(place => distance(middle(place), middle(wanted)) + penalty(place))
+    if best is not none { return best }
   }
 
-  found
+  none
 }
 
-fn touches_any(box: Rect, others: [Rect]) -> Bool { others.any(other => other.touches(box)) }
+fn others(areas: [Area], i: Size) -> List<Area> { areas[..i] + areas[i + 1..] }
+fn boxes_of(labels: [Label]) -> List<Rect> { labels.map(label => label.box) }
 
 // The font is the reader's own, so this allows for a wide one, and for a gap at each end.
-pub fn text_box(text: Str, middle: Point, font_size: Size) -> Rect {
+pub fn text_box(text: Str, at: Point, font_size: Size) -> Rect {
   var hundredths = 50
   for letter in text.chars { hundredths += widest(letter) }
-  Rect.around(middle, hundredths * font_size / 100, font_size * 5 / 4)
+  Rect.around(at, hundredths * font_size / 100, font_size * 5 / 4)
 }
 
 // In hundredths of the font's size. These are enough for DejaVu Sans Bold, which is very wide.

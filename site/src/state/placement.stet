@@ -26,7 +26,7 @@ pub live reasons = if @plan.outcome is :none_works(given) { given } else { [] }
 pub live near_misses = @reasons.map(reason => reason.near_miss(@scene))
 
 // With no template, the camera rests where it comes closest to passing.
-live resting = @template_position
+pub live resting = @template_position
   else @near_misses.filter_map(at => at).min_by(grid.distance_from_ideal)
   else Point { x: 0, y: garage.van.glass.height / 4 }
 

@@ -6,9 +6,11 @@
 
 .area-name { fill: #131a22; stroke: #fffd; stroke-width: 0.22em; stroke-linejoin: round; paint-order: stroke; font-weight: 600; dominant-baseline: central }
 .area-name.failing { fill: #c01515 }
+.halo { stroke: white; stroke-width: calc(var(--area-line, 4) * 2.25); stroke-linecap: round }
+.tip { fill: #131a22; stroke: white; stroke-width: calc(var(--area-line, 4) / 2) }
 .leader { stroke: #131a22; stroke-width: var(--area-line, 4); stroke-linecap: round }
 .disc { fill: white; stroke: #131a22; stroke-width: calc(var(--area-line, 4) / 2) }
-.area-name, .leader, .disc { pointer-events: none }
+.area-name, .halo, .leader, .tip, .disc { pointer-events: none }
 
 .area-key { display: flex; flex-wrap: wrap; justify-content: var(--key-align, start); gap: 0.25em 1.2em; margin: 0; padding: 0; list-style: none; overflow-wrap: anywhere }
 li { margin: 0 }

@@ -3,7 +3,7 @@
 import ../drawing/labels { Label, name_drop }
 import ../drawing/shapes { points }
 import ../rules/areas { Area }
-import ../rules/geometry { Point }
+import ../rules/geometry { Point, Rect }
 import ../rules/van { Van }
 
 // An area may lie off the glass, so a drawing is widened until it has each one's middle and name.
@@ -12,6 +12,11 @@ pub fn reach(van: Van) -> Point {
     x: max(van.glass.widest() / 2, van.areas.map(area => area.across.abs()).max() else 0),
     y: max(van.glass.height, van.areas.map(name_drop).max() else 0),
   }
+}
+
+// The things in a drawing that an area's label mustn't seem to name.
+pub fn fixtures(van: Van, camera_body: Rect) -> List<Rect> {
+  if van.mirror.area() is some(mirror) { [mirror, camera_body] } else { [camera_body] }
 }
 
 pub view AreaMarks(areas: [Area], failing: [Bool] = []) {
@@ -25,11 +30,15 @@ pub view AreaMarks(areas: [Area], failing: [Bool] = []) {
 }
 
 // These go last in a drawing, so that nothing covers them. Their lines go under all of them.
-pub view AreaLabels(areas: [Area], placed: [Label], font_size: Size, failing: [Bool] = []) {
+pub view AreaLabels(placed: [Label], font_size: Size, failing: [Bool] = []) {
   for label in placed {
-    if not label.has_leader { continue }
-    (from, to) = (label.at(), areas[label.area].middle())
-    <path class="leader" d="M{from.x},{from.y}L{to.x},{to.y}"/>
+    (from, some(to)) = (label.at(), label.tip) else continue
+    line = "M{from.x},{from.y}L{to.x},{to.y}"
+
+    // The line is dark, and so are the trim and the camera.
+    <path class="halo" d={line}/>
+    <path class="leader" d={line}/>
+    <circle class="tip" cx={to.x} cy={to.y} r={font_size / 4}/>
   }
   for label in placed {
     at = label.at()

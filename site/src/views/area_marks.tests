@@ -97,6 +97,9 @@ test "a sensor's name isn't written on the mirror below it" {
   for _ in 0..2 {
     expect_off_the_mirror(tab, ".overview")
     expect text(tab, ".area-key li") == "1 Rain sensor" and tab.count(css(".leader")) == 1
+
+    // The cable goes up on the sensor's left, so the number is on its right.
+    expect tab.attribute(css(".leader"), "d") == "M106,45L0,45"
     tab.click("Inches")
   }
 }

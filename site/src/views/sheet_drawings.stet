@@ -2,11 +2,23 @@
 import ../drawing/labels { Canvas }
 import ../drawing/shapes { points }
 import ../rules/geometry { Point, Rect }
+import ../rules/glass { Glass }
 import ../rules/kit { Camera }
 import ../rules/scene { Scene }
 import ./area_marks { AreaKey, AreaLabels, AreaMarks }
 
 const area_font = 42
+
+// The cable as far as the trim.
+fn stretches_on_glass(route: [Point], glass: Glass) -> List<Rect> {
+  var stretches = List<Rect>()
+  for i in 1..route.size {
+    if not (0 < route[i - 1].y < glass.height) { break }
+    stretches.push(Rect.spanning(route[i - 1], route[i]))
+  }
+
+  stretches
+}
 
 // `down` is what to write beside the ruler.
 pub view Overview(model_id: Int, scene: Scene, at: Point, down: Str, route: [Point]) {
@@ -15,7 +27,14 @@ pub view Overview(model_id: Int, scene: Scene, at: Point, down: Str, route: [Poi
   right = ruler + max(210, 25 + 44 * down.size)
   frame = Rect { left: -reach.x - 30, right, top: -50, bottom: reach.y + 40 }
   (areas, body) = (scene.van.areas, scene.kit.camera.body(at))
-  canvas = Canvas { frame: Rect { ..frame, right: ruler }, font_size: area_font, taken: [body] }
+  fixtures = area_marks.fixtures(scene.van, body) + stretches_on_glass(route, glass)
+  canvas = Canvas {
+    frame: Rect { ..frame, right: ruler },
+    font_size: area_font,
+    taken: [body],
+    fixtures,
+  }
+
   placed = labels.lay_out(areas, canvas)
 
   <svg
@@ -43,7 +62,7 @@ pub view Overview(model_id: Int, scene: Scene, at: Point, down: Str, route: [Poi
     <text x={ruler + 25} y={at.y / 2 + 22}>{down}</text>
     <polyline class="cable" points={points(route.map(bend => shapes.vertex(bend.x, bend.y)))}/>
     <polygon class="body" points={points(shapes.corners(body))}/>
-    <AreaLabels areas={areas} placed={placed} font_size={area_font}/>
+    <AreaLabels placed={placed} font_size={area_font}/>
   </svg>
   <AreaKey areas={areas} placed={placed}/>
 }

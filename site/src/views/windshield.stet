@@ -34,7 +34,10 @@ live area_labels = {
   taken = garage.van.drivers
     .filter(driver => driver.looks_through(@glass))
     .map(driver => labels.text_box(driver.name, name_place(driver), driver_font))
-  labels.lay_out(garage.van.areas, Canvas { frame: @frame, font_size: area_font, taken })
+
+  // The labels stay still while the camera is only being tried somewhere.
+  fixtures = area_marks.fixtures(garage.van, garage.kit.camera.body(placement.resting))
+  labels.lay_out(garage.van.areas, Canvas { frame: @frame, font_size: area_font, taken, fixtures })
 }
 
 // The middle of a driver's name, which is just inside the top of the protected view.
@@ -82,12 +85,7 @@ pub view Windshield() {
       <AreaMarks areas={garage.van.areas} failing={@failing_areas}/>
       <TemplateMark/>
       <CameraMark/>
-      <AreaLabels
-        areas={garage.van.areas}
-        placed={@area_labels}
-        font_size={area_font}
-        failing={@failing_areas}
-      />
+      <AreaLabels placed={@area_labels} font_size={area_font} failing={@failing_areas}/>
     </svg>
     <AreaKey areas={garage.van.areas} placed={@area_labels}/>
     <Legend/>
