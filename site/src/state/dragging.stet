@@ -25,15 +25,17 @@ task give_up_on_leaving {
 }
 
 // A field sends what's been typed once it loses the focus, and a finger's press doesn't take that
-// from it as a mouse's does. The entry arrives after the handler that calls this.
-fn take_focus() {
+// from it as a mouse's does. The entry arrives only once the pointer's handler waits.
+fn take_in_typing() {
   document.element("svg#windshield").focus(focus_visible: false, prevent_scroll: true)
+  await next_draw()
 }
 
 // A press on the camera picks it up where it is, and a press elsewhere brings it there.
-pub fn begin(pointer: Int, at: Point) {
+pub action begin(pointer: Int, at: Point) {
+  overlap if running
+
   if @held is some(other) and other.pointer != pointer { return }
-  take_focus()
   start = placement.position
   is_on_camera = garage.kit.camera.body(start).touches(geometry.Rect.around(at, 0, 0))
   grip = if is_on_camera {
@@ -43,6 +45,7 @@ pub fn begin(pointer: Int, at: Point) {
   }
 
   @drag = Drag { pointer, model_id: garage.model.id, grip, trial: placement.trial }
+  await take_in_typing()
   follow(pointer, at)
 }
 
@@ -53,13 +56,12 @@ pub fn follow(pointer: Int, at: Point) {
 }
 
 pub action finish(pointer: Int) {
-  queue if running
+  overlap if running
 
   if @drag?.pointer != pointer { return }
 
   // A field may have been typed in since the press.
-  take_focus()
-  await next_draw()
+  await take_in_typing()
   if @is_dragging { placement.put_down() }
   @drag = none
 }
