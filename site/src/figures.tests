@@ -1,5 +1,5 @@
 import test_tabs { BrowserTab, css, open_tab, role }
-import ./helpers { choose_file, open_sample, open_van, saved_fleet, text, walk }
+import ./helpers { open_sample, open_van, replace_from_file, saved_fleet, text, walk }
 import ./rules/fixtures { upright_van }
 import ./rules/glass { Glass }
 import ./rules/samples { panel_van, sample_fleet }
@@ -100,7 +100,7 @@ test "the switch is off at first, and is undone and saved like a measurement" {
   tab.click(role(:tab, "Fleet"))
   tab.click("Save to a file")
   theirs = open_tab("/", browser: "colleague")
-  choose_file(theirs, tab.downloads()[0].text())
+  replace_from_file(theirs, tab.downloads()[0].text())
   for either in [tab, theirs] {
     either.click(role(:tab, "Template"))
     expect either.is_checked("Inches") and text(either, ".figures dd") == panel_inches
