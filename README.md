@@ -24,7 +24,7 @@ The three sample vans are made up, and so are the sample angles. Set the drivers
 6. Until it reaches the trim, the cable also keeps at least 10 mm, across or down, from the mirror and every fitting, whatever "Keep clear by" says. If the straight way doesn't, it steps aside, even where that way is in a driver's view too. It goes level from the camera's middle, and turns for the edge 10 mm past whatever blocks it, and past the next thing if that then blocks it. If it would be filmed at any of those turns, it steps at least as far as in rule 5. Both stretches have to be clear of the drivers' views, the picture, the mirror and the fittings, with the turn on the glass. The nearer edge is tried first, and for each edge the power's side. If no way is clear, the cable has the route and the warnings of rule 5 alone, and the page and the sheet name whatever that route is too near.
 7. With "Inches" on, the sheets are in inches and eighths. It's one setting for the fleet, which is saved and undone like a measurement, and changes no other screen and no reason. Each leg of the cable is rounded up to an eighth, and their sum to six inches. The footer's sizes are the nearest eighth, and the bar is 4 in long.
 8. The position that's printed in inches has to pass too. It's the nearest eighth down and across if that passes, and otherwise the nearest that does, with each distance rounded up or down. If none of those passes, the sheet gives that position in millimeters, and says why. The room for error is measured from the printed position, in whole eighths up to 3/8 in. A place between whole millimeters passes only if those on both sides of it do.
-9. In a drawing, an area's name keeps off the other names, the drivers' included, and off anything that it could be taken to name. That's the mirror, the camera, another area, and on a sheet the cable as far as the trim. It's also nearer to its own area than to any of those above or below it. It may lie on a no-mount zone that's all around its area. A name that can't do all that, or that would be cut off, gives way to the area's number, and is in a key under the drawing. A number that isn't plainly on its own area has a line, which ends in a dot on that area, where as little else overlaps it as can be. The labels make way for the camera at its template, but not while it's only being tried elsewhere.
+9. In a drawing, an area's name keeps off the other names, the drivers' included, and off anything that it could be taken to name. That's the mirror, the camera, another area, and on a sheet the cable as far as the trim. It's also nearer to its own area than to any of those above or below it. An area that's all around its own is only a background, but a name that sticks out of its own area may lie on that only if it's a no-mount zone. A name that can't do all that, or that would be cut off, gives way to the area's number, and is in a key under the drawing. A number that isn't plainly on its own area has a line, which ends in a dot on that area, where as little else overlaps it as can be. The labels make way for the camera at its template, but not while it's only being tried elsewhere.
 10. No two models have one name, and nor do two areas of one model. Names count as the same if only their capitals or their gaps differ, since any run of white space, no-break spaces included, counts as one space. Names that look alike in other ways are allowed, such as "Van 1" and "Van l", a Latin and a Cyrillic "a", or two that differ by a character that has no width. If a saved fleet or a file has names that differ in their gaps, and so count as one, it still opens. The first keeps its name, and each later one gets a free number after it, as in "City van 2".
 
 ## What it takes for granted
@@ -73,7 +73,7 @@ The proofs stop in three places. They start after the trigonometry, they end bef
 - That the check of the drivers in between errs by no more than 3 mm.
 - Which eighth is printed when the nearest fails, and how inches and feet are written.
 - That the areas' names keep apart, and that each label is plainly its own area's or has a line to it. That's [judged](site/src/drawing/legibility.tests) on 1,200 random layouts, and on ten more in Chromium. A name's width is an estimate that allows for a wide font, and the real text is measured in Chromium. A number can still land on a name in a drawing that's full of text from edge to edge, and where areas are in a heap, a line may pass under another's number.
-- Which names count as the same, and that a fleet whose names have to be numbered opens with nothing else changed. Both are tried on drawn names with every kind of white space.
+- Which names count as the same, and that a fleet whose names have to be numbered opens with nothing else changed. Both are tried on random names with every kind of white space.
 - Which of two equally near positions is suggested, the counts beside the reasons, and whether a reason has a near miss and which it is.
 - That the cable prefers the nearer edge and stays on the glass, how far it steps aside and what its leg says that's for, and that its legs are no longer than they need be. On glass with upright sides, rule 6's routes are compared with [a slow model](site/src/rules/cable.tests).
 - **The page itself:** that it hands the rules the right van and kit, and shows their answers in the right words. Also its forms, the drawn areas, dragging, undo and saving, the question before a file replaces the fleet, the offer of an unreadable fleet, and the captions' line breaks. The drawn views, the area for the drivers in between, the shadows and the sweeps are checked against the ray tracer.
