@@ -1,6 +1,6 @@
 // Page tests use a fleet whose answers can be worked out by hand.
 import json
-import test_tabs { BrowserTab, css, open_tab, role }
+import test_tabs { BrowserTab, css, open_blank_tab, open_tab, role }
 import ./rules/areas { Area }
 import ./rules/fixtures { plain_kit, upright_van }
 import ./rules/fleet { Fleet, Model }
@@ -40,6 +40,17 @@ pub fn open_sample(van: Van, choice: Point? = none) -> BrowserTab {
 
 pub fn open_panel_van(areas: List<Area>, choice: Point? = none) -> BrowserTab {
   open_sample(Van { ..panel_van, areas }, choice: choice)
+}
+
+pub type Pointer = mouse | finger
+
+// Opens the sample fleet. With a finger, the page sees a touch screen, so its controls are larger.
+pub fn open_window(width: Int, pointer: Pointer) -> BrowserTab {
+  tab = open_blank_tab()
+  if pointer == :finger { tab.add_touch_screen() }
+  tab.resize(width, 900)
+  tab.visit("/")
+  tab
 }
 
 pub fn outline(tab: BrowserTab, selector: Str) -> Text? { tab.attribute(css(selector), "points") }

@@ -1,6 +1,6 @@
 import json
 import test_tabs { BrowserTab, open_tab, role }
-import ../helpers { drawing, open_fleet, open_section, saved_fleet, test_fleet, text }
+import ../helpers { Pointer, drawing, open_fleet, open_section, saved_fleet, test_fleet, text }
 import ../rules/fleet { Fleet }
 
 with test_tabs
@@ -179,7 +179,6 @@ test "a finger's drop that passes is saved, and so is what had just been typed" 
   expect text(tab, "#template-position") == "150 mm down, 300 mm left of center"
 }
 
-type Pointer = mouse | finger
 type Typing = entered | just_before | on_the_way
 
 // `section` is the one to open first, if the field isn't in sight.

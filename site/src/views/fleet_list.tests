@@ -1,5 +1,5 @@
-import test_tabs { BrowserTab, css, role }
-import ../helpers { drawing, enter, open_fleet, open_section, text }
+import test_tabs { BoundingBox, BrowserTab, css, role }
+import ../helpers { Pointer, drawing, enter, open_fleet, open_section, open_window, text }
 
 with test_tabs
 
@@ -58,4 +58,83 @@ test "models are added, duplicated and deleted, and Undo brings one back" {
   tab.click("Add a model")
   go_to(tab, "Fleet")
   expect text(tab, "td .link") == "Upright | Dark | Dark 2 | New van"
+}
+
+fn open_list(width: Int, pointer: Pointer) -> BrowserTab {
+  tab = open_window(width, pointer)
+  go_to(tab, "Fleet")
+  tab
+}
+
+fn listed(tab: BrowserTab) -> Text {
+  go_to(tab, "Fleet")
+  text(tab, "td .link")
+}
+
+fn icon(tab: BrowserTab, button: Str) -> BoundingBox {
+  tab.bounding_box(css("[aria-label='{button}'] svg"))
+}
+
+// Presses whatever is on top, this far across the box and halfway down it.
+fn press(tab: BrowserTab, pointer: Pointer, box: BoundingBox, across: F64) {
+  page = tab.bounding_box(css("main"))
+  (x, y) = (box.x + across - page.x, box.y + box.height / 2.0 - page.y)
+  if pointer == :mouse {
+    tab.point_at(css("main"), x, y)
+    tab.pointer_down()
+    tab.pointer_up()
+  } else {
+    tab.finger_down(css("main"), x, y)
+    tab.finger_up()
+  }
+}
+
+test "a click on the middle of the Duplicate icon duplicates, in a window of any width" {
+  tab = open_list(each(720, 320, 390, 768, 769, 1280), :mouse)
+  box = icon(tab, "Duplicate Panel van")
+  press(tab, :mouse, box, box.width / 2.0)
+  expect text(tab, ".toast") == "" and tab.value("Model name") == "Panel van 2"
+  expect text(tab, "#template-position") == "200 mm down, on the centerline"
+  expect listed(tab) == "Panel van | City van | Step van | Panel van 2"
+  tab.reload()
+  expect listed(tab) == "Panel van | City van | Step van | Panel van 2"
+}
+
+test "a tap on the right of the Duplicate icon duplicates" {
+  tab = open_list(each(768, 390), :finger)
+  box = icon(tab, "Duplicate City van")
+  press(tab, :finger, box, box.width - 2.0)
+  expect listed(tab) == "Panel van | City van | Step van | City van 2"
+}
+
+test "a click on the left of the Delete icon deletes, and Undo brings the model back" {
+  tab = open_list(720, :mouse)
+  press(tab, :mouse, icon(tab, "Delete City van"), 2.0)
+  expect listed(tab) == "Panel van | Step van"
+  tab.click("Undo")
+  expect listed(tab) == "Panel van | City van | Step van"
+}
+
+test "the only model can be duplicated, beside a Delete that's off" {
+  tab = open_list(720, :mouse)
+  tab.click("Delete City van")
+  tab.click("Delete Step van")
+  expect tab.is_disabled("Delete Panel van")
+  box = icon(tab, "Duplicate Panel van")
+  press(tab, :mouse, box, box.width / 2.0)
+  expect listed(tab) == "Panel van | Panel van 2"
+}
+
+test "on a phone, a long name and its two buttons are on the screen and clear of each other" {
+  name = "Long wheelbase high roof panel van with bulkhead 2024"
+  tab = open_window(390, each(Pointer.all))
+  enter(tab, "Model name", name)
+  go_to(tab, "Fleet")
+  boxes = ["Open", "Duplicate", "Delete"].map(verb => tab.bounding_box("{verb} {name}"))
+  for i, box in boxes {
+    expect 0.0 <= box.x and box.x + box.width <= 390.0
+    expect not boxes[..i].any(other => other.overlaps(box))
+  }
+
+  expect not tab.overflows_horizontally(css("html"))
 }
