@@ -1,5 +1,6 @@
+import random
 import test_tabs { css, open_tab, role }
-import ./helpers { text }
+import ./helpers { Pointer, draw_name, draw_width, enter, open_window, text }
 
 with test_tabs
 
@@ -29,6 +30,24 @@ test "every screen fits a phone" {
   for screen in Screen.all {
     tab.click(role(:tab, screen.label))
     expect not tab.overflows_horizontally(css("html"))
+  }
+}
+
+test "no control lies over another, on any screen, at any width" {
+  set_time_limit(120s)
+  var rng = random.new(1)
+  tab = open_window(1280, each(Pointer.all))
+  for _ in 0..4 {
+    tab.click(role(:tab, "Placement"))
+    enter(tab, "Model name", draw_name(edit rng))
+    for screen in Screen.all {
+      tab.click(role(:tab, screen.label))
+      for width in [320, 768, 769, draw_width(edit rng), draw_width(edit rng)] {
+        tab.resize(width, 900)
+        boxes = tab.bounding_boxes(css("a, button, input, select, summary"))
+        for i, box in boxes { expect boxes[..i].filter(other => other.overlaps(box)) == [] }
+      }
+    }
   }
 }
 

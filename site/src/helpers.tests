@@ -1,5 +1,6 @@
 // Page tests use a fleet whose answers can be worked out by hand.
 import json
+import random
 import test_tabs { BrowserTab, css, open_blank_tab, open_tab, role }
 import ./rules/areas { Area }
 import ./rules/fixtures { plain_kit, upright_van }
@@ -51,6 +52,17 @@ pub fn open_window(width: Int, pointer: Pointer) -> BrowserTab {
   tab.resize(width, 900)
   tab.visit("/")
   tab
+}
+
+// Half of these are a phone's, where there's least room.
+pub fn draw_width(edit rng: random.Rng) -> Int {
+  320 + rng.below(if rng.chance(0.5) { 160 } else { 1000 })
+}
+
+// From a letter to several lines, with or without a gap to break at.
+pub fn draw_name(edit rng: random.Rng) -> Text {
+  words = List.filled_by(1 + rng.below(4), _ => "W".repeat(1 + rng.below(15)))
+  words.join(if rng.chance(0.5) { " " } else { "" })
 }
 
 pub fn outline(tab: BrowserTab, selector: Str) -> Text? { tab.attribute(css(selector), "points") }

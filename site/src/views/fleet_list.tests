@@ -1,5 +1,11 @@
-import test_tabs { BoundingBox, BrowserTab, css, role }
-import ../helpers { Pointer, drawing, enter, open_fleet, open_section, open_window, text }
+import json
+import random
+import test_tabs { BoundingBox, BrowserTab, css, role, wait }
+import ../helpers {
+  Pointer, draw_name, draw_width, drawing, enter, open_fleet, open_section, open_window,
+  saved_fleet, test_fleet, text,
+}
+import ../rules/fleet { Fleet, Model }
 
 with test_tabs
 
@@ -75,10 +81,11 @@ fn icon(tab: BrowserTab, button: Str) -> BoundingBox {
   tab.bounding_box(css("[aria-label='{button}'] svg"))
 }
 
-// Presses whatever is on top, this far across the box and halfway down it.
-fn press(tab: BrowserTab, pointer: Pointer, box: BoundingBox, across: F64) {
+// Presses whatever is on top at this point of the box, which is halfway down unless `down` is
+// given.
+fn press(tab: BrowserTab, pointer: Pointer, box: BoundingBox, across: F64, down: F64? = none) {
   page = tab.bounding_box(css("main"))
-  (x, y) = (box.x + across - page.x, box.y + box.height / 2.0 - page.y)
+  (x, y) = (box.x + across - page.x, box.y + (down else box.height / 2.0) - page.y)
   if pointer == :mouse {
     tab.point_at(css("main"), x, y)
     tab.pointer_down()
@@ -90,6 +97,7 @@ fn press(tab: BrowserTab, pointer: Pointer, box: BoundingBox, across: F64) {
 }
 
 test "a click on the middle of the Duplicate icon duplicates, in a window of any width" {
+  set_time_limit(120s)
   tab = open_list(each(720, 320, 390, 768, 769, 1280), :mouse)
   box = icon(tab, "Duplicate Panel van")
   press(tab, :mouse, box, box.width / 2.0)
@@ -137,4 +145,87 @@ test "on a phone, a long name and its two buttons are on the screen and clear of
   }
 
   expect not tab.overflows_horizontally(css("html"))
+}
+
+// Puts one to three models on the Fleet screen, at a drawn width, and returns their names.
+fn draw_list(tab: BrowserTab, edit rng: random.Rng) -> List<Text> {
+  names = List.filled_by(1 + rng.below(3), i => "{draw_name(edit rng)}{i}")
+  dark = test_fleet().models[1]
+  models = List.filled_by(names.size, i => Model { ..dark, id: i, name: names[i] })
+  tab.store(:local, "fleet", json.encode(Fleet { ..test_fleet(), models }))
+  tab.resize(draw_width(edit rng), 1400)
+  go_to(tab, "Fleet")
+  names
+}
+
+// Just inside an edge of the box, or anywhere in it, short of a button's rounded corners.
+fn draw_point(box: BoundingBox, edit rng: random.Rng) -> (F64, F64) {
+  (x, y) = (4.0 + (box.width - 8.0) * rng.float(), 4.0 + (box.height - 8.0) * rng.float())
+  [(1.0, y), (box.width - 1.0, y), (x, 1.0), (x, box.height - 1.0), (x, y)][rng.below(5)]
+}
+
+test "wherever one of a model's buttons is pressed, it does its own job and no other" {
+  set_time_limit(120s)
+  var rng = random.new(1)
+  pointer = each(Pointer.all)
+  tab = open_window(1280, pointer)
+  for round in 0..24 {
+    names = draw_list(tab, edit rng)
+    (verb, name) = (["Open", "Duplicate", "Delete"][round % 3], names[rng.below(names.size)])
+    box = tab.bounding_box("{verb} {name}")
+    (across, down) = draw_point(box, edit rng)
+
+    // In a wide window, a long name can make the table scroll.
+    tab.scroll_by(css("table"), box.x + across - 300.0, 0.0)
+    press(tab, pointer, tab.bounding_box("{verb} {name}"), across, down: down)
+    expect saved_fleet(tab).models.map(model => model.name) == match verb {
+      "Duplicate" => names + ["{name} 2"]
+      "Delete" if names.size > 1 => names.filter(other => other != name)
+      else => names
+    }
+
+    if verb == "Open" { expect tab.value("Model name") == name }
+
+    // The toast goes.
+    wait(1m)
+  }
+}
+
+test "nothing covers any part of Duplicate or Delete" {
+  set_time_limit(120s)
+  tab = open_list(each(320, 769), each(Pointer.all))
+  for button in ["Duplicate City van", "Delete City van"] {
+    size = tab.bounding_box(button).width
+
+    // `point_at` fails if something else is on top.
+    for pixel in 1..size.to_int_clamped(0, 100) {
+      expect tab.point_at(button, size / 2.0, F64(pixel)) succeeds
+      expect tab.point_at(button, F64(pixel), size / 2.0) succeeds
+    }
+  }
+}
+
+test "a model's buttons are full size, with their icons apart, and a card has room for it all" {
+  set_time_limit(120s)
+  var rng = random.new(2)
+  pointer = each(Pointer.all)
+  size = if pointer == :mouse { 28.0 } else { 44.0 }
+  tab = open_window(1280, pointer)
+  for _ in 0..12 {
+    for name in draw_list(tab, edit rng) {
+      (left, right) = (icon(tab, "Duplicate {name}"), icon(tab, "Delete {name}"))
+      expect right.x - (left.x + left.width) >= 10.0
+    }
+
+    for box in tab.bounding_boxes(css("td .icon")) {
+      expect box.width >= size and box.height >= size
+    }
+
+    window = tab.bounding_box(css("html"))
+    if window.width <= 768.0 {
+      for box in tab.bounding_boxes(css("td button")) {
+        expect 0.0 <= box.x and box.x + box.width <= window.width
+      }
+    }
+  }
 }
