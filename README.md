@@ -8,7 +8,7 @@ A page for a fleet manager who has to tell installers where a road camera goes i
 
 - **Placement.** Enter the glass, the wipers, the mirror, any keep-out areas and the drivers' eyes. Drag the camera, or use the arrow keys (Shift goes farther, and Escape gives up a drag). Green is the workable area. A drop that passes moves the template, and one that fails says why and leaves the template alone. Whatever has just been typed counts for a drag, by finger or mouse, with or without Enter.
 - **Template.** Print one model's sheet, or every model's, at 100%, in millimeters or inches.
-- **Fleet.** Add, duplicate and delete models. The fleet is kept in the browser, and can be saved to a file. "Replace from a file" asks first, and offers to save the fleet that you have, since Undo lasts only until a reload or another tab's edit. For as long as the browser holds a saved fleet that can't be read, this screen says so, and offers each such text as a file, unchanged.
+- **Fleet.** Add, duplicate and delete models. In a window that's 768 px wide or less, each model is a card, where a long name wraps beside its two buttons. The fleet is kept in the browser, and can be saved to a file. "Replace from a file" asks first, and offers to save the fleet that you have, since Undo lasts only until a reload or another tab's edit. For as long as the browser holds a saved fleet that can't be read, this screen says so, and offers each such text as a file, unchanged.
 
 Left and right are always as seen from the cab, and left is negative. That goes for "Lens right" too, which is as seen from behind the camera. Facing the lens, it's the other way around: a lens that's then 40 mm to your right is at -40.
 
@@ -26,6 +26,7 @@ The three sample vans are made up, and so are the sample angles. Set the drivers
 8. The position that's printed in inches has to pass too. It's the nearest eighth down and across if that passes, and otherwise the nearest that does, with each distance rounded up or down. If none of those passes, the sheet gives that position in millimeters, and says why. The room for error is measured from the printed position, in whole eighths up to 3/8 in. A place between whole millimeters passes only if those on both sides of it do.
 9. In a drawing, an area's name keeps off the other names, the drivers' included, and off anything that it could be taken to name. That's the mirror, the camera, another area, and on a sheet the cable as far as the trim. It's also nearer to its own area than to any of those above or below it. An area that's all around its own is only a background, but a name that sticks out of its own area may lie on that only if it's a no-mount zone. A name that can't do all that, or that would be cut off, gives way to the area's number, and is in a key under the drawing. A number that isn't plainly on its own area has a line, which ends in a dot on that area, where as little else overlaps it as can be. The labels make way for the camera at its template, but not while it's only being tried elsewhere.
 10. No two models have one name, and nor do two areas of one model. Names count as the same if only their capitals or their gaps differ, since any run of white space, no-break spaces included, counts as one space. Names that look alike in other ways are allowed, such as "Van 1" and "Van l", a Latin and a Cyrillic "a", or two that differ by a character that has no width. If a saved fleet or a file has names that differ in their gaps, and so count as one, it still opens. The first keeps its name, and each later one gets a free number after it, as in "City van 2".
+11. At every width from 320 px up, by mouse or by finger, a press on a button never sets off the one beside it. So a model's Duplicate never deletes, and in the list a model is deleted only by a press on its own Delete.
 
 ## What it takes for granted
 
@@ -77,6 +78,7 @@ The proofs stop in three places. They start after the trigonometry, they end bef
 - Which of two equally near positions is suggested, the counts beside the reasons, and whether a reason has a near miss and which it is.
 - That the cable prefers the nearer edge and stays on the glass, how far it steps aside and what its leg says that's for, and that its legs are no longer than they need be. On glass with upright sides, rule 6's routes are compared with [a slow model](site/src/rules/cable.tests).
 - **The page itself:** that it hands the rules the right van and kit, and shows their answers in the right words. Also its forms, the drawn areas, dragging, undo and saving, the question before a file replaces the fleet, the offer of an unreadable fleet, and the captions' line breaks. The drawn views, the area for the drivers in between, the shadows and the sweeps are checked against the ray tracer.
+- **Rule 11,** in Chromium, at chosen and random widths and with random names. No two controls overlap on any of the three screens, and a press anywhere on a model's buttons does just that button's job. Touch is emulated.
 - **The printed sheet.** The cutout, its lens mark and cross, and the 100 mm or 4 in bar are measured in Chromium's print styles. [A script](site/test/print.py) prints to A4 and Letter PDFs, and checks in both units that each model starts a new page, that the cutout is whole and full size, and that the bar is its length. It hasn't been tried on a real printer or in another browser, so each template has that bar to measure.
 
 ## What's checked as the page runs
