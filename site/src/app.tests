@@ -33,6 +33,11 @@ test "every screen fits a phone" {
   }
 }
 
+test "Redo is on the screen of the narrowest phone" {
+  redo = open_window(320, :finger).bounding_box("Redo")
+  expect redo.x + redo.width <= 320.0 and redo.width >= 44.0
+}
+
 test "no control lies over another, on any screen, at any width" {
   set_time_limit(120s)
   var rng = random.new(1)
