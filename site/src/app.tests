@@ -25,11 +25,14 @@ test "saved data that can't be read is reported" {
 }
 
 test "every screen fits a phone" {
-  tab = open_tab("/")
-  tab.resize(390, 800)
+  set_time_limit(120s)
+  tab = open_window(390, each(Pointer.all))
   for screen in Screen.all {
     tab.click(role(:tab, screen.label))
-    expect not tab.overflows_horizontally(css("html"))
+    for width in 320..=480 by 10 {
+      tab.resize(width, 800)
+      expect not tab.overflows_horizontally(css("html"))
+    }
   }
 }
 
