@@ -78,7 +78,7 @@ The proofs stop in three places. They start after the trigonometry, they end bef
 - Which of two equally near positions is suggested, the counts beside the reasons, and whether a reason has a near miss and which it is.
 - That the cable prefers the nearer edge and stays on the glass, how far it steps aside and what its leg says that's for, and that its legs are no longer than they need be. On glass with upright sides, rule 6's routes are compared with [a slow model](site/src/rules/cable.tests).
 - **The page itself:** that it hands the rules the right van and kit, and shows their answers in the right words. Also its forms, the drawn areas, dragging, undo and saving, the question before a file replaces the fleet, the offer of an unreadable fleet, and the captions' line breaks. The drawn views, the area for the drivers in between, the shadows and the sweeps are checked against the ray tracer.
-- **Rule 11,** in Chromium, at chosen and random widths and with random names. No two controls overlap on any of the three screens, and a press anywhere on a model's buttons does just that button's job. Touch is emulated.
+- **Rule 11,** in Chromium, at chosen and random widths and with random names. On each of the three screens, no two controls overlap, and the page doesn't scroll sideways on a phone. A press anywhere on a model's buttons does just that button's job. Touch is emulated.
 - **The printed sheet.** The cutout, its lens mark and cross, and the 100 mm or 4 in bar are measured in Chromium's print styles. [A script](site/test/print.py) prints to A4 and Letter PDFs, and checks in both units that each model starts a new page, that the cutout is whole and full size, and that the bar is its length. It hasn't been tried on a real printer or in another browser, so each template has that bar to measure.
 
 ## What's checked as the page runs
