@@ -1,5 +1,5 @@
 import test_tabs { BrowserTab, css, open_tab, role }
-import ./helpers { open_sample, open_van, replace_from_file, saved_fleet, text, walk }
+import ./helpers { drop_at, open_sample, open_van, replace_from_file, saved_fleet, text, walk }
 import ./rules/fixtures { upright_van }
 import ./rules/glass { Glass }
 import ./rules/samples { panel_van, sample_fleet }
@@ -105,6 +105,21 @@ test "the switch is off at first, and is undone and saved like a measurement" {
     either.click(role(:tab, "Template"))
     expect either.is_checked("Inches") and text(either, ".figures dd") == panel_inches
   }
+}
+
+test "the room for error in inches isn't just the millimeters converted" {
+  (right, down, metric, in_eighths) = each(
+    (275, 195, "±10 mm", "7 5/8 in | 10 7/8 in right of center | ±1/4 in"),
+    (185, 150, "±4 mm", "5 7/8 in | 7 1/4 in right of center | none"),
+  )
+
+  tab = open_tab("/")
+  drop_at(tab, right, down)
+  tab.click("Open the template")
+  expect text(tab, ".figures dd")
+    .starts_with("{down} mm | {right} mm right of center | {metric} | ")
+  tab.click("Inches")
+  expect text(tab, ".figures dd").starts_with("{in_eighths} | ")
 }
 
 test "where the nearest eighth would fail, the whole sheet has the next one, and says why" {

@@ -79,6 +79,13 @@ pub fn walk(tab: BrowserTab, right: Int = 0, down: Int = 0) {
   }
 }
 
+// Brings the camera here with the mouse, and lets go. The place mustn't be under the camera.
+pub fn drop_at(tab: BrowserTab, right: Int, down: Int) {
+  tab.point_at(drawing, F64(right), F64(down))
+  tab.pointer_down()
+  tab.pointer_up()
+}
+
 pub fn enter(tab: BrowserTab, field: Str, entry: Str) {
   tab.type(field, entry)
   tab.press("enter")

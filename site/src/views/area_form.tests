@@ -128,6 +128,15 @@ test "a name that's blank or taken is refused, though another model may have it"
   expect saved_fleet(tab).models[1].van.areas == [toll_tag]
 }
 
+test "a new area's number skips one that's in use, and an area can respell its own name" {
+  tab = open_tab("/")
+  open_section(tab, "Keep-out areas")
+  for button in ["Add an area", "Add an area", "Remove area 1", "Add an area"] { tab.click(button) }
+  expect names(tab) == ["Area 2", "Area 3"]
+  enter(tab, css("details[open] fieldset:nth-of-type(1) label.whole input"), "  AREA 2 ")
+  expect names(tab) == ["AREA 2", "Area 3"] and text(tab, ".toast") == ""
+}
+
 test "a measurement that's out of range is refused" {
   tab = open_panel_van([toll_tag])
   open_section(tab, "Keep-out areas")

@@ -1,7 +1,7 @@
 import random
 import test_tabs { BrowserTab, css, open_tab, role, wait }
 import ../helpers {
-  choose_file, enter, open_fleet, replace_from_file, saved_fleet, test_fleet, text,
+  choose_file, enter, open_fleet, open_section, replace_from_file, saved_fleet, test_fleet, text,
 }
 import ../rules/fixtures { area }
 import ../rules/fleet { Model }
@@ -171,6 +171,25 @@ test "a fleet that was saved with two names that read alike opens, and they're t
     == ["200 mm down, on the centerline", "115 mm down, 190 mm left of center"]
   tab.click("All sheets")
   expect text(tab, ".sheet h2") == "City van | City van 2 | Step van"
+}
+
+test "a saved area that's given a number doesn't take a later area's name" {
+  var fleet = sample_fleet()
+  fleet.change_model(1, model => {
+    model.choice = Point { x: -300, y: 150 }
+    model.van.areas = [("Toll tag", -500), ("Second", -400), ("Toll tag 2", -300)].map(
+      ((name, across)) => area(name, :sticker, (across, 800), (60, 40))
+    )
+  })
+
+  tab = open_tab("/")
+  tab.store(:local, "fleet", json.encode(fleet).replace("Second", "Toll  tag"))
+  tab.reload()
+  expect text(tab, "#template-position") == "150 mm down, 300 mm left of center"
+  expect text(tab, ".alert") == "" and text(tab, ".toast") == ""
+  fields = [1, 2, 3].map(n => css("details[open] fieldset:nth-of-type({n}) label.whole input"))
+  open_section(tab, "Keep-out areas")
+  expect fields.map(field => tab.value(field)) == ["Toll tag", "Toll  tag 3", "Toll tag 2"]
 }
 
 test "a file whose position is far off the glass opens, and gets the suggested one" {

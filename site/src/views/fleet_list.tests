@@ -1,8 +1,8 @@
 import json
 import random
-import test_tabs { BoundingBox, BrowserTab, css, role, wait }
+import test_tabs { BoundingBox, BrowserTab, css, open_tab, role, wait }
 import ../helpers {
-  Pointer, draw_name, draw_width, drawing, enter, open_fleet, open_section, open_window,
+  Pointer, draw_name, draw_width, drawing, drop_at, enter, open_fleet, open_section, open_window,
   saved_fleet, test_fleet, text,
 }
 import ../rules/fleet { Fleet, Model }
@@ -64,6 +64,47 @@ test "models are added, duplicated and deleted, and Undo brings one back" {
   tab.click("Add a model")
   go_to(tab, "Fleet")
   expect text(tab, "td .link") == "Upright | Dark | Dark 2 | New van"
+}
+
+// The position and the cable in this row of the list, counting from 0.
+fn listed_template(tab: BrowserTab, row: Size) -> Text {
+  go_to(tab, "Fleet")
+  "{tab.texts(css(".summary"))[row]} | {tab.texts(css(".cable"))[row]}"
+}
+
+test "a change to the camera can move another model's template, and Undo moves it back" {
+  set_time_limit(120s)
+  tab = open_tab("/")
+  tab.type("Van model", "City van")
+  drop_at(tab, 200, 150)
+  tab.type("Van model", "Panel van")
+  open_section(tab, "Camera")
+  enter(tab, "Body width", "160")
+  expect listed_template(tab, 1) == "105 mm down, 215 mm left of center | 2.6 m"
+  tab.click("Undo")
+  expect listed_template(tab, 1) == "150 mm down, 200 mm right of center | 2.3 m"
+}
+
+test "a duplicate starts at the suggested position, and the original keeps its own" {
+  tab = open_tab("/")
+  drop_at(tab, -300, 150)
+  go_to(tab, "Fleet")
+  tab.click("Duplicate Panel van")
+  expect listed(tab) == "Panel van | City van | Step van | Panel van 2"
+  expect listed_template(tab, 0) == "150 mm down, 300 mm left of center | 2.5 m"
+  expect listed_template(tab, 3) == "200 mm down, on the centerline | 2.9 m"
+}
+
+test "a duplicate's name is the whole of the original's, and then the first free number" {
+  set_time_limit(120s)
+  tab = open_tab("/")
+  for name in ["Panel van", "Panel van 2", "Panel van"] {
+    go_to(tab, "Fleet")
+    tab.click("Duplicate {name}")
+  }
+
+  expect listed(tab)
+    == "Panel van | City van | Step van | Panel van 2 | Panel van 2 2 | Panel van 3"
 }
 
 fn open_list(width: Int, pointer: Pointer) -> BrowserTab {

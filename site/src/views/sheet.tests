@@ -140,6 +140,21 @@ test "a cable goes on past a fitting that's beside the mirror" {
   expect text(tab, ".alert") == ""
 }
 
+test "a cable on the trim passes a fitting with no warning" {
+  van = Van {
+    ..panel_van,
+    areas: [area("Housing", :fitting, (0, 120), (240, 240))],
+    power: Power { ..panel_van.power, side: :right },
+  }
+
+  tab = open_sample(van)
+  expect text(tab, "#template-position") == "110 mm down, 200 mm left of center"
+  expect tab.is_visible("Needs 3.0 m of cable") and text(tab, ".alert") == ""
+  tab.click("Open the template")
+  expect text(tab, ".legs dd") == "110 mm | 900 mm | 1,010 mm | 600 mm | 300 mm | 3,000 mm"
+  expect text(tab, ".alert") == ""
+}
+
 test "a long name in a leg doesn't break its length across two lines" {
   tab = open_panel_van([area("Rain and light sensor housing", :fitting, (-170, 80), (100, 60))])
   tab.click("Open the template")
