@@ -37,6 +37,15 @@ The three sample vans are made up, and so are the sample angles. Set the drivers
 - A sheet in inches has the cable of the position in millimeters, which is less than 1/8 in away, across and down. Like an installer's own error, that difference comes out of the slack and the cable's clearances.
 - Positions are 5 mm apart, for both dragging and the search. So a model whose only workable glass is under 5 mm wide may get reasons. Each position is judged at every whole millimeter, so a sliver thinner than that can go unseen. The camera's view is followed for 1.6 m along the glass, and it's proved that one which reaches farther fails.
 
+## Limits
+
+- A change to the camera can move another model's template, and only that model's Placement screen says so.
+- A duplicate starts at the suggested position, and not the chosen one.
+- Only the sheet shows the room for error, and a move by hand can use it up.
+- Two drivers can have one name, and drivers' names can print over each other.
+- The camera's picture gets no red outline for the mirror, though the position fails.
+- An edit takes seconds if the camera's view dips about as steeply as the glass, or if there are dozens of drivers.
+
 ## What's proved
 
 [requirements.stet](site/src/rules/requirements.stet) says what it means to pass, point by point, and [harms.stet](site/src/rules/harms.stet) says what must never happen. These hold for any measurements, given what's taken for granted above.
