@@ -81,8 +81,7 @@ pub spec fn is_on_trim(glass: Glass, from: Point, to: Point) -> Bool {
   }
 }
 
-// Whether the protected view of a driver, or of anyone between two, takes in glass between two
-// points. For a stretch that slants, that means anywhere in the rectangle around it.
+// Whether the protected view of a driver, or of anyone between two, takes in any of a stretch.
 pub spec fn is_seen(scene: Scene, from: Point, to: Point) -> Bool {
   (any seat in scene.eyes { seat is some(eye) and is_seen_from(eye, scene, from, to) })
     or any line in scene.lines { is_seen_along(line, scene, from, to) }
@@ -96,7 +95,7 @@ pub spec fn is_seen_along(line: Line, scene: Scene, from: Point, to: Point) -> B
 pub spec fn is_seen_from(eye: Eye, scene: Scene, from: Point, to: Point) -> Bool {
   opaque
   any x: Int, y: Int {
-    is_between(x, y, from, to)
+    is_on_stretch(x, y, from, to)
       and scene.driver_cone.sees(x - eye.over.x, y - eye.over.y, -eye.inward)
   }
 }
@@ -106,47 +105,44 @@ pub spec fn is_filmed(scene: Scene, at: Point, from: Point, to: Point) -> Bool {
   opaque
   camera = scene.kit.camera
   any x: Int, y: Int {
-    is_between(x, y, from, to)
+    is_on_stretch(x, y, from, to)
       and not is_near_body(scene, at, 0, x, y)
       and is_required(scene, x - at.x - camera.lens_right, y - at.y - camera.lens_down)
   }
 }
 
 // Neither the drivers nor the camera can see this stretch.
-pub spec fn is_unseen(scene: Scene, at: Point, from: Point, to: Point) -> Bool {
+pub spec fn is_out_of_sight(scene: Scene, at: Point, from: Point, to: Point) -> Bool {
   not is_seen(scene, from, to) and not is_filmed(scene, at, from, to)
 }
 
-// Whether the cable could go unseen to this edge, straight or by stepping to either side. It only
-// steps aside from a straight way that's clear of the drivers.
-spec fn has_clear_way(scene: Scene, at: Point, edge: Edge) -> Bool {
-  opaque
-  straight = landing(scene.van, at, edge)
-  not is_seen(scene, at, straight)
-    and (not is_filmed(scene, at, at, straight)
-      or any side: Side { is_clear_by(scene, at, sidestep(scene, at, side), edge) })
+// It's out of sight, and too near none of these obstacles.
+spec fn is_clear(scene: Scene, at: Point, obstacles: [Obstacle], from: Point, to: Point) -> Bool {
+  is_out_of_sight(scene, at, from, to)
+    and every obstacle in obstacles { not obstacle.crowds(from, to) }
 }
 
-spec fn is_clear_by(scene: Scene, at: Point, turn: Point, edge: Edge) -> Bool {
-  scene.van.glass.has(turn.x, turn.y)
-    and is_unseen(scene, at, at, turn)
-    and is_unseen(scene, at, turn, landing(scene.van, turn, edge))
+// The step aside is clear, if there is one, and so is the stretch from there to the edge.
+spec fn is_clear_way(scene: Scene, at: Point, obstacles: [Obstacle], way: Way) -> Bool {
+  (way.turn == at or is_clear(scene, at, obstacles, at, way.turn))
+    and is_clear(scene, at, obstacles, way.turn, landing(scene.van, way.turn, way.edge))
 }
 
-// The same, where it also has to keep off the obstacles. It steps aside from any straight way that
-// one of them blocks.
-spec fn has_open_way(scene: Scene, at: Point, obstacles: [Obstacle], edge: Edge) -> Bool {
+// Whether one of the ways that are tried to this edge is clear. The cable steps aside if an
+// obstacle blocks the straight way, or if the camera would film it and no driver would see it.
+spec fn has_clear_way(scene: Scene, at: Point, obstacles: [Obstacle], edge: Edge) -> Bool {
   opaque
   straight = landing(scene.van, at, edge)
-  if is_uncrowded(obstacles, at, straight) {
+  is_blocked = any obstacle in obstacles { obstacle.crowds(at, straight) }
+  if not is_blocked {
     if is_seen(scene, at, straight) { return false }
     if not is_filmed(scene, at, at, straight) { return true }
   }
 
-  any side: Side { has_open_detour(scene, at, obstacles, edge, side) }
+  any side: Side { has_clear_detour(scene, at, obstacles, edge, side) }
 }
 
-spec fn has_open_detour(
+spec fn has_clear_detour(
   scene: Scene,
   at: Point,
   obstacles: [Obstacle],
@@ -155,29 +151,13 @@ spec fn has_open_detour(
 ) -> Bool {
   opaque
   turn = detour(scene, at, obstacles, edge, side).turn
-  is_clear_by(scene, at, turn, edge)
-    and is_uncrowded(obstacles, at, turn)
-    and is_uncrowded(obstacles, turn, landing(scene.van, turn, edge))
+  scene.van.glass.has(turn.x, turn.y)
+    and is_clear(scene, at, obstacles, at, turn)
+    and is_clear(scene, at, obstacles, turn, landing(scene.van, turn, edge))
 }
 
-spec fn is_open_by(
-  scene: Scene,
-  at: Point,
-  obstacles: [Obstacle],
-  turn: Point,
-  edge: Edge,
-) -> Bool {
-  end = landing(scene.van, turn, edge)
-  (turn == at or (is_unseen(scene, at, at, turn) and is_uncrowded(obstacles, at, turn)))
-    and is_unseen(scene, at, turn, end)
-    and is_uncrowded(obstacles, turn, end)
-}
-
-spec fn is_uncrowded(obstacles: [Obstacle], from: Point, to: Point) -> Bool {
-  every obstacle in obstacles { not obstacle.crowds(from, to) }
-}
-
-pub spec fn is_between(x: Int, y: Int, from: Point, to: Point) -> Bool {
+// For a stretch that slants, this takes in all of the rectangle around it.
+pub spec fn is_on_stretch(x: Int, y: Int, from: Point, to: Point) -> Bool {
   min(from.x, to.x) <= x <= max(from.x, to.x) and min(from.y, to.y) <= y <= max(from.y, to.y)
 }
 
@@ -187,25 +167,26 @@ pub fn Cable.new(scene: Scene, at: Point) -> Cable {
   claim needed <= result.length < needed + 100 and result.length % 100 == 0
   claim result.reaches(scene.van, scene.kit.cable_slack, at)
 
-  // A warning about a view is about the first stretch. Each later one is on the trim, or is clear.
+  // A warning about a view is about the first stretch. Each later one is on the trim, or out of
+  // sight.
   claim result.is_in_view == is_seen(scene, at, result.route[1])
   claim result.is_in_picture == is_filmed(scene, at, at, result.route[1])
   claim every i in 2..result.route.size {
     (from, to) = (result.route[i - 1], result.route[i])
-    is_on_trim(scene.van.glass, from, to) or is_unseen(scene, at, from, to)
+    is_on_trim(scene.van.glass, from, to) or is_out_of_sight(scene, at, from, to)
   }
 
   // It's in a driver's view only if both ways straight to the trim are, and it's in the picture
-  // only if neither edge has a clear way, even by stepping aside.
+  // only if neither edge would have a clear way even with no obstacles.
   spec up = landing(scene.van, at, :top)
   spec down = landing(scene.van, at, :bottom)
   claim if result.is_in_view { is_seen(scene, at, up) and is_seen(scene, at, down) }
   claim if result.is_in_picture {
-    not is_unseen(scene, at, at, up) and not is_unseen(scene, at, at, down)
+    not is_out_of_sight(scene, at, at, up) and not is_out_of_sight(scene, at, at, down)
   }
 
   claim if result.is_in_picture {
-    not has_clear_way(scene, at, :top) and not has_clear_way(scene, at, :bottom)
+    not has_clear_way(scene, at, [], :top) and not has_clear_way(scene, at, [], :bottom)
   }
 
   // It names just the obstacles that it's too near before it reaches the trim.
@@ -223,7 +204,7 @@ pub fn Cable.new(scene: Scene, at: Point) -> Cable {
 
   // It has no warning of any kind if either edge has a way that's clear of everything.
   spec all = obstacles_in(scene.van)
-  claim if has_open_way(scene, at, all, :top) or has_open_way(scene, at, all, :bottom) {
+  claim if has_clear_way(scene, at, all, :top) or has_clear_way(scene, at, all, :bottom) {
     not result.is_in_view and not result.is_in_picture and result.too_near.is_empty()
   }
 
@@ -265,17 +246,19 @@ fn choose_way(scene: Scene, at: Point, obstacles: [Obstacle]) -> Way {
   spec down = landing(scene.van, at, :bottom)
   spec end = landing(scene.van, result.turn, result.edge)
   claim result.turn == at
-    or (is_unseen(scene, at, at, result.turn) and is_unseen(scene, at, result.turn, end))
+    or (is_out_of_sight(scene, at, at, result.turn)
+      and is_out_of_sight(scene, at, result.turn, end))
   claim if result.turn == at and is_seen(scene, at, end) {
     is_seen(scene, at, up) and is_seen(scene, at, down)
   }
 
   claim if result.turn == at and is_filmed(scene, at, at, end) {
-    not has_clear_way(scene, at, :top) and not has_clear_way(scene, at, :bottom)
+    not has_clear_way(scene, at, [], :top) and not has_clear_way(scene, at, [], :bottom)
   }
 
-  claim if has_open_way(scene, at, obstacles, :top) or has_open_way(scene, at, obstacles, :bottom) {
-    is_open_by(scene, at, obstacles, result.turn, result.edge)
+  claim if has_clear_way(scene, at, obstacles, :top)
+      or has_clear_way(scene, at, obstacles, :bottom) {
+    is_clear_way(scene, at, obstacles, result)
   }
 
   (nearer, farther): (Edge, Edge) = if 2 * at.y > scene.van.glass.height {
@@ -284,12 +267,12 @@ fn choose_way(scene: Scene, at: Point, obstacles: [Obstacle]) -> Way {
     (:top, :bottom)
   }
 
-  if open_way(scene, at, obstacles, nearer) is some(way) { return way }
-  if open_way(scene, at, obstacles, farther) is some(way) { return way }
+  if clear_way(scene, at, obstacles, nearer) is some(way) { return way }
+  if clear_way(scene, at, obstacles, farther) is some(way) { return way }
 
   // The installer can lead the cable around an obstacle, so it only has to stay out of sight.
-  if open_way(scene, at, [], nearer) is some(way) { return way }
-  if open_way(scene, at, [], farther) is some(way) { return way }
+  if clear_way(scene, at, [], nearer) is some(way) { return way }
+  if clear_way(scene, at, [], farther) is some(way) { return way }
 
   // The drivers' views matter more than the picture.
   is_farther_better = crosses_a_view(scene, at, landing(scene.van, at, nearer))
@@ -297,12 +280,9 @@ fn choose_way(scene: Scene, at: Point, obstacles: [Obstacle]) -> Way {
   Way { turn: at, edge: if is_farther_better { farther } else { nearer } }
 }
 
-// A way to this edge that neither the drivers nor the camera can see, and that keeps off these
-// obstacles.
-fn open_way(scene: Scene, at: Point, obstacles: [Obstacle], edge: Edge) -> Way? {
-  claim (result is not none) == has_open_way(scene, at, obstacles, edge)
-  claim if obstacles.is_empty() { (result is not none) == has_clear_way(scene, at, edge) }
-  claim if result is some(way) { is_open_by(scene, at, obstacles, way.turn, way.edge) }
+fn clear_way(scene: Scene, at: Point, obstacles: [Obstacle], edge: Edge) -> Way? {
+  claim (result is not none) == has_clear_way(scene, at, obstacles, edge)
+  claim if result is some(way) { is_clear_way(scene, at, obstacles, way) }
 
   straight = landing(scene.van, at, edge)
   if not obstacles.any(obstacle => obstacle.blocks(at, straight)) {
@@ -317,22 +297,18 @@ fn open_way(scene: Scene, at: Point, obstacles: [Obstacle], edge: Edge) -> Way? 
     (:right, :left)
   }
 
-  open_detour(scene, at, obstacles, edge, first)
-    else open_detour(scene, at, obstacles, edge, second)
+  clear_detour(scene, at, obstacles, edge, first)
+    else clear_detour(scene, at, obstacles, edge, second)
 }
 
-fn open_detour(scene: Scene, at: Point, obstacles: [Obstacle], edge: Edge, side: Side) -> Way? {
-  claim (result is not none) == has_open_detour(scene, at, obstacles, edge, side)
-  claim if obstacles.is_empty() and is_filmed(scene, at, at, landing(scene.van, at, edge)) {
-    (result is not none) == is_clear_by(scene, at, sidestep(scene, at, side), edge)
-  }
-
-  claim if result is some(way) { is_open_by(scene, at, obstacles, way.turn, way.edge) }
+fn clear_detour(scene: Scene, at: Point, obstacles: [Obstacle], edge: Edge, side: Side) -> Way? {
+  claim (result is not none) == has_clear_detour(scene, at, obstacles, edge, side)
+  claim if result is some(way) { is_clear_way(scene, at, obstacles, way) }
 
   way = detour(scene, at, obstacles, edge, side)
   is_usable = scene.van.glass.holds(Rect.around(way.turn, 0, 0))
-    and is_open(scene, at, obstacles, at, way.turn)
-    and is_open(scene, at, obstacles, way.turn, landing(scene.van, way.turn, edge))
+    and can_run(scene, at, obstacles, at, way.turn)
+    and can_run(scene, at, obstacles, way.turn, landing(scene.van, way.turn, edge))
   if is_usable { way } else { none }
 }
 
@@ -340,6 +316,8 @@ fn open_detour(scene: Scene, at: Point, obstacles: [Obstacle], edge: Edge, side:
 // The turn only moves outward, so nothing is passed twice.
 fn detour(scene: Scene, at: Point, obstacles: [Obstacle], edge: Edge, side: Side) -> Way {
   claim result.edge == edge and result.turn.y == at.y
+
+  // With only the picture to pass, it steps just past the body and the view.
   claim if obstacles.is_empty() and is_filmed(scene, at, at, landing(scene.van, at, edge)) {
     result.turn == sidestep(scene, at, side)
   }
@@ -378,8 +356,8 @@ fn sidestep(scene: Scene, at: Point, side: Side) -> Point {
   }
 }
 
-fn is_open(scene: Scene, at: Point, obstacles: [Obstacle], from: Point, to: Point) -> Bool {
-  claim result == (is_unseen(scene, at, from, to) and is_uncrowded(obstacles, from, to))
+fn can_run(scene: Scene, at: Point, obstacles: [Obstacle], from: Point, to: Point) -> Bool {
+  claim result == is_clear(scene, at, obstacles, from, to)
 
   not obstacles.any(obstacle => obstacle.blocks(from, to))
     and not crosses_a_view(scene, from, to)
@@ -394,7 +372,7 @@ fn crosses_picture(scene: Scene, at: Point, from: Point, to: Point) -> Bool {
 
 fn crosses_strip(scene: Scene, at: Point, strip: Rect, from: Point, to: Point) -> Bool {
   claim result == any x: Int, y: Int {
-    is_bare_in(scene, at, strip, x, y) and is_between(x, y, from, to)
+    is_bare_in(scene, at, strip, x, y) and is_on_stretch(x, y, from, to)
   }
 
   camera = scene.kit.camera
@@ -402,7 +380,8 @@ fn crosses_strip(scene: Scene, at: Point, strip: Rect, from: Point, to: Point) -
   if camera.body(at).encloses(both) { return false }
 
   // One of these two corners sticks out from under the body.
-  prove is_between(both.left, both.top, from, to) and is_between(both.right, both.bottom, from, to)
+  prove is_on_stretch(both.left, both.top, from, to)
+    and is_on_stretch(both.right, both.bottom, from, to)
   prove is_bare_in(scene, at, strip, both.left, both.top)
     or is_bare_in(scene, at, strip, both.right, both.bottom)
   true

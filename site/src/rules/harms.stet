@@ -114,7 +114,7 @@ pub proof fn no_cable_hangs_unannounced(
   prove requirements.spares_driver(plan.scene, at, i)
   prove plan.scene.eyes[i] == some(eye)
   prove every from: Point, to: Point {
-    if cable.is_between(part.x, part.y, from, to)
+    if cable.is_on_stretch(part.x, part.y, from, to)
         and plan.scene.driver_cone.sees(part.x - eye.over.x, part.y - eye.over.y, -eye.inward) {
       cable.is_seen(plan.scene, from, to)
     }
@@ -145,7 +145,7 @@ pub proof fn no_cable_hangs_in_between_unannounced(
 
   is_on_a_line(plan.scene, at, someone)
   prove every from: Point, to: Point {
-    if cable.is_between(part.x, part.y, from, to)
+    if cable.is_on_stretch(part.x, part.y, from, to)
         and plan.scene.driver_cone.sees(part.x - eye.over.x, part.y - eye.over.y, -eye.inward) {
       cable.is_seen(plan.scene, from, to)
     }
@@ -179,7 +179,7 @@ pub proof fn no_cable_is_filmed_unannounced(
   whole_view_is_followed(plan.scene, at, from_lens)
   prove not requirements.is_near_body(plan.scene, at, 0, part.x, part.y)
   prove every from: Point, to: Point {
-    if cable.is_between(part.x, part.y, from, to) { cable.is_filmed(plan.scene, at, from, to) }
+    if cable.is_on_stretch(part.x, part.y, from, to) { cable.is_filmed(plan.scene, at, from, to) }
   }
 }
 
@@ -247,7 +247,7 @@ spec fn passes_near(from: Point, to: Point, place: Along, spot: Point) -> Bool {
 spec fn hangs_at(wire: Cable, glass: Glass, stretch: Size, part: Point) -> Bool {
   stretch + 1 < wire.route.size
     and not cable.is_on_trim(glass, wire.route[stretch], wire.route[stretch + 1])
-    and cable.is_between(part.x, part.y, wire.route[stretch], wire.route[stretch + 1])
+    and cable.is_on_stretch(part.x, part.y, wire.route[stretch], wire.route[stretch + 1])
 }
 
 // An installer who measures in inches, and keeps within the sheet's room for error, never sticks a
