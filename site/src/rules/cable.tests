@@ -6,9 +6,11 @@ import ./glass { Glass }
 import ./kit { Camera, Kit }
 import ./random_vans { random_areas, random_kit, random_point, random_van }
 import ./samples { panel_van, sample_fleet }
+import ./sight { crosses_a_view, crosses_picture }
 import ./survey { Survey }
 import ./tracer
 import ./van { Driver, Mirror, Power }
+import ./ways { sidestep }
 
 // Each pillar is 1,020 mm long, rounded up from 1,019.8.
 const tapered_van = Van { ..upright_van, glass: Glass { ..upright_van.glass, top_width: 1200 } }
@@ -324,7 +326,8 @@ test "on glass of every shape, a cable names just the things that it comes withi
 }
 
 // A slow model of rule 6, for glass with upright sides. It finds a turn a millimeter at a time. It
-// shares only the tests of the two kinds of view, which the rays check above.
+// shares only the step past the picture, and the tests of the two kinds of view, which the rays
+// check above.
 fn modeled_way(scene: Scene, at: Point) -> (Point, Point)? {
   (van, things) = (scene.van, things_in(scene.van))
   (height, toward) = (Int(van.glass.height), van.power.side.sign)

@@ -3,6 +3,7 @@
 import ./areas { Area }
 import ./between { Line }
 import ./cable { Cable }
+import ./cable_requirements { is_filmed, is_on_stretch, is_on_trim, is_seen, is_seen_from }
 import ./cone { Cone, footprint_limit }
 import ./geometry { Angle, Point, ratio_scale }
 import ./glass { Glass }
@@ -114,12 +115,12 @@ pub proof fn no_cable_hangs_unannounced(
   prove requirements.spares_driver(plan.scene, at, i)
   prove plan.scene.eyes[i] == some(eye)
   prove every from: Point, to: Point {
-    if cable.is_on_stretch(part.x, part.y, from, to)
+    if is_on_stretch(part.x, part.y, from, to)
         and plan.scene.driver_cone.sees(part.x - eye.over.x, part.y - eye.over.y, -eye.inward) {
-      cable.is_seen(plan.scene, from, to)
+      is_seen(plan.scene, from, to)
     }
   } by {
-    prove cable.is_seen_from(eye, plan.scene, from, to)
+    prove is_seen_from(eye, plan.scene, from, to)
   }
 }
 
@@ -145,12 +146,12 @@ pub proof fn no_cable_hangs_in_between_unannounced(
 
   is_on_a_line(plan.scene, at, someone)
   prove every from: Point, to: Point {
-    if cable.is_on_stretch(part.x, part.y, from, to)
+    if is_on_stretch(part.x, part.y, from, to)
         and plan.scene.driver_cone.sees(part.x - eye.over.x, part.y - eye.over.y, -eye.inward) {
-      cable.is_seen(plan.scene, from, to)
+      is_seen(plan.scene, from, to)
     }
   } by {
-    prove cable.is_seen_from(eye, plan.scene, from, to)
+    prove is_seen_from(eye, plan.scene, from, to)
   }
 }
 
@@ -179,7 +180,7 @@ pub proof fn no_cable_is_filmed_unannounced(
   whole_view_is_followed(plan.scene, at, from_lens)
   prove not requirements.is_near_body(plan.scene, at, 0, part.x, part.y)
   prove every from: Point, to: Point {
-    if cable.is_on_stretch(part.x, part.y, from, to) { cable.is_filmed(plan.scene, at, from, to) }
+    if is_on_stretch(part.x, part.y, from, to) { is_filmed(plan.scene, at, from, to) }
   }
 }
 
@@ -233,7 +234,7 @@ proof fn spot_is_crowded(obstacle: Obstacle, spot: Point, from: Point, to: Point
 spec fn hangs_near(wire: Cable, glass: Glass, place: Along, spot: Point) -> Bool {
   if place.stretch + 1 >= wire.route.size { return false }
   (from, to) = (wire.route[place.stretch], wire.route[place.stretch + 1])
-  not cable.is_on_trim(glass, from, to) and passes_near(from, to, place, spot)
+  not is_on_trim(glass, from, to) and passes_near(from, to, place, spot)
 }
 
 spec fn passes_near(from: Point, to: Point, place: Along, spot: Point) -> Bool {
@@ -246,8 +247,8 @@ spec fn passes_near(from: Point, to: Point, place: Along, spot: Point) -> Bool {
 // Whether a stretch of the cable is on open glass, and passes this point.
 spec fn hangs_at(wire: Cable, glass: Glass, stretch: Size, part: Point) -> Bool {
   stretch + 1 < wire.route.size
-    and not cable.is_on_trim(glass, wire.route[stretch], wire.route[stretch + 1])
-    and cable.is_on_stretch(part.x, part.y, wire.route[stretch], wire.route[stretch + 1])
+    and not is_on_trim(glass, wire.route[stretch], wire.route[stretch + 1])
+    and is_on_stretch(part.x, part.y, wire.route[stretch], wire.route[stretch + 1])
 }
 
 // An installer who measures in inches, and keeps within the sheet's room for error, never sticks a

@@ -1,5 +1,6 @@
 // What's handed to the installers for one model.
 import ./cable { Cable }
+import ./cable_requirements { reaches_power }
 import ./fleet { Fleet, Model }
 import ./kit { Kit }
 import ./scene { Scene }
@@ -44,7 +45,7 @@ fn Plan.is_for(self, model: Model, kit: Kit) -> Bool { @model == model and @scen
 pub fn Plan.cable(self) -> Cable? {
   // Every template has a cable, which starts at its position.
   claim if @outcome is :template(at) {
-    result is some(cable) and cable.reaches(@model.van, @scene.kit.cable_slack, at)
+    result is some(cable) and reaches_power(cable, @model.van, @scene.kit.cable_slack, at)
   } else {
     result is none
   }

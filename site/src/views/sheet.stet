@@ -1,10 +1,11 @@
 // The page that an installer gets for one model, which has its template or its reasons.
 import ../figures { Figures }
-import ../rules/cable { Cable, Hindrance, LegKind }
+import ../rules/cable { Cable, LegKind }
 import ../rules/geometry { Point }
 import ../rules/glass { Side }
 import ../rules/inches
 import ../rules/plan { Plan }
+import ../rules/ways { Hindrance }
 import ../wording
 import ./refusal { ReasonList }
 import ./sheet_drawings { Cutout, Overview }
