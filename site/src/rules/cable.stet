@@ -39,6 +39,11 @@ pub data Cable {
   too_near: List<Obstacle>,
 }
 
+// The place in `route` where the cable meets the trim. Each stretch before that is on open glass.
+pub fn Cable.trim_start(self) -> Size {
+  if @legs[0].kind is :aside(_) { 2 } else { 1 }
+}
+
 pub fn Cable.new(scene: Scene, at: Point) -> Cable {
   // The cable is never shorter than its legs, and is rounded up no further than it has to be.
   spec needed = result.legs.sum(leg => leg.length)
@@ -68,7 +73,7 @@ pub fn Cable.new(scene: Scene, at: Point) -> Cable {
   }
 
   // It names just the obstacles that it's too near before it reaches the trim.
-  spec landed = if result.legs[0].kind is :aside(_) { 2 } else { 1 }
+  spec landed = result.trim_start()
   claim every i in landed + 1..result.route.size {
     is_on_trim(scene.van.glass, result.route[i - 1], result.route[i])
   }

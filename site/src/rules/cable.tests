@@ -81,6 +81,16 @@ test "a cable goes round the camera's own view on its way down, on the power's s
   expect cable.legs.map(leg => Int(leg.length)) == [69, 150, 771, 600, 300]
 }
 
+test "a cable meets the trim after one stretch, or after two if it steps aside" {
+  landings = [(300, 150), (0, 200), (0, 850)].map(((x, y)) => {
+    cable = Cable(Scene(panel_van, sample_fleet().kit), Point { x, y })
+    end = cable.route[cable.trim_start()]
+    (Int(cable.trim_start()), end.x, end.y)
+  })
+
+  expect landings == [(1, 300, 0), (2, -125, 0), (2, -69, 1000)]
+}
+
 test "a cable steps away from the power if that keeps it out of a driver's view" {
   cable = Cable(Scene(panel_van, sample_fleet().kit), Point { x: 570, y: 505 })
   expect cable.route[1] == Point { x: 639, y: 505 } and cable.route[2] == Point { x: 639, y: 1000 }
@@ -193,7 +203,7 @@ test "traced rays agree on whether a cable is in view, and the rest of it is on 
     van = random_van(edit rng)
     (scene, at) = (Scene(van, random_kit(edit rng)), random_point(edit rng, van.glass))
     cable = Cable(scene, at)
-    landed = if cable.legs[0].kind is :aside(_) { 2 } else { 1 }
+    landed = cable.trim_start()
     gap = min(
       traced_gap(scene, at, cable.route[1]),
       traced_gap(scene, cable.route[landed - 1], cable.route[landed]),
@@ -227,9 +237,8 @@ fn traced_intrusion(scene: Scene, cable: Cable) -> F64 {
   (pane, camera, at) = (scene.van.glass, scene.kit.camera, cable.route[0])
   (lens, field) = (tracer.lens_of(pane, camera, at), camera.required_view)
   var deepest = -90.0
-  for i in 1..cable.route.size {
+  for i in 1..=cable.trim_start() {
     (from, to) = (cable.route[i - 1], cable.route[i])
-    if from.y == 0 or from.y == pane.height { break }
     count = max(1, max((to.x - from.x).abs(), (to.y - from.y).abs()))
     for step in 0..=count {
       (x, y) = (from.x + (to.x - from.x) * step / count, from.y + (to.y - from.y) * step / count)
@@ -309,7 +318,7 @@ test "on glass of every shape, a cable names just the things that it comes withi
     bare = random_van(edit rng)
     van = Van { ..bare, areas: random_areas(edit rng, bare.glass, 8) }
     cable = Cable(Scene(van, random_kit(edit rng)), random_point(edit rng, van.glass))
-    landed = if cable.legs[0].kind is :aside(_) { 2 } else { 1 }
+    landed = cable.trim_start()
     (turn, end) = (cable.route[landed - 1], cable.route[landed])
     for thing in things_in(van) {
       distance = min(thing.distance(cable.route[0], turn), thing.distance(turn, end))

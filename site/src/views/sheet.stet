@@ -52,7 +52,7 @@ view Template(plan: Plan, at: Point, is_in_inches: Bool) {
         scene={plan.scene}
         at={at}
         down={shown.drawn_down}
-        route={cable.route}
+        cable={cable}
       />
     </div>
     <Legs cable={cable} shown={shown} side={plan.scene.van.power.side}/>

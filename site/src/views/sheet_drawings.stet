@@ -1,33 +1,23 @@
 // The two drawings on a template. They're all lines, so they print well in black and white.
 import ../drawing/labels { Canvas }
 import ../drawing/shapes { points }
+import ../rules/cable { Cable }
 import ../rules/geometry { Point, Rect }
-import ../rules/glass { Glass }
 import ../rules/kit { Camera }
 import ../rules/scene { Scene }
 import ./area_marks { AreaKey, AreaLabels, AreaMarks }
 
 const area_font = 42
 
-// The cable as far as the trim.
-fn stretches_on_glass(route: [Point], glass: Glass) -> List<Rect> {
-  var stretches = List<Rect>()
-  for i in 1..route.size {
-    if not (0 < route[i - 1].y < glass.height) { break }
-    stretches.push(Rect.spanning(route[i - 1], route[i]))
-  }
-
-  stretches
-}
-
 // `down` is what to write beside the ruler.
-pub view Overview(model_id: Int, scene: Scene, at: Point, down: Str, route: [Point]) {
+pub view Overview(model_id: Int, scene: Scene, at: Point, down: Str, cable: Cable) {
   (glass, reach) = (scene.van.glass, area_marks.reach(scene.van))
   (outline, ruler) = (points(shapes.glass_outline(glass)), reach.x + 50)
   right = ruler + max(210, 25 + 44 * down.size)
   frame = Rect { left: -reach.x - 30, right, top: -50, bottom: reach.y + 40 }
-  (areas, body) = (scene.van.areas, scene.kit.camera.body(at))
-  fixtures = area_marks.fixtures(scene.van, body) + stretches_on_glass(route, glass)
+  (areas, body, route) = (scene.van.areas, scene.kit.camera.body(at), cable.route)
+  to_trim = List.filled_by(cable.trim_start(), i => Rect.spanning(route[i], route[i + 1]))
+  fixtures = area_marks.fixtures(scene.van, body) + to_trim
   canvas = Canvas {
     frame: Rect { ..frame, right: ruler },
     font_size: area_font,
