@@ -2,8 +2,7 @@
 import json { Json }
 import ./geometry { Point, Rect }
 import ./glass { Across }
-import ./names
-import ./van { Name }
+import ./names { Name }
 
 pub const most_areas = 12
 
@@ -38,14 +37,3 @@ pub fn have_own_names(areas: [Area]) -> Bool { names.are_distinct(areas.map(area
 // Without `inline`, the search takes twice as long in Chromium when there are 12 areas.
 pub inline fn Area.middle(self) -> Point { Point { x: @across, y: @down } }
 pub fn Area.rect(self) -> Rect { Rect.around(@middle(), @width, @height) }
-
-pub fn find_named(areas: [Area], name: Str) -> Int? {
-  areas.find_where(area => names.are_same(area.name, name))
-}
-
-// An area to start from, with a name that none of the others has.
-pub fn Area.beside(others: [Area]) -> Area {
-  var number = others.size + 1
-  while find_named(others, "Area {number}") is not none { number += 1 }
-  Area { name: "Area {number}", kind: :fitting, across: 250, down: 100, width: 100, height: 60 }
-}

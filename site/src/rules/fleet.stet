@@ -3,8 +3,8 @@ import json { Json }
 import ./areas
 import ./geometry { Point }
 import ./kit { Kit }
-import ./names
-import ./van { Name, Van }
+import ./names { Name }
+import ./van { Van }
 
 // `choice` is where the manager last left the camera with a pass. A measurement may have changed
 // since, so it's only a wish, and `Survey.outcome` decides.
@@ -64,10 +64,6 @@ pub Fleet is StandIn {
 
 pub fn Fleet.model(self, id: Int) -> Model? { @models.first_where(model => model.id == id) }
 
-pub fn Fleet.model_named(self, name: Str) -> Model? {
-  @models.first_where(model => names.are_same(model.name, name))
-}
-
 // Returns the new model's id. If the name is taken, it gets a number after it.
 pub fn Fleet.add(edit self, name: Name, van: Van) -> Int {
   free_name = names.made_free(name, names_of(@models))
@@ -91,8 +87,16 @@ pub fn Fleet.change_model(edit self, id: Int, change: fn(edit Model)) {
 }
 
 // Returns false if another model has that name.
-pub fn Fleet.rename(edit self, id: Int, name: Name) -> Bool {
-  if @model_named(name) is some(other) and other.id != id { return false }
+pub fn Fleet.rename(edit self, id: Int, typed: Name) -> Bool {
+  others = @models.filter_map(model => if model.id == id { none } else { some(model.name) })
+  name = names.accepted(typed, others) else return false
   @change_model(id, model => model.name = name)
+  true
+}
+
+// Returns false if another of the model's areas has that name.
+pub fn Model.rename_area(edit self, i: Size, typed: Name) -> Bool {
+  all = @van.area_names()
+  @van.areas[i].name = names.accepted(typed, all[..i] + all[i + 1..]) else return false
   true
 }

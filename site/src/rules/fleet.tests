@@ -13,6 +13,14 @@ test "two models never share a name" {
   expect fleet.rename(1, "PANEL VAN")
 }
 
+test "two areas of a model never share a name" {
+  var model = copy sample_fleet().models[0]
+  for _ in 0..3 { model.van.add_area() }
+  expect not model.rename_area(1, "area 1") and not model.rename_area(1, "area  3")
+  expect model.rename_area(1, " AREA 2 ")
+  expect area_names(model) == ["Area 1", "AREA 2", "Area 3"]
+}
+
 test "the last model stays" {
   var fleet = sample_fleet()
   for id in 1..=3 { fleet.remove(id) }

@@ -1,7 +1,8 @@
 // What a cable has to go around, which is the mirror and the fittings.
 import ./geometry { Point, Rect }
 import ./glass { Side }
-import ./van { Name, Van }
+import ./names { Name }
+import ./van { Van }
 
 // A cable keeps at least this many millimeters from an obstacle, across or down.
 const gap = 10

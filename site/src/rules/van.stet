@@ -1,11 +1,11 @@
 // What's measured in each model of van.
 import json { Json }
-import ./areas { Areas }
+import ./areas { Area, Areas }
 import ./geometry { Angle, Point, Rect, ratio_scale, unscaled }
 import ./glass { Across, Glass, Side }
+import ./names { Name }
 import ./wipers { Wiper }
 
-pub type Name = Text where not it.is_blank(), "Enter a name."
 pub type MirrorDrop = Int where 0 <= it <= 1400, "Enter 0 to 1400 mm."
 pub type MirrorSize = Int where 20 <= it <= 800, "Enter 20 to 800 mm."
 pub type EyeHeight = Int where 0 <= it <= 1400, "Enter 0 to 1400 mm."
@@ -42,6 +42,19 @@ pub data Eye { over: Point, inward: Int }
 
 // The same before rounding, with `ratio_scale` parts to the millimeter.
 pub data ExactEye { x: Int, y: Int, inward: Int }
+
+pub fn Van.area_names(self) -> List<Name> { @areas.map(area => area.name) }
+
+// The new area's measurements are only something to start from.
+pub fn Van.add_area(edit self) {
+  name = names.for_new_area(@area_names())
+  @areas.push(Area { name, kind: :fitting, across: 250, down: 100, width: 100, height: 60 })
+}
+
+// The new driver starts with the first one's eyes.
+pub fn Van.add_driver(edit self) {
+  @drivers.push(Driver { ..@drivers[0], name: names.for_new_driver(@drivers.size) })
+}
 
 pub fn Mirror.area(self) -> Rect? {
   if not @is_fitted { return none }

@@ -1,7 +1,7 @@
 // The open model's keep-out areas.
 import widgets/toasts
 import ../rules/areas { Area, AreaKind, most_areas }
-import ../rules/van { Name }
+import ../rules/names { Name }
 import ../state/garage
 import ./fields { Group, Measure, Section }
 
@@ -9,11 +9,14 @@ fn set(i: Size, change: pure fn(edit Area)) {
   garage.change_model(model => change(edit model.van.areas[i]))
 }
 
+// Every change saves the fleet, so the name is tried on a copy, and one that's refused saves
+// nothing.
 fn rename(i: Size, name: Name) {
-  if areas.find_named(garage.van.areas, name) is some(other) and other != i {
-    toasts.show("This model already has an area called “{name}”.", kind: :warning)
+  var renamed = copy garage.model
+  if renamed.rename_area(i, name) {
+    set(i, it => it.name = renamed.van.areas[i].name)
   } else {
-    set(i, it => it.name = name.trim())
+    toasts.show("This model already has an area called “{name}”.", kind: :warning)
   }
 }
 
@@ -28,7 +31,7 @@ pub view AreaForm() {
     <button
       class="whole"
       disabled={is_full}
-      on.click={garage.change_model(model => model.van.areas.push(Area.beside(model.van.areas)))}
+      on.click={garage.change_model(model => model.van.add_area())}
     >
       "Add an area"
     </button>

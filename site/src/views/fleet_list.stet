@@ -3,9 +3,10 @@ import fields
 import icons { Icon }
 import extra/data_table
 import widgets/toasts
+import ../rules/names { Name }
 import ../rules/plan { Plan }
 import ../rules/samples
-import ../rules/van { Name, Van }
+import ../rules/van { Van }
 import ../state/garage
 import ../state/plans
 import ../state/screens
@@ -70,7 +71,7 @@ pub view FleetList() {
       <button on.click={screens.show(:template, has_every_sheet: true)}>
         <Icon name={icons.printer}/>"All sheets"
       </button>
-      <button class="primary" on.click={add("New van", samples.panel_van)}>
+      <button class="primary" on.click={add(names.for_new_model, samples.panel_van)}>
         <Icon name={icons.plus}/>"Add a model"
       </button>
     </header>

@@ -1,6 +1,7 @@
 // The open model's measurements.
 import widgets/toasts
 import ../rules/glass { Side }
+import ../rules/names { Name }
 import ../rules/van { Driver, Van }
 import ../rules/wipers { Wiper }
 import ../state/garage
@@ -9,9 +10,9 @@ import ./fields { Group, Measure, Section }
 
 fn set(change: pure fn(edit Van)) { garage.change_model(model => change(edit model.van)) }
 
-fn rename(name: van.Name) {
+fn rename(name: Name) {
   id = garage.model.id
-  if not garage.change(fleet => fleet.rename(id, name.trim())) {
+  if not garage.change(fleet => fleet.rename(id, name)) {
     toasts.show("There's already a model called “{name}”.", kind: :warning)
   }
 }
@@ -37,15 +38,7 @@ pub view VanForm() {
     hint="Measure plumb and level from the glass's bottom edge. As seen from the cab, left is negative. List your shortest driver and your tallest. Every eye position on the straight line between any two listed drivers is protected too."
   >
     for i, driver in garage.van.drivers key i { <DriverFields i={i} driver={driver}/> }
-    <button
-      class="whole"
-      on.click={set(it => it.drivers.push(Driver {
-        ..it.drivers[0],
-        name: "Driver {it.drivers.size + 1}",
-      }))}
-    >
-      "Add a driver"
-    </button>
+    <button class="whole" on.click={set(it => it.add_driver())}>"Add a driver"</button>
   </Section>
   <PowerFields/>
 }
