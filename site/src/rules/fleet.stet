@@ -1,9 +1,9 @@
 // All that the manager has entered. This is what's saved, undone and exported.
-import json { Json }
 import ./areas
 import ./geometry { Point }
 import ./kit { Kit }
 import ./names { Name }
+import ./saving { SavedFleet, SavedModel }
 import ./van { Van }
 
 // `choice` is where the manager last left the camera with a pass. A measurement may have changed
@@ -17,49 +17,21 @@ pub data Fleet { kit: Kit, models: List<Model>, is_in_inches: Bool = false }
   where not models.is_empty() and have_own_ids(models) and names.are_distinct(names_of(models)),
     "needs at least one model, each with its own name"
 
-fn have_own_ids(models: [Model]) -> Bool {
+pub fn have_own_ids(models: [Model]) -> Bool {
   Set.of(models.map(model => model.id)).size == models.size
 }
 
-fn names_of(models: [Model]) -> List<Name> { models.map(model => model.name) }
+pub fn names_of(models: [Model]) -> List<Name> { models.map(model => model.name) }
 
-// What's in the browser or a file may have names that differ only in their gaps. They're told apart
-// as it's read.
-pub data SavedModel is Json { id: Int, name: Name, van: Van, choice: Point? = none }
-  where names.are_spelled_apart(van.areas.map(area => area.name)),
-    "needs each of its areas to have its own name"
-
-pub data SavedFleet is Json { kit: Kit, models: List<Model>, is_in_inches: Bool = false }
-  where not models.is_empty()
-      and have_own_ids(models)
-      and names.are_spelled_apart(names_of(models)),
-    "needs at least one model, each with its own name"
-
+// Both are saved in the forms that saving.stet has.
 pub Model is StandIn {
-  fn stand_in(self) -> SavedModel {
-    SavedModel { id: @id, name: @name, van: @van, choice: @choice }
-  }
-
-  fn from_stand_in(take saved: SavedModel) -> Model? {
-    var van = saved.van
-    for i, name in names.made_distinct(van.areas.map(area => area.name)) {
-      van.areas[i].name = name
-    }
-
-    Model { id: saved.id, name: saved.name, van, choice: saved.choice }
-  }
+  fn stand_in(self) -> SavedModel { SavedModel.of(self) }
+  fn from_stand_in(take saved: SavedModel) -> Model? { saved.opened() }
 }
 
 pub Fleet is StandIn {
-  fn stand_in(self) -> SavedFleet {
-    SavedFleet { kit: @kit, models: @models, is_in_inches: @is_in_inches }
-  }
-
-  fn from_stand_in(take saved: SavedFleet) -> Fleet? {
-    var models = saved.models
-    for i, name in names.made_distinct(names_of(models)) { models[i].name = name }
-    Fleet { kit: saved.kit, models, is_in_inches: saved.is_in_inches }
-  }
+  fn stand_in(self) -> SavedFleet { SavedFleet.of(self) }
+  fn from_stand_in(take saved: SavedFleet) -> Fleet? { saved.opened() }
 }
 
 pub fn Fleet.model(self, id: Int) -> Model? { @models.first_where(model => model.id == id) }

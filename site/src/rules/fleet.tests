@@ -1,3 +1,4 @@
+import json
 import random { Rng }
 import unicode
 import ./fixtures { area }
