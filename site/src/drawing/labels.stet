@@ -3,9 +3,9 @@ import ../rules/areas { Area }
 import ../rules/geometry { Point, Rect }
 import ./boxes { cells, crosses, distance, dot, middle, places, squeeze_in, surrounds, touches_any }
 
-// Labels stay within `frame`, and off whatever is `taken`. `fixtures` have no label of their own,
-// so they'd seem to have any that was put on them.
-pub data Canvas { frame: Rect, font_size: Size, taken: List<Rect>, fixtures: List<Rect> }
+// Labels stay within `frame`, and off whatever is `taken`. The `unlabeled` shapes, such as the
+// mirror, would seem to be named by any label that was put on them.
+pub data Canvas { frame: Rect, font_size: Size, taken: List<Rect>, unlabeled: List<Rect> }
 
 pub type Anchor = start | middle | end
 
@@ -88,7 +88,7 @@ fn is_plain(name: Label, areas: [Area], canvas: Canvas) -> Bool {
   gap = max(0, box.top - own.bottom) + canvas.font_size / 2
   reach = Rect { ..box, top: box.top - gap, bottom: box.bottom + gap }
   rivals = others(areas, name.area).filter(other => not is_background(other, own, name))
-  not touches_any(reach, rivals.map(Area.rect) + canvas.fixtures)
+  not touches_any(reach, rivals.map(Area.rect) + canvas.unlabeled)
 }
 
 // A name that sticks out of its own area can lie on a zone, but would seem to name a solid thing.
@@ -102,7 +102,7 @@ fn is_background(other: Area, own: Rect, name: Label) -> Bool {
 fn number_on_area(areas: [Area], i: Size, placed: [Label], canvas: Canvas) -> Label? {
   (own, text, size) = (areas[i].rect(), "{i + 1}", canvas.font_size)
   rivals = others(areas, i).map(Area.rect).filter(other => not surrounds(other, own))
-  shunned = (rivals + canvas.fixtures).map(shape => shape.grown(size / 2))
+  shunned = (rivals + canvas.unlabeled).map(shape => shape.grown(size / 2))
   taken = (canvas.taken + boxes_of(placed) + shunned).filter(it => it.touches(own))
   room = Canvas { ..canvas, frame: try own.overlap(canvas.frame), taken }
   box = try best_place(text_box(text, areas[i].middle(), size), room, _ => 0)
@@ -112,7 +112,7 @@ fn number_on_area(areas: [Area], i: Size, placed: [Label], canvas: Canvas) -> La
 // A line ends where the fewest other things overlap its area, and clear of their edges if it can.
 fn tip_on(areas: [Area], i: Size, placed: [Label], canvas: Canvas) -> Point {
   own = areas[i].rect().overlap(canvas.frame) else areas[i].rect()
-  shapes = (others(areas, i).map(Area.rect) + canvas.fixtures).filter_map(it => it.overlap(own))
+  shapes = (others(areas, i).map(Area.rect) + canvas.unlabeled).filter_map(it => it.overlap(own))
   texts = boxes_of(placed).filter_map(it => it.overlap(own))
   best = cells(shapes + texts + [own]).min_by(cell => {
     (spot, room) = (middle(cell), min(min(cell.width(), cell.height()), canvas.font_size))
@@ -133,7 +133,7 @@ fn number_with_line(
   canvas: Canvas,
 ) -> Label {
   (text, size) = ("{i + 1}", canvas.font_size)
-  (wanted, shapes) = (text_box(text, tip, size), areas.map(Area.rect) + canvas.fixtures)
+  (wanted, shapes) = (text_box(text, tip, size), areas.map(Area.rect) + canvas.unlabeled)
   marks = boxes_of(placed) + tips.filter(it => it != tip).map(it => dot(it).grown(size / 4))
 
   // It stands far enough from the tip for its line to be seen.

@@ -7,7 +7,7 @@ const bare = Canvas {
   frame: Rect { left: -900, right: 900, top: -50, bottom: 1050 },
   font_size: 24,
   taken: [],
-  fixtures: [],
+  unlabeled: [],
 }
 
 // Each label's text and place, and the end of its line if it has one.
@@ -75,7 +75,7 @@ test "on glass of every size, 12 areas' labels are apart, in the frame, and tied
     frame = Rect { left: -half - 30, right: half + 30, top: -50, bottom: height + 40 }
     taken =
       [1, 2, 3].map(i => text_box("Average driver", Point { x: -half / 2, y: i * height / 5 }, 26))
-    labels = lay_out(areas, Canvas { frame, font_size, taken, fixtures: [] })
+    labels = lay_out(areas, Canvas { frame, font_size, taken, unlabeled: [] })
     expect labels.size == 12
     for i, label in labels {
       expect frame.encloses(label.box)
@@ -97,14 +97,14 @@ test "however areas crowd the mirror, the camera and each other, no label can be
   font_size = each(24, 42)
   for round in 0..600 {
     areas = crowded_areas(edit rng, 1 + round % 12)
-    fixtures: List<Rect> = [
+    unlabeled: List<Rect> = [
       Rect.around(Point { x: 0, y: 110 }, rng.between(20, 800), rng.between(20, 200)),
       Rect.around(Point { x: rng.between(-300, 300), y: rng.between(60, 400) }, 110, 64),
     ]
 
-    labels = lay_out(areas, Canvas { ..bare, font_size, fixtures })
+    labels = lay_out(areas, Canvas { ..bare, font_size, unlabeled })
     drawn = labels.map(label => Drawn { box: label.box, tip: label.tip })
-    expect misreadings(areas, fixtures, drawn, font_size) == []
+    expect misreadings(areas, unlabeled, drawn, font_size) == []
     lines += labels.count(label => label.tip is not none)
     total += labels.size
   }

@@ -11,8 +11,13 @@ fn gap(a: Rect, b: Rect) -> Int {
   max(0, max(max(a.left - b.right, b.left - a.right), max(a.top - b.bottom, b.top - a.bottom)))
 }
 
-// Says what's wrong with each label that could mislead. `fixtures` are the mirror and the camera.
-pub fn misreadings(areas: [Area], fixtures: [Rect], labels: [Drawn], font_size: Int) -> List<Text> {
+// Says what's wrong with each label that could mislead. `unlabeled` has the mirror and the camera.
+pub fn misreadings(
+  areas: [Area],
+  unlabeled: [Rect],
+  labels: [Drawn],
+  font_size: Int,
+) -> List<Text> {
   var found = List<Text>()
   for i, label in labels {
     others = areas[..i] + areas[i + 1..]
@@ -21,10 +26,10 @@ pub fn misreadings(areas: [Area], fixtures: [Rect], labels: [Drawn], font_size: 
       if gap(label.box, end) < font_size / 2 {
         some("has a line that's too short to see")
       } else {
-        line_problem(end, areas[i].rect(), fixtures + others.map(Area.rect), labels)
+        line_problem(end, areas[i].rect(), unlabeled + others.map(Area.rect), labels)
       }
     } else {
-      place_problem(label.box, areas[i].rect(), others, fixtures, font_size)
+      place_problem(label.box, areas[i].rect(), others, unlabeled, font_size)
     }
 
     if problem is some(what) { found.push("{areas[i].name}: {what}") }
@@ -33,14 +38,12 @@ pub fn misreadings(areas: [Area], fixtures: [Rect], labels: [Drawn], font_size: 
   found
 }
 
-fn place_problem(box: Rect, own: Rect, others: [Area], fixtures: [Rect], font_size: Int) -> Str? {
+fn place_problem(box: Rect, own: Rect, others: [Area], unlabeled: [Rect], font_size: Int) -> Str? {
   if gap(box, own) > font_size { return "is far from its area" }
 
   // A label is read as that of whatever it's on, or is nearest to above or below.
   reach = Rect { ..box, top: box.top - gap(box, own), bottom: box.bottom + gap(box, own) }
-  if fixtures.any(fixture => fixture.touches(reach)) {
-    return "could be the mirror's or the camera's"
-  }
+  if unlabeled.any(shape => shape.touches(reach)) { return "could be the mirror's or the camera's" }
 
   for other in others {
     // A zone is only ground to write on, and so is anything that's behind the area itself.

@@ -34,12 +34,12 @@ fn short(number: F64) -> Text {
   text.strip_suffix(".0") else text
 }
 
-pub fn corners(area: Rect) -> List<Vertex> {
+pub fn corners(rect: Rect) -> List<Vertex> {
   [
-    vertex(area.left, area.top),
-    vertex(area.right, area.top),
-    vertex(area.right, area.bottom),
-    vertex(area.left, area.bottom),
+    vertex(rect.left, rect.top),
+    vertex(rect.right, rect.top),
+    vertex(rect.right, rect.bottom),
+    vertex(rect.left, rect.bottom),
   ]
 }
 
@@ -82,7 +82,7 @@ fn along_arm(pivot: Point, degrees: Int, distance: Int) -> Vertex {
 }
 
 // An SVG path with a square around each position. Neighbors in a row are joined, to keep it short.
-pub fn area_path(positions: [Point]) -> Text {
+pub fn squares_path(positions: [Point]) -> Text {
   var path = "", start = 0
   for i, at in positions {
     if positions.get(i + 1) == Point { x: at.x + grid.step, y: at.y } { continue }
@@ -95,7 +95,7 @@ pub fn area_path(positions: [Point]) -> Text {
   path
 }
 
-test "an area has a bar for each run of positions" {
+test "a path has a bar for each run of positions" {
   positions = [(0, 0), (5, 0), (15, 0), (20, 5)].map(((x, y)) => Point { x, y })
-  expect area_path(positions) == "M-2.5,-2.5h10v5h-10zM12.5,-2.5h5v5h-5zM17.5,2.5h5v5h-5z"
+  expect squares_path(positions) == "M-2.5,-2.5h10v5h-10zM12.5,-2.5h5v5h-5zM17.5,2.5h5v5h-5z"
 }

@@ -33,11 +33,11 @@ spec fn is_in_span(whole: Int, from: Int, to: Int, first: Int, end: Int) -> Bool
   min(start, stop) - fine_scale < whole * fine_scale < max(start, stop) + fine_scale
 }
 
-// Whether an eye's view takes in any of a block, which stands `depth` in from an area of the glass.
-pub spec fn is_in_sight(cone: Cone, eye: Eye, area: Rect, depth: Int) -> Bool {
+// Whether an eye's view takes in any of a block, which stands `depth` in from a rectangle of glass.
+pub spec fn is_in_sight(cone: Cone, eye: Eye, rect: Rect, depth: Int) -> Bool {
   opaque
   any x: Int, y: Int, inward: Int {
-    area.has(x, y)
+    rect.has(x, y)
       and 0 <= inward <= depth
       and cone.sees(x - eye.over.x, y - eye.over.y, inward - eye.inward)
   }
@@ -84,17 +84,17 @@ pub fn line_between(van: Van, earlier: Size, later: Size) -> Line? {
   Line { from: first.exact_eye(van.glass), to: second.exact_eye(van.glass) }
 }
 
-pub fn Line.sees(self, cone: Cone, area: Rect, depth: Size) -> Bool {
-  claim result == any eye: Eye { @has(eye) and is_in_sight(cone, eye, area, depth) }
+pub fn Line.sees(self, cone: Cone, rect: Rect, depth: Size) -> Bool {
+  claim result == any eye: Eye { @has(eye) and is_in_sight(cone, eye, rect, depth) }
 
-  @sees_from(cone, area, depth, 0, pieces)
+  @sees_from(cone, rect, depth, 0, pieces)
 }
 
 // A run of pieces is cut in half until the box around it is clear, or one piece is found to see.
-fn Line.sees_from(self, cone: Cone, area: Rect, depth: Size, first: Int, end: Int) -> Bool {
+fn Line.sees_from(self, cone: Cone, rect: Rect, depth: Size, first: Int, end: Int) -> Bool {
   require first < end
   claim result == any eye: Eye {
-    @has_among(eye, first, end) and is_in_sight(cone, eye, area, depth)
+    @has_among(eye, first, end) and is_in_sight(cone, eye, rect, depth)
   }
 
   prove every eye: Eye, piece: Int {
@@ -106,14 +106,14 @@ fn Line.sees_from(self, cone: Cone, area: Rect, depth: Size, first: Int, end: In
     span_has_piece(eye.inward, @from.inward, @to.inward, first, piece, end)
   }
 
-  if not @around(first, end).sees(cone, area, depth) { return false }
+  if not @around(first, end).sees(cone, rect, depth) { return false }
   if end == first + 1 { return true }
 
   // The middle piece is tried first, since what's in view is usually well in view.
   middle = first + (end - first) / 2
-  @around(middle, middle + 1).sees(cone, area, depth)
-    or @sees_from(cone, area, depth, first, middle)
-    or @sees_from(cone, area, depth, middle, end)
+  @around(middle, middle + 1).sees(cone, rect, depth)
+    or @sees_from(cone, rect, depth, first, middle)
+    or @sees_from(cone, rect, depth, middle, end)
 }
 
 // Every eye that's over this part of the glass, and from `nearest` to `farthest` in from it.
@@ -143,36 +143,36 @@ fn span(from: Int, to: Int, first: Int, end: Int) -> (Int, Int) {
 }
 
 // A box of eyes sees as much as one eye does of a block that's larger by the size of the box.
-fn EyeBox.sees(self, cone: Cone, area: Rect, depth: Size) -> Bool {
-  claim result == any eye: Eye { @has(eye) and is_in_sight(cone, eye, area, depth) }
+fn EyeBox.sees(self, cone: Cone, rect: Rect, depth: Size) -> Bool {
+  claim result == any eye: Eye { @has(eye) and is_in_sight(cone, eye, rect, depth) }
 
-  aside = max(0, max(area.left - @over.right, @over.left - area.right))
+  aside = max(0, max(rect.left - @over.right, @over.left - rect.right))
   section = Rect {
     left: -@farthest,
     right: depth - @nearest,
-    top: area.top - @over.bottom,
-    bottom: area.bottom - @over.top,
+    top: rect.top - @over.bottom,
+    bottom: rect.bottom - @over.top,
   }
 
   // Each point of that larger block is some part of the real one, as some eye in the box sees it.
   prove every inward: Int, down: Int {
     if section.has(inward, down) and cone.sees(aside, down, inward) {
-      any eye: Eye { @has(eye) and is_in_sight(cone, eye, area, depth) }
+      any eye: Eye { @has(eye) and is_in_sight(cone, eye, rect, depth) }
     }
   } by {
-    over = Point { x: area.left.clamp(@over.left, @over.right), y: max(@over.top, area.top - down) }
+    over = Point { x: rect.left.clamp(@over.left, @over.right), y: max(@over.top, rect.top - down) }
     eye = Eye { over, inward: max(@nearest, -inward) }
-    part = Point { x: over.x.clamp(area.left, area.right), y: over.y + down }
-    sights(cone, eye, area, depth, part, eye.inward + inward)
+    part = Point { x: over.x.clamp(rect.left, rect.right), y: over.y + down }
+    sights(cone, eye, rect, depth, part, eye.inward + inward)
   }
 
   cone.meets(aside, section)
 }
 
-proof fn sights(cone: Cone, eye: Eye, area: Rect, depth: Int, part: Point, inward: Int) {
-  require area.has(part.x, part.y) and 0 <= inward <= depth
+proof fn sights(cone: Cone, eye: Eye, rect: Rect, depth: Int, part: Point, inward: Int) {
+  require rect.has(part.x, part.y) and 0 <= inward <= depth
   require cone.sees(part.x - eye.over.x, part.y - eye.over.y, inward - eye.inward)
-  claim is_in_sight(cone, eye, area, depth)
+  claim is_in_sight(cone, eye, rect, depth)
 }
 
 proof fn span_has_piece(whole: Int, from: Int, to: Int, first: Int, piece: Int, end: Int) {

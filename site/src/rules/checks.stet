@@ -126,8 +126,8 @@ fn is_wiped(scene: Scene, lens: Point, part: Rect) -> Bool {
     if part.has(right, down) { requirements.is_wiped(scene, lens.x + right, lens.y + down) }
   }
 
-  area = part.moved(lens)
-  scene.van.glass.holds(area) and clear_together(scene.sweeps, area)
+  rect = part.moved(lens)
+  scene.van.glass.holds(rect) and clear_together(scene.sweeps, rect)
 }
 
 fn view_avoids_arm(scene: Scene, at: Point, arm: Arm) -> Bool {
@@ -166,7 +166,7 @@ fn is_clear_of_mirror(scene: Scene, at: Point) -> Bool {
 fn body_avoids_mirror(scene: Scene, at: Point) -> Bool {
   claim result == requirements.body_avoids_mirror(scene, at)
 
-  mirror = scene.van.mirror.area() else return true
+  mirror = scene.van.mirror.rect() else return true
   room = scene.kit.camera.body(at).grown(mirror_margin)
 
   // If they overlap at all, they do at this corner.
@@ -181,7 +181,7 @@ fn body_avoids_mirror(scene: Scene, at: Point) -> Bool {
 fn view_avoids_mirror(scene: Scene, at: Point) -> Bool {
   claim result == requirements.view_avoids_mirror(scene, at)
 
-  mirror = scene.van.mirror.area() else return true
+  mirror = scene.van.mirror.rect() else return true
   lens = scene.kit.camera.lens(at)
   not scene.view.touches(mirror.moved(Point { x: -lens.x, y: -lens.y }))
 }

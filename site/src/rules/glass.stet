@@ -35,16 +35,16 @@ pub spec fn Glass.is_tinted(self, y: Int) -> Bool { @tint > 0 and 0 <= y <= @tin
 
 pub fn Glass.widest(self) -> Int { max(@top_width, @bottom_width) }
 
-pub fn Glass.holds(self, area: Rect) -> Bool {
+pub fn Glass.holds(self, rect: Rect) -> Bool {
   claim result == every x: Int, y: Int {
-    if area.has(x, y) { @has(x, y) }
+    if rect.has(x, y) { @has(x, y) }
   }
 
-  farthest = if area.left.abs() > area.right.abs() { area.left } else { area.right }
+  farthest = if rect.left.abs() > rect.right.abs() { rect.left } else { rect.right }
 
   // The glass has no notches, so the two corners farthest from the centerline settle it.
-  prove area.has(farthest, area.top) and area.has(farthest, area.bottom)
-  @reaches(farthest, area.top) and @reaches(farthest, area.bottom)
+  prove rect.has(farthest, rect.top) and rect.has(farthest, rect.bottom)
+  @reaches(farthest, rect.top) and @reaches(farthest, rect.bottom)
 }
 
 fn Glass.reaches(self, x: Int, y: Int) -> Bool {

@@ -218,7 +218,7 @@ proof fn spot_is_in_an_obstacle(van: Van, spot: Point) {
   if van.areas.first_where(area => area.kind == :fitting and takes_in(area, spot.x, spot.y))
       is some(area) {
     prove Obstacle { fitting: area.name, rect: area.rect() }.is_in(van)
-  } else if van.mirror.area() is some(rect) {
+  } else if van.mirror.rect() is some(rect) {
     prove Obstacle { fitting: none, rect }.is_in(van)
   }
 }

@@ -15,7 +15,7 @@ pub fn obstacles_in(van: Van) -> List<Obstacle> {
   claim every obstacle: Obstacle { result.has(obstacle) == obstacle.is_in(van) }
 
   var all = List<Obstacle>()
-  if van.mirror.area() is some(rect) { all.push(Obstacle { fitting: none, rect }) }
+  if van.mirror.rect() is some(rect) { all.push(Obstacle { fitting: none, rect }) }
   for area in van.areas {
     if area.kind.bars_cable { all.push(Obstacle { fitting: area.name, rect: area.rect() }) }
   }
@@ -24,7 +24,7 @@ pub fn obstacles_in(van: Van) -> List<Obstacle> {
 }
 
 pub spec fn Obstacle.is_in(self, van: Van) -> Bool {
-  name = @fitting else return van.mirror.area() == some(@rect)
+  name = @fitting else return van.mirror.rect() == some(@rect)
   any area in van.areas {
     area.kind == :fitting and area.name == name and area.rect() == @rect
   }

@@ -57,25 +57,25 @@ pub fn Arm.surroundings(self, margin: Size) -> Rect {
   @around(0, @length).grown(margin)
 }
 
-pub fn Arm.comes_near(self, area: Rect, margin: Size) -> Bool {
-  claim result == any x: Int, y: Int { area.has(x, y) and @is_near(x, y, margin) }
+pub fn Arm.comes_near(self, rect: Rect, margin: Size) -> Bool {
+  claim result == any x: Int, y: Int { rect.has(x, y) and @is_near(x, y, margin) }
 
-  @part_comes_near(0, @length, area, margin)
+  @part_comes_near(0, @length, rect, margin)
 }
 
 // The arm is cut in half until the rectangle around a part is far enough away, or is one point.
-fn Arm.part_comes_near(self, first: Int, last: Int, area: Rect, margin: Size) -> Bool {
+fn Arm.part_comes_near(self, first: Int, last: Int, rect: Rect, margin: Size) -> Bool {
   require first <= last
   claim result == any out: Int, x: Int, y: Int {
-    first <= out <= last and area.has(x, y) and @is_near_at(out, x, y, margin)
+    first <= out <= last and rect.has(x, y) and @is_near_at(out, x, y, margin)
   }
 
   part = @around(first, last)
-  across = least_square(area.left - part.right, area.right - part.left)
-  along = least_square(area.top - part.bottom, area.bottom - part.top)
+  across = least_square(rect.left - part.right, rect.right - part.left)
+  along = least_square(rect.top - part.bottom, rect.bottom - part.top)
   if across + along > margin * margin {
     prove every out: Int, x: Int, y: Int {
-      if first <= out <= last and area.has(x, y) { not @is_near_at(out, x, y, margin) }
+      if first <= out <= last and rect.has(x, y) { not @is_near_at(out, x, y, margin) }
     } by {
       (right, down) = (x - @x_at(out), y - @y_at(out))
       prove across <= right * right and along <= down * down
@@ -85,15 +85,15 @@ fn Arm.part_comes_near(self, first: Int, last: Int, area: Rect, margin: Size) ->
   }
 
   if first == last {
-    // This is the area's nearest point.
-    spec (x, y) = (part.left.clamp(area.left, area.right), part.top.clamp(area.top, area.bottom))
+    // This is the rectangle's nearest point.
+    spec (x, y) = (part.left.clamp(rect.left, rect.right), part.top.clamp(rect.top, rect.bottom))
     prove across == (x - part.left) * (x - part.left) and along == (y - part.top) * (y - part.top)
-    prove area.has(x, y) and @is_near_at(first, x, y, margin)
+    prove rect.has(x, y) and @is_near_at(first, x, y, margin)
     return true
   }
 
   middle = first + (last - first) / 2
-  @part_comes_near(first, middle, area, margin) or @part_comes_near(middle + 1, last, area, margin)
+  @part_comes_near(first, middle, rect, margin) or @part_comes_near(middle + 1, last, rect, margin)
 }
 
 fn Arm.around(self, first: Int, last: Int) -> Rect {

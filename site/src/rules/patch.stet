@@ -29,8 +29,8 @@ pub fn Patch.of(take strips: List<Rect>) -> Patch? {
   Patch { strips, bounds }
 }
 
-pub fn Patch.touches(self, area: Rect) -> Bool {
-  claim result == any strip in @strips { strip.touches(area) }
+pub fn Patch.touches(self, rect: Rect) -> Bool {
+  claim result == any strip in @strips { strip.touches(rect) }
 
-  @bounds.touches(area) and @strips.any(strip => strip.touches(area))
+  @bounds.touches(rect) and @strips.any(strip => strip.touches(rect))
 }

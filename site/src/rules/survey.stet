@@ -133,19 +133,19 @@ fn has_leeway(scene: Scene, at: Point, distance: Size) -> Bool {
   passes_throughout(scene, Rect.spanning(at, at).grown(distance))
 }
 
-pub fn passes_throughout(scene: Scene, area: Rect) -> Bool {
+pub fn passes_throughout(scene: Scene, rect: Rect) -> Bool {
   claim result == every near: Point {
-    if area.has(near.x, near.y) { passes(scene, near) }
+    if rect.has(near.x, near.y) { passes(scene, near) }
   }
 
-  for y in area.top..=area.bottom {
+  for y in rect.top..=rect.bottom {
     invariant every near: Point {
-      if area.has(near.x, near.y) and near.y < y { passes(scene, near) }
+      if rect.has(near.x, near.y) and near.y < y { passes(scene, near) }
     }
 
-    for x in area.left..=area.right {
+    for x in rect.left..=rect.right {
       invariant every near: Point {
-        if near.y == y and area.left <= near.x < x { passes(scene, near) }
+        if near.y == y and rect.left <= near.x < x { passes(scene, near) }
       }
 
       if not checks.passes(scene, Point { x, y }) { return false }

@@ -56,7 +56,7 @@ pub fn Van.add_driver(edit self) {
   @drivers.push(Driver { ..@drivers[0], name: names.for_new_driver(@drivers.size) })
 }
 
-pub fn Mirror.area(self) -> Rect? {
+pub fn Mirror.rect(self) -> Rect? {
   if not @is_fitted { return none }
   Rect.around(Point { x: @across, y: @down }, @width, @height)
 }

@@ -76,35 +76,35 @@ pub spec fn is_swept(sweeps: [Sweep], x: Int, y: Int) -> Bool {
   any sweep in sweeps { sweep.has(x, y) }
 }
 
-// Whether the blades clear all of the area between them. An area that no one blade clears is cut in
-// half, until each piece is cleared or a dirty point turns up.
-pub fn clear_together(sweeps: [Sweep], area: Rect) -> Bool {
+// Whether the blades clear all of the rectangle between them. One that no one blade clears is cut
+// in half, until each piece is cleared or a dirty point turns up.
+pub fn clear_together(sweeps: [Sweep], rect: Rect) -> Bool {
   claim result == every x: Int, y: Int {
-    if area.has(x, y) { is_swept(sweeps, x, y) }
+    if rect.has(x, y) { is_swept(sweeps, x, y) }
   }
 
-  if sweeps.any(sweep => sweep.clears(area)) { return true }
-  if area.is_point() {
+  if sweeps.any(sweep => sweep.clears(rect)) { return true }
+  if rect.is_point() {
     // This is the dirty point.
-    prove area.has(area.left, area.top) and not is_swept(sweeps, area.left, area.top)
+    prove rect.has(rect.left, rect.top) and not is_swept(sweeps, rect.left, rect.top)
     return false
   }
 
-  (first, second) = area.halves()
+  (first, second) = rect.halves()
   clear_together(sweeps, first) and clear_together(sweeps, second)
 }
 
-fn Sweep.clears(self, area: Rect) -> Bool {
+fn Sweep.clears(self, rect: Rect) -> Bool {
   claim if result {
     every x: Int, y: Int {
-      if area.has(x, y) { @has(x, y) }
+      if rect.has(x, y) { @has(x, y) }
     }
   }
 
-  claim if area.is_point() { result == @has(area.left, area.top) }
+  claim if rect.is_point() { result == @has(rect.left, rect.top) }
 
-  (left, right) = (area.left - @pivot.x, area.right - @pivot.x)
-  (low, high) = (@pivot.y - area.bottom, @pivot.y - area.top)
+  (left, right) = (rect.left - @pivot.x, rect.right - @pivot.x)
+  (low, high) = (@pivot.y - rect.bottom, @pivot.y - rect.top)
   @ring_holds(left, right, low, high)
     and least_turn(@from, left, right, low, high) >= 0
     and greatest_turn(@to, left, right, low, high) <= 0

@@ -15,8 +15,8 @@ pub fn reach(van: Van) -> Point {
 }
 
 // The things in a drawing that an area's label mustn't seem to name.
-pub fn fixtures(van: Van, camera_body: Rect) -> List<Rect> {
-  if van.mirror.area() is some(mirror) { [mirror, camera_body] } else { [camera_body] }
+pub fn unlabeled_shapes(van: Van, camera_body: Rect) -> List<Rect> {
+  if van.mirror.rect() is some(mirror) { [mirror, camera_body] } else { [camera_body] }
 }
 
 pub view AreaMarks(areas: [Area], failing: [Bool] = []) {

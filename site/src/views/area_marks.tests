@@ -141,8 +141,8 @@ fn misreadings_in(tab: BrowserTab, drawing: Str, areas: [Area], font_size: Int) 
     }
   }
 
-  fixtures = measure(tab, drawing, ":is(.mirror, .body)")
-  misreadings(areas, fixtures, labels, font_size)
+  unlabeled = measure(tab, drawing, ":is(.mirror, .body)")
+  misreadings(areas, unlabeled, labels, font_size)
 }
 
 // One of these lies in another, or by the mirror or the camera.

@@ -67,8 +67,8 @@ view LensOutlook() {
             points={points(photo(shapes.corners(area.rect()), lens))}
           />
         }
-        if garage.van.mirror.area() is some(area) {
-          <polygon class="mirror" points={points(photo(shapes.corners(area), lens))}/>
+        if garage.van.mirror.rect() is some(rect) {
+          <polygon class="mirror" points={points(photo(shapes.corners(rect), lens))}/>
         }
         for i, wiper in garage.van.wipers key i {
           (pivot, _, tip) = shapes.resting_arm(wiper, @glass)
@@ -121,8 +121,8 @@ view Cab(eye: Viewpoint) {
   }
   <polygon class="protected" points={points(perspective.field_outline(garage.kit.driver_view))}/>
   <path class="cab" d="M-200,-200h400v400h-400zM{opening}z"/>
-  if garage.van.mirror.area() is some(area) {
-    <polygon class="mirror" points={points(panorama(shapes.corners(area), eye))}/>
+  if garage.van.mirror.rect() is some(rect) {
+    <polygon class="mirror" points={points(panorama(shapes.corners(rect), eye))}/>
   }
   <polygon class="body" points={points(panorama(eye.shadow(@camera, placement.position), eye))}/>
 }

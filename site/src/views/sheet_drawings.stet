@@ -17,12 +17,12 @@ pub view Overview(model_id: Int, scene: Scene, at: Point, down: Str, cable: Cabl
   frame = Rect { left: -reach.x - 30, right, top: -50, bottom: reach.y + 40 }
   (areas, body, route) = (scene.van.areas, scene.kit.camera.body(at), cable.route)
   to_trim = List.filled_by(cable.trim_start(), i => Rect.spanning(route[i], route[i + 1]))
-  fixtures = area_marks.fixtures(scene.van, body) + to_trim
+  unlabeled = area_marks.unlabeled_shapes(scene.van, body) + to_trim
   canvas = Canvas {
     frame: Rect { ..frame, right: ruler },
     font_size: area_font,
     taken: [body],
-    fixtures,
+    unlabeled,
   }
 
   placed = labels.lay_out(areas, canvas)
@@ -43,8 +43,8 @@ pub view Overview(model_id: Int, scene: Scene, at: Point, down: Str, cable: Cabl
     }
     <polygon class="faint" points={points(shapes.tint_outline(glass))}/>
     <polygon points={outline}/>
-    if scene.van.mirror.area() is some(area) {
-      <polygon class="mirror" points={points(shapes.corners(area))}/>
+    if scene.van.mirror.rect() is some(rect) {
+      <polygon class="mirror" points={points(shapes.corners(rect))}/>
     }
     <AreaMarks areas={areas}/>
     <path class="guide" d="M0,-40V{glass.height + 30}M{at.x},{at.y}H{ruler}M0,0H{ruler}"/>

@@ -36,8 +36,8 @@ live area_labels = {
     .map(driver => labels.text_box(driver.name, name_place(driver), driver_font))
 
   // The labels stay still while the camera is only being tried somewhere.
-  fixtures = area_marks.fixtures(garage.van, garage.kit.camera.body(placement.resting))
-  labels.lay_out(garage.van.areas, Canvas { frame: @frame, font_size: area_font, taken, fixtures })
+  unlabeled = area_marks.unlabeled_shapes(garage.van, garage.kit.camera.body(placement.resting))
+  labels.lay_out(garage.van.areas, Canvas { frame: @frame, font_size: area_font, taken, unlabeled })
 }
 
 // The middle of a driver's name, which is just inside the top of the protected view.
@@ -46,7 +46,7 @@ fn name_place(driver: Driver) -> Point {
   Point { x: driver.across, y: top.round().to_int_clamped() + 23 }
 }
 
-live workable_path = shapes.area_path(placement.survey.workable)
+live workable_path = shapes.squares_path(placement.survey.workable)
 
 fn under(pointer: PointerEvent) -> Point {
   scale = F64(@frame.width()) / max(pointer.width, 1.0)
@@ -81,7 +81,7 @@ pub view Windshield() {
         <Surface/>
         <Sightlines/>
       </g>
-      <Fittings/>
+      <WipersAndMirror/>
       <AreaMarks areas={garage.van.areas} failing={@failing_areas}/>
       <TemplateMark/>
       <CameraMark/>
@@ -119,20 +119,20 @@ view Sightlines() {
   }
 }
 
-view Fittings() {
+view WipersAndMirror() {
   for i, wiper in garage.van.wipers key i {
     (pivot, heel, tip) = shapes.resting_arm(wiper, @glass)
     <polyline class="arm" points={points([pivot, tip])}/>
     <polyline class="arm blade" points={points([heel, tip])}/>
     <circle class="pivot" cx={pivot.x} cy={pivot.y} r="16"/>
   }
-  if garage.van.mirror.area() is some(area) {
+  if garage.van.mirror.rect() is some(rect) {
     <rect
       class="mirror"
-      x={area.left}
-      y={area.top}
-      width={area.width()}
-      height={area.height()}
+      x={rect.left}
+      y={rect.top}
+      width={rect.width()}
+      height={rect.height()}
       rx="16"
     />
   }
