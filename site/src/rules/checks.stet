@@ -160,59 +160,42 @@ fn view_is_untinted(scene: Scene, at: Point) -> Bool {
 fn is_clear_of_mirror(scene: Scene, at: Point) -> Bool {
   claim result == requirements.is_clear_of_mirror(scene, at)
 
-  body_avoids_mirror(scene, at) and view_avoids_mirror(scene, at)
-}
-
-fn body_avoids_mirror(scene: Scene, at: Point) -> Bool {
-  claim result == requirements.body_avoids_mirror(scene, at)
-
   mirror = scene.van.mirror.rect() else return true
-  room = scene.kit.camera.body(at).grown(mirror_margin)
-
-  // If they overlap at all, they do at this corner.
-  spec (x, y) = (max(room.left, mirror.left), max(room.top, mirror.top))
-  prove if room.touches(mirror) {
-    requirements.is_near_body(scene, at, 10, x, y) and requirements.is_under_mirror(scene, x, y)
-  }
-
-  not room.touches(mirror)
-}
-
-fn view_avoids_mirror(scene: Scene, at: Point) -> Bool {
-  claim result == requirements.view_avoids_mirror(scene, at)
-
-  mirror = scene.van.mirror.rect() else return true
-  lens = scene.kit.camera.lens(at)
-  not scene.view.touches(mirror.moved(Point { x: -lens.x, y: -lens.y }))
+  body_avoids(scene, at, mirror, mirror_margin) and view_avoids(scene, at, mirror)
 }
 
 fn is_clear_of_area(scene: Scene, at: Point, i: Size) -> Bool {
   claim result == requirements.is_clear_of_area(scene, at, i)
 
   area = scene.van.areas.get(i) else return false
-  body_avoids_area(scene, at, area) and view_avoids_area(scene, at, area)
-}
-
-fn body_avoids_area(scene: Scene, at: Point, area: Area) -> Bool {
-  claim result == requirements.body_avoids_area(scene, at, area)
-
-  (room, rect) = (scene.kit.camera.body(at).grown(area.margin), area.rect())
-
-  // If they overlap at all, they do at this corner.
-  spec (x, y) = (max(room.left, rect.left), max(room.top, rect.top))
-  prove if room.touches(rect) {
-    requirements.is_near_body(scene, at, area.margin, x, y) and requirements.is_in_area(area, x, y)
-  }
-
-  not room.touches(rect)
+  body_avoids(scene, at, area.rect(), area.margin) and view_avoids_area(scene, at, area)
 }
 
 pub fn view_avoids_area(scene: Scene, at: Point, area: Area) -> Bool {
   claim result == requirements.view_avoids_area(scene, at, area)
 
+  not area.kind.bars_view or view_avoids(scene, at, area.rect())
+}
+
+fn body_avoids(scene: Scene, at: Point, rect: Rect, margin: Size) -> Bool {
+  claim result == every x: Int, y: Int {
+    if requirements.is_near_body(scene, at, margin, x, y) { not rect.has(x, y) }
+  }
+
+  room = scene.kit.camera.body(at).grown(margin)
+
+  // If they overlap at all, they do at this corner.
+  spec (x, y) = (max(room.left, rect.left), max(room.top, rect.top))
+  prove if room.touches(rect) {
+    requirements.is_near_body(scene, at, margin, x, y) and rect.has(x, y)
+  }
+
+  not room.touches(rect)
+}
+
+fn view_avoids(scene: Scene, at: Point, rect: Rect) -> Bool {
   lens = scene.kit.camera.lens(at)
-  not (area.kind.bars_view
-    and scene.view.touches(area.rect().moved(Point { x: -lens.x, y: -lens.y })))
+  not scene.view.touches(rect.moved(Point { x: -lens.x, y: -lens.y }))
 }
 
 // The protected view is widest straight ahead, so only the slice of the body that's nearest to that
