@@ -43,7 +43,7 @@ pub fn Figures.in_inches(scene: Scene, at: Point, cable: Cable) -> Figures {
     some(mark) => (
       in_inches(mark.down),
       wording.to_side(mark.across, in_inches(mark.across.abs())),
-      tape.leeway(scene, mark),
+      tape.spare_eighths(scene, mark),
       if mark == tape.nearest_mark(at) { none } else { moved_note },
     )
     none => ("{at.y} mm", wording.across(at.x), 0, metric_note)

@@ -259,7 +259,7 @@ pub proof fn no_tape_misleads(plan: Plan, at: Point, stuck: Point, near: Point) 
   require (1000 * near.x - stuck.x).abs() < 1000 and (1000 * near.y - stuck.y).abs() < 1000
 
   claim if tape.mark_for(plan.scene, at) returns some(mark)
-      and tape.leeway(plan.scene, mark) returns room
+      and tape.spare_eighths(plan.scene, mark) returns room
       and (stuck.x - 3175 * mark.across).abs() <= 3175 * room
       and (stuck.y - 3175 * mark.down).abs() <= 3175 * room {
     requirements.passes(plan.scene, near)

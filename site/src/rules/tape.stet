@@ -6,8 +6,8 @@ import ./requirements { passes }
 import ./scene { Scene }
 import ./survey
 
-// In eighths, this is the most that's within the 10 mm that `survey.leeway` looks for.
-const ample_leeway = 3
+// This is the most that's within the 10 mm that `survey.leeway` looks for.
+const most_spare_eighths = 3
 
 // A position in eighths of an inch. `across` is negative on the left.
 pub data Mark { across: Int, down: Int }
@@ -20,7 +20,7 @@ pub fn nearest_mark(at: Point) -> Mark {
 }
 
 // The rules judge whole millimeters, so each one that's less than 1 mm from the square has to pass.
-pub spec fn passes_around(scene: Scene, mark: Mark, eighths: Int) -> Bool {
+pub spec fn passes_within_eighths(scene: Scene, mark: Mark, eighths: Int) -> Bool {
   every near: Point {
     if is_reached(near.x, mark.across, eighths) and is_reached(near.y, mark.down, eighths) {
       passes(scene, near)
@@ -40,14 +40,14 @@ pub spec fn is_beside(mark: Mark, at: Point) -> Bool {
 // The mark to print for a template's position. There's none if only a sliver of glass passes there.
 pub fn mark_for(scene: Scene, at: Point) -> Mark? {
   claim if result is some(mark) {
-    is_beside(mark, at) and passes_around(scene, mark, 0)
+    is_beside(mark, at) and passes_within_eighths(scene, mark, 0)
   } else {
     every other: Mark {
-      not (is_beside(other, at) and passes_around(scene, other, 0))
+      not (is_beside(other, at) and passes_within_eighths(scene, other, 0))
     }
   }
 
-  claim if passes_around(scene, nearest_mark(at), 0) { result == some(nearest_mark(at)) }
+  claim if passes_within_eighths(scene, nearest_mark(at), 0) { result == some(nearest_mark(at)) }
 
   // So no installer is sent for a metric tape if the template has 2 mm of room for error.
   claim if survey.passes_around(scene, at, 2) { result == some(nearest_mark(at)) }
@@ -60,35 +60,35 @@ pub fn mark_for(scene: Scene, at: Point) -> Mark? {
     Mark { across: left, down: below },
     Mark { across: right, down: below },
   ]
-  marks.filter(mark => has_leeway(scene, mark, 0)).min_by(mark => offset(mark, at))
+  marks.filter(mark => has_spare_eighths(scene, mark, 0)).min_by(mark => offset(mark, at))
 }
 
 // Across and down together. That puts the four marks in the same order as a straight line would.
 fn offset(mark: Mark, at: Point) -> Int {
-  (127 * mark.across - 40 * at.x).abs() + (127 * mark.down - 40 * at.y).abs()
+  inches.parts_between(mark.across, at.x) + inches.parts_between(mark.down, at.y)
 }
 
 // How many eighths the camera can be stuck from this mark, across and down at once, and still pass.
-pub fn leeway(scene: Scene, mark: Mark) -> Size {
-  claim result == 0 or passes_around(scene, mark, result)
-  claim result <= 3 and (result == 3 or not passes_around(scene, mark, result + 1))
+pub fn spare_eighths(scene: Scene, mark: Mark) -> Size {
+  claim result == 0 or passes_within_eighths(scene, mark, result)
+  claim result <= 3 and (result == 3 or not passes_within_eighths(scene, mark, result + 1))
 
-  for eighths in reverse 1..=ample_leeway {
-    invariant eighths == 3 or not passes_around(scene, mark, eighths + 1)
+  for eighths in reverse 1..=most_spare_eighths {
+    invariant eighths == 3 or not passes_within_eighths(scene, mark, eighths + 1)
 
-    if has_leeway(scene, mark, eighths) { return eighths }
+    if has_spare_eighths(scene, mark, eighths) { return eighths }
   }
 
   0
 }
 
-fn has_leeway(scene: Scene, mark: Mark, eighths: Size) -> Bool {
-  claim result == passes_around(scene, mark, eighths)
+fn has_spare_eighths(scene: Scene, mark: Mark, eighths: Size) -> Bool {
+  claim result == passes_within_eighths(scene, mark, eighths)
 
   survey.passes_throughout(scene, Rect {
-    left: (127 * (mark.across - eighths)).floor_div(40),
-    right: (127 * (mark.across + eighths)).ceil_div(40),
-    top: (127 * (mark.down - eighths)).floor_div(40),
-    bottom: (127 * (mark.down + eighths)).ceil_div(40),
+    left: inches.millimeters_rounded_down(mark.across - eighths),
+    right: inches.millimeters_rounded_up(mark.across + eighths),
+    top: inches.millimeters_rounded_down(mark.down - eighths),
+    bottom: inches.millimeters_rounded_up(mark.down + eighths),
   })
 }

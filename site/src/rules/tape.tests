@@ -14,7 +14,7 @@ fn reading(van: Van, x: Int, y: Int) -> (Int, Int, Int)? {
   (scene, at) = (Scene(van, plain_kit), Point { x, y })
   expect checks.passes(scene, at)
   mark = try mark_for(scene, at)
-  (mark.across, mark.down, leeway(scene, mark))
+  (mark.across, mark.down, spare_eighths(scene, mark))
 }
 
 test "a position is the nearest eighth, and its room for error is measured from there" {
@@ -85,7 +85,9 @@ test "wherever the camera passes in the samples, an installer who follows the ta
         moved += 1
       }
 
-      if not corners_pass(scene, mark, 3) { expect corners_pass(scene, mark, leeway(scene, mark)) }
+      if not corners_pass(scene, mark, 3) {
+        expect corners_pass(scene, mark, spare_eighths(scene, mark))
+      }
     }
   }
 
