@@ -1,16 +1,16 @@
 // The page that an installer gets for one model, which has its template or its reasons.
-import ../figures { Figures }
+import ../figures { Figures, FooterFigures, TemplateFigures }
 import ../rules/cable { Cable, LegKind }
-import ../rules/geometry { Point }
 import ../rules/glass { Side }
-import ../rules/inches
 import ../rules/plan { Plan }
+import ../rules/van { Van }
 import ../rules/ways { Hindrance }
-import ../wording
 import ./refusal { ReasonList }
 import ./sheet_drawings { Cutout, Overview }
 
 pub view Sheet(plan: Plan, is_in_inches: Bool) {
+  shown = Figures(plan, is_in_inches)
+
   <article class="sheet light">
     <header>
       <h2>{plan.model.name}</h2>
@@ -22,27 +22,20 @@ pub view Sheet(plan: Plan, is_in_inches: Bool) {
         }
       </p>
     </header>
-    match plan.outcome {
-      :template(at) => <Template plan={plan} at={at} is_in_inches={is_in_inches}/>
-      :none_works(reasons) => <ReasonList scene={plan.scene} reasons={reasons}/>
-    }
-    <Basis plan={plan} is_in_inches={is_in_inches}/>
+    if shown.template is some(template) { <Template plan={plan} shown={template}/> }
+    if plan.outcome is :none_works(reasons) { <ReasonList scene={plan.scene} reasons={reasons}/> }
+    <Basis van={plan.scene.van} shown={shown.footer}/>
   </article>
 }
 
-view Template(plan: Plan, at: Point, is_in_inches: Bool) {
-  cable = plan.cable() else return
-  shown = if is_in_inches {
-    Figures.in_inches(plan.scene, at, cable)
-  } else {
-    Figures.metric(plan.scene, at, cable)
-  }
+view Template(plan: Plan, shown: TemplateFigures) {
+  (at, cable) = (shown.at, shown.cable)
 
   <dl class="figures">
     <div><dt>"Down from the top edge"</dt><dd>{shown.down}</dd></div>
     <div><dt>"Across, seen from inside"</dt><dd>{shown.across}</dd></div>
     <div><dt>"Room for error"</dt><dd>{shown.leeway}</dd></div>
-    <div><dt>"Cable"</dt><dd>{shown.cable}</dd></div>
+    <div><dt>"Cable"</dt><dd>{shown.cable_length}</dd></div>
   </dl>
   if shown.note is some(note) { <p class="alert warning">{note}</p> }
   <div class="route">
@@ -55,13 +48,13 @@ view Template(plan: Plan, at: Point, is_in_inches: Bool) {
         cable={cable}
       />
     </div>
-    <Legs cable={cable} shown={shown} side={plan.scene.van.power.side}/>
+    <Legs shown={shown} side={plan.scene.van.power.side}/>
   </div>
   <CableWarning cable={cable}/>
   <ol class="steps">
     <li>
-      "From inside, measure "<span class="length">{shown.down}</span>" down the glass's centerline"
-      if at.x != 0 { ", then "<span class="length">{shown.across}</span> }
+      "From inside, measure "<Length of={shown.down}/>" down the glass's centerline"
+      if at.x != 0 { ", then "<Length of={shown.across}/> }
       ". Mark the spot."
     </li>
     <li>
@@ -71,7 +64,7 @@ view Template(plan: Plan, at: Point, is_in_inches: Bool) {
       "Trace around it on the outside, take it off, and stick the camera within the line. Aim the lens level and straight ahead."
     </li>
   </ol>
-  <div class="cutout"><Cutout camera={plan.scene.kit.camera} is_in_inches={is_in_inches}/></div>
+  <div class="cutout"><Cutout camera={plan.scene.kit.camera} bar={shown.bar}/></div>
 }
 
 pub view CableWarning(cable: Cable) {
@@ -91,7 +84,9 @@ pub view CableWarning(cable: Cable) {
   }
 }
 
-view Legs(cable: Cable, shown: Figures, side: Side) {
+view Legs(shown: TemplateFigures, side: Side) {
+  cable = shown.cable
+
   <dl class="legs">
     for i, leg in cable.legs key leg.kind {
       <div><dt>{leg_name(leg.kind, side, cable.passed)}</dt><dd>{shown.legs[i]}</dd></div>
@@ -121,27 +116,19 @@ fn hindrance_name(hindrance: Hindrance) -> Text {
 }
 
 // With these, an installer can tell that a van isn't the one that was measured.
-view Basis(plan: Plan, is_in_inches: Bool) {
-  (pane, camera) = (plan.scene.van.glass, plan.scene.kit.camera)
-  areas = plan.scene.van.areas.map(area => "{area.name} ({area.kind.label.lower_ascii()})")
+view Basis(van: Van, shown: FooterFigures) {
+  areas = van.areas.map(area => "{area.name} ({area.kind.label.lower_ascii()})")
 
   <footer>
-    "For glass "<Sizes of={[pane.top_width]} is_in_inches={is_in_inches}/>" wide at the top, "
-    <Sizes of={[pane.bottom_width]} is_in_inches={is_in_inches}/>" at the bottom and "
-    <Sizes of={[pane.height]} is_in_inches={is_in_inches}/>" high, at {pane.slope}°, with "
-    <Sizes of={[pane.tint]} is_in_inches={is_in_inches}/>" of tint. The camera is "
-    <Sizes of={[camera.width, camera.height, camera.depth]} is_in_inches={is_in_inches}/>". "
-    "Checked for: {plan.scene.van.drivers.map(driver => driver.name).join(", ")}."
+    "For glass "<Length of={shown.top_width}/>" wide at the top, "
+    <Length of={shown.bottom_width}/>" at the bottom and "
+    <Length of={shown.height}/>" high, at {van.glass.slope}°, with "
+    <Length of={shown.tint}/>" of tint. The camera is "<Length of={shown.camera}/>". "
+    "Checked for: {van.drivers.map(driver => driver.name).join(", ")}."
     if not areas.is_empty() { " Keep-out areas: {areas.join(", ")}." }
   </footer>
 }
 
-view Sizes(of: [Int], is_in_inches: Bool) {
-  <span class="length">
-    if is_in_inches {
-      "{of.map(size => wording.mixed_number(inches.nearest(size))).join(" × ")} in"
-    } else {
-      "{of.map(size => "{size}").join(" × ")} mm"
-    }
-  </span>
+view Length(of: Str) {
+  <span class="length">{of}</span>
 }

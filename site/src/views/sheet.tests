@@ -8,6 +8,7 @@ import ../rules/fixtures { area, plain_kit, upright_van }
 import ../rules/kit { Camera, Kit }
 import ../rules/samples { panel_van }
 import ../rules/van { Driver, Mirror, Power, Van }
+import ../rules/geometry { Point }
 
 with test_tabs
 
@@ -82,6 +83,7 @@ test "a cable that would pass in front of the lens is led aside, or else pointed
   van = Van { ..upright_van, power: Power { side: :right, run: 700 } }
   low_lens = Camera { ..plain_kit.camera, lens_down: 30 }
   tab = open_van(van, choice: Point { x: 400, y: 900 }, kit: Kit { ..plain_kit, camera: low_lens })
+
   tab.click("Open the template")
   expect text(tab, ".legs div:first-child dt") == "To the right, past the lens's view"
   expect text(tab, ".legs dd") == "60 mm | 100 mm | 340 mm | 700 mm | 300 mm | 1,500 mm"

@@ -1,6 +1,7 @@
 // The two drawings on a template. They're all lines, so they print well in black and white.
 import ../drawing/labels { Canvas }
 import ../drawing/shapes { points }
+import ../figures { Bar }
 import ../rules/cable { Cable }
 import ../rules/geometry { Point, Rect }
 import ../rules/kit { Camera }
@@ -58,9 +59,8 @@ pub view Overview(model_id: Int, scene: Scene, at: Point, down: Str, cable: Cabl
 }
 
 // The camera's outline at full size. The style sheet makes it 180 mm wide, so a unit is 1 mm.
-pub view Cutout(camera: Camera, is_in_inches: Bool) {
+pub view Cutout(camera: Camera, bar: Bar) {
   (half_width, half_height) = (F64(camera.width) / 2.0, F64(camera.height) / 2.0)
-  (bar, bar_name) = if is_in_inches { (101.6, "4 in") } else { (100.0, "100 mm") }
 
   <svg
     class="full-size"
@@ -75,9 +75,12 @@ pub view Cutout(camera: Camera, is_in_inches: Bool) {
     <path class="cross" d="M-6,0h12M0,-6v12"/>
     <path class="arrow" d="M-2,{3.5 - half_height}l2,-3l2,3"/>
     <text y={-half_height - 2.0}>"TOP"</text>
-    <path class="scale" d="M{-bar / 2.0},{half_height + 5.0}v4m0,-2h{bar}m0,-2v4"/>
+    <path
+      class="scale"
+      d="M{-bar.millimeters / 2.0},{half_height + 5.0}v4m0,-2h{bar.millimeters}m0,-2v4"
+    />
     <text y={half_height + 13.0}>
-      "This bar must measure {bar_name}. If it doesn't, print again at 100%."
+      "This bar must measure {bar.name}. If it doesn't, print again at 100%."
     </text>
   </svg>
 }
