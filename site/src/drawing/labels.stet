@@ -2,6 +2,26 @@
 import ../rules/areas { Area }
 import ../rules/geometry { Point, Rect }
 import ./boxes { cells, crosses, distance, dot, middle, places, squeeze_in, surrounds, touches_any }
+import ./fonts
+
+// A name would hide an area that's under 100 mm high, which is about two lines on a sheet.
+const least_height_for_name = 100
+
+// A name's middle is half a line below such an area. The line is a sheet's, which is the taller, so
+// the name clears its area in both drawings.
+const name_offset = line_height(fonts.sheet_area) / 2
+
+// In the outer eighth of the frame, a name of ordinary length that was centered could be cut off.
+const side_share = 8
+
+// These are in font sizes. A number with a line goes a little farther to be on bare glass, and
+// farther still to keep the lines in the open.
+const farther_for_bare_glass = 4
+const farther_for_open_lines = 12
+
+// A free place is looked for within this many font sizes first, since searching all of a large
+// frame is slow, and is seldom needed.
+const nearby_range = 6
 
 // Labels stay within `frame`, and off whatever is `taken`. The `unlabeled` shapes, such as the
 // mirror, would seem to be named by any label that was put on them.
@@ -59,10 +79,11 @@ fn name_label(areas: [Area], i: Size, canvas: Canvas) -> Label {
   (area, frame) = (areas[i], canvas.frame)
   box = text_box(area.name, Point { x: area.across, y: name_drop(area) }, canvas.font_size)
 
-  // Near a side of the frame, a name runs inward so that it isn't cut off.
-  (anchor, shift): (Anchor, Int) = if area.across < frame.left + frame.width() / 8 {
+  // Near a side of the frame, a name runs inward.
+  side = frame.width() / side_share
+  (anchor, shift): (Anchor, Int) = if area.across < frame.left + side {
     (:start, box.width() / 2)
-  } else if area.across > frame.right - frame.width() / 8 {
+  } else if area.across > frame.right - side {
     (:end, -box.width() / 2)
   } else {
     (:middle, 0)
@@ -71,9 +92,9 @@ fn name_label(areas: [Area], i: Size, canvas: Canvas) -> Label {
   Label { area: i, text: area.name, box: box.moved(Point { x: shift, y: 0 }), anchor }
 }
 
-// A name would hide a small area, so it goes just below one.
+// How far down the middle of an area's name is.
 pub fn name_drop(area: Area) -> Int {
-  if area.height < 100 { area.rect().bottom + 26 } else { area.down }
+  if area.height < least_height_for_name { area.rect().bottom + name_offset } else { area.down }
 }
 
 fn is_uncrowded(name: Label, names: [Label], canvas: Canvas) -> Bool {
@@ -85,7 +106,7 @@ fn is_uncrowded(name: Label, names: [Label], canvas: Canvas) -> Bool {
 // A name is read as that of whatever it's on, or is nearest to above or below.
 fn is_plain(name: Label, areas: [Area], canvas: Canvas) -> Bool {
   (own, box) = (areas[name.area].rect(), name.box)
-  gap = max(0, box.top - own.bottom) + canvas.font_size / 2
+  gap = max(0, box.top - own.bottom) + clearance(canvas.font_size)
   reach = Rect { ..box, top: box.top - gap, bottom: box.bottom + gap }
   rivals = others(areas, name.area).filter(other => not is_background(other, own, name))
   not touches_any(reach, rivals.map(Area.rect) + canvas.unlabeled)
@@ -102,7 +123,7 @@ fn is_background(other: Area, own: Rect, name: Label) -> Bool {
 fn number_on_area(areas: [Area], i: Size, placed: [Label], canvas: Canvas) -> Label? {
   (own, text, size) = (areas[i].rect(), "{i + 1}", canvas.font_size)
   rivals = others(areas, i).map(Area.rect).filter(other => not surrounds(other, own))
-  shunned = (rivals + canvas.unlabeled).map(shape => shape.grown(size / 2))
+  shunned = (rivals + canvas.unlabeled).map(shape => shape.grown(clearance(size)))
   taken = (canvas.taken + boxes_of(placed) + shunned).filter(it => it.touches(own))
   room = Canvas { ..canvas, frame: try own.overlap(canvas.frame), taken }
   box = try best_place(text_box(text, areas[i].middle(), size), room, _ => 0)
@@ -134,16 +155,16 @@ fn number_with_line(
 ) -> Label {
   (text, size) = ("{i + 1}", canvas.font_size)
   (wanted, shapes) = (text_box(text, tip, size), areas.map(Area.rect) + canvas.unlabeled)
-  marks = boxes_of(placed) + tips.filter(it => it != tip).map(it => dot(it).grown(size / 4))
+  marks = boxes_of(placed) + tips.filter(it => it != tip).map(it => dot(it).grown(tip_radius(size)))
 
   // It stands far enough from the tip for its line to be seen.
   room = Canvas { ..canvas, taken: canvas.taken + marks + [dot(tip).grown(size)] }
 
-  // It goes a little farther to be on bare glass, and farther still to keep the lines in the open.
   best = best_place(wanted, room, place => {
     is_tangled = marks.any(mark => crosses(middle(place), tip, mark))
       or placed.any(other => other.tip is some(end) and crosses(other.at(), end, place))
-    if is_tangled { 12 * size } else if touches_any(place, shapes) { 4 * size } else { 0 }
+    if is_tangled { return farther_for_open_lines * size }
+    if touches_any(place, shapes) { farther_for_bare_glass * size } else { 0 }
   })
 
   // Only a drawing that's full of text has no free place.
@@ -153,8 +174,7 @@ fn number_with_line(
 
 // The free place that's nearest to the one that's wanted, counting its `penalty` as distance.
 fn best_place(wanted: Rect, canvas: Canvas, penalty: fn(Rect) -> Int) -> Rect? {
-  // Searching all of a large frame is slow, and is seldom needed.
-  nearby = canvas.frame.overlap(wanted.grown(6 * canvas.font_size)) else canvas.frame
+  nearby = canvas.frame.overlap(wanted.grown(nearby_range * canvas.font_size)) else canvas.frame
   for frame in [nearby, canvas.frame] {
     free = places(wanted, frame).filter(place => not touches_any(place, canvas.taken))
     best = free.min_by(place => distance(middle(place), middle(wanted)) + penalty(place))
@@ -167,11 +187,20 @@ fn best_place(wanted: Rect, canvas: Canvas, penalty: fn(Rect) -> Int) -> Rect? {
 fn others(areas: [Area], i: Size) -> List<Area> { areas[..i] + areas[i + 1..] }
 fn boxes_of(labels: [Label]) -> List<Rect> { labels.map(label => label.box) }
 
-// The font is the reader's own, so this allows for a wide one, and for a gap at each end.
+// A label that's nearer than this to another shape might be read as that one's.
+fn clearance(font_size: Size) -> Size { font_size / 2 }
+
+// A line ends in a dot that's about as wide as a digit.
+pub fn tip_radius(font_size: Size) -> Size { font_size / 4 }
+
+// This leaves room for the parts of letters that reach above and below the rest.
+fn line_height(font_size: Size) -> Size { font_size * 5 / 4 }
+
+// The font is the reader's own, so this allows for a wide one, and for half a space at each end.
 pub fn text_box(text: Str, at: Point, font_size: Size) -> Rect {
-  var hundredths = 50
+  var hundredths = widest(' ')
   for letter in text.chars { hundredths += widest(letter) }
-  Rect.around(at, hundredths * font_size / 100, font_size * 5 / 4)
+  Rect.around(at, hundredths * font_size / 100, line_height(font_size))
 }
 
 // In hundredths of the font's size. These are enough for DejaVu Sans Bold, which is very wide.

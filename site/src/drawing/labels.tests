@@ -5,7 +5,7 @@ import ./legibility { Drawn, crowded_areas, misreadings }
 
 const bare = Canvas {
   frame: Rect { left: -900, right: 900, top: -50, bottom: 1050 },
-  font_size: 24,
+  font_size: fonts.windshield_area,
   taken: [],
   unlabeled: [],
 }
@@ -41,7 +41,7 @@ test "a name that would be on another area, or cut off, becomes a number" {
 }
 
 test "a number moves off a driver's name, and off an area that it would hide" {
-  driver = text_box("Short driver", Point { x: -420, y: 505 }, 26)
+  driver = text_box("Short driver", Point { x: -420, y: 505 }, fonts.windshield_driver)
   expect shown([zone], canvas: Canvas { ..bare, taken: [driver] }) == ["1 -450,469"]
   dots = [-10, 10].map(x => area("Dot {x}", :fitting, (x, 300), (10, 10)))
   expect shown(dots) == ["1 -10,238 → -10,300", "2 72,300 → 10,300"]
@@ -55,7 +55,7 @@ test "a number goes as far as it has to for a free place" {
 test "on glass of every size, 12 areas' labels are apart, in the frame, and tied to their areas" {
   set_time_limit(120s)
   var rng = random.new(1), numbers = 0
-  font_size = each(24, 42)
+  font_size = each(fonts.windshield_area, fonts.sheet_area)
   for round in 0..300 {
     glass = random_van(edit rng).glass
     (half, height) = if round % 4 == 0 {
@@ -73,8 +73,13 @@ test "on glass of every size, 12 areas' labels are apart, in the frame, and tied
     }
 
     frame = Rect { left: -half - 30, right: half + 30, top: -50, bottom: height + 40 }
-    taken =
-      [1, 2, 3].map(i => text_box("Average driver", Point { x: -half / 2, y: i * height / 5 }, 26))
+    taken = [1, 2, 3].map(
+      i => text_box(
+        "Average driver",
+        Point { x: -half / 2, y: i * height / 5 },
+        fonts.windshield_driver,
+      )
+    )
     labels = lay_out(areas, Canvas { frame, font_size, taken, unlabeled: [] })
     expect labels.size == 12
     for i, label in labels {
@@ -94,7 +99,7 @@ test "on glass of every size, 12 areas' labels are apart, in the frame, and tied
 test "however areas crowd the mirror, the camera and each other, no label can be misread" {
   set_time_limit(120s)
   var rng = random.new(1), lines = 0, total = 0
-  font_size = each(24, 42)
+  font_size = each(fonts.windshield_area, fonts.sheet_area)
   for round in 0..600 {
     areas = crowded_areas(edit rng, 1 + round % 12)
     unlabeled: List<Rect> = [

@@ -1,6 +1,6 @@
 // The keep-out areas, as they're drawn on the windshield and on a sheet. The kinds differ in their
 // lines as well as their colors, so that they can be told apart in black and white.
-import ../drawing/labels { Label, name_drop }
+import ../drawing/labels { Label, name_drop, tip_radius }
 import ../drawing/shapes { points }
 import ../rules/areas { Area }
 import ../rules/geometry { Point, Rect }
@@ -38,7 +38,7 @@ pub view AreaLabels(placed: [Label], font_size: Size, failing: [Bool] = []) {
     // The line is dark, and so are the trim and the camera.
     <path class="halo" d={line}/>
     <path class="leader" d={line}/>
-    <circle class="tip" cx={to.x} cy={to.y} r={font_size / 4}/>
+    <circle class="tip" cx={to.x} cy={to.y} r={tip_radius(font_size)}/>
   }
   for label in placed {
     at = label.at()

@@ -1,5 +1,6 @@
 import random
 import test_tabs { BrowserTab, css }
+import ../drawing/fonts
 import ../drawing/legibility { Drawn, crowded_areas, misreadings }
 import ../helpers { open_panel_van, text }
 import ../rules/fixtures { area }
@@ -166,7 +167,7 @@ test "on the windshield and the sheet, each label is plainly its area's, or has 
   var rng = random.new(round)
   areas = awkward.get(round) else crowded_areas(edit rng, round - 2)
   tab = open_panel_van(areas)
-  expect misreadings_in(tab, "#windshield", areas, 24) == []
+  expect misreadings_in(tab, "#windshield", areas, fonts.windshield_area) == []
   tab.click("Open the template")
-  expect misreadings_in(tab, ".overview", areas, 42) == []
+  expect misreadings_in(tab, ".overview", areas, fonts.sheet_area) == []
 }

@@ -1,4 +1,5 @@
 // The two drawings on a template. They're all lines, so they print well in black and white.
+import ../drawing/fonts
 import ../drawing/labels { Canvas }
 import ../drawing/shapes { points }
 import ../figures { Bar }
@@ -7,8 +8,6 @@ import ../rules/geometry { Point, Rect }
 import ../rules/kit { Camera }
 import ../rules/scene { Scene }
 import ./area_marks { AreaKey, AreaLabels, AreaMarks }
-
-const area_font = 42
 
 // `down` is what to write beside the ruler.
 pub view Overview(model_id: Int, scene: Scene, at: Point, down: Str, cable: Cable) {
@@ -21,7 +20,7 @@ pub view Overview(model_id: Int, scene: Scene, at: Point, down: Str, cable: Cabl
   unlabeled = area_marks.unlabeled_shapes(scene.van, body) + to_trim
   canvas = Canvas {
     frame: Rect { ..frame, right: ruler },
-    font_size: area_font,
+    font_size: fonts.sheet_area,
     taken: [body],
     unlabeled,
   }
@@ -53,7 +52,7 @@ pub view Overview(model_id: Int, scene: Scene, at: Point, down: Str, cable: Cabl
     <text x={ruler + 25} y={at.y / 2 + 22}>{down}</text>
     <polyline class="cable" points={points(route.map(bend => shapes.vertex(bend.x, bend.y)))}/>
     <polygon class="body" points={points(shapes.corners(body))}/>
-    <AreaLabels placed={placed} font_size={area_font}/>
+    <AreaLabels placed={placed} font_size={fonts.sheet_area}/>
   </svg>
   <AreaKey areas={areas} placed={placed}/>
 }

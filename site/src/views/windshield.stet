@@ -1,4 +1,5 @@
 // The main drawing, which shows the windshield from inside the cab.
+import ../drawing/fonts
 import ../drawing/labels { Canvas }
 import ../drawing/shapes { points }
 import ../drawing/viewpoint { Viewpoint }
@@ -10,9 +11,6 @@ import ../state/dragging
 import ../state/garage
 import ../state/placement
 import ./area_marks { AreaKey, AreaLabels, AreaMarks }
-
-const area_font = 24
-const driver_font = 26
 
 live glass = garage.van.glass
 
@@ -33,11 +31,16 @@ live failing_areas = List.filled_by(
 live area_labels = {
   taken = garage.van.drivers
     .filter(driver => driver.looks_through(@glass))
-    .map(driver => labels.text_box(driver.name, name_place(driver), driver_font))
+    .map(driver => labels.text_box(driver.name, name_place(driver), fonts.windshield_driver))
 
   // The labels stay still while the camera is only being tried somewhere.
   unlabeled = area_marks.unlabeled_shapes(garage.van, garage.kit.camera.body(placement.resting))
-  labels.lay_out(garage.van.areas, Canvas { frame: @frame, font_size: area_font, taken, unlabeled })
+  labels.lay_out(garage.van.areas, Canvas {
+    frame: @frame,
+    font_size: fonts.windshield_area,
+    taken,
+    unlabeled,
+  })
 }
 
 // The middle of a driver's name, which is just inside the top of the protected view.
@@ -85,7 +88,7 @@ pub view Windshield() {
       <AreaMarks areas={garage.van.areas} failing={@failing_areas}/>
       <TemplateMark/>
       <CameraMark/>
-      <AreaLabels placed={@area_labels} font_size={area_font} failing={@failing_areas}/>
+      <AreaLabels placed={@area_labels} font_size={fonts.windshield_area} failing={@failing_areas}/>
     </svg>
     <AreaKey areas={garage.van.areas} placed={@area_labels}/>
     <Legend/>
@@ -113,7 +116,7 @@ view Sightlines() {
     (protected, name) = (eye.footprint(garage.kit.driver_view), name_place(driver))
     <g class="driver-{i % 5}">
       <polygon class="protected" points={points(protected)}/>
-      <text x={name.x} y={name.y} font-size={driver_font}>{driver.name}</text>
+      <text x={name.x} y={name.y} font-size={fonts.windshield_driver}>{driver.name}</text>
       <polygon class="shadow" points={points(eye.shadow(garage.kit.camera, placement.position))}/>
     </g>
   }
