@@ -1,6 +1,6 @@
 import random
-import test_tabs { css, open_tab, role }
-import ./helpers { Pointer, draw_name, draw_width, enter, open_window, text }
+import test_tabs { css, open_tab }
+import ./helpers { Pointer, draw_name, draw_width, enter, go_to, open_window, text }
 
 with test_tabs
 
@@ -11,7 +11,7 @@ test "a first visit opens a sample whose camera passes" {
 
 test "two samples have a template, and the third has reasons" {
   tab = open_tab("/")
-  tab.click(role(:tab, "Fleet"))
+  go_to(tab, "Fleet")
   expect tab.texts(css(".summary"))[..2]
     == ["200 mm down, on the centerline", "115 mm down, 190 mm left of center"]
   expect text(tab, ".cable") == "2.9 m | 2.6 m | –"
@@ -28,7 +28,7 @@ test "every screen fits a phone" {
   set_time_limit(120s)
   tab = open_window(390, each(Pointer.all))
   for screen in Screen.all {
-    tab.click(role(:tab, screen.label))
+    go_to(tab, screen.label)
     for width in 320..=480 by 10 {
       tab.resize(width, 800)
       expect not tab.overflows_horizontally(css("html"))
@@ -46,10 +46,10 @@ test "no control lies over another, on any screen, at any width" {
   var rng = random.new(1)
   tab = open_window(1280, each(Pointer.all))
   for _ in 0..4 {
-    tab.click(role(:tab, "Placement"))
+    go_to(tab, "Placement")
     enter(tab, "Model name", draw_name(edit rng))
     for screen in Screen.all {
-      tab.click(role(:tab, screen.label))
+      go_to(tab, screen.label)
       for width in [320, 768, 769, draw_width(edit rng), draw_width(edit rng)] {
         tab.resize(width, 900)
         boxes = tab.bounding_boxes(css("a, button, input, select, summary"))

@@ -1,5 +1,7 @@
-import test_tabs { BrowserTab, css, open_tab, role }
-import ./helpers { drop_at, open_sample, open_van, replace_from_file, saved_fleet, text, walk }
+import test_tabs { BrowserTab, css, open_tab }
+import ./helpers {
+  drop_at, go_to, open_sample, open_van, replace_from_file, saved_fleet, text, walk,
+}
 import ./rules/fixtures { upright_van }
 import ./rules/glass { Glass }
 import ./rules/samples { panel_van, sample_fleet }
@@ -8,7 +10,7 @@ import ./rules/van { Power, Van }
 with test_tabs
 
 fn turn_to_inches(tab: BrowserTab) {
-  tab.click(role(:tab, "Template"))
+  go_to(tab, "Template")
   tab.click("Inches")
 }
 
@@ -44,13 +46,13 @@ test "the switch changes no other screen, even while a position is being tried" 
 }
 
 fn contents(tab: BrowserTab, screen: Str) -> Text {
-  tab.click(role(:tab, screen))
+  go_to(tab, screen)
   text(tab, "main")
 }
 
 test "every model's sheet is in inches, and the reasons are the same" {
   tab = open_tab("/")
-  tab.click(role(:tab, "Template"))
+  go_to(tab, "Template")
   tab.click("Every model")
   (city, step) = (".sheet:nth-of-type(2)", ".sheet:nth-of-type(3)")
   reasons = text(tab, "{step} .reasons li")
@@ -86,7 +88,7 @@ test "each leg is rounded up to an eighth, and their sum to six inches" {
 test "the switch is off at first, and is undone and saved like a measurement" {
   set_time_limit(120s)
   tab = open_tab("/")
-  tab.click(role(:tab, "Template"))
+  go_to(tab, "Template")
   metric = text(tab, ".sheet")
   expect not tab.is_checked("Inches")
   tab.click("Inches")
@@ -97,12 +99,12 @@ test "the switch is off at first, and is undone and saved like a measurement" {
 
   tab.click("Redo")
   tab.reload()
-  tab.click(role(:tab, "Fleet"))
+  go_to(tab, "Fleet")
   tab.click("Save to a file")
   theirs = open_tab("/", browser: "colleague")
   replace_from_file(theirs, tab.downloads()[0].text())
   for either in [tab, theirs] {
-    either.click(role(:tab, "Template"))
+    go_to(either, "Template")
     expect either.is_checked("Inches") and text(either, ".figures dd") == panel_inches
   }
 }

@@ -65,6 +65,8 @@ pub fn draw_name(edit rng: random.Rng) -> Text {
   words.join(if rng.chance(0.5) { " " } else { "" })
 }
 
+pub fn go_to(tab: BrowserTab, screen: Str) { tab.click(role(:tab, screen)) }
+
 pub fn outline(tab: BrowserTab, selector: Str) -> Text? { tab.attribute(css(selector), "points") }
 
 pub fn text(tab: BrowserTab, selector: Str) -> Text { tab.texts(css(selector)).join(" | ") }
@@ -94,7 +96,7 @@ pub fn enter(tab: BrowserTab, field: Str, entry: Str) {
 pub fn open_section(tab: BrowserTab, title: Str) { tab.click(css("summary", text: title)) }
 
 pub fn choose_file(tab: BrowserTab, contents: Str) {
-  tab.click(role(:tab, "Fleet"))
+  go_to(tab, "Fleet")
   tab.add_file("fleet.json", "application/json", contents.bytes)
   tab.type(css("input[type=file]"), "fleet.json")
 }

@@ -1,6 +1,8 @@
 import json
 import test_tabs { BrowserTab, open_tab, role }
-import ../helpers { Pointer, drawing, open_fleet, open_section, saved_fleet, test_fleet, text }
+import ../helpers {
+  Pointer, drawing, go_to, open_fleet, open_section, saved_fleet, test_fleet, text,
+}
 import ../rules/fleet { Fleet }
 
 with test_tabs
@@ -83,7 +85,7 @@ test "a finger that's lifted on another screen doesn't keep hold of the camera" 
   tab.finger_down(drawing, 300.0, 250.0)
   tab.click("Open the template")
   tab.finger_up()
-  tab.click(role(:tab, "Placement"))
+  go_to(tab, "Placement")
   expect text(tab, "#position") == suggested and tab.is_disabled("Undo")
   tab.finger_down(drawing, -300.0, 250.0, finger: 2)
   tab.finger_up(finger: 2)
@@ -109,7 +111,7 @@ test "whatever interrupts a drag, the camera is free once the pointer has let go
   carry(tab, 300.0, 250.0)
   interrupt(tab, each(Interruption.all))
   tab.pointer_up()
-  tab.click(role(:tab, "Placement"))
+  go_to(tab, "Placement")
   tab.type("Van model", "Upright")
 
   left_at = text(tab, "#position")

@@ -1,5 +1,5 @@
-import test_tabs { BrowserTab, css, open_tab, role }
-import ../helpers { enter, fill, open_panel_van, open_section, saved_fleet, text, walk }
+import test_tabs { BrowserTab, css, open_tab }
+import ../helpers { enter, fill, go_to, open_panel_van, open_section, saved_fleet, text, walk }
 import ../rules/fixtures { area }
 import ../rules/geometry { Point }
 
@@ -28,7 +28,7 @@ fn names(tab: BrowserTab) -> List<Text> {
 fn figures(tab: BrowserTab) -> Text {
   tab.click("Open the template")
   shown = text(tab, ".figures dd")
-  tab.click(role(:tab, "Placement"))
+  go_to(tab, "Placement")
   shown
 }
 
@@ -48,7 +48,7 @@ fn expect_beside_housing(tab: BrowserTab) {
   expect figures(tab) == "110 mm | 200 mm left of center | ±10 mm | 2.6 m"
   tab.click("Open the template")
   expect text(tab, ".legs div:first-child") == "Up to the headliner 110 mm"
-  tab.click(role(:tab, "Placement"))
+  go_to(tab, "Placement")
   walk(tab, right: 200, down: 90)
   expect text(tab, "#position") == "200 mm down, on the centerline"
   expect text(tab, "#checks .broken") == "Sensor housing: in the way"
@@ -62,11 +62,11 @@ test "a housing moves the template, after a reload, in a duplicate and from a fi
   tab.reload()
   expect_beside_housing(tab)
 
-  tab.click(role(:tab, "Fleet"))
+  go_to(tab, "Fleet")
   tab.click("Duplicate Panel van")
   expect_beside_housing(tab)
 
-  tab.click(role(:tab, "Fleet"))
+  go_to(tab, "Fleet")
   tab.click("Save to a file")
   theirs = open_tab("/", browser: "colleague")
   helpers.replace_from_file(theirs, tab.downloads()[0].text())
@@ -97,7 +97,7 @@ test "the manager's position stays until it's within an area's margin" {
 test "a no-mount zone can take one side of a model, or all of it" {
   set_time_limit(120s)
   tab = open_tab("/")
-  tab.click(role(:tab, "Fleet"))
+  go_to(tab, "Fleet")
   before = tab.texts(css("tbody tr"))
   tab.click("Open City van")
   add(tab, area("Driver's side", :no_mount, (-400, 460), (800, 920), margin: 0))
@@ -107,7 +107,7 @@ test "a no-mount zone can take one side of a model, or all of it" {
   fill(tab, [("Area across", 0), ("Area width", 2600)])
   expect tab.attribute(css("path.workable"), "d") == "" and text(tab, "#template-position") == ""
   expect text(tab, ".reasons b") == "Too close to the mirror | Driver's side: in the way"
-  tab.click(role(:tab, "Fleet"))
+  go_to(tab, "Fleet")
   after = tab.texts(css("tbody tr"))
   expect after[0] == before[0] and after[1] != before[1] and after[2] == before[2]
 }
@@ -122,7 +122,7 @@ test "a name that's blank or taken is refused, though another model may have it"
   enter(tab, second, " OTHER ")
   expect names(tab) == ["Toll tag", "OTHER"]
 
-  tab.click(role(:tab, "Fleet"))
+  go_to(tab, "Fleet")
   tab.click("Add a model")
   add(tab, toll_tag)
   expect saved_fleet(tab).models[1].van.areas == [toll_tag]

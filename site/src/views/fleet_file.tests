@@ -1,7 +1,8 @@
 import random
-import test_tabs { BrowserTab, css, open_tab, role, wait }
+import test_tabs { BrowserTab, css, open_tab, wait }
 import ../helpers {
-  choose_file, enter, open_fleet, open_section, replace_from_file, saved_fleet, test_fleet, text,
+  choose_file, enter, go_to, open_fleet, open_section, replace_from_file, saved_fleet, test_fleet,
+  text,
 }
 import ../rules/fixtures { area }
 import ../rules/fleet { Model }
@@ -12,7 +13,7 @@ with test_tabs
 
 test "a saved file opens in another browser, and that can be undone" {
   mine = open_fleet()
-  mine.click(role(:tab, "Fleet"))
+  go_to(mine, "Fleet")
   mine.click("Save to a file")
   theirs = open_tab("/", browser: "colleague")
   replace_from_file(theirs, mine.downloads()[0].text())
@@ -34,7 +35,7 @@ test "a file replaces the fleet only once she has been asked, and could save it"
   tab.click("Cancel")
   expect text(tab, "td .link") == "My van | City van | Step van" and text(tab, "dialog") == ""
   tab.reload()
-  tab.click(role(:tab, "Fleet"))
+  go_to(tab, "Fleet")
   expect text(tab, "td .link") == "My van | City van | Step van"
 
   choose_file(tab, file)
@@ -66,7 +67,7 @@ test "models go only when she says so, and she's never promised an Undo that out
   set_time_limit(120s)
   var rng = random.new(1), mine = numbered_fleet(2)
   tab = open_fleet(fleet: mine)
-  tab.click(role(:tab, "Fleet"))
+  go_to(tab, "Fleet")
   for round in 0..12 {
     if mine.models.size > 1 and rng.chance(0.5) {
       tab.click("Delete {mine.models[0].name}")
@@ -102,7 +103,7 @@ test "models go only when she says so, and she's never promised an Undo that out
     }
 
     expect saved_fleet(tab) == mine and text(tab, "dialog") == ""
-    tab.click(role(:tab, "Fleet"))
+    go_to(tab, "Fleet")
 
     // The toasts go.
     wait(1m)
@@ -161,7 +162,7 @@ test "a fleet that was saved with two names that read alike opens, and they're t
   if each(true, false) {
     tab.store(:local, "fleet", saved)
     tab.reload()
-    tab.click(role(:tab, "Fleet"))
+    go_to(tab, "Fleet")
   } else {
     replace_from_file(tab, saved)
   }
@@ -247,7 +248,7 @@ fn save_unreadable(tab: BrowserTab) -> List<Text> {
 
 test "an unreadable fleet can still be saved to a file after an edit has replaced it" {
   tab = open_tab("/")
-  tab.click(role(:tab, "Fleet"))
+  go_to(tab, "Fleet")
   expect text(tab, ".unreadable") == ""
 
   tab.store(:local, "fleet", "not a fleet")
@@ -255,7 +256,7 @@ test "an unreadable fleet can still be saved to a file after an edit has replace
   enter(tab, "Slope", "50")
   tab.reload()
   expect tab.value("Slope") == "50"
-  tab.click(role(:tab, "Fleet"))
+  go_to(tab, "Fleet")
   expect text(tab, ".unreadable").contains("holds a saved fleet that can't be read")
   expect save_unreadable(tab) == ["not a fleet"]
 }
@@ -267,7 +268,7 @@ test "each unreadable fleet is offered, whether or not it has been replaced yet"
     enter(tab, "Slope", "{40 + damaged.size}")
   }
 
-  tab.click(role(:tab, "Fleet"))
+  go_to(tab, "Fleet")
   tab.store(:local, "fleet", "third")
   expect save_unreadable(tab).sorted() == ["first", "second", "third"]
 }
@@ -290,7 +291,7 @@ test "whatever happens, the Fleet screen offers just the unreadable texts that t
   texts: List<Text> = ["", file[..100], file.replace(`"slope":90`, `"slope":0`), " é\r\n\t\"<b>\n"]
   var rng = random.new(1), saved = 0, most = 0
   tab = open_fleet()
-  tab.click(role(:tab, "Fleet"))
+  go_to(tab, "Fleet")
   for _ in 0..60 {
     match events[rng.below(events.size)] {
       :damage => {
@@ -305,7 +306,7 @@ test "whatever happens, the Fleet screen offers just the unreadable texts that t
       :clear_storage => for key in tab.stored_keys(:local) { tab.store(:local, key, none) }
     }
 
-    tab.click(role(:tab, "Fleet"))
+    go_to(tab, "Fleet")
     held = tab.stored_keys(:local).filter_map(key => tab.stored(:local, key))
     unreadable = Set.of(held.filter(it => json.try_decode<Fleet>(it) is none))
     offered = save_unreadable(tab)

@@ -1,15 +1,13 @@
 import json
 import random
-import test_tabs { BoundingBox, BrowserTab, css, open_tab, role, wait }
+import test_tabs { BoundingBox, BrowserTab, css, open_tab, wait }
 import ../helpers {
-  Pointer, draw_name, draw_width, drawing, drop_at, enter, open_fleet, open_section, open_window,
-  saved_fleet, test_fleet, text,
+  Pointer, draw_name, draw_width, drawing, drop_at, enter, go_to, open_fleet, open_section,
+  open_window, saved_fleet, test_fleet, text,
 }
 import ../rules/fleet { Fleet, Model }
 
 with test_tabs
-
-fn go_to(tab: BrowserTab, screen: Str) { tab.click(role(:tab, screen)) }
 
 test "each model has one position or its reasons, and one sheet" {
   tab = open_fleet()

@@ -9,10 +9,6 @@ import ../rules/wipers { Wiper }
 
 with test_tabs
 
-fn move(tab: BrowserTab, key: Str, times: Int) {
-  for _ in 0..times { tab.press_in(drawing, key) }
-}
-
 test "each driver is told what the camera hides from them" {
   // For the tall driver, that's from 175 / 1000 to 275 / 960 across, and 300 / 1000 to 360 / 960
   // up.
@@ -20,8 +16,8 @@ test "each driver is told what the camera hides from them" {
   expect text(tab, ".outlooks figcaption span")
     == "Loses 16–26° right, 40–45° up. | Loses 10–16° right, 17–21° up."
   expect (outline(tab, ".outlooks .driver-1 .body") else "").starts_with("9.9,-19.5 ")
-  move(tab, "shift+down", 9)
-  move(tab, "shift+left", 4)
+  walk(tab, down: 450)
+  walk(tab, right: -200)
   expect text(tab, ".outlooks .driver-1 span") == "Loses 1° left to 4° right, 5–9° down."
   expect text(tab, ".outlooks .failing b") == "Short | Tall"
 }
@@ -31,7 +27,7 @@ test "the band comes into the camera's picture as the camera goes up" {
   expect outline(tab, "#lens-outlook .required") == "-100,-36.4 100,-36.4 100,57.7 -100,57.7"
   expect (outline(tab, "#lens-outlook .tint") else "").ends_with(",-100")
   expect text(tab, ".outlooks .failing b") == ""
-  move(tab, "up", 3)
+  walk(tab, down: -15)
   expect (outline(tab, "#lens-outlook .tint") else "").ends_with(",-25")
   expect text(tab, ".outlooks .failing b") == "The camera"
 }

@@ -1,5 +1,5 @@
-import test_tabs { css, open_tab, role }
-import ../helpers { enter, open_fleet, open_sample, open_section, open_van, text }
+import test_tabs { css, open_tab }
+import ../helpers { enter, go_to, open_fleet, open_sample, open_section, open_van, text, walk }
 import ../rules/fixtures { area, upright_van }
 import ../rules/geometry { Point }
 import ../rules/glass { Glass }
@@ -18,7 +18,7 @@ test "a model with no template lists its reasons, and shows a near miss" with te
   expect text(tab, ".reasons b") == "Too close to the mirror | View crosses the tinted band"
   expect text(tab, ".reasons span") == "Rules out 2,405. | Rules out the last 27,188."
 
-  for _ in 0..5 { tab.press_in(helpers.drawing, "shift+up") }
+  walk(tab, down: -250)
   expect text(tab, "#checks .broken") != "View crosses the tinted band"
   tab.click("Show where only this fails")
   expect text(tab, "#checks .broken") == "View crosses the tinted band"
@@ -86,9 +86,9 @@ test "each impossible wiper is a reason, whatever else is wrong" with test_tabs 
   expect text(tab, ".reasons span") == "Rules out all 45,331. | Rules out all 45,331."
   expect text(tab, "#checks .broken").starts_with("{slip(1)} | {slip(2)}")
 
-  tab.click(role(:tab, "Template"))
+  go_to(tab, "Template")
   expect text(tab, ".sheet .reasons b") == "{slip(1)} | {slip(2)}"
-  tab.click(role(:tab, "Fleet"))
+  go_to(tab, "Fleet")
   expect text(tab, ".summary").ends_with("{slip(1)}. {slip(2)}.")
 }
 

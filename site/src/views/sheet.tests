@@ -1,14 +1,14 @@
-import test_tabs { BrowserTab, css, role }
+import test_tabs { BrowserTab, css }
 import ../helpers {
-  drawing, enter, open_fleet, open_panel_van, open_sample, open_section, open_van, outline, text,
-  walk,
+  drawing, enter, go_to, open_fleet, open_panel_van, open_sample, open_section, open_van, outline,
+  text, walk,
 }
 import ../rules/areas { Area, AreaKind }
 import ../rules/fixtures { area, plain_kit, upright_van }
+import ../rules/geometry { Point }
 import ../rules/kit { Camera, Kit }
 import ../rules/samples { panel_van }
 import ../rules/van { Driver, Mirror, Power, Van }
-import ../rules/geometry { Point }
 
 with test_tabs
 
@@ -70,7 +70,7 @@ test "a cable that can't stay out of view is pointed out, on the page and on the
   tab.click("Open the template")
   expect text(tab, ".sheet .alert").contains("the cable may cross a driver's protected view")
 
-  tab.click(role(:tab, "Placement"))
+  go_to(tab, "Placement")
   walk(tab, right: 650, down: -260)
   expect text(tab, "#template-position") == "240 mm down, 400 mm right of center"
   expect text(tab, ".alert") == ""
@@ -206,7 +206,7 @@ test "a sheet draws every area, and its footer names them, even if it has no tem
 
   everywhere = area("Law", :no_mount, (0, 500), (2600, 1400))
   barred = open_van(Van { ..upright_van, areas: [tag, sticker, everywhere] })
-  barred.click(role(:tab, "Template"))
+  go_to(barred, "Template")
   expect barred.count(css(".cutout")) == 0 and text(barred, ".sheet footer").ends_with(named)
 }
 
@@ -220,7 +220,7 @@ test "a position that fails is never printed" {
 
 test "a model with no position gets its reasons in place of a template" {
   tab = open_fleet()
-  tab.click(role(:tab, "Template"))
+  go_to(tab, "Template")
   expect (tab.count(css(".cutout")), tab.count(css(".reasons"))) == (1, 0)
   tab.type("Van model", "Dark")
   expect tab.is_visible("Do not install: no position works")

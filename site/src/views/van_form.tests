@@ -1,5 +1,5 @@
 import test_tabs { css, open_tab }
-import ../helpers { drawing, enter, fill, open_fleet, open_section, saved_fleet, text }
+import ../helpers { drawing, enter, fill, open_fleet, open_section, saved_fleet, text, walk }
 import ../rules/glass { Glass }
 import ../rules/van { Mirror, Power }
 
@@ -82,7 +82,7 @@ test "a choice that a new measurement rules out isn't used, and the page says so
 
 test "a failed trial that a new measurement mends can be used" {
   tab = open_fleet()
-  for _ in 0..3 { tab.press_in(drawing, "up") }
+  walk(tab, down: -15)
   enter(tab, "Tinted band", "100")
   tab.click("Use this position")
   expect text(tab, "#template-position") == "155 mm down, 175 mm left of center"

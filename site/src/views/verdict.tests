@@ -1,5 +1,5 @@
 import test_tabs { css }
-import ../helpers { drawing, open_fleet, open_panel_van, open_sample, text, walk }
+import ../helpers { open_fleet, open_panel_van, open_sample, text, walk }
 import ../rules/areas { AreaKind }
 import ../rules/fixtures { area }
 import ../rules/geometry { Point }
@@ -23,18 +23,17 @@ test "a position that passes has a line for each rule and each driver" {
 }
 
 test "a position that breaks a rule fails, and names just what it breaks" {
-  // The camera starts 170 mm down and 175 mm left, and each of these keys moves it 50 mm.
+  // The camera starts 170 mm down and 175 mm left.
   (right, down, expected) = each(
-    (1, 0, "Too close to the mirror"),
-    (0, 5, "Tall: view is blocked | Drivers in between: view is blocked"),
-    (7, 13, "Short: view is blocked | Drivers in between: view is blocked"),
-    (14, 1, "View leaves the wiped glass"),
-    (14, 16, "Within 20 mm of the glass's edge"),
+    (50, 0, "Too close to the mirror"),
+    (0, 250, "Tall: view is blocked | Drivers in between: view is blocked"),
+    (350, 650, "Short: view is blocked | Drivers in between: view is blocked"),
+    (700, 50, "View leaves the wiped glass"),
+    (700, 800, "Within 20 mm of the glass's edge"),
   )
 
   tab = open_fleet()
-  for _ in 0..right { tab.press_in(drawing, "shift+right") }
-  for _ in 0..down { tab.press_in(drawing, "shift+down") }
+  walk(tab, right: right, down: down)
   expect tab.is_visible("This position fails") and text(tab, "#checks .broken") == expected
 }
 
