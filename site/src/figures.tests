@@ -1,10 +1,10 @@
 import test_tabs { BrowserTab, css, open_tab }
 import ./helpers {
-  drop_at, go_to, open_sample, open_van, replace_from_file, saved_fleet, text, walk,
+  drop_at, fleet_of, go_to, open_fleet, replace_from_file, saved_fleet, text, walk,
 }
-import ./rules/fixtures { upright_van }
+import ./rules/fixtures { plain_kit, upright_van }
 import ./rules/glass { Glass }
-import ./rules/samples { panel_van, sample_fleet }
+import ./rules/samples { panel_van, sample_fleet, sample_kit }
 import ./rules/van { Power, Van }
 
 with test_tabs
@@ -77,9 +77,9 @@ test "each leg is rounded up to an eighth, and their sum to six inches" {
     (600, 0, "23 5/8 in | 0 in | 8 ft 6 in"),
   )
 
-  var kit = sample_fleet().kit
+  var kit = sample_kit
   kit.cable_slack = slack
-  tab = open_van(Van { ..panel_van, power: Power { side: :left, run } }, kit: kit)
+  tab = open_fleet(fleet_of(Van { ..panel_van, power: Power { side: :left, run } }, kit))
   turn_to_inches(tab)
   expect text(tab, ".legs dd") == "5 in | 7 7/8 in | 22 3/4 in | 39 7/8 in | {expected}"
   expect tab.texts(css(".figures dd")).last() == tab.texts(css(".legs dd")).last()
@@ -127,7 +127,7 @@ test "the room for error in inches isn't just the millimeters converted" {
 test "where the nearest eighth would fail, the whole sheet has the next one, and says why" {
   // The band calls for 160 mm down, and 6 1/4 in is 158.75 mm.
   van = Van { ..upright_van, glass: Glass { ..upright_van.glass, tint: 152 } }
-  tab = open_van(van, choice: Point { x: 175, y: 160 })
+  tab = open_fleet(fleet_of(van, plain_kit, choice: Point { x: 175, y: 160 }))
   turn_to_inches(tab)
   expect text(tab, ".figures dd") == "6 3/8 in | 6 7/8 in right of center | none | 10 ft 6 in"
   expect text(tab, ".overview text") == "6 3/8 in" and text(tab, ".alert") == moved_note
@@ -136,7 +136,7 @@ test "where the nearest eighth would fail, the whole sheet has the next one, and
 }
 
 test "where no eighth passes, the position stays in millimeters, and the sheet says why" {
-  tab = open_sample(panel_van, choice: Point { x: 415, y: 895 })
+  tab = open_fleet(fleet_of(panel_van, sample_kit, choice: Point { x: 415, y: 895 }))
   turn_to_inches(tab)
   expect text(tab, ".figures dd").starts_with("895 mm | 415 mm right of center | none | ")
   expect text(tab, ".overview text") == "895 mm" and text(tab, ".alert") == metric_note
@@ -146,7 +146,7 @@ test "where no eighth passes, the position stays in millimeters, and the sheet s
 }
 
 test "the drawing has room for the longest distance" {
-  tab = open_van(upright_van, choice: Point { x: 400, y: 950 })
+  tab = open_fleet(fleet_of(upright_van, plain_kit, choice: Point { x: 400, y: 950 }))
   turn_to_inches(tab)
   expect text(tab, ".overview text") == "37 3/8 in"
   (whole, words) = (tab.bounding_box(css(".overview")), tab.bounding_box(css(".overview text")))

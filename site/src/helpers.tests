@@ -2,13 +2,11 @@
 import json
 import random
 import test_tabs { BrowserTab, css, open_blank_tab, open_tab, role }
-import ./rules/areas { Area }
 import ./rules/fixtures { plain_kit, upright_van }
 import ./rules/fleet { Fleet, Model }
 import ./rules/geometry { Point }
 import ./rules/glass { Glass }
 import ./rules/kit { Kit }
-import ./rules/samples { panel_van, sample_fleet }
 import ./rules/van { Van }
 
 // This band covers all of the glass.
@@ -24,23 +22,14 @@ pub fn test_fleet() -> Fleet {
   }
 }
 
-pub fn open_fleet(fleet: Fleet = test_fleet()) -> BrowserTab {
+pub fn fleet_of(van: Van, kit: Kit, choice: Point? = none) -> Fleet {
+  Fleet { kit, models: [Model { id: 1, name: "Van", van, choice }] }
+}
+
+pub fn open_fleet(fleet: Fleet) -> BrowserTab {
   tab = open_tab("/")
   tab.store(:local, "fleet", json.encode(fleet))
   tab
-}
-
-pub fn open_van(van: Van, choice: Point? = none, kit: Kit = plain_kit) -> BrowserTab {
-  open_fleet(fleet: Fleet { kit, models: [Model { id: 1, name: "Van", van, choice }] })
-}
-
-// Opens a van that has the sample fleet's camera.
-pub fn open_sample(van: Van, choice: Point? = none) -> BrowserTab {
-  open_van(van, choice: choice, kit: sample_fleet().kit)
-}
-
-pub fn open_panel_van(areas: List<Area>, choice: Point? = none) -> BrowserTab {
-  open_sample(Van { ..panel_van, areas }, choice: choice)
 }
 
 pub type Pointer = mouse | finger

@@ -5,7 +5,7 @@ import ./fixtures { area, plain_kit, upright_van }
 import ./glass { Glass }
 import ./kit { Camera, Kit }
 import ./random_vans { random_areas, random_kit, random_point, random_van }
-import ./samples { panel_van, sample_fleet }
+import ./samples { panel_van, sample_fleet, sample_kit }
 import ./sight { crosses_a_view, crosses_picture }
 import ./survey { Survey }
 import ./tracer
@@ -46,7 +46,7 @@ test "beside every driver's view, a cable goes to the nearer edge" {
 
 test "a cable goes the long way round if the short way is through a driver's view" {
   // The tall driver's view widens down the glass, and takes in x = 560 from about y = 630.
-  cable = Cable(Scene(panel_van, sample_fleet().kit), Point { x: 560, y: 520 })
+  cable = Cable(Scene(panel_van, sample_kit), Point { x: 560, y: 520 })
   expect cable.route[1] == Point { x: 560, y: 0 } and not cable.is_in_view
 
   // This camera is in the top half, but under a view that runs from y = 29.5 to 207.2.
@@ -75,7 +75,7 @@ test "a cable goes the long way round if only the drivers in between would see t
 
 test "a cable goes round the camera's own view on its way down, on the power's side" {
   // The view is from 35 to 73 mm below the camera's middle, and up to 59 mm to each side.
-  cable = Cable(Scene(panel_van, sample_fleet().kit), Point { x: 0, y: 850 })
+  cable = Cable(Scene(panel_van, sample_kit), Point { x: 0, y: 850 })
   expect cable.route.map(bend => (bend.x, bend.y))
     == [(0, 850), (-69, 850), (-69, 1000), (-840, 1000)]
   expect cable.legs.map(leg => Int(leg.length)) == [69, 150, 771, 600, 300]
@@ -83,7 +83,7 @@ test "a cable goes round the camera's own view on its way down, on the power's s
 
 test "a cable meets the trim after one stretch, or after two if it steps aside" {
   landings = [(300, 150), (0, 200), (0, 850)].map(((x, y)) => {
-    cable = Cable(Scene(panel_van, sample_fleet().kit), Point { x, y })
+    cable = Cable(Scene(panel_van, sample_kit), Point { x, y })
     end = cable.route[cable.trim_start()]
     (Int(cable.trim_start()), end.x, end.y)
   })
@@ -92,7 +92,7 @@ test "a cable meets the trim after one stretch, or after two if it steps aside" 
 }
 
 test "a cable steps away from the power if that keeps it out of a driver's view" {
-  cable = Cable(Scene(panel_van, sample_fleet().kit), Point { x: 570, y: 505 })
+  cable = Cable(Scene(panel_van, sample_kit), Point { x: 570, y: 505 })
   expect cable.route[1] == Point { x: 639, y: 505 } and cable.route[2] == Point { x: 639, y: 1000 }
 }
 
@@ -114,7 +114,7 @@ test "a cable keeps just 10 mm from a fitting, whatever the fitting's margin" {
 
 test "a cable that would be filmed steps as far as it would without a small fitting" {
   // The view is from 35 to 73 mm below the camera's middle, and up to 59 mm to each side.
-  kit = sample_fleet().kit
+  kit = sample_kit
   small = Van { ..panel_van, areas: [fitting((0, 970), (20, 20))] }
   wide = Van { ..panel_van, areas: [fitting((0, 970), (200, 20))] }
   expect route_in(small, 0, 850, kit: kit)[1] == (-69, 850)
@@ -155,7 +155,7 @@ test "with no clear way, a cable still steps aside for the picture, and names wh
     ],
   }
 
-  cable = Cable(Scene(van, sample_fleet().kit), Point { x: 0, y: 850 })
+  cable = Cable(Scene(van, sample_kit), Point { x: 0, y: 850 })
   expect cable.route[1] == Point { x: -69, y: 850 } and cable.passed == [:picture]
   expect cable.too_near.map(obstacle => obstacle.fitting) == [some("Left")]
 }

@@ -2,7 +2,7 @@ import json
 import random { Rng }
 import unicode
 import ./fixtures { area }
-import ./samples { panel_van, sample_fleet }
+import ./samples { panel_van, sample_fleet, sample_kit }
 import ./scene { Scene }
 import ./survey { Survey }
 
@@ -37,8 +37,7 @@ test "a fleet reads back, unless it breaks a rule" {
 }
 
 test "the samples show both outcomes" {
-  outcomes =
-    sample_fleet().models.map(model => Survey(Scene(model.van, sample_fleet().kit)).outcome(none))
+  outcomes = sample_fleet().models.map(model => Survey(Scene(model.van, sample_kit)).outcome(none))
   expect outcomes.map(outcome => outcome is :template(_)) == [true, true, false]
 }
 

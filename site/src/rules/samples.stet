@@ -7,7 +7,7 @@ import ./kit { Camera, Kit }
 import ./van { Driver, Mirror, Power, Van }
 import ./wipers { Wiper }
 
-const sample_kit = Kit {
+pub const sample_kit = Kit {
   camera: Camera {
     width: 110,
     height: 64,

@@ -16,7 +16,7 @@ fn carry(tab: BrowserTab, x: F64, y: F64) {
 }
 
 test "a drop that passes moves the template, as one step that's saved" {
-  tab = open_fleet()
+  tab = open_fleet(test_fleet())
   carry(tab, 200.0, 200.0)
   tab.point_at(drawing, 300.0, 250.0)
   expect text(tab, "#position") == "250 mm down, 300 mm right of center"
@@ -32,7 +32,7 @@ test "a drop that passes moves the template, as one step that's saved" {
 }
 
 test "a drop that fails says why, and leaves the template alone" {
-  tab = open_fleet()
+  tab = open_fleet(test_fleet())
   carry(tab, -400.0, 400.0)
   tab.pointer_up()
   expect tab.is_visible("This position fails")
@@ -44,7 +44,7 @@ test "a drop that fails says why, and leaves the template alone" {
 }
 
 test "a camera that's picked up by its corner doesn't jump" {
-  tab = open_fleet()
+  tab = open_fleet(test_fleet())
   tab.point_at(drawing, -215.0, 150.0)
   tab.pointer_down()
   expect text(tab, "#position") == suggested
@@ -53,7 +53,7 @@ test "a camera that's picked up by its corner doesn't jump" {
 }
 
 test "Escape gives up a drag" {
-  tab = open_fleet()
+  tab = open_fleet(test_fleet())
   carry(tab, 300.0, 250.0)
   tab.press("escape")
   tab.point_at(drawing, 250.0, 250.0)
@@ -62,7 +62,7 @@ test "Escape gives up a drag" {
 }
 
 test "Escape takes the camera back to a failing position that it was picked up from" {
-  tab = open_fleet()
+  tab = open_fleet(test_fleet())
   tab.press_in(drawing, "shift+up")
   carry(tab, 300.0, 250.0)
   tab.press("escape")
@@ -71,7 +71,7 @@ test "Escape takes the camera back to a failing position that it was picked up f
 }
 
 test "a second finger is ignored, and a canceled touch saves nothing" {
-  tab = open_fleet()
+  tab = open_fleet(test_fleet())
   tab.finger_down(drawing, 300.0, 250.0)
   tab.finger_down(drawing, -300.0, 250.0, finger: 2)
   tab.finger_up(finger: 2)
@@ -81,7 +81,7 @@ test "a second finger is ignored, and a canceled touch saves nothing" {
 }
 
 test "a finger that's lifted on another screen doesn't keep hold of the camera" {
-  tab = open_fleet()
+  tab = open_fleet(test_fleet())
   tab.finger_down(drawing, 300.0, 250.0)
   tab.click("Open the template")
   tab.finger_up()
@@ -106,7 +106,7 @@ fn interrupt(tab: BrowserTab, interruption: Interruption) {
 
 test "whatever interrupts a drag, the camera is free once the pointer has let go" {
   set_time_limit(120s)
-  tab = open_fleet()
+  tab = open_fleet(test_fleet())
   tab.press_in(drawing, "down")
   carry(tab, 300.0, 250.0)
   interrupt(tab, each(Interruption.all))
@@ -125,7 +125,7 @@ test "whatever interrupts a drag, the camera is free once the pointer has let go
 }
 
 test "the arrow keys move the camera, and the template stops at the last pass" {
-  tab = open_fleet()
+  tab = open_fleet(test_fleet())
   tab.press_in(drawing, "shift+left")
   for _ in 0..3 { tab.press_in(drawing, "up") }
   expect text(tab, "#position") == "155 mm down, 225 mm left of center"
@@ -136,7 +136,7 @@ test "the arrow keys move the camera, and the template stops at the last pass" {
 }
 
 test "a trial isn't carried to another model" {
-  tab = open_fleet()
+  tab = open_fleet(test_fleet())
   tab.press_in(drawing, "shift+up")
   tried = text(tab, "#position")
   tab.type("Van model", "Dark")
@@ -144,7 +144,7 @@ test "a trial isn't carried to another model" {
 }
 
 test "two tabs share the fleet, and neither can undo the other's work" {
-  (first, second) = (open_fleet(), open_tab("/"))
+  (first, second) = (open_fleet(test_fleet()), open_tab("/"))
   first.press_in(drawing, "down")
   second.press_in(drawing, "left")
   expect text(first, "#position") == "175 mm down, 180 mm left of center"

@@ -1,7 +1,11 @@
 import test_tabs { BrowserTab, css, open_tab }
-import ../helpers { enter, fill, go_to, open_panel_van, open_section, saved_fleet, text, walk }
+import ../helpers {
+  enter, fill, fleet_of, go_to, open_fleet, open_section, saved_fleet, text, walk,
+}
 import ../rules/fixtures { area }
 import ../rules/geometry { Point }
+import ../rules/samples { panel_van, sample_kit }
+import ../rules/van { Van }
 
 with test_tabs
 
@@ -84,7 +88,8 @@ test "the suggestion keeps its room for error beyond an area's margin" {
 }
 
 test "the manager's position stays until it's within an area's margin" {
-  tab = open_panel_van([Area { ..toll_tag, margin: 74 }], choice: Point { x: 0, y: 200 })
+  van = Van { ..panel_van, areas: [Area { ..toll_tag, margin: 74 }] }
+  tab = open_fleet(fleet_of(van, sample_kit, choice: Point { x: 0, y: 200 }))
   expect figures(tab).starts_with("200 mm | on the centerline | none") and text(tab, ".alert") == ""
   open_section(tab, "Keep-out areas")
   enter(tab, "Keep clear by", "75")
@@ -113,7 +118,8 @@ test "a no-mount zone can take one side of a model, or all of it" {
 }
 
 test "a name that's blank or taken is refused, though another model may have it" {
-  tab = open_panel_van([toll_tag, Area { ..toll_tag, name: "Other" }])
+  van = Van { ..panel_van, areas: [toll_tag, Area { ..toll_tag, name: "Other" }] }
+  tab = open_fleet(fleet_of(van, sample_kit))
   open_section(tab, "Keep-out areas")
   second = css("details[open] fieldset:nth-of-type(2) label.whole input")
   for name in [" ", "Toll tag", " toll TAG", "Toll  tag"] { enter(tab, second, name) }
@@ -138,7 +144,7 @@ test "a new area's number skips one that's in use, and an area can respell its o
 }
 
 test "a measurement that's out of range is refused" {
-  tab = open_panel_van([toll_tag])
+  tab = open_fleet(fleet_of(Van { ..panel_van, areas: [toll_tag] }, sample_kit))
   open_section(tab, "Keep-out areas")
   for (field, entry) in [("Area width", "9"), ("Area height", "1401"), ("Keep clear by", "-1")] {
     enter(tab, field, entry)
@@ -149,7 +155,8 @@ test "a measurement that's out of range is refused" {
 }
 
 test "areas can be added until there are 12, and each gets a name of its own" {
-  tab = open_panel_van(List.filled_by(11, i => Area { ..toll_tag, name: "area {i + 2}" }))
+  areas = List.filled_by(11, i => Area { ..toll_tag, name: "area {i + 2}" })
+  tab = open_fleet(fleet_of(Van { ..panel_van, areas }, sample_kit))
   open_section(tab, "Keep-out areas")
   tab.click("Add an area")
   expect names(tab).last() == "Area 13" and tab.is_disabled("Add an area")

@@ -2,9 +2,11 @@ import random
 import test_tabs { BrowserTab, css }
 import ../drawing/fonts
 import ../drawing/legibility { Drawn, crowded_areas, misreadings }
-import ../helpers { open_panel_van, text }
+import ../helpers { fleet_of, open_fleet, text }
 import ../rules/fixtures { area }
 import ../rules/geometry { Rect }
+import ../rules/samples { panel_van, sample_kit }
+import ../rules/van { Van }
 
 with test_tabs
 
@@ -41,7 +43,7 @@ fn expect_on_their_areas(tab: BrowserTab, drawing: Str) {
 }
 
 test "neighbors are numbered and have a key, and no name covers a driver's" {
-  tab = open_panel_van(neighbors)
+  tab = open_fleet(fleet_of(Van { ..panel_van, areas: neighbors }, sample_kit))
   expect text(tab, "#windshield .area-name") == "1 | 2 | 3"
   expect text(tab, ".area-key li") == "1 Inspection sticker | 2 Registration | 3 Driver's side"
   expect_apart(tab, "#windshield", 6)
@@ -58,7 +60,7 @@ test "neighbors are numbered and have a key, and no name covers a driver's" {
 }
 
 test "a drawing with no numbers has no key" {
-  tab = open_panel_van([neighbors[1]])
+  tab = open_fleet(fleet_of(Van { ..panel_van, areas: [neighbors[1]] }, sample_kit))
   expect text(tab, ".area-name") == "Registration" and tab.count(css(".area-key")) == 0
   tab.click("Open the template")
   expect text(tab, ".area-name") == "Registration" and tab.count(css(".area-key")) == 0
@@ -66,7 +68,7 @@ test "a drawing with no numbers has no key" {
 
 test "12 areas in a heap on a driver's name each get a number, and a line to it" {
   heap = List.filled_by(12, i => area("{"W".repeat(60)} {i}", :sticker, (-420 + i, 500), (30, 30)))
-  tab = open_panel_van(heap)
+  tab = open_fleet(fleet_of(Van { ..panel_van, areas: heap }, sample_kit))
   tab.resize(390, 800)
   for (drawing, texts) in [("#windshield", 15), (".overview", 13)] {
     if drawing == ".overview" { tab.click("Open the template") }
@@ -88,7 +90,7 @@ fn expect_off_the_mirror(tab: BrowserTab, drawing: Str) {
 
 test "a sensor's name isn't written on the mirror below it" {
   set_time_limit(120s)
-  tab = open_panel_van([rain_sensor])
+  tab = open_fleet(fleet_of(Van { ..panel_van, areas: [rain_sensor] }, sample_kit))
   expect_off_the_mirror(tab, "#windshield")
   expect text(tab, ".area-key li") == "1 Rain sensor"
   expect text(tab, "#template-position") == "200 mm down, on the centerline"
@@ -166,7 +168,7 @@ test "on the windshield and the sheet, each label is plainly its area's, or has 
   round = each(0..10)
   var rng = random.new(round)
   areas = awkward.get(round) else crowded_areas(edit rng, round - 2)
-  tab = open_panel_van(areas)
+  tab = open_fleet(fleet_of(Van { ..panel_van, areas }, sample_kit))
   expect misreadings_in(tab, "#windshield", areas, fonts.windshield_area) == []
   tab.click("Open the template")
   expect misreadings_in(tab, ".overview", areas, fonts.sheet_area) == []

@@ -1,12 +1,12 @@
 import test_tabs { css }
-import ../helpers { enter, open_fleet, open_section, open_van, saved_fleet, text }
-import ../rules/fixtures { area, upright_van }
+import ../helpers { enter, fleet_of, open_fleet, open_section, saved_fleet, test_fleet, text }
+import ../rules/fixtures { area, plain_kit, upright_van }
 import ../rules/van { Van }
 
 with test_tabs
 
 test "a measurement that's out of range is told the range" {
-  tab = open_fleet()
+  tab = open_fleet(test_fleet())
   enter(tab, "Slope", "15")
   expect text(tab, ".toast").starts_with("Slope: Enter 20 to 90 degrees.")
   expect tab.value("Slope") == "90"
@@ -14,7 +14,7 @@ test "a measurement that's out of range is told the range" {
 
 test "every measurement's field names a range that has its value in it, and saves nothing" {
   set_time_limit(120s)
-  tab = open_van(Van { ..upright_van, drivers: [upright_van.drivers[0]] })
+  tab = open_fleet(fleet_of(Van { ..upright_van, drivers: [upright_van.drivers[0]] }, plain_kit))
   before = saved_fleet(tab)
   var checked = 0
   for i, title in tab.texts(css("summary")) {
@@ -40,7 +40,8 @@ fn is_sideways(label: Str) -> Bool {
 
 test "every section that has a left and a right says from where they're seen" {
   set_time_limit(120s)
-  tab = open_van(Van { ..upright_van, areas: [area("Tag", :sticker, (0, 900), (10, 10))] })
+  van = Van { ..upright_van, areas: [area("Tag", :sticker, (0, 900), (10, 10))] }
+  tab = open_fleet(fleet_of(van, plain_kit))
   var sideways = 0, unexplained = List<Text>()
   for i, title in tab.texts(css("summary")) {
     if i > 0 { open_section(tab, title) }

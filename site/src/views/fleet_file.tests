@@ -12,7 +12,7 @@ import ../rules/samples { sample_fleet }
 with test_tabs
 
 test "a saved file opens in another browser, and that can be undone" {
-  mine = open_fleet()
+  mine = open_fleet(test_fleet())
   go_to(mine, "Fleet")
   mine.click("Save to a file")
   theirs = open_tab("/", browser: "colleague")
@@ -48,7 +48,7 @@ test "a file replaces the fleet only once she has been asked, and could save it"
 }
 
 test "a file that isn't a fleet is refused with no question" {
-  tab = open_fleet()
+  tab = open_fleet(test_fleet())
   choose_file(tab, "hello")
   expect text(tab, ".toast").starts_with("That file isn't a fleet") and text(tab, "dialog") == ""
   expect saved_fleet(tab) == test_fleet()
@@ -66,7 +66,7 @@ fn numbered_fleet(number: Int) -> Fleet {
 test "models go only when she says so, and she's never promised an Undo that outlasts a reload" {
   set_time_limit(120s)
   var rng = random.new(1), mine = numbered_fleet(2)
-  tab = open_fleet(fleet: mine)
+  tab = open_fleet(mine)
   go_to(tab, "Fleet")
   for round in 0..12 {
     if mine.models.size > 1 and rng.chance(0.5) {
@@ -111,7 +111,7 @@ test "models go only when she says so, and she's never promised an Undo that out
 }
 
 test "a file with an impossible measurement changes nothing" {
-  tab = open_fleet()
+  tab = open_fleet(test_fleet())
   choose_file(tab, json.encode(test_fleet()).replace(`"slope":90`, `"slope":0`))
   expect text(tab, ".toast").contains("That file isn't a fleet")
     and text(tab, ".toast").contains("slope")
@@ -126,7 +126,7 @@ test "a file with 13 areas in a model changes nothing" {
       List.filled_by(12, i => area("Tag {i}", :sticker, (0, 900), (10, 10))),
   )
   extra = json.encode(area("One more", :sticker, (0, 900), (10, 10)))
-  tab = open_fleet()
+  tab = open_fleet(test_fleet())
   choose_file(tab, json.encode(full).replace(`{"name":"Tag 0"`, extra + `,{"name":"Tag 0"`))
   expect text(tab, ".toast").contains("at most 12 areas") and saved_fleet(tab) == test_fleet()
   replace_from_file(tab, json.encode(full))
@@ -196,7 +196,7 @@ test "a saved area that's given a number doesn't take a later area's name" {
 test "a file whose position is far off the glass opens, and gets the suggested one" {
   var far = test_fleet()
   far.change_model(1, model => model.choice = Point { x: 9_000_000_000_000_000, y: 200 })
-  tab = open_fleet()
+  tab = open_fleet(test_fleet())
   replace_from_file(tab, json.encode(far))
   tab.reload()
   expect text(tab, "#template-position") == "170 mm down, 175 mm left of center"
@@ -262,7 +262,7 @@ test "an unreadable fleet can still be saved to a file after an edit has replace
 }
 
 test "each unreadable fleet is offered, whether or not it has been replaced yet" {
-  tab = open_fleet()
+  tab = open_fleet(test_fleet())
   for damaged in ["first", "second"] {
     tab.store(:local, "fleet", damaged)
     enter(tab, "Slope", "{40 + damaged.size}")
@@ -290,7 +290,7 @@ test "whatever happens, the Fleet screen offers just the unreadable texts that t
   file = json.encode(test_fleet())
   texts: List<Text> = ["", file[..100], file.replace(`"slope":90`, `"slope":0`), " é\r\n\t\"<b>\n"]
   var rng = random.new(1), saved = 0, most = 0
-  tab = open_fleet()
+  tab = open_fleet(test_fleet())
   go_to(tab, "Fleet")
   for _ in 0..60 {
     match events[rng.below(events.size)] {

@@ -10,7 +10,7 @@ import ../rules/fleet { Fleet, Model }
 with test_tabs
 
 test "each model has one position or its reasons, and one sheet" {
-  tab = open_fleet()
+  tab = open_fleet(test_fleet())
   go_to(tab, "Fleet")
   expect tab.is_visible("Templates for 1 of 2 models")
   expect text(tab, ".badge") == "Has a template | No position works"
@@ -24,7 +24,7 @@ test "each model has one position or its reasons, and one sheet" {
 }
 
 test "the list and every sheet have the manager's position, as soon as she moves it" {
-  tab = open_fleet()
+  tab = open_fleet(test_fleet())
   go_to(tab, "Fleet")
   tab.click("Open Upright")
   tab.press_in(drawing, "shift+down")
@@ -36,7 +36,7 @@ test "the list and every sheet have the manager's position, as soon as she moves
 }
 
 test "the list follows a change to a model, and a change to the kit" {
-  tab = open_fleet()
+  tab = open_fleet(test_fleet())
   go_to(tab, "Fleet")
   tab.click("Open Upright")
   enter(tab, "Tinted band", "230")
@@ -51,7 +51,7 @@ test "the list follows a change to a model, and a change to the kit" {
 }
 
 test "models are added, duplicated and deleted, and Undo brings one back" {
-  tab = open_fleet()
+  tab = open_fleet(test_fleet())
   go_to(tab, "Fleet")
   tab.click("Delete Upright")
   expect tab.is_disabled("Delete Dark") and tab.is_visible("Templates for 0 of 1 model")

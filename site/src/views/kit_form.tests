@@ -1,11 +1,11 @@
 import test_tabs { css, open_tab }
-import ../helpers { enter, fill, open_fleet, open_section, saved_fleet, text }
+import ../helpers { enter, fill, open_fleet, open_section, saved_fleet, test_fleet, text }
 import ../rules/cone { FieldOfView }
 
 with test_tabs
 
 test "each of the kit's fields sets its own measurement" {
-  tab = open_fleet()
+  tab = open_fleet(test_fleet())
   open_section(tab, "Camera")
   fill(tab, [("Body width", 90), ("Body height", 50), ("Body depth", 35), ("Lens to glass", 25)])
   fill(tab, [("Lens right", -15), ("Lens down", 5), ("Cable slack", 450)])
@@ -30,7 +30,7 @@ test "each of the kit's fields sets its own measurement" {
 }
 
 test "the lens can't be left outside the body" {
-  tab = open_fleet()
+  tab = open_fleet(test_fleet())
   open_section(tab, "Camera")
   enter(tab, "Body depth", "19")
   expect tab.is_visible("That would put the lens outside the camera's body.")

@@ -1,5 +1,5 @@
 import test_tabs { BrowserTab, css, open_tab }
-import ../helpers { drawing, open_fleet, open_van, outline, text, walk }
+import ../helpers { drawing, fleet_of, open_fleet, outline, test_fleet, text, walk }
 import ../rules/areas { AreaKind }
 import ../rules/fixtures { area, plain_kit, upright_van }
 import ../rules/geometry { Point }
@@ -12,7 +12,7 @@ with test_tabs
 test "each driver is told what the camera hides from them" {
   // For the tall driver, that's from 175 / 1000 to 275 / 960 across, and 300 / 1000 to 360 / 960
   // up.
-  tab = open_fleet()
+  tab = open_fleet(test_fleet())
   expect text(tab, ".outlooks figcaption span")
     == "Loses 16–26° right, 40–45° up. | Loses 10–16° right, 17–21° up."
   expect (outline(tab, ".outlooks .driver-1 .body") else "").starts_with("9.9,-19.5 ")
@@ -23,7 +23,7 @@ test "each driver is told what the camera hides from them" {
 }
 
 test "the band comes into the camera's picture as the camera goes up" {
-  tab = open_fleet()
+  tab = open_fleet(test_fleet())
   expect outline(tab, "#lens-outlook .required") == "-100,-36.4 100,-36.4 100,57.7 -100,57.7"
   expect (outline(tab, "#lens-outlook .tint") else "").ends_with(",-100")
   expect text(tab, ".outlooks .failing b") == ""
@@ -35,10 +35,8 @@ test "the band comes into the camera's picture as the camera goes up" {
 test "a parked wiper shows in the camera's picture, and fails it" {
   // This wiper stands at x = 300, from the bottom edge up to y = 100.
   mast = Wiper { ..upright_van.wipers[0], across: 300, rest_angle: 90 }
-  tab = open_van(Van { ..upright_van, wipers: [mast, upright_van.wipers[0]] }, choice: Point {
-    x: 260,
-    y: 200,
-  })
+  van = Van { ..upright_van, wipers: [mast, upright_van.wipers[0]] }
+  tab = open_fleet(fleet_of(van, plain_kit, choice: Point { x: 260, y: 200 }))
 
   expect text(tab, ".outlooks .failing b") == ""
   walk(tab, right: 30)
@@ -49,7 +47,7 @@ test "a parked wiper shows in the camera's picture, and fails it" {
 test "a fitting or a sticker shows in every picture, and fails the camera's if it's in the frame" {
   kind = each(AreaKind.fitting, :sticker, :no_mount)
   van = Van { ..upright_van, areas: [area("Tag", kind, (400, 200), (40, 20))] }
-  tab = open_van(van, choice: Point { x: 300, y: 200 })
+  tab = open_fleet(fleet_of(van, plain_kit, choice: Point { x: 300, y: 200 }))
   is_seen = kind != :no_mount
   expect tab.count(css(".outlooks .area.{kind.name}")) == if is_seen { 3 } else { 0 }
 
@@ -93,7 +91,7 @@ test "the longest ranges stay whole at every width of window" {
     camera: Camera { ..plain_kit.camera, width: 160, height: 120, depth: 150 },
   }
 
-  tab = open_van(van, kit: kit)
+  tab = open_fleet(fleet_of(van, kit))
   tab.click(drawing)
   expect text(tab, ".outlooks .driver-0 span").starts_with("Loses 58° left to 58° right, ")
   for width in 320..=1600 by 20 {

@@ -1,14 +1,14 @@
 import test_tabs { css, open_tab }
-import ../helpers { enter, go_to, open_fleet, open_sample, open_section, open_van, text, walk }
-import ../rules/fixtures { area, upright_van }
+import ../helpers { enter, fleet_of, go_to, open_fleet, open_section, test_fleet, text, walk }
+import ../rules/fixtures { area, plain_kit, upright_van }
 import ../rules/geometry { Point }
 import ../rules/glass { Glass }
-import ../rules/samples { panel_van }
+import ../rules/samples { panel_van, sample_kit }
 import ../rules/van { Mirror, Van }
 import ../rules/wipers { Wiper }
 
 test "a model with no template lists its reasons, and shows a near miss" with test_tabs {
-  tab = open_fleet()
+  tab = open_fleet(test_fleet())
   expect not tab.is_visible("No position works")
   tab.type("Van model", "Dark")
   expect tab.is_visible("No position works") and text(tab, "#template-position") == ""
@@ -33,7 +33,7 @@ test "each reason counts only the positions that the ones above it left" with te
     wipers: [Wiper { ..upright_van.wipers[0], drop: 400, reach: 200, blade: 200 }],
   }
 
-  expect text(open_van(van), ".reasons span")
+  expect text(open_fleet(fleet_of(van, plain_kit)), ".reasons span")
     == "Rules out 2,405. | Rules out 5,146 more. | Rules out the last 22,042."
 
   bare = Van {
@@ -42,7 +42,7 @@ test "each reason counts only the positions that the ones above it left" with te
     mirror: Mirror { ..van.mirror, is_fitted: false },
   }
 
-  expect text(open_van(bare), ".reasons span") == "Rules out all 29,593."
+  expect text(open_fleet(fleet_of(bare, plain_kit)), ".reasons span") == "Rules out all 29,593."
 }
 
 fn slip(wiper: Int) -> Text {
@@ -56,7 +56,7 @@ fn blade_field(wiper: Int) -> Text {
 test "a wiper whose two lengths are swapped fails every position" with test_tabs {
   swapped = Wiper { ..panel_van.wipers[0], reach: 700, blade: 980 }
   van = Van { ..panel_van, wipers: [swapped, panel_van.wipers[1]] }
-  tab = open_sample(van, choice: Point { x: -400, y: 850 })
+  tab = open_fleet(fleet_of(van, sample_kit, choice: Point { x: -400, y: 850 }))
   expect text(tab, "#template-position") == ""
   expect text(tab, "#checks .broken") == slip(1) and text(tab, ".reasons b") == slip(1)
 }
@@ -111,7 +111,7 @@ test "an area is a reason, and a near miss keeps out of every other area" with t
     area("Left", :no_mount, (-400, 500), (800, 1000), margin: 0),
     area("Right", :sticker, (400, 500), (800, 1000), margin: 0),
   ]
-  tab = open_van(Van { ..upright_van, areas })
+  tab = open_fleet(fleet_of(Van { ..upright_van, areas }, plain_kit))
   expect text(tab, ".reasons b") == "Too close to the mirror | Left: in the way | Right: in the way"
   tab.click(css(".reasons li:nth-child(2) button"))
   expect text(tab, "#position") == "160 mm down, 165 mm left of center"

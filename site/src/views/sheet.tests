@@ -1,19 +1,18 @@
 import test_tabs { BrowserTab, css }
 import ../helpers {
-  drawing, enter, go_to, open_fleet, open_panel_van, open_sample, open_section, open_van, outline,
-  text, walk,
+  drawing, enter, fleet_of, go_to, open_fleet, open_section, outline, test_fleet, text, walk,
 }
 import ../rules/areas { Area, AreaKind }
 import ../rules/fixtures { area, plain_kit, upright_van }
 import ../rules/geometry { Point }
 import ../rules/kit { Camera, Kit }
-import ../rules/samples { panel_van }
+import ../rules/samples { panel_van, sample_kit }
 import ../rules/van { Driver, Mirror, Power, Van }
 
 with test_tabs
 
 test "a template has the position, the room for error and the cable" {
-  tab = open_fleet()
+  tab = open_fleet(test_fleet())
   tab.press_in(drawing, "up")
   expect tab.is_visible("Needs 2.8 m of cable")
   tab.click("Open the template")
@@ -36,7 +35,7 @@ test "a low camera on the right has its own wording, and its cable follows the d
     power: Power { side: :right, run: 700 },
   }
 
-  tab = open_van(van, choice: Point { x: 400, y: 950 })
+  tab = open_fleet(fleet_of(van, plain_kit, choice: Point { x: 400, y: 950 }))
   tab.click("Open the template")
   expect text(tab, ".figures dd") == "950 mm | 400 mm right of center | none | 1.5 m"
   expect tab.texts(css(".legs dt")) == [
@@ -65,7 +64,7 @@ test "a cable that can't stay out of view is pointed out, on the page and on the
     drivers: [high, Driver { ..high, height: 50 }, Driver { ..high, across: 750, height: 500 }],
   }
 
-  tab = open_van(van, choice: Point { x: -250, y: 500 })
+  tab = open_fleet(fleet_of(van, plain_kit, choice: Point { x: -250, y: 500 }))
   expect text(tab, ".alert").contains("the cable may cross a driver's protected view")
   tab.click("Open the template")
   expect text(tab, ".sheet .alert").contains("the cable may cross a driver's protected view")
@@ -81,9 +80,8 @@ test "a cable that can't stay out of view is pointed out, on the page and on the
 test "a cable that would pass in front of the lens is led aside, or else pointed out" {
   // The lens is on the body's bottom edge, and its view runs 11 mm down and 20 mm to each side.
   van = Van { ..upright_van, power: Power { side: :right, run: 700 } }
-  low_lens = Camera { ..plain_kit.camera, lens_down: 30 }
-  tab = open_van(van, choice: Point { x: 400, y: 900 }, kit: Kit { ..plain_kit, camera: low_lens })
-
+  (low_lens, at) = (Camera { ..plain_kit.camera, lens_down: 30 }, Point { x: 400, y: 900 })
+  tab = open_fleet(fleet_of(van, Kit { ..plain_kit, camera: low_lens }, choice: at))
   tab.click("Open the template")
   expect text(tab, ".legs div:first-child dt") == "To the right, past the lens's view"
   expect text(tab, ".legs dd") == "60 mm | 100 mm | 340 mm | 700 mm | 300 mm | 1,500 mm"
@@ -92,7 +90,7 @@ test "a cable that would pass in front of the lens is led aside, or else pointed
 
   // This view is all around the body.
   tiny = Camera { ..plain_kit.camera, width: 20, height: 20, lens_gap: 40 }
-  other = open_van(van, choice: Point { x: 400, y: 900 }, kit: Kit { ..plain_kit, camera: tiny })
+  other = open_fleet(fleet_of(van, Kit { ..plain_kit, camera: tiny }, choice: at))
   expect text(other, ".alert").contains("the cable may pass in front of the lens")
   other.click("Open the template")
   expect text(other, ".sheet .alert").contains("the cable may pass in front of the lens")
@@ -101,7 +99,7 @@ test "a cable that would pass in front of the lens is led aside, or else pointed
 test "a cable steps aside on its way to the farther edge too" {
   // This driver's view is above the camera, and the camera's own view is below it.
   van = Van { ..panel_van, drivers: [Driver { ..panel_van.drivers[2], height: 640 }] }
-  tab = open_sample(van, choice: Point { x: 0, y: 490 })
+  tab = open_fleet(fleet_of(van, sample_kit, choice: Point { x: 0, y: 490 }))
   expect tab.is_visible("This position passes") and text(tab, ".alert") == ""
   expect text(tab, "#checks li:last-child") == "Tall driver: view is clear"
   tab.click("Open the template")
@@ -118,7 +116,7 @@ fn legs(tab: BrowserTab) -> List<Text> {
 test "the Panel van's cable goes around its mirror, and may cross a sticker or a zone" {
   kind = each(AreaKind.sticker, :no_mount)
   areas: List<Area> = each([], [area("Tag", kind, (-170, 80), (100, 60))])
-  tab = open_panel_van(areas)
+  tab = open_fleet(fleet_of(Van { ..panel_van, areas }, sample_kit))
   expect legs(tab) == [
     "To the left, past the mirror 125 mm",
     "Up to the headliner 200 mm",
@@ -133,7 +131,8 @@ test "the Panel van's cable goes around its mirror, and may cross a sticker or a
 }
 
 test "a cable goes on past a fitting that's beside the mirror" {
-  tab = open_panel_van([area("Toll tag", :fitting, (-170, 80), (100, 60))])
+  van = Van { ..panel_van, areas: [area("Toll tag", :fitting, (-170, 80), (100, 60))] }
+  tab = open_fleet(fleet_of(van, sample_kit))
   expect legs(tab)[..3] == [
     "To the left, past the mirror and Toll tag 230 mm",
     "Up to the headliner 200 mm",
@@ -149,7 +148,7 @@ test "a cable on the trim passes a fitting with no warning" {
     power: Power { ..panel_van.power, side: :right },
   }
 
-  tab = open_sample(van)
+  tab = open_fleet(fleet_of(van, sample_kit))
   expect text(tab, "#template-position") == "110 mm down, 200 mm left of center"
   expect tab.is_visible("Needs 3.0 m of cable") and text(tab, ".alert") == ""
   tab.click("Open the template")
@@ -158,7 +157,8 @@ test "a cable on the trim passes a fitting with no warning" {
 }
 
 test "a long name in a leg doesn't break its length across two lines" {
-  tab = open_panel_van([area("Rain and light sensor housing", :fitting, (-170, 80), (100, 60))])
+  areas = [area("Rain and light sensor housing", :fitting, (-170, 80), (100, 60))]
+  tab = open_fleet(fleet_of(Van { ..panel_van, areas }, sample_kit))
   tab.click("Open the template")
 
   // These are 230 mm and 200 mm.
@@ -169,7 +169,7 @@ test "a long name in a leg doesn't break its length across two lines" {
 const left_tag = area("Left tag", :fitting, (-130, 200), (60, 40))
 
 test "a cable steps away from the power if a fitting is on that side" {
-  tab = open_panel_van([left_tag])
+  tab = open_fleet(fleet_of(Van { ..panel_van, areas: [left_tag] }, sample_kit))
   expect legs(tab)[..3] == [
     "To the right, past the mirror 125 mm",
     "Up to the headliner 200 mm",
@@ -186,7 +186,7 @@ test "a cable with no clear way goes straight, and the page and the sheet name w
   )
 
   warning = "The cable has no clear way past: {names}. Lead it around."
-  tab = open_panel_van(areas)
+  tab = open_fleet(fleet_of(Van { ..panel_van, areas }, sample_kit))
   expect text(tab, ".alert") == warning and tab.is_visible("Needs 2.9 m of cable")
   expect legs(tab)[0] == "Up to the headliner 200 mm" and text(tab, ".sheet .alert") == warning
 }
@@ -196,7 +196,7 @@ test "a sheet draws every area, and its footer names them, even if it has no tem
   sticker = area("Inspection", :sticker, (600, 900), (80, 60))
   zone = area("Law", :no_mount, (400, 500), (200, 200))
   named = "Keep-out areas: Toll tag (fitting), Inspection (sticker), Law (no-mount zone)."
-  tab = open_van(Van { ..upright_van, areas: [tag, sticker, zone] })
+  tab = open_fleet(fleet_of(Van { ..upright_van, areas: [tag, sticker, zone] }, plain_kit))
   tab.click("Open the template")
   expect text(tab, ".overview .area-name") == "Toll tag | Inspection | Law"
   expect outline(tab, ".overview .fitting") == "255,155 345,155 345,185 255,185"
@@ -205,13 +205,13 @@ test "a sheet draws every area, and its footer names them, even if it has no tem
   expect text(tab, ".sheet footer").ends_with("Checked for: Short, Tall. {named}")
 
   everywhere = area("Law", :no_mount, (0, 500), (2600, 1400))
-  barred = open_van(Van { ..upright_van, areas: [tag, sticker, everywhere] })
+  barred = open_fleet(fleet_of(Van { ..upright_van, areas: [tag, sticker, everywhere] }, plain_kit))
   go_to(barred, "Template")
   expect barred.count(css(".cutout")) == 0 and text(barred, ".sheet footer").ends_with(named)
 }
 
 test "a position that fails is never printed" {
-  tab = open_fleet()
+  tab = open_fleet(test_fleet())
   tab.press_in(drawing, "shift+up")
   expect tab.is_visible("This position fails")
   tab.click("Open the template")
@@ -219,7 +219,7 @@ test "a position that fails is never printed" {
 }
 
 test "a model with no position gets its reasons in place of a template" {
-  tab = open_fleet()
+  tab = open_fleet(test_fleet())
   go_to(tab, "Template")
   expect (tab.count(css(".cutout")), tab.count(css(".reasons"))) == (1, 0)
   tab.type("Van model", "Dark")
@@ -228,7 +228,7 @@ test "a model with no position gets its reasons in place of a template" {
 }
 
 test "on paper, the cutout is full size and the controls are gone" {
-  tab = open_fleet()
+  tab = open_fleet(test_fleet())
   open_section(tab, "Camera")
   enter(tab, "Body width", "125")
   enter(tab, "Lens right", "-30")
@@ -263,7 +263,7 @@ test "on paper, the bar is 100 mm or 4 in long, and each mark is where it is on 
   (length, name) = each((100.0, "100 mm"), (101.6, "4 in"))
   (width, height, right, down) = each((125, 61, -30, 18), (160, 120, 45, -50), (20, 20, 0, 0))
   camera = Camera { ..plain_kit.camera, width, height, lens_right: right, lens_down: down }
-  tab = open_van(upright_van, kit: Kit { ..plain_kit, camera })
+  tab = open_fleet(fleet_of(upright_van, Kit { ..plain_kit, camera }))
   tab.click("Open the template")
   if name == "4 in" { tab.click("Inches") }
   tab.set_printing(true)

@@ -1,12 +1,14 @@
 import test_tabs { css, open_tab }
-import ../helpers { drawing, enter, fill, open_fleet, open_section, saved_fleet, text, walk }
+import ../helpers {
+  drawing, enter, fill, open_fleet, open_section, saved_fleet, test_fleet, text, walk,
+}
 import ../rules/glass { Glass }
 import ../rules/van { Mirror, Power }
 
 with test_tabs
 
 test "each field of the glass, the mirror and the power sets its own measurement" {
-  tab = open_fleet()
+  tab = open_fleet(test_fleet())
   fill(tab, [
     ("Top width", 700), ("Bottom width", 800), ("Glass height", 600), ("Slope", 80),
     ("Tinted band", 40),
@@ -25,11 +27,11 @@ test "each field of the glass, the mirror and the power sets its own measurement
     == Glass { top_width: 700, bottom_width: 800, height: 600, slope: 80, tint: 40 }
   expect saved.mirror == Mirror { across: -30, down: 90, width: 210, height: 60, is_fitted: false }
   expect saved.power == Power { side: :right, run: 1234 }
-  expect saved_fleet(tab).models[1] == helpers.test_fleet().models[1]
+  expect saved_fleet(tab).models[1] == test_fleet().models[1]
 }
 
 test "wipers are measured, added and removed, but one always stays" {
-  tab = open_fleet()
+  tab = open_fleet(test_fleet())
   open_section(tab, "Wipers")
   expect tab.is_disabled("Remove wiper 1")
   fill(tab, [("Pivot across", -50), ("Below the glass", 30), ("Pivot to tip", 850)])
@@ -53,7 +55,7 @@ test "wipers are measured, added and removed, but one always stays" {
 }
 
 test "a driver's eyes are measured, and a slip in them is pointed out" {
-  tab = open_fleet()
+  tab = open_fleet(test_fleet())
   open_section(tab, "Drivers' eyes")
   tab.click("Remove driver 1")
   expect tab.is_disabled("Remove driver 1") and tab.value("Name") == "Tall"
@@ -68,7 +70,7 @@ test "a driver's eyes are measured, and a slip in them is pointed out" {
 }
 
 test "a choice that a new measurement rules out isn't used, and the page says so" {
-  tab = open_fleet()
+  tab = open_fleet(test_fleet())
   tab.press_in(drawing, "up")
   expect text(tab, ".alert") == ""
   enter(tab, "Tinted band", "230")
@@ -81,7 +83,7 @@ test "a choice that a new measurement rules out isn't used, and the page says so
 }
 
 test "a failed trial that a new measurement mends can be used" {
-  tab = open_fleet()
+  tab = open_fleet(test_fleet())
   walk(tab, down: -15)
   enter(tab, "Tinted band", "100")
   tab.click("Use this position")
@@ -89,17 +91,17 @@ test "a failed trial that a new measurement mends can be used" {
 }
 
 test "a bad entry changes nothing" {
-  tab = open_fleet()
+  tab = open_fleet(test_fleet())
   for entry in ["5", "steep", "", "45.5"] { enter(tab, "Slope", entry) }
   enter(tab, "Model name", " ")
   enter(tab, "Model name", "dark")
   expect tab.is_visible("There's already a model called “dark”.")
   expect tab.value("Model name") == "Upright" and tab.value("Slope") == "90"
-  expect saved_fleet(tab) == helpers.test_fleet()
+  expect saved_fleet(tab) == test_fleet()
 }
 
 test "an entry that's left unfinished goes to the model that it was typed for" {
-  tab = open_fleet()
+  tab = open_fleet(test_fleet())
   tab.type("Tinted band", "77")
   tab.type("Van model", "Dark")
   expect saved_fleet(tab).models.map(model => Int(model.van.glass.tint)) == [77, 600]

@@ -1,15 +1,15 @@
 import test_tabs { css }
-import ../helpers { open_fleet, open_panel_van, open_sample, text, walk }
+import ../helpers { fleet_of, open_fleet, test_fleet, text, walk }
 import ../rules/areas { AreaKind }
 import ../rules/fixtures { area }
 import ../rules/geometry { Point }
-import ../rules/samples { panel_van }
+import ../rules/samples { panel_van, sample_kit }
 import ../rules/van { Driver, Van }
 
 with test_tabs
 
 test "a position that passes has a line for each rule and each driver" {
-  tab = open_fleet()
+  tab = open_fleet(test_fleet())
   expect tab.texts(css("#checks .kept")) == [
     "Fits on the glass",
     "Clear of the mirror",
@@ -32,7 +32,7 @@ test "a position that breaks a rule fails, and names just what it breaks" {
     (700, 800, "Within 20 mm of the glass's edge"),
   )
 
-  tab = open_fleet()
+  tab = open_fleet(test_fleet())
   walk(tab, right: right, down: down)
   expect tab.is_visible("This position fails") and text(tab, "#checks .broken") == expected
 }
@@ -42,7 +42,8 @@ const tall = panel_van.drivers[2]
 
 test "a position that only a driver of middling height would see fails, whoever is listed first" {
   drivers: List<Driver> = each([short, tall], [tall, short])
-  tab = open_sample(Van { ..panel_van, drivers }, choice: Point { x: 660, y: 720 })
+  van = Van { ..panel_van, drivers }
+  tab = open_fleet(fleet_of(van, sample_kit, choice: Point { x: 660, y: 720 }))
   expect text(tab, ".verdict header") == "This position passes 720 mm down, 660 mm right of center"
   walk(tab, right: -110)
   expect text(tab, ".verdict header") == "This position fails 720 mm down, 550 mm right of center"
@@ -51,10 +52,11 @@ test "a position that only a driver of middling height would see fails, whoever 
 
 test "the gap between two drivers' views isn't suggested" {
   drivers: List<Driver> = [Driver { ..short, height: 250 }, Driver { ..tall, height: 700 }]
-  tab = open_sample(Van { ..panel_van, drivers })
+  tab = open_fleet(fleet_of(Van { ..panel_van, drivers }, sample_kit))
   expect text(tab, "#template-position") != "270 mm down, on the centerline"
 
-  chosen = open_sample(Van { ..panel_van, drivers }, choice: Point { x: 450, y: 340 })
+  chosen =
+    open_fleet(fleet_of(Van { ..panel_van, drivers }, sample_kit, choice: Point { x: 450, y: 340 }))
   expect text(chosen, "#template-position") == "340 mm down, 450 mm right of center"
   walk(chosen, right: -450, down: -70)
   expect text(chosen, "#position") == "270 mm down, on the centerline"
@@ -63,7 +65,7 @@ test "the gap between two drivers' views isn't suggested" {
 
 test "a position fails once a parked wiper is within 10 mm of its view" {
   // At 860 mm down the view is 15 mm from Wiper 1, and at 870 it's 5 mm.
-  tab = open_sample(panel_van, choice: Point { x: 285, y: 860 })
+  tab = open_fleet(fleet_of(panel_van, sample_kit, choice: Point { x: 285, y: 860 }))
   expect text(tab, ".verdict header") == "This position passes 860 mm down, 285 mm right of center"
   walk(tab, down: each(10, 50))
   expect tab.is_visible("This position fails")
@@ -71,17 +73,18 @@ test "a position fails once a parked wiper is within 10 mm of its view" {
 }
 
 test "a saved position with a parked wiper straight ahead gives way to the suggestion" {
-  tab = open_sample(panel_van, choice: Point { x: 285, y: 910 })
+  tab = open_fleet(fleet_of(panel_van, sample_kit, choice: Point { x: 285, y: 910 }))
   expect text(tab, "#template-position") == "200 mm down, on the centerline"
   expect text(tab, ".alert")
     == "Your position no longer passes, so the template uses the suggested one."
 }
 
 test "each area is one more check, after the mirror's and in the order listed" {
-  tab = open_panel_van([
+  areas = [
     area("Toll tag", :fitting, (175, 200), (90, 30)),
     area("Inspection", :sticker, (-600, 900), (80, 80)),
-  ])
+  ]
+  tab = open_fleet(fleet_of(Van { ..panel_van, areas }, sample_kit))
 
   walk(tab, right: 100)
   expect tab.texts(css("#checks li"))[1..5] == [
@@ -94,7 +97,8 @@ test "each area is one more check, after the mirror's and in the order listed" {
 
 test "an area below the body fails the required view, unless it's a no-mount zone" {
   kind = each(AreaKind.fitting, :sticker, :no_mount)
-  tab = open_panel_van([area("Label", kind, (0, 280), (60, 40))], choice: Point { x: 150, y: 200 })
+  van = Van { ..panel_van, areas: [area("Label", kind, (0, 280), (60, 40))] }
+  tab = open_fleet(fleet_of(van, sample_kit, choice: Point { x: 150, y: 200 }))
   walk(tab, right: -150)
   expect text(tab, "#position") == "200 mm down, on the centerline"
   expect text(tab, "#checks .broken") == if kind == :no_mount { "" } else { "Label: in the way" }
