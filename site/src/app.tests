@@ -1,6 +1,6 @@
 import random
 import test_tabs { css, open_tab }
-import ./helpers { Pointer, draw_name, draw_width, enter, go_to, open_window, text }
+import ./helpers { Pointer, random_wide_name, random_window_width, enter, go_to, open_window, text }
 
 with test_tabs
 
@@ -47,10 +47,10 @@ test "no control lies over another, on any screen, at any width" {
   tab = open_window(1280, each(Pointer.all))
   for _ in 0..4 {
     go_to(tab, "Placement")
-    enter(tab, "Model name", draw_name(edit rng))
+    enter(tab, "Model name", random_wide_name(edit rng))
     for screen in Screen.all {
       go_to(tab, screen.label)
-      for width in [320, 768, 769, draw_width(edit rng), draw_width(edit rng)] {
+      for width in [320, 768, 769, random_window_width(edit rng), random_window_width(edit rng)] {
         tab.resize(width, 900)
         boxes = tab.bounding_boxes(css("a, button, input, select, summary"))
         for i, box in boxes { expect boxes[..i].filter(other => other.overlaps(box)) == [] }

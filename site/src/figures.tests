@@ -2,8 +2,7 @@ import test_tabs { BrowserTab, css, open_tab }
 import ./helpers {
   drop_at, fleet_of, go_to, open_fleet, replace_from_file, saved_fleet, text, walk,
 }
-import ./rules/fixtures { plain_kit, upright_van }
-import ./rules/glass { Glass }
+import ./rules/fixtures { plain_kit, tinted_van, upright_van }
 import ./rules/samples { panel_van, sample_fleet, sample_kit }
 import ./rules/van { Power, Van }
 
@@ -126,8 +125,7 @@ test "the room for error in inches isn't just the millimeters converted" {
 
 test "where the nearest eighth would fail, the whole sheet has the next one, and says why" {
   // The band calls for 160 mm down, and 6 1/4 in is 158.75 mm.
-  van = Van { ..upright_van, glass: Glass { ..upright_van.glass, tint: 152 } }
-  tab = open_fleet(fleet_of(van, plain_kit, choice: Point { x: 175, y: 160 }))
+  tab = open_fleet(fleet_of(tinted_van(152), plain_kit, choice: Point { x: 175, y: 160 }))
   turn_to_inches(tab)
   expect text(tab, ".figures dd") == "6 3/8 in | 6 7/8 in right of center | none | 10 ft 6 in"
   expect text(tab, ".overview text") == "6 3/8 in" and text(tab, ".alert") == moved_note

@@ -44,12 +44,12 @@ pub fn open_window(width: Int, pointer: Pointer) -> BrowserTab {
 }
 
 // Half of these are a phone's, where there's least room.
-pub fn draw_width(edit rng: random.Rng) -> Int {
+pub fn random_window_width(edit rng: random.Rng) -> Int {
   320 + rng.below(if rng.chance(0.5) { 160 } else { 1000 })
 }
 
 // From a letter to several lines, with or without a gap to break at.
-pub fn draw_name(edit rng: random.Rng) -> Text {
+pub fn random_wide_name(edit rng: random.Rng) -> Text {
   words = List.filled_by(1 + rng.below(4), _ => "W".repeat(1 + rng.below(15)))
   words.join(if rng.chance(0.5) { " " } else { "" })
 }

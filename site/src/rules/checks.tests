@@ -1,5 +1,5 @@
 import ./areas { AreaKind }
-import ./fixtures { area, plain_kit, upright_van }
+import ./fixtures { area, plain_kit, tinted_van, upright_van }
 import ./glass { Glass }
 import ./kit { Camera, Kit }
 import ./van { Driver, Mirror, Van }
@@ -13,8 +13,7 @@ fn broken(x: Int, y: Int, van: Van = upright_van, camera: Camera = plain_kit.cam
 test "the view has to clear the tinted band, though the body needn't" {
   expect broken(200, 158) == []
   expect broken(200, 157) == [:tint]
-  expect broken(200, 157, van: Van { ..upright_van, glass: Glass { ..upright_van.glass, tint: 0 } })
-    == []
+  expect broken(200, 157, van: tinted_van(0)) == []
 }
 
 test "the view's far corner has to be wiped" {

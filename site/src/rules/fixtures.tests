@@ -29,6 +29,10 @@ pub const upright_van = Van {
   power: Power { side: :left, run: 700 },
 }
 
+pub fn tinted_van(tint: Int) -> Van {
+  Van { ..upright_van, glass: Glass { ..upright_van.glass, tint } }
+}
+
 // On upright glass, the required view is 20 mm to each side of the lens, 7 above and 11 below.
 pub const plain_kit = Kit {
   camera: Camera {

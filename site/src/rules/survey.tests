@@ -1,14 +1,12 @@
-import ./fixtures { plain_kit, upright_van }
+import ./cone { FieldOfView }
+import ./fixtures { plain_kit, tinted_van, upright_van }
 import ./glass { Glass }
 import ./kit { Camera, Kit }
-import ./cone { FieldOfView }
 import ./van { Driver, Van }
 
 const wide_view_kit = Kit { ..plain_kit, driver_view: FieldOfView { side: 75, up: 10, down: 45 } }
 
-fn with_tint(tint: Int) -> Survey {
-  Survey(Scene(Van { ..upright_van, glass: Glass { ..upright_van.glass, tint } }, wide_view_kit))
-}
+fn survey_with_tint(tint: Int) -> Survey { Survey(Scene(tinted_van(tint), wide_view_kit)) }
 
 test "the suggestion is beside the mirror and under the band, with room for error" {
   // The mirror calls for 161 mm to one side or 241 mm down, and the band for 158 mm down.
@@ -21,7 +19,7 @@ test "the suggestion is beside the mirror and under the band, with room for erro
 test "the suggestion settles for 5 mm of room only when no position has 10" {
   // The tall driver allows 293 at most. These bands call for 270, 271, 280 and 281 at least.
   suggested = [262, 263, 272, 273].map(tint => {
-    survey = with_tint(tint)
+    survey = survey_with_tint(tint)
     at = survey.outcome(none).position() else panic("there's no template")
     (at.x, at.y, leeway(survey.scene, at))
   })
@@ -38,14 +36,14 @@ test "a choice is used only if it passes and is on the grid" {
 
 test "a single row of positions is still found" {
   // The tall driver allows 293 at most, and this band calls for 290 at least.
-  survey = with_tint(282)
+  survey = survey_with_tint(282)
   expect survey.workable.all(at => at.y == 290)
   expect survey.outcome(none) == :template(Point { x: 0, y: 290 })
   expect leeway(survey.scene, Point { x: 0, y: 290 }) == 0
 }
 
 test "one more millimeter of tint leaves only reasons" {
-  survey = with_tint(283)
+  survey = survey_with_tint(283)
   :none_works(given) = survey.outcome(Point { x: 0, y: 290 }) else panic("there's a template")
   expect given.map(reason => reason.rule) == [:mirror, :tint, :wiped, :driver(0), :driver(1)]
 
@@ -60,7 +58,7 @@ test "one more millimeter of tint leaves only reasons" {
 }
 
 test "a near miss can block a lone driver, or only those in between" {
-  dark = with_tint(283).scene.van
+  dark = tinted_van(283)
   lone = Survey(Scene(Van { ..dark, drivers: [dark.drivers[1]] }, wide_view_kit))
   :none_works([.., last]) = lone.outcome(none) else panic("there's a template")
   expect last.rule == :driver(0) and last.near_miss(lone.scene) == Point { x: 0, y: 295 }

@@ -1,13 +1,8 @@
 import ./checks
-import ./fixtures { area, plain_kit, upright_van }
-import ./glass { Glass }
+import ./fixtures { area, plain_kit, tinted_van, upright_van }
 import ./samples { sample_fleet }
 import ./survey { Survey }
 import ./van { Van }
-
-fn with_tint(tint: Int) -> Van {
-  Van { ..upright_van, glass: Glass { ..upright_van.glass, tint } }
-}
 
 // The eighths across, down and of room for error.
 fn reading(van: Van, x: Int, y: Int) -> (Int, Int, Int)? {
@@ -27,12 +22,12 @@ test "a position is the nearest eighth, and its room for error is measured from 
   expect reading(upright_van, 0, 245) == (0, 77, 1)
 
   // This has 10 mm of room below the band, but its mark is 1.25 mm nearer.
-  expect reading(with_tint(142), 175, 160) == (55, 50, 2)
+  expect reading(tinted_van(142), 175, 160) == (55, 50, 2)
 }
 
 test "if the nearest eighth fails, only the distance that's at fault is rounded the other way" {
   // This band calls for 160 mm down.
-  expect reading(with_tint(152), -175, 160) == (-55, 51, 0)
+  expect reading(tinted_van(152), -175, 160) == (-55, 51, 0)
 
   // The nearest eighth to 205 mm is 206.375 mm, where the body would be on this zone.
   side = each(-1, 1)
@@ -48,7 +43,7 @@ test "a sliver of glass between two eighths has no mark" {
   // These leave 160 to 161 mm down, and then 160 to 162. The next eighth is at 161.925 mm.
   readings = [892, 893].map(down => {
     zone = area("Zone", :no_mount, (0, down), (2600, 1400), margin: 0)
-    reading(Van { ..with_tint(152), areas: [zone] }, -175, 160)
+    reading(Van { ..tinted_van(152), areas: [zone] }, -175, 160)
   })
 
   expect readings == [none, some((-55, 51, 0))]

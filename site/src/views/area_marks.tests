@@ -119,7 +119,7 @@ fn numbers_in(tab: BrowserTab, selector: Str, attribute: Str) -> List<Int> {
 }
 
 // Where the browser has put each of these, in the drawing's own millimeters.
-fn measure(tab: BrowserTab, drawing: Str, selector: Str) -> List<Rect> {
+fn boxes_in(tab: BrowserTab, drawing: Str, selector: Str) -> List<Rect> {
   [left, top, width, _] =
     numbers_in(tab, drawing, "viewBox") else panic("a viewBox has four numbers")
   whole = tab.bounding_box(css(drawing))
@@ -132,7 +132,7 @@ fn measure(tab: BrowserTab, drawing: Str, selector: Str) -> List<Rect> {
 }
 
 fn misreadings_in(tab: BrowserTab, drawing: Str, areas: [Area], font_size: Int) -> List<Text> {
-  var labels = measure(tab, drawing, ".area-name").map(box => Drawn { box, tip: none })
+  var labels = boxes_in(tab, drawing, ".area-name").map(box => Drawn { box, tip: none })
   expect labels.size == areas.size
   for n in 1..=tab.count(css("{drawing} .leader")) {
     [x, y, tip_x, tip_y] = numbers_in(tab, "{drawing} > :nth-child({n} of .leader)", "d")
@@ -144,7 +144,7 @@ fn misreadings_in(tab: BrowserTab, drawing: Str, areas: [Area], font_size: Int) 
     }
   }
 
-  unlabeled = measure(tab, drawing, ":is(.mirror, .body)")
+  unlabeled = boxes_in(tab, drawing, ":is(.mirror, .body)")
   misreadings(areas, unlabeled, labels, font_size)
 }
 

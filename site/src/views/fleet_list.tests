@@ -2,8 +2,8 @@ import json
 import random
 import test_tabs { BoundingBox, BrowserTab, css, open_tab, wait }
 import ../helpers {
-  Pointer, draw_name, draw_width, drawing, drop_at, enter, go_to, open_fleet, open_section,
-  open_window, saved_fleet, test_fleet, text,
+  Pointer, random_wide_name, random_window_width, drawing, drop_at, enter, go_to, open_fleet,
+  open_section, open_window, saved_fleet, test_fleet, text,
 }
 import ../rules/fleet { Fleet, Model }
 
@@ -186,19 +186,19 @@ test "on a phone, a long name and its two buttons are on the screen and clear of
   expect not tab.overflows_horizontally(css("html"))
 }
 
-// Puts one to three models on the Fleet screen, at a drawn width, and returns their names.
-fn draw_list(tab: BrowserTab, edit rng: random.Rng) -> List<Text> {
-  names = List.filled_by(1 + rng.below(3), i => "{draw_name(edit rng)}{i}")
+// Puts one to three models on the Fleet screen, at a random width, and returns their names.
+fn list_random_models(tab: BrowserTab, edit rng: random.Rng) -> List<Text> {
+  names = List.filled_by(1 + rng.below(3), i => "{random_wide_name(edit rng)}{i}")
   dark = test_fleet().models[1]
   models = List.filled_by(names.size, i => Model { ..dark, id: i, name: names[i] })
   tab.store(:local, "fleet", json.encode(Fleet { ..test_fleet(), models }))
-  tab.resize(draw_width(edit rng), 1400)
+  tab.resize(random_window_width(edit rng), 1400)
   go_to(tab, "Fleet")
   names
 }
 
 // Just inside an edge of the box, or anywhere in it, short of a button's rounded corners.
-fn draw_point(box: BoundingBox, edit rng: random.Rng) -> (F64, F64) {
+fn random_spot_in(box: BoundingBox, edit rng: random.Rng) -> (F64, F64) {
   (x, y) = (4.0 + (box.width - 8.0) * rng.float(), 4.0 + (box.height - 8.0) * rng.float())
   [(1.0, y), (box.width - 1.0, y), (x, 1.0), (x, box.height - 1.0), (x, y)][rng.below(5)]
 }
@@ -209,10 +209,10 @@ test "wherever one of a model's buttons is pressed, it does its own job and no o
   pointer = each(Pointer.all)
   tab = open_window(1280, pointer)
   for round in 0..24 {
-    names = draw_list(tab, edit rng)
+    names = list_random_models(tab, edit rng)
     (verb, name) = (["Open", "Duplicate", "Delete"][round % 3], names[rng.below(names.size)])
     box = tab.bounding_box("{verb} {name}")
-    (across, down) = draw_point(box, edit rng)
+    (across, down) = random_spot_in(box, edit rng)
 
     // In a wide window, a long name can make the table scroll.
     tab.scroll_by(css("table"), box.x + across - 300.0, 0.0)
@@ -251,7 +251,7 @@ test "a model's buttons are full size, with their icons apart, and a card has ro
   size = if pointer == :mouse { 28.0 } else { 44.0 }
   tab = open_window(1280, pointer)
   for _ in 0..12 {
-    for name in draw_list(tab, edit rng) {
+    for name in list_random_models(tab, edit rng) {
       (left, right) = (icon(tab, "Duplicate {name}"), icon(tab, "Delete {name}"))
       expect right.x - (left.x + left.width) >= 10.0
     }

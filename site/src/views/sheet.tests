@@ -247,7 +247,7 @@ test "on paper, the cutout is full size and the controls are gone" {
 // A mark on the cutout, in millimeters on paper. x and y go from the outline's middle to its own.
 data Mark { x: F64, y: F64, width: F64, height: F64 }
 
-fn measure(tab: BrowserTab, target: Str) -> Mark {
+fn mark_on_paper(tab: BrowserTab, target: Str) -> Mark {
   (body, box) = (tab.bounding_box(css(".cutout rect")), tab.bounding_box(target))
   millimeters = 25.4 / 96.0
   Mark {
@@ -268,19 +268,20 @@ test "on paper, the bar is 100 mm or 4 in long, and each mark is where it is on 
   if name == "4 in" { tab.click("Inches") }
   tab.set_printing(true)
 
-  (body, bar) = (measure(tab, css(".cutout rect")), measure(tab, css(".cutout .scale")))
+  (body, bar) = (mark_on_paper(tab, css(".cutout rect")), mark_on_paper(tab, css(".cutout .scale")))
   expect body.width.is_near(F64(width), 0.1) and body.height.is_near(F64(height), 0.1)
   expect bar.width.is_near(length, 0.1)
   expect tab.has_text(css(".cutout"), "This bar must measure {name}.")
 
-  (lens, cross) = (measure(tab, css(".cutout circle")), measure(tab, css(".cutout .cross")))
+  (lens, cross) =
+    (mark_on_paper(tab, css(".cutout circle")), mark_on_paper(tab, css(".cutout .cross")))
   expect lens.x.is_near(F64(right), 0.1) and lens.y.is_near(F64(down), 0.1)
   expect cross.x.is_near(0.0, 0.1) and cross.y.is_near(0.0, 0.1)
-  expect measure(tab, css(".cutout text", text: "TOP")).y < -body.height / 2.0
-  expect measure(tab, css(".cutout .arrow")).y.is_near(2.0 - body.height / 2.0, 0.1)
+  expect mark_on_paper(tab, css(".cutout text", text: "TOP")).y < -body.height / 2.0
+  expect mark_on_paper(tab, css(".cutout .arrow")).y.is_near(2.0 - body.height / 2.0, 0.1)
 
   // Whatever is outside the drawing's frame is cut off.
-  frame = measure(tab, css(".cutout svg"))
+  frame = mark_on_paper(tab, css(".cutout svg"))
   for mark in [body, bar] {
     expect 2.0 * (mark.x - frame.x).abs() + mark.width < frame.width
     expect 2.0 * (mark.y - frame.y).abs() + mark.height < frame.height
