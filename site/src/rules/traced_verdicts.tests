@@ -2,11 +2,13 @@
 import random { Rng }
 import ./areas { AreaKind }
 import ./checks { Rule }
+import ./geometry { Point }
 import ./kit { Camera, Kit }
 import ./random_vans { random_areas, random_kit, random_point, random_van }
 import ./samples { sample_fleet }
+import ./scene { Scene }
 import ./tracer { clearance }
-import ./van { Van }
+import ./van { Mirror, Van }
 
 test "traced rays put the edge of each rule within 3 mm of where the checks do" {
   set_time_limit(120s)
