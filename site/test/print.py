@@ -140,35 +140,27 @@ def measure_pdf(pdf):
     return pages, bars
 
 
-def outlines(pages):
-    return pages
-
-
-def all_outlines(pages):
-    return [outline for page in pages for outline in page]
-
-
-# Each case has a fleet, what to measure, and the answer. A tall sheet may run to a second page,
-# depending on the paper.
+# Each case has a fleet, the outlines that it prints, and how many are on each page. A tall sheet
+# may run to a second page, depending on the paper, so only the first case gives that.
 CASES = {
     "each model has a page of its own": (
         fleet(110, 64, [model("A", False), model("B", False), model("C", True), model("D", False),
                         model("E", True)]),
-        outlines, [[], [], [(110, 64)], [], [(110, 64)]],
+        [(110, 64), (110, 64)], [0, 0, 1, 0, 1],
     ),
     "the largest cutout is printed in one piece": (
         fleet(160, 120, [model("A", True), model("A long name " * 8, True)]),
-        all_outlines, [(160, 120), (160, 120)],
+        [(160, 120), (160, 120)], None,
     ),
     "a long name doesn't shrink the cutout": (
         fleet(100, 40, [model("W" * 60, True, driver="W" * 90)]),
-        all_outlines, [(100, 40)],
+        [(100, 40)], None,
     ),
     "nor do 12 areas with long names, on the glass or off it": (
         fleet(160, 120, [model("A", True, areas=[
             {"name": f"{'W' * 90} {i}", "kind": "fitting", "across": 1300 - 200 * i,
              "down": 1400 if i % 2 else 20, "width": 190, "height": 30} for i in range(12)])]),
-        all_outlines, [(160, 120)],
+        [(160, 120)], None,
     ),
 }
 
@@ -185,16 +177,19 @@ def main():
     threading.Thread(target=server.serve_forever, daemon=True).start()
     failures = []
     with chromium() as browser:
-        for (title, (saved, measure, expected)), unit in itertools.product(CASES.items(), BARS):
+        for (title, (saved, expected, per_page)), unit in itertools.product(CASES.items(), BARS):
             tab = Tab(browser)
             saved = {**saved, "is_in_inches": unit == "inches"}
             tab.show_sheets(f"http://127.0.0.1:{server.server_port}/", saved)
             for paper in PAPERS:
                 pages, bars = measure_pdf(tab.print(paper))
                 case = f"{title}, in {unit} on {paper}"
-                if (found := measure(pages)) != expected:
+                found = [outline for page in pages for outline in page]
+                if found != expected:
                     failures.append(f"{case}: found {found}, and not {expected}")
-                if bars != [BARS[unit]] * len(all_outlines(pages)):
+                if per_page and (counts := [len(page) for page in pages]) != per_page:
+                    failures.append(f"{case}: the pages have {counts} outlines, and not {per_page}")
+                if bars != [BARS[unit]] * len(found):
                     failures.append(f"{case}: found bars of {bars} mm")
             tab.call("Page.close")
     if failures:
