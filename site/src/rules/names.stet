@@ -4,7 +4,7 @@ import unicode
 
 pub type Name = Text where not it.is_blank(), "Enter a name."
 
-// A model that's added starts with this name, made free.
+// A model that's added gets this name, with a number after it if it's taken.
 pub const for_new_model = "New van"
 
 // A browser draws a run of white space as one space, so names are compared that way.
